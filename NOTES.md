@@ -1,0 +1,44 @@
+# Notes
+
+## Open questions
+The brief is silent on these. Each has the answer that the app gives today.
+- **Does a book keep its old ticks while new ones wait for approval?** No. It leaves the card until it's approved again, so an edit can lower a score for a while. The form warns of that.
+- **Who may join, and so approve?** Anyone with an email address. Someone with two accounts could approve their own books, so each approval shows who gave it, and a librarian can send an approved book back.
+- **May members see each other's books?** Yes, since they have to approve them. There's no way to log a book in secret.
+- **How is a tie broken?** It isn't. Equal scores share a place.
+
+## Rules that always hold
+Who may see and do what:
+- A visitor sees nothing but the forms to sign in, join and reset a password.
+- A member sees each open or closed challenge, its standings, everyone's approved books, and the books that wait for approval. They log, edit and remove only their own books, and approve or send back only other people's.
+- A librarian is a member who also writes, opens and closes challenges, may send back someone else's approved book, and invites and disables members. An admin is a librarian who also gives out roles.
+- Only librarians see a draft challenge, or anyone's email address.
+- Only its reader sees a book that was sent back, and why it was.
+
+Approval:
+- Nobody approves their own book, not even a librarian.
+- An approval is in the name of the person who gave it, and is for the book and the ticks that they saw.
+- Changing a book's ticks needs fresh approval. So does changing its title, its author or the day it was finished.
+- Only approved books count.
+
+The card:
+- A book fills at most one prompt, and only one that it was ticked for. A prompt holds at most one book.
+- The score is the most prompts that the reader's approved books could fill in any arrangement.
+- Another approved book never lowers a score, and never pushes an earlier book off the card.
+- Nobody logs the same book twice in one challenge.
+
+The challenge:
+- A prompt that a book is ticked for can't be reworded or removed.
+- Every book was finished within its challenge's dates, so the dates can't be changed to leave one out.
+- Books change only while their challenge is open. A closed challenge's cards and scores stay as they are, unless a librarian reopens it.
+
+## Other rules
+- A challenge has up to 50 prompts, and needs one to open. Prompts can be added and reordered, and their hints edited, until it closes.
+- A challenge doesn't close by itself. After its last day, readers can still log what they finished in time, and approve each other's books, until a librarian closes it.
+- A challenge can be deleted only while it has no books and isn't closed.
+- A reader may log up to 200 books in a challenge, and each needs at least one tick.
+- Two books are the same if their titles and authors are, ignoring case, spaces and punctuation.
+- A book can't be finished in the future. A day counts as begun once it has begun anywhere on Earth.
+- Books go on a card in the order that they were approved, and each moves as few earlier ones as it can. One that can't add a point is a spare.
+- Editing only a book's note keeps its approval. Saving a book that was sent back, even unchanged, asks for approval again.
+- The standings list everyone who has an approved book, even if their account has since been disabled.
