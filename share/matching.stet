@@ -1,0 +1,103 @@
+// Puts books on prompts so that as many prompts as possible are filled. Here a prompt is its id,
+// and a book is its number, counted from 0 in the order that the books were added.
+part making_room
+
+// The book that fills each prompt. Since it's a Map, no prompt can hold two.
+pub type Arrangement = Map<Int, Size>
+
+// Each book is on a prompt that it's ticked for, and no book is on two.
+pub spec fn is_allowed(ticks: [List<Int>], arrangement: Arrangement) -> Bool {
+  (every prompt, book in arrangement { book < ticks.size and ticks[book].has(prompt) })
+    and every prompt, book in arrangement {
+      every other_prompt, other_book in arrangement { book != other_book or prompt == other_prompt }
+    }
+}
+
+pub spec fn is_placed(arrangement: Arrangement, book: Int) -> Bool {
+  any _, placed in arrangement { placed == book }
+}
+
+spec fn is_within(prompts: [Int], set: Set<Int>) -> Bool {
+  every prompt in prompts { set.has(prompt) }
+}
+
+pub type Matching {
+  pub readonly ticks: List<List<Int>> = [],  // for each book
+  pub readonly filled: Arrangement = Map(),
+
+  // Prompts that no chain of moves can free. They're the evidence that nothing fills more.
+  jammed: Set<Int> = Set(),
+}
+  claim is_allowed(@ticks, @filled)
+  // A jammed prompt is filled, by a book that fits only jammed prompts.
+  claim every prompt in @jammed {
+    @filled.get(prompt) is some(book) and is_within(@ticks[book], @jammed)
+  }
+  // A spare book fits only jammed prompts.
+  claim every book in 0..@ticks.size {
+    is_placed(@filled, book) or is_within(@ticks[book], @jammed)
+  }
+
+pub data Move { book: Size, to: Int }
+
+pub fn arrange(ticks: [List<Int>]) -> Matching {
+  claim result.ticks == ticks
+
+  var matching = Matching {}
+  for prompts in ticks { _ = matching.add(prompts) }
+  matching
+}
+
+// Adds a book that fits these prompts. The first move places it, and each later one is of the book
+// that was in the way. There are no moves if it's a spare.
+pub fn Matching.add(edit self, prompts: List<Int>) -> List<Move> {
+  claim @ticks == old @ticks + [prompts]
+  claim @filled.size == old @filled.size + if result.is_empty() { 0 } else { 1 }
+
+  // No book is pushed off the card.
+  claim every _, book in old @filled { is_placed(@filled, book) }
+
+  @ticks.push(prompts)
+  match make_room(@ticks, @filled, @jammed) {
+    :found(arrangement, moves) => {
+      @filled = arrangement
+      moves
+    }
+    :stuck(tried) => {
+      @jammed = tried
+      []
+    }
+  }
+}
+
+// The moves that `add` would make.
+pub fn Matching.moves_for(self, prompts: List<Int>) -> List<Move> {
+  var trial = copy self
+  trial.add(prompts)
+}
+
+// No arrangement of the same books fills more prompts.
+pub proof fn nothing_fills_more(matching: Matching, rival: Arrangement) {
+  require is_allowed(matching.ticks, rival)
+  claim rival.size <= matching.filled.size
+
+  // Each prompt that the rival fills is paired with a different book that we've placed. For a
+  // jammed prompt, that's the book that we put there. For any other it's the rival's own, which
+  // can't be one of our spares, nor be on a jammed prompt, since it fits one that isn't jammed.
+  pigeonhole(
+    rival.keys(),
+    prompt => if matching.jammed.has(prompt) {
+      matching.filled.get(prompt) else 0
+    } else {
+      rival.get(prompt) else 0
+    },
+    matching.filled.values(),
+  )
+}
+
+pub proof fn more_books_never_lower_the_score(earlier: Matching, later: Matching) {
+  require earlier.ticks.is_prefix_of(later.ticks)
+  claim earlier.filled.size <= later.filled.size
+
+  nothing_fills_more(later, earlier.filled)
+}
