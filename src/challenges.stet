@@ -1,7 +1,7 @@
 // The challenges, as any member sees them.
 import server/backend { User }
 import ./access
-import ./saved/challenge { Details, Stage }
+import ./saved/challenge { Details, Prompt, Stage }
 import ./state { State }
 
 pub data Listed { key id: Text, details: Details, stage: Stage }
@@ -12,4 +12,16 @@ export query list(user: User, db: State) -> List<Listed> {
     .map(((id, saved)) => Listed { id, details: saved.details, stage: saved.stage })
     .sorted_by(listed => listed.details.first_day)
     .reversed()
+}
+
+pub data Overview { details: Details, stage: Stage, prompts: List<Prompt>, may_manage: Bool }
+
+export query overview(user: User, db: State, id: Text) -> Overview {
+  saved = access.challenge(db, user, id)
+  Overview {
+    details: saved.details,
+    stage: saved.stage,
+    prompts: saved.prompts,
+    may_manage: access.is_librarian(user),
+  }
 }

@@ -1,6 +1,7 @@
 // What librarians do to a challenge. An export that takes `Staff` refuses everyone else.
-import calls
+import calls { Edit }
 import server/backend { Staff, Tx }
+import ./access
 import ./saved/challenge { Challenge, Details }
 import ./state { State }
 
@@ -9,6 +10,40 @@ export mutation create(_: Staff, edit db: State, edit tx: Tx, details: Details) 
   id = tx.new_id()
   db.challenges.insert(id, Challenge { details })
   id
+}
+
+export mutation update(
+  librarian: Staff,
+  edit db: State,
+  id: Text,
+  change: Edit<Details>,
+) -> Details {
+  saved = access.challenge_to_edit(db, librarian, id)
+  details = change.over(saved.details)
+  check_days(details)
+  db.challenges.put(id, Challenge { ..saved, details })
+  details
+}
+
+// Opens a draft, or reopens a closed challenge.
+export mutation open(librarian: Staff, edit db: State, id: Text) {
+  saved = access.challenge_to_manage(db, librarian, id)
+  if saved.prompts.is_empty() {
+    fail calls.invalid("Add a prompt before you open the challenge.")
+  }
+
+  db.challenges.put(id, Challenge { ..saved, stage: :open })
+}
+
+export mutation close(librarian: Staff, edit db: State, id: Text) {
+  saved = access.challenge_to_manage(db, librarian, id)
+  if saved.stage is :draft { fail calls.invalid("This challenge hasn't been opened yet.") }
+  db.challenges.put(id, Challenge { ..saved, stage: :closed })
+}
+
+export mutation delete(librarian: Staff, edit db: State, id: Text) {
+  _ = access.challenge_to_edit(db, librarian, id)
+  db.challenges.remove(id)
 }
 
 fn check_days(details: Details) {

@@ -1,7 +1,8 @@
 import test_tabs { css }
 import server/scenarios
 import ./account { joined, signed_in }
-import ./fixtures { spring }
+import ./challenges
+import ./fixtures { drafted, opened, spring }
 import ./main { play }
 
 test "a librarian drafts a challenge, which members can't see" with scenarios, test_tabs {
@@ -28,5 +29,44 @@ test "a member can't create a challenge" with scenarios, test_tabs {
     ann = joined("ann")
     expect not ann.open_tab("/").is_visible("New challenge")
     expect ann.send(Server.manage.create(spring())) fails e and e.kind is :forbidden
+  })
+}
+
+test "members see a challenge once it's open, which takes a prompt" with scenarios {
+  play(() => {
+    (librarian, ann) = (signed_in("admin"), joined("ann"))
+    empty = librarian.send(Server.manage.create(spring()))
+    expect librarian.send(Server.manage.open(empty)) fails e and e.message.contains("Add a prompt")
+    expect librarian.send(Server.manage.close(empty)) fails e
+      and e.message.contains("hasn't been opened")
+
+    id = drafted(librarian)
+    expect ann.send(Server.challenges.overview(id)) fails e and e.kind is :not_found
+    librarian.send(Server.manage.open(id))
+    expect ann.send(Server.challenges.overview(id)).prompts.size == 4
+  })
+}
+
+test "a closed challenge has to be reopened before it's changed" with scenarios {
+  play(() => {
+    (librarian, id) = opened()
+    rename = Server.manage.update(id, Edit.of(spring(), Details { ..spring(), title: "Thaw" }))
+    librarian.send(Server.manage.close(id))
+    expect librarian.send(rename) fails e and e.message.contains("Reopen it first")
+    expect librarian.send(Server.manage.delete(id)) fails e
+      and e.message.contains("Reopen it first")
+    librarian.send(Server.manage.open(id))
+    expect librarian.send(rename).title == "Thaw"
+  })
+}
+
+test "a member can't edit, open, close or delete a challenge" with scenarios {
+  play(() => {
+    ((_, id), ann) = (opened(), joined("ann"))
+    expect ann.send(Server.manage.update(id, Edit.of(spring(), spring()))) fails e
+      and e.kind is :forbidden
+    for call in [Server.manage.open(id), Server.manage.close(id), Server.manage.delete(id)] {
+      expect ann.send(call) fails e and e.kind is :forbidden
+    }
   })
 }

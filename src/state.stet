@@ -47,5 +47,15 @@ pub State is saved_state.Stored {
     only_librarians = challenges.all_changes(before.challenges, (_, _, _) => is_librarian)
     kept_librarians = tx.keeps_rule("only a librarian can change a challenge", only_librarians)
     proved require kept_librarians
+
+    in_order = challenges.all_changes(before.challenges, (_, was, now) => match was?.stage {
+      none | some(:draft) => true
+      some(:open) => now?.stage != :draft
+      some(:closed) => now == was or now?.stage == :open
+    })
+
+    kept_stages =
+      tx.keeps_rule("a challenge is never a draft again, nor changed while it's closed", in_order)
+    proved require kept_stages
   }
 }

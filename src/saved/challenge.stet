@@ -10,5 +10,22 @@ pub data Details { title: Title, blurb: Blurb = "", first_day: time.Date, last_d
 
 pub type Stage = draft | open | closed
 
-pub data Challenge { details: Details, stage: Stage = :draft }
-  where details.first_day <= details.last_day
+pub const max_prompts = 50
+
+pub type PromptText = Text
+  where not it.is_blank() and it.char_count() <= 100, "Enter a prompt of up to 100 characters."
+
+pub type Hint = Text where it.char_count() <= 200, "Keep the hint to 200 characters."
+
+pub data Prompt { key id: Int, text: PromptText, hint: Hint = "" }
+
+pub data Challenge {
+  details: Details,
+  stage: Stage = :draft,
+  prompts: List<Prompt> = [],  // in the card's order
+  last_prompt_id: Int = 0,     // so that a removed prompt's id is never used again
+} where details.first_day <= details.last_day and prompts.size <= max_prompts
+
+pub fn Challenge.prompt(self, id: Int) -> Prompt? {
+  @prompts.first_where(prompt => prompt.id == id)
+}
