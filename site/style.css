@@ -14,6 +14,9 @@ h2 { font-size: 1.4rem }
 h3 { font-size: 1.2rem }
 main, dialog { overflow-wrap: anywhere }
 
+.with-sidebar { display: grid; grid-template-columns: minmax(0, 1fr); gap: 2rem; align-items: start }
+@media (min-width: 60rem) { .with-sidebar { grid-template-columns: minmax(0, 1fr) 19rem } }
+
 .field-pair { display: grid; grid-template-columns: repeat(auto-fit, minmax(9rem, 1fr)); gap: 1rem }
 
 .sign-in { width: 100%; max-width: 24rem; margin-inline: auto }

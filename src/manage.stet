@@ -2,8 +2,20 @@
 import calls { Edit }
 import server/backend { Staff, Tx }
 import ./access
-import ./saved/challenge { Challenge, Details }
+import ./saved/challenge { Challenge, Details, Prompt, Stage }
 import ./state { State }
+
+pub data Managed { details: Details, stage: Stage, prompts: List<Prompt>, may_delete: Bool }
+
+export query get(librarian: Staff, db: State, id: Text) -> Managed {
+  saved = access.challenge_to_manage(db, librarian, id)
+  Managed {
+    details: saved.details,
+    stage: saved.stage,
+    prompts: saved.prompts,
+    may_delete: saved.stage != :closed,
+  }
+}
 
 export mutation create(_: Staff, edit db: State, edit tx: Tx, details: Details) -> Text {
   check_days(details)

@@ -70,3 +70,45 @@ test "a member can't edit, open, close or delete a challenge" with scenarios {
     }
   })
 }
+
+test "a librarian writes and orders the prompts" with scenarios, test_tabs {
+  play(() => {
+    librarian = signed_in("admin")
+    tab = librarian.open_tab("/challenges/{drafted(librarian)}/manage")
+    tab.type("New prompt", "A blue cover")
+    tab.click("Add prompt")
+    tab.click("A debut novel")
+    tab.click("Remove A classic")
+    tab.click("Edit Short")
+    tab.type("Prompt", "Very short")
+    tab.click("Save prompt")
+    tab.focus(css("li:first-child > button"))
+    for key in ["space", "arrowdown", "space"] { tab.press(key) }
+
+    tab.reload()
+    expect tab.texts(css(".prompt-row b"))
+      == ["In translation", "Set at sea", "Very short", "A blue cover", "A debut novel"]
+  })
+}
+
+test "a librarian renames, opens, closes, reopens and deletes a challenge"
+    with scenarios, test_tabs {
+  play(() => {
+    librarian = signed_in("admin")
+    _ = drafted(librarian)
+    tab = librarian.open_tab("/")
+    tab.click("Spring Reading")
+    tab.type("Name", "Thaw")
+    tab.click("Save details")
+    expect tab.texts(css("h1, .dates .badge")) == ["Thaw", "Draft"]
+    tab.click("Open to readers")
+    expect tab.is_visible("60 days left")
+    tab.click("Close challenge")
+    tab.click("Close it")
+    expect tab.is_visible("Closed") and not tab.is_visible("Add prompt")
+    tab.click("Reopen challenge")
+    tab.click("Delete challenge")
+    tab.click("Delete it")
+    expect tab.is_visible("No challenges yet")
+  })
+}

@@ -1,12 +1,13 @@
 // The first screen, which lists the challenges.
 import editing { Draft }
 import icons { Icon }
-import locale
+import router
 import widgets/dialog
 import ../../src/account
 import ../../src/challenges { Listed }
 import ../../src/manage
 import ../../src/saved/challenge { Details, Stage }
+import ./dates { Dates }
 import ./details_fields { DetailsFields }
 import ./layout { Empty, Shell }
 
@@ -54,10 +55,14 @@ view ChallengeRow(listed: Listed) {
 
   <li class="card">
     <div class="about">
-      <h3>{@details.title}</h3>
-      <small class="muted">
-        "{locale.date(@details.first_day)} to {locale.date(@details.last_day)}"
-      </small>
+      <h3>
+        if listed.stage is :draft {
+          <a href="/challenges/{listed.id}/manage">{@details.title}</a>
+        } else {
+          {@details.title}
+        }
+      </h3>
+      <Dates details={@details} stage={listed.stage}/>
       <p>{@details.blurb}</p>
     </div>
   </li>
@@ -71,8 +76,8 @@ view NewChallenge(on.close) {
       edits={edit @draft}
       key={1}
       on.submit={
-        _ = await Server.manage.create(form)
-        on.close()
+        id = await Server.manage.create(form)
+        router.push("/challenges/{id}/manage")
       }
     >
       <h2>"Start a challenge"</h2>

@@ -1,0 +1,31 @@
+// Goes around each of a challenge's screens, with its name and the links between them.
+import router
+import ../../src/challenges
+import ./dates { Dates }
+import ./layout { Shell }
+
+pub view ChallengeLayout(id: Text, children: view()) at "/challenges/{id}" in Shell {
+  live overview = await Server.challenges.overview(id)
+
+  <title>{@overview.details.title}</title>
+  <header>
+    <hgroup>
+      <h1>{@overview.details.title}</h1>
+      <Dates details={@overview.details} stage={@overview.stage}/>
+    </hgroup>
+  </header>
+  <nav class="sections" aria-label="This challenge">
+    if @overview.may_manage {
+      <SectionLink section="manage" href="/challenges/{id}/manage">"Manage"</SectionLink>
+    }
+  </nav>
+  children()
+}
+
+view SectionLink(section: Str, children: view(), ...a) {
+  live current = router.segments().get(2) else ""
+
+  <a aria-current={if @current == section { "page" }} ...>
+    children()
+  </a>
+}
