@@ -9,6 +9,7 @@
   --font-size: 15px;
 }
 
+h2, h3 { font-family: var(--font-heading) }
 h1 { font-size: clamp(1.75rem, 5vw, 2.4rem) }
 h2 { font-size: 1.4rem }
 h3 { font-size: 1.2rem }

@@ -4,6 +4,8 @@ import server/members
 import server/saved_state
 import server/store
 import ./roles { Role }
+import ./rules
+import ./saved/book { Book, BookIndexes }
 import ./saved/challenge { Challenge }
 
 pub type UserName = Text
@@ -12,7 +14,8 @@ pub type UserName = Text
 pub type State {
   // By user id. Show these to others, and not email addresses.
   pub names: store.Table<Text, UserName> = store.Table(),
-  pub challenges: store.Table<Text, Challenge> = store.Table(),  // by id
+  pub challenges: store.Table<Text, Challenge> = store.Table(),                     // by id
+  pub books: store.Table<Text, Book, store.InMemory, BookIndexes> = store.Table(),  // by id
 }
 
 pub State is store.Tables
@@ -38,7 +41,8 @@ pub State is saved_state.Stored {
   // This runs after every change, whichever mutation, job or sign-up made it. If a rule is broken,
   // nothing is saved.
   fn rules(before: State, after: State, edit tx: saved_state.Tx) {
-    State { names, challenges } = after
+    State { names, challenges, books } = after
+    user_id = copy tx.user_id
     is_librarian = tx.role >= Role.librarian.rank()
 
     only_own_name = names.all_changes(before.names, (member_id, _, _) => member_id == tx.user_id)
@@ -48,14 +52,77 @@ pub State is saved_state.Stored {
     kept_librarians = tx.keeps_rule("only a librarian can change a challenge", only_librarians)
     proved require kept_librarians
 
-    in_order = challenges.all_changes(before.challenges, (_, was, now) => match was?.stage {
-      none | some(:draft) => true
-      some(:open) => now?.stage != :draft
-      some(:closed) => now == was or now?.stage == :open
-    })
-
+    in_order =
+      challenges.all_changes(before.challenges, (_, was, now) => rules.stages_in_order(was, now))
     kept_stages =
       tx.keeps_rule("a challenge is never a draft again, nor changed while it's closed", in_order)
     proved require kept_stages
+
+    while_open = books.all_changes(
+      before.books,
+      (_, was, now) => before.is_open_for(was) and before.is_open_for(now),
+    )
+    kept_open = tx.keeps_rule("books change only while their challenge is open", while_open)
+    proved require kept_open
+
+    own_books =
+      books.all_changes(before.books, (_, was, now) => rules.only_reader_edits(was, now, user_id))
+    kept_own_books = tx.keeps_rule("only its reader can log, edit or remove a book", own_books)
+    proved require kept_own_books
+
+    by_another =
+      books.all_changes(before.books, (_, was, now) => rules.approved_by_another(was, now, user_id))
+    kept_by_another =
+      tx.keeps_rule("nobody approves their own book, or in another's name", by_another)
+    proved require kept_by_another
+
+    is_fresh = books.all_changes(before.books, (_, was, now) => rules.approval_is_fresh(was, now))
+    kept_fresh = tx.keeps_rule("changing a book's ticks needs fresh approval", is_fresh)
+    proved require kept_fresh
+
+    stands =
+      books.all_changes(before.books, (_, was, now) => rules.approval_stands(was, now, user_id))
+    kept_approvals = tx.keeps_rule(
+      "only its reader or a librarian can undo a book's approval",
+      stands or is_librarian,
+    )
+    proved require kept_approvals
+
+    same_wording = challenges.all_changes(before.challenges, (id, was, now) => {
+      previous = was else return true
+      previous.prompts.all(
+        prompt => not after.is_ticked(id, prompt.id) or now?.prompt(prompt.id)?.text == prompt.text
+      )
+    })
+
+    tx.guard_rule("a prompt that's ticked keeps its wording", same_wording)
   }
+
+  // These are true of all the rows, so a new release tests them as it starts too.
+  fn invariants(before: State, after: State, edit checks: saved_state.Checks) {
+    State { challenges, books, .. } = after
+
+    books_belong = books.all_changes(before.books, (_, _, now) => {
+      book = now else return true
+      challenges.get(book.challenge_id) is some(challenge) and rules.belongs_in(challenge, book)
+    })
+
+    checks.guard_rule("a book has its challenge's prompts, and is within its dates", books_belong)
+
+    none_left_out = challenges.all_changes(before.challenges, (id, _, now) => {
+      logged = books.all_with_key(it => it.challenge, id).values()
+      logged.all(book => now is some(challenge) and rules.belongs_in(challenge, book))
+    })
+
+    checks.guard_rule("no change to a challenge leaves out one of its books", none_left_out)
+  }
+}
+
+fn State.is_open_for(self, book: Book?) -> Bool {
+  saved = book else return true
+  @challenges.get(saved.challenge_id)?.stage == :open
+}
+
+pub fn State.is_ticked(self, challenge_id: Str, prompt_id: Int) -> Bool {
+  @books.count_by(it => it.tick, (challenge_id, prompt_id)) > 0
 }

@@ -1,26 +1,123 @@
-// These tests break each rule in `State.rules` on purpose. The mutations never do, so nothing else
-// would notice if a rule were weakened or removed.
-import ./fixtures { spring }
+// These tests break each rule on purpose. The mutations never do, so nothing else would notice if a
+// rule were weakened or removed.
+import ./fixtures { day, spring }
+import ./saved/book { Approval, Reading, Status }
+import ./saved/challenge { Prompt, Stage }
 
-// Returns whether the rules let `user_id` make this edit, starting from a State that has
-// one challenge.
-fn is_allowed(user_id: Str, role: Int = 0, make_edit: fn(edit State)) -> Bool {
+fn moby_dick(status: Status = :waiting) -> Book {
+  reading = Reading {
+    title: "Moby-Dick",
+    author: "Melville",
+    finished_on: day("2027-02-10"),
+    ticks: [1],
+  }
+
+  Book { challenge_id: "spring", reader_id: "ann", reading, status }
+}
+
+fn approved_by(approver_id: Str) -> Status {
+  :approved(Approval { id: "1", approver_id, at: Moment.epoch() })
+}
+
+// Returns whether `user_id` may make this edit, in a State that has one challenge and Ann's book.
+// The user "lib" is a librarian.
+fn is_allowed(
+  user_id: Str,
+  stage: Stage = :open,
+  status: Status = :waiting,
+  make_edit: fn(edit State),
+) -> Bool {
   var before = State {}
-  before.challenges.insert("spring", Challenge { details: spring() })
-  var after = copy before, tx = saved_state.fake_tx(user_id, Moment.epoch(), role)
+  prompts: List<Prompt> = [Prompt { id: 1, text: "Set at sea" }, Prompt { id: 2, text: "Short" }]
+  before.challenges.insert("spring", Challenge { details: spring(), stage, prompts })
+  if stage != :draft { before.books.insert("moby", moby_dick(status)) }
+
+  role = if user_id == "lib" { Role.librarian } else { Role.member }
+  var after = copy before, tx = saved_state.fake_tx(user_id, Moment.epoch(), role.rank())
   make_edit(edit after)
   saved_state.run_rules(before, after, edit tx)
-  tx.broken_rule is none  // It's an Error, whose text() is the rule's message, or else its name.
+  tx.broken_rule is none
+}
+
+fn State.edit_book(edit self, change: fn(edit Book)) { _ = @books.update("moby", change) }
+
+fn State.edit_spring(edit self, change: fn(edit Challenge)) {
+  _ = @challenges.update("spring", change)
 }
 
 test "only a librarian can set someone else's name" {
-  expect is_allowed("ann", db => db.names.put("ann", "Ann"))
+  expect is_allowed(each("ann", "lib"), db => db.names.put("ann", "Ann"))
   expect not is_allowed("bo", db => db.names.put("ann", "Ann"))
-  expect is_allowed("bo", Role.librarian.rank(), db => db.names.put("ann", "Ann"))
 }
 
 test "only a librarian can change a challenge" {
-  expect is_allowed("lib", Role.librarian.rank(), db => db.challenges.remove("spring"))
-  expect not is_allowed("ann", db => db.challenges.remove("spring"))
+  expect is_allowed("lib", stage: :draft, db => db.challenges.remove("spring"))
+  expect not is_allowed("ann", stage: :draft, db => db.challenges.remove("spring"))
   expect not is_allowed("ann", db => db.challenges.put("fall", Challenge { details: spring() }))
+}
+
+test "a challenge is never a draft again, nor changed while it's closed" {
+  expect not is_allowed(
+    "lib",
+    stage: each(:open, :closed),
+    db => db.edit_spring(it => it.stage = :draft),
+  )
+  expect not is_allowed("lib", stage: :closed, db => db.edit_spring(it => it.prompts.reverse()))
+  expect is_allowed("lib", stage: :closed, db => db.edit_spring(it => it.stage = :open))
+}
+
+test "books change only while their challenge is open" {
+  expect not is_allowed("ann", stage: :draft, db => db.books.put("moby", moby_dick()))
+  expect not is_allowed("ann", stage: :closed, db => db.books.remove("moby"))
+  expect not is_allowed(
+    "bo",
+    stage: :closed,
+    db => db.edit_book(it => it.status = approved_by("bo")),
+  )
+}
+
+test "only its reader can log, edit or remove a book" {
+  user = each("ann", "bo", "lib")
+  var typee = moby_dick()
+  typee.reading.title = "Typee"
+  expect is_allowed(user, db => db.books.put("typee", typee)) == (user == "ann")
+  expect is_allowed(user, db => db.edit_book(it => it.reading.ticks.push(2))) == (user == "ann")
+  expect is_allowed(user, db => db.edit_book(it => it.note = "Long")) == (user == "ann")
+  expect is_allowed(user, db => db.books.remove("moby")) == (user == "ann")
+  expect not is_allowed(user, db => db.edit_book(it => it.reader_id = "bo"))
+}
+
+test "nobody approves their own book, or in another's name" {
+  (user, named) = (each("ann", "bo"), each("ann", "bo"))
+  expect is_allowed(user, db => db.edit_book(it => it.status = approved_by(named)))
+    == (user == "bo" and named == "bo")
+}
+
+test "changing a book's ticks needs fresh approval" {
+  var book = moby_dick(approved_by("bo"))
+  book.reading.ticks.push(2)
+  expect not is_allowed("ann", status: approved_by("bo"), db => db.books.put("moby", book))
+  book.status = :waiting
+  expect is_allowed("ann", status: approved_by("bo"), db => db.books.put("moby", book))
+}
+
+test "only its reader or a librarian can undo a book's approval" {
+  user = each("bo", "lib")
+  expect is_allowed(user, status: approved_by("bo"), db => db.edit_book(it => it.status = :waiting))
+    == (user == "lib")
+}
+
+test "a prompt that's ticked keeps its wording" {
+  at = each(0, 1)
+  expect is_allowed("lib", db => db.edit_spring(it => it.prompts[at].text = "In space"))
+    == (at == 1)
+  expect is_allowed("lib", db => db.edit_spring(it => { _ = it.prompts.remove(at) })) == (at == 1)
+}
+
+test "books and their challenge agree" {
+  expect not is_allowed("ann", db => db.edit_book(it => it.reading.ticks.push(3)))
+  outside = day(each("2027-01-31", "2027-05-01"))
+  expect not is_allowed("ann", db => db.edit_book(it => it.reading.finished_on = outside))
+  expect not is_allowed("lib", db => db.edit_spring(it => it.details.first_day = day("2027-02-11")))
+  expect not is_allowed("lib", db => db.challenges.remove("spring"))
 }

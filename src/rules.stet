@@ -1,0 +1,47 @@
+// The tests behind `State.rules`. A row `was` none before it's added, and is `now` none after it's
+// removed.
+import ./saved/book { Book }
+import ./saved/challenge { Challenge }
+
+pub fn stages_in_order(was: Challenge?, now: Challenge?) -> Bool {
+  previous = was else return true
+  match previous.stage {
+    :draft => true
+    :open => now?.stage != :draft
+    :closed => now == previous or now == Challenge { ..previous, stage: :open }
+  }
+}
+
+// All that anyone else can change about a book is its status.
+pub fn only_reader_edits(was: Book?, now: Book?, user_id: Str) -> Bool {
+  previous = was else return now is none or now?.reader_id == user_id
+  book = now else return previous.reader_id == user_id
+  book.reader_id == previous.reader_id
+    and book.challenge_id == previous.challenge_id
+    and (book.reader_id == user_id
+      or (book.reading == previous.reading and book.note == previous.note))
+}
+
+pub fn approved_by_another(was: Book?, now: Book?, user_id: Str) -> Bool {
+  book = now else return true
+  :approved(approval) = book.status else return true
+  was?.status == book.status or (approval.approver_id == user_id and user_id != book.reader_id)
+}
+
+// A book that's approved after a change has the same title, author, day and ticks as before it.
+pub fn approval_is_fresh(was: Book?, now: Book?) -> Bool {
+  book = now else return true
+  book.status is not :approved(_) or was?.reading == book.reading
+}
+
+pub fn approval_stands(was: Book?, now: Book?, user_id: Str) -> Bool {
+  previous = was else return true
+  previous.status is not :approved(_)
+    or previous.reader_id == user_id
+    or now?.status == previous.status
+}
+
+pub fn belongs_in(challenge: Challenge, book: Book) -> Bool {
+  challenge.details.first_day <= book.reading.finished_on <= challenge.details.last_day
+    and book.reading.ticks.all(id => challenge.prompts.any(prompt => prompt.id == id))
+}

@@ -1,0 +1,63 @@
+// A book that a reader has logged, as it's saved.
+import time
+import unicode
+import server/store
+
+pub const max_books = 200  // for each reader, in each challenge
+
+pub type BookTitle = Text
+  where not it.is_blank() and it.char_count() <= 150, "Enter a title of up to 150 characters."
+
+pub type Author = Text
+  where not it.is_blank() and it.char_count() <= 100, "Enter an author of up to 100 characters."
+
+pub type Note = Text where it.char_count() <= 500, "Keep the note to 500 characters."
+
+// All that an approval vouches for. `ticks` has the ids of prompts, from the lowest up.
+pub data Reading { title: BookTitle, author: Author, finished_on: time.Date, ticks: List<Int> }
+
+// A later approval has a later `id`, even in the same millisecond.
+pub data Approval { id: Text, approver_id: Text, at: Moment }
+
+pub type Status = waiting | approved(Approval) | sent_back
+
+pub data Book {
+  challenge_id: Text,
+  reader_id: Text,
+  reading: Reading,
+  note: Note = "",
+  status: Status = :waiting,
+}
+
+// This is the same for "Moby-Dick" by "H. Melville" and "moby dick" by "h melville".
+pub fn Reading.identity(self) -> Text { "{letters(@title)} {letters(@author)}" }
+
+fn letters(text: Str) -> Text {
+  var kept = ""
+  for c in unicode.name_key(text).chars {
+    if c != ' ' and not unicode.is_punctuation_or_symbol(c) { kept.push_char(c) }
+  }
+
+  kept
+}
+
+// Each key begins with a challenge's id.
+pub data BookIndexes {
+  challenge: store.Index<Text>,
+  waiting: store.Index<Text>,
+  reader: store.Index<(Text, Text)>,
+  tick: store.Index<(Text, Int)>,
+  identity: store.Index<(Text, Text, Text)>,
+}
+
+pub BookIndexes is store.Indexes<Text, Book> {
+  fn add_keys(edit self, _id: Text, book: Book) {
+    @challenge.add(book.challenge_id)
+    if book.status is :waiting { @waiting.add(book.challenge_id) }
+    @reader.add((book.challenge_id, book.reader_id))
+    for prompt_id in book.reading.ticks { @tick.add((book.challenge_id, prompt_id)) }
+
+    // A book that was logged twice could fill two prompts.
+    @identity.add_unique((book.challenge_id, book.reader_id, book.reading.identity()))
+  }
+}
