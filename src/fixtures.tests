@@ -2,6 +2,7 @@
 import time
 import server/scenarios { TestClient }
 import ./account { signed_in }
+import ./books { Entry, OwnBook }
 import ./manage
 import ./prompts { Wording }
 import ./saved/challenge { Details }
@@ -33,4 +34,13 @@ pub fn opened() -> (TestClient, Text) {
   id = drafted(librarian)
   librarian.send(Server.manage.open(id))
   (librarian, id)
+}
+
+pub fn entry(title: Str, ticks: List<Int>) -> Entry {
+  Entry { title, author: "A. Writer", finished_on: day("2027-02-10"), ticks }
+}
+
+pub fn own_book(reader: TestClient, challenge_id: Text, title: Str) -> OwnBook {
+  mine = reader.send(Server.books.mine(challenge_id))
+  copy (mine.first_where(book => book.entry.title == title) else panic("not logged"))
 }

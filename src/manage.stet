@@ -1,5 +1,6 @@
 // What librarians do to a challenge. An export that takes `Staff` refuses everyone else.
 import calls { Edit }
+import time
 import server/backend { Staff, Tx }
 import ./access
 import ./saved/challenge { Challenge, Details, Prompt, Stage }
@@ -13,7 +14,7 @@ export query get(librarian: Staff, db: State, id: Text) -> Managed {
     details: saved.details,
     stage: saved.stage,
     prompts: saved.prompts,
-    may_delete: saved.stage != :closed,
+    may_delete: saved.stage != :closed and not db.has_books(id),
   }
 }
 
@@ -33,6 +34,7 @@ export mutation update(
   saved = access.challenge_to_edit(db, librarian, id)
   details = change.over(saved.details)
   check_days(details)
+  check_covers(details, access.finishing_days(db, librarian, id))
   db.challenges.put(id, Challenge { ..saved, details })
   details
 }
@@ -55,11 +57,31 @@ export mutation close(librarian: Staff, edit db: State, id: Text) {
 
 export mutation delete(librarian: Staff, edit db: State, id: Text) {
   _ = access.challenge_to_edit(db, librarian, id)
+  if db.has_books(id) {
+    fail calls.invalid("Readers have logged books here, so close the challenge instead.")
+  }
+
   db.challenges.remove(id)
 }
 
 fn check_days(details: Details) {
   if details.last_day < details.first_day {
     fail calls.invalid("The last day can't come before the first.", field: "last_day")
+  }
+}
+
+fn check_covers(details: Details, days: [time.Date]) {
+  if days.any(day => day < details.first_day) {
+    fail calls.invalid(
+      "Someone has logged a book that they finished before that.",
+      field: "first_day",
+    )
+  }
+
+  if days.any(day => day > details.last_day) {
+    fail calls.invalid(
+      "Someone has logged a book that they finished after that.",
+      field: "last_day",
+    )
   }
 }

@@ -34,6 +34,13 @@ export mutation update(
   var prompts = copy saved.prompts
   at = position(prompts, prompt_id)
   wording = change.over(Wording { text: prompts[at].text, hint: prompts[at].hint })
+  if wording.text != prompts[at].text and db.is_ticked(id, prompt_id) {
+    fail calls.invalid(
+      "A reader has ticked this prompt, so only its hint can change.",
+      field: "text",
+    )
+  }
+
   prompts[at] = Prompt { id: prompt_id, text: wording.text, hint: wording.hint }
   check_is_different(saved, prompts[at])
   db.challenges.put(id, Challenge { ..saved, prompts })
@@ -45,6 +52,10 @@ export mutation remove(librarian: Staff, edit db: State, id: Text, seen: Seen<Pr
   var prompts = copy saved.prompts
   removed = prompts.remove(position(prompts, seen.value.id))
   seen.check_unchanged(removed)
+  if db.is_ticked(id, removed.id) {
+    fail calls.invalid("A reader has ticked this prompt, so it has to stay.")
+  }
+
   if prompts.is_empty() and saved.stage is :open {
     fail calls.invalid("An open challenge needs at least one prompt.")
   }

@@ -126,3 +126,7 @@ fn State.is_open_for(self, book: Book?) -> Bool {
 pub fn State.is_ticked(self, challenge_id: Str, prompt_id: Int) -> Bool {
   @books.count_by(it => it.tick, (challenge_id, prompt_id)) > 0
 }
+
+pub fn State.has_books(self, challenge_id: Str) -> Bool {
+  @books.count_by(it => it.challenge, challenge_id) > 0
+}
