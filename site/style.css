@@ -20,6 +20,27 @@ main, dialog { overflow-wrap: anywhere }
 
 .field-pair { display: grid; grid-template-columns: repeat(auto-fit, minmax(9rem, 1fr)); gap: 1rem }
 
+/* A clothbound book, with the crease of its hinge near the spine. White text is legible on each cloth. */
+.cover {
+  border-radius: 2px 6px 6px 2px;
+  background:
+    linear-gradient(90deg, #0003, #fff2 4px, #0003 7px, transparent 10px),
+    linear-gradient(160deg, #ffffff14, #0002),
+    var(--cloth);
+  box-shadow: 0 2px 5px #0003;
+  color: white;
+  print-color-adjust: exact;
+}
+
+.cloth-0 { --cloth: #8f2d3c }
+.cloth-1 { --cloth: #27527a }
+.cloth-2 { --cloth: #2f6247 }
+.cloth-3 { --cloth: #86590f }
+.cloth-4 { --cloth: #603f78 }
+.cloth-5 { --cloth: #1b6068 }
+.cloth-6 { --cloth: #9b4524 }
+.cloth-7 { --cloth: #414a63 }
+
 .sign-in { width: 100%; max-width: 24rem; margin-inline: auto }
 .signed-out { visibility: hidden }
 .sign-in-again { width: 26rem; border: 0; background: none; box-shadow: none }

@@ -4,6 +4,8 @@ import calls { CallError }
 import site
 import ./layout { Layout }
 import ./account_screen
+import ./book_forms
+import ./books_screen
 import ./challenges_screen
 import ./manage_screen
 import ./people_screen

@@ -1,4 +1,5 @@
 // Goes around each of a challenge's screens, with its name and the links between them.
+import icons { Icon }
 import router
 import ../../src/challenges
 import ./dates { Dates }
@@ -13,8 +14,14 @@ pub view ChallengeLayout(id: Text, children: view()) at "/challenges/{id}" in Sh
       <h1>{@overview.details.title}</h1>
       <Dates details={@overview.details} stage={@overview.stage}/>
     </hgroup>
+    if @overview.stage is :open and router.segments().get(2) != "log" {
+      <a class="button primary" href="/challenges/{id}/log">
+        <Icon name={icons.book_plus}/>"Log a book"
+      </a>
+    }
   </header>
   <nav class="sections" aria-label="This challenge">
+    <SectionLink section="books" href="/challenges/{id}/books">"My books"</SectionLink>
     if @overview.may_manage {
       <SectionLink section="manage" href="/challenges/{id}/manage">"Manage"</SectionLink>
     }

@@ -1,0 +1,99 @@
+// The screens where a reader logs a book or edits one.
+import editing { Draft }
+import router
+import widgets/toasts
+import ../../src/books { Entry, OwnBook }
+import ../../src/challenges
+import ../../src/saved/challenge { Prompt }
+import ./challenge_layout { ChallengeLayout }
+import ./dates { today }
+import ./layout { Empty, Field }
+
+view LogScreen(id: Text) at "/challenges/{id}/log" in ChallengeLayout {
+  live overview = await Server.challenges.overview(id)
+  var likely_day = min(today(), @overview.details.last_day)
+  var draft = Draft<Entry>.blank().preset((edit new) => new.finished_on.set(@likely_day))
+
+  <form
+    class="book-form"
+    edits={edit @draft}
+    key={id}
+    on.submit={
+      _ = await Server.books.log(id, form)
+      form.reset()
+      toasts.show("Logged. It counts once another member approves it.", kind: :success)
+      router.push("/challenges/{id}/books")
+    }
+  >
+    <h2>"What did you finish?"</h2>
+    <EntryFields entry={edit @draft} prompts={@overview.prompts}/>
+    <Buttons id={id} label="Ask for approval"/>
+  </form>
+}
+
+view EditScreen(id: Text, book_id: Text) at "/challenges/{id}/books/{book_id}" in ChallengeLayout {
+  live overview = await Server.challenges.overview(id)
+  live mine = await Server.books.mine(id)
+
+  if @mine.first_where(it => it.id == book_id) is some(book) {
+    <EditForm id={id} book={book} prompts={@overview.prompts}/>
+  } else {
+    <Empty title="That isn't one of your books">"It may have been removed."</Empty>
+  }
+}
+
+view EditForm(id: Text, book: OwnBook, prompts: List<Prompt>) {
+  var draft = Draft.of(book.entry)
+
+  <form
+    class="book-form"
+    edits={edit @draft}
+    key={book.id}
+    on.submit={
+      await Server.books.update(book.id, form)
+      router.push("/challenges/{id}/books")
+    }
+  >
+    <h2>"Edit a book"</h2>
+    if book.progress is :approved(_) {
+      <p class="alert warning">
+        "This book is approved. If you change anything but the note, it leaves your card until someone approves it again."
+      </p>
+    }
+    <EntryFields entry={edit @draft} prompts={prompts}/>
+    <Buttons id={id} label="Save"/>
+  </form>
+}
+
+view EntryFields(edit entry: Draft<Entry>, prompts: List<Prompt>) {
+  <div class="field-pair">
+    <Field label="Title" value={edit @entry.title} required autocomplete="off"/>
+    <Field label="Author" value={edit @entry.author} required autocomplete="off"/>
+    <Field label="Finished on" type="date" value={edit @entry.finished_on} required/>
+  </div>
+  <fieldset name="ticks">
+    <legend>
+      "Tick every prompt that it fits. More ticks give us more ways to fill your card."
+    </legend>
+    <div class="choices">
+      for prompt in prompts {
+        <label>
+          <input type="checkbox" value={prompt.id} checked={edit @entry.ticks}/>
+          <span>{prompt.text} <small>{prompt.hint}</small></span>
+        </label>
+      }
+    </div>
+  </fieldset>
+  <div>
+    <label>
+      "Note for whoever approves it (optional)" <textarea value={edit @entry.note}></textarea>
+    </label>
+  </div>
+}
+
+view Buttons(id: Text, label: Str) {
+  <footer>
+    <button class="primary">{label}</button>
+    <button type="button" on.click={router.push("/challenges/{id}/books")}>"Cancel"</button>
+  </footer>
+}

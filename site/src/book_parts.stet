@@ -1,0 +1,23 @@
+// How a book looks in a list.
+import ../../src/saved/challenge { Prompt }
+
+// A title always gets the same one of the cloths in style.css, so a book is easy to follow when it
+// moves on the card.
+pub fn cloth(title: Str) -> Int { title.bytes.sum(byte => Int(byte)) % 8 }
+
+// A small cover, with the title, the author and whatever else there is to say beside it.
+pub view BookLine(title: Str, author: Str, children: view()) {
+  <div class="book-line">
+    <span class="cover cloth-{cloth(title)}" aria-hidden="true"></span>
+    <div>
+      <p class="book-name"><cite>{title}</cite> <span class="muted">" by {author}"</span></p>
+      children()
+    </div>
+  </div>
+}
+
+pub view TickList(ticks: List<Int>, prompts: List<Prompt>) {
+  <ul class="ticks" aria-label="Ticked prompts">
+    for prompt in prompts if ticks.has(prompt.id) { <li>{prompt.text}</li> }
+  </ul>
+}
