@@ -3,8 +3,10 @@
 import calls
 import time
 import server/backend { Staff, User }
+import server/private_rows
+import server/store
 import ./roles { Role }
-import ./saved/book { Book }
+import ./saved/book { Book, Objection }
 import ./saved/challenge { Challenge }
 import ./state { State }
 
@@ -51,15 +53,15 @@ pub fn open_challenge(db: State, user: User, id: Str) -> Challenge {
 
 // ## Books
 
-const no_book = "That book has been removed."
+const not_yours = "That isn't one of your books. It may have been removed."
 
 pub fn own_books(db: State, user: User, challenge_id: Str) -> List<(Text, Book)> {
   db.books.all_with_key(it => it.reader, (challenge_id, user.id)).to_list()
 }
 
 pub fn book_to_edit(db: State, user: User, id: Str) -> Book {
-  book = db.books.get(id) else fail calls.not_found(no_book)
-  if book.reader_id != user.id { fail calls.forbidden("That isn't your book.") }
+  book = db.books.get(id) else fail calls.forbidden(not_yours)
+  if book.reader_id != user.id { fail calls.forbidden(not_yours) }
   _ = open_challenge(db, user, book.challenge_id)
   book
 }
@@ -69,4 +71,61 @@ pub fn finishing_days(db: State, _: Staff, challenge_id: Str) -> List<time.Date>
   db.books
     .all_with_key(it => it.challenge, challenge_id)
     .map(row => row.value().reading.finished_on)
+}
+
+// Why one of the user's own books was sent back.
+pub fn objection(db: State, user: User, book_id: Str) -> Objection? {
+  claim if result is not none { db.objections.row(book_id)?.owner == user.id }
+
+  stored = try db.objections.get(book_id)
+  copy try stored.read(private_rows.read_as(user.id))
+}
+
+// ## Approving
+
+pub fn books_to_approve(
+  db: State,
+  user: User,
+  challenge_id: Str,
+  cursor: Str,
+  limit: Int,
+) -> store.Page<(Text, Book)> {
+  waiting = db.books.all_with_key(it => it.waiting, challenge_id)
+  waiting.page(cursor, limit, (id, book) => if book.reader_id == user.id {
+    none
+  } else {
+    some((id, book))
+  })
+}
+
+pub fn count_to_approve(db: State, user: User, challenge_id: Str) -> Int {
+  own = own_books(db, user, challenge_id).count(((_, book)) => book.status is :waiting)
+  db.count_waiting(challenge_id) - own
+}
+
+pub type Verdict = approve | send_back
+
+// The first row that matches wins.
+table refusal(verdict: Verdict, is_own: Bool, is_approved: Bool, by_librarian: Bool) -> Str? {
+  _          | true | _     | _    => "Another member has to decide on your own book."
+  _          | _    | false | _    => none
+  :send_back | _    | true  | true => none
+  _          | _    | true  | _    => "Someone has already approved that book."
+}
+
+pub fn verdict_refusal(user: User, book: Book, verdict: Verdict) -> Str? {
+  // The rules about saved books would all hold if nobody could ever approve one.
+  claim if book.status is :waiting { (result is none) == (book.reader_id != user.id) }
+
+  refusal(verdict, book.reader_id == user.id, book.status is :approved(_), is_librarian(user))
+}
+
+const gone = "That book has been sent back or removed."
+
+pub fn book_to_judge(db: State, user: User, id: Str, verdict: Verdict) -> Book {
+  book = db.books.get(id) else fail calls.not_found(gone)
+  if book.status is :sent_back { fail calls.not_found(gone) }
+  if verdict_refusal(user, book, verdict) is some(reason) { fail calls.forbidden(reason) }
+  _ = open_challenge(db, user, book.challenge_id)
+  book
 }

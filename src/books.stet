@@ -21,7 +21,7 @@ pub data Entry {
   note: Note = "",
 }
 
-pub type Progress = waiting | approved(approver: Text) | sent_back
+pub type Progress = waiting | approved(approver: Text) | sent_back(member: Text, reason: Text)
 
 pub data OwnBook { key id: Text, entry: Entry, progress: Progress }
 
@@ -30,11 +30,14 @@ fn Entry.new(book: Book) -> Entry {
   Entry { title, author, finished_on, ticks, note: book.note }
 }
 
-fn shown(db: State, id: Str, book: Book) -> OwnBook {
+fn shown(db: State, user: User, id: Str, book: Book) -> OwnBook {
   progress: Progress = match book.status {
     :waiting => :waiting
     :approved(approval) => :approved(account.name_of(db, approval.approver_id))
-    :sent_back => :sent_back
+    :sent_back => {
+      objection = access.objection(db, user, id) else panic("an invariant says that it has one")
+      :sent_back(account.name_of(db, objection.member_id), objection.reason)
+    }
   }
 
   OwnBook { id, entry: Entry(book), progress }
@@ -42,7 +45,7 @@ fn shown(db: State, id: Str, book: Book) -> OwnBook {
 
 // Gives the book that was logged last first.
 export query mine(user: User, db: State, challenge_id: Text) -> List<OwnBook> {
-  access.own_books(db, user, challenge_id).map(((id, book)) => shown(db, id, book)).reversed()
+  access.own_books(db, user, challenge_id).map(((id, book)) => shown(db, user, id, book)).reversed()
 }
 
 export mutation log(
@@ -79,13 +82,15 @@ export mutation update(
   if book.reading != saved.reading or saved.status is :sent_back { book.status = :waiting }
   check_is_new(db, id, book)
   db.books.put(id, book)
+  db.objections.remove(id)
   Entry(book)
 }
 
 export mutation remove(user: User, edit db: State, seen: Seen<OwnBook>) {
   id = seen.value.id
-  seen.check_unchanged(shown(db, id, access.book_to_edit(db, user, id)))
+  seen.check_unchanged(shown(db, user, id, access.book_to_edit(db, user, id)))
   db.books.remove(id)
+  db.objections.remove(id)
 }
 
 fn checked_reading(entry: Entry, challenge: Challenge, now: Moment) -> Reading {

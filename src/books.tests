@@ -89,7 +89,7 @@ test "books can't change in a draft or a closed challenge" {
 
     _ = librarian.send(Server.books.log(id, entry("Emma", [classic])))
     (emma, other) = (own_book(librarian, id, "Emma"), entry("Kim", [classic]))
-    librarian.send(Server.manage.close(id))
+    librarian.send(Server.manage.close(id, Seen.of(1)))
     expect librarian.send(Server.books.log(id, other)) fails e and e.message.contains("has closed")
     expect librarian.send(Server.books.update(emma.id, Edit.of(emma.entry, other))) fails e
       and e.message.contains("has closed")

@@ -1,3 +1,4 @@
+import calls { Seen }
 import test_tabs { css }
 import server/scenarios
 import ./account { joined }
@@ -56,7 +57,7 @@ test "a closed challenge offers no way to change a book" with test_tabs {
   play(() => {
     (reader, id) = opened()
     _ = reader.send(Server.books.log(id, entry("Typee", [sea])))
-    reader.send(Server.manage.close(id))
+    reader.send(Server.manage.close(id, Seen.of(1)))
     tab = reader.open_tab("/challenges/{id}/books")
     expect tab.is_visible("Typee")
     for button in ["Log a book", "Edit Typee", "Remove Typee"] { expect not tab.is_visible(button) }

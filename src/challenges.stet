@@ -14,7 +14,13 @@ export query list(user: User, db: State) -> List<Listed> {
     .reversed()
 }
 
-pub data Overview { details: Details, stage: Stage, prompts: List<Prompt>, may_manage: Bool }
+pub data Overview {
+  details: Details,
+  stage: Stage,
+  prompts: List<Prompt>,
+  to_approve: Int,
+  may_manage: Bool,
+}
 
 export query overview(user: User, db: State, id: Text) -> Overview {
   saved = access.challenge(db, user, id)
@@ -22,6 +28,7 @@ export query overview(user: User, db: State, id: Text) -> Overview {
     details: saved.details,
     stage: saved.stage,
     prompts: saved.prompts,
+    to_approve: access.count_to_approve(db, user, id),
     may_manage: access.is_librarian(user),
   }
 }

@@ -1,7 +1,9 @@
 // What the tests share. A scene starts on 2027-03-01.
+import calls { Seen }
 import time
 import server/scenarios { TestClient }
 import ./account { signed_in }
+import ./approvals { Review }
 import ./books { Entry, OwnBook }
 import ./manage
 import ./prompts { Wording }
@@ -43,4 +45,26 @@ pub fn entry(title: Str, ticks: List<Int>) -> Entry {
 pub fn own_book(reader: TestClient, challenge_id: Text, title: Str) -> OwnBook {
   mine = reader.send(Server.books.mine(challenge_id))
   copy (mine.first_where(book => book.entry.title == title) else panic("not logged"))
+}
+
+pub fn next_review(member: TestClient, challenge_id: Text) -> Review {
+  copy member.send(Server.approvals.queue(challenge_id, none)).requests[0].review
+}
+
+pub fn approve_all(member: TestClient, challenge_id: Text) {
+  for request in member.send(Server.approvals.queue(challenge_id, none)).requests {
+    member.send(Server.approvals.approve(Seen.of(request.review)))
+  }
+}
+
+// Returns the book's id.
+pub fn log_approved(
+  reader: TestClient,
+  approver: TestClient,
+  challenge_id: Text,
+  book: Entry,
+) -> ignorable Text {
+  id = reader.send(Server.books.log(challenge_id, book))
+  approve_all(approver, challenge_id)
+  id
 }

@@ -1,12 +1,18 @@
 // What librarians do to a challenge. An export that takes `Staff` refuses everyone else.
-import calls { Edit }
+import calls { Edit, Seen }
 import time
 import server/backend { Staff, Tx }
 import ./access
 import ./saved/challenge { Challenge, Details, Prompt, Stage }
 import ./state { State }
 
-pub data Managed { details: Details, stage: Stage, prompts: List<Prompt>, may_delete: Bool }
+pub data Managed {
+  details: Details,
+  stage: Stage,
+  prompts: List<Prompt>,
+  waiting_count: Int,
+  may_delete: Bool,
+}
 
 export query get(librarian: Staff, db: State, id: Text) -> Managed {
   saved = access.challenge_to_manage(db, librarian, id)
@@ -14,6 +20,7 @@ export query get(librarian: Staff, db: State, id: Text) -> Managed {
     details: saved.details,
     stage: saved.stage,
     prompts: saved.prompts,
+    waiting_count: db.count_waiting(id),
     may_delete: saved.stage != :closed and not db.has_books(id),
   }
 }
@@ -49,9 +56,11 @@ export mutation open(librarian: Staff, edit db: State, id: Text) {
   db.challenges.put(id, Challenge { ..saved, stage: :open })
 }
 
-export mutation close(librarian: Staff, edit db: State, id: Text) {
+// Books that still wait for approval won't count, so the librarian has to have seen how many do.
+export mutation close(librarian: Staff, edit db: State, id: Text, waiting_count: Seen<Int>) {
   saved = access.challenge_to_manage(db, librarian, id)
   if saved.stage is :draft { fail calls.invalid("This challenge hasn't been opened yet.") }
+  waiting_count.check_unchanged(db.count_waiting(id))
   db.challenges.put(id, Challenge { ..saved, stage: :closed })
 }
 

@@ -37,7 +37,7 @@ test "members see a challenge once it's open, which takes a prompt" with scenari
     (librarian, ann) = (signed_in("admin"), joined("ann"))
     empty = librarian.send(Server.manage.create(spring()))
     expect librarian.send(Server.manage.open(empty)) fails e and e.message.contains("Add a prompt")
-    expect librarian.send(Server.manage.close(empty)) fails e
+    expect librarian.send(Server.manage.close(empty, Seen.of(0))) fails e
       and e.message.contains("hasn't been opened")
 
     id = drafted(librarian)
@@ -51,7 +51,7 @@ test "a closed challenge has to be reopened before it's changed" with scenarios 
   play(() => {
     (librarian, id) = opened()
     rename = Server.manage.update(id, Edit.of(spring(), Details { ..spring(), title: "Thaw" }))
-    librarian.send(Server.manage.close(id))
+    librarian.send(Server.manage.close(id, Seen.of(0)))
     expect librarian.send(rename) fails e and e.message.contains("Reopen it first")
     expect librarian.send(Server.manage.delete(id)) fails e
       and e.message.contains("Reopen it first")
@@ -65,7 +65,11 @@ test "a member can't edit, open, close or delete a challenge" with scenarios {
     ((_, id), ann) = (opened(), joined("ann"))
     expect ann.send(Server.manage.update(id, Edit.of(spring(), spring()))) fails e
       and e.kind is :forbidden
-    for call in [Server.manage.open(id), Server.manage.close(id), Server.manage.delete(id)] {
+    for call in [
+      Server.manage.open(id),
+      Server.manage.close(id, Seen.of(0)),
+      Server.manage.delete(id),
+    ] {
       expect ann.send(call) fails e and e.kind is :forbidden
     }
   })

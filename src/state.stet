@@ -1,11 +1,12 @@
 // What the server saves, and the rules that it follows. Rows are held in memory, and each change is
 // synced to a log on disk before the reply is sent.
 import server/members
+import server/private_rows { Private }
 import server/saved_state
 import server/store
 import ./roles { Role }
 import ./rules
-import ./saved/book { Book, BookIndexes }
+import ./saved/book { Book, BookIndexes, Objection }
 import ./saved/challenge { Challenge }
 
 pub type UserName = Text
@@ -16,6 +17,9 @@ pub type State {
   pub names: store.Table<Text, UserName> = store.Table(),
   pub challenges: store.Table<Text, Challenge> = store.Table(),                     // by id
   pub books: store.Table<Text, Book, store.InMemory, BookIndexes> = store.Table(),  // by id
+
+  // By book id. Each is private to the book's reader.
+  pub objections: store.Table<Text, Private<Objection>> = store.Table(),
 }
 
 pub State is store.Tables
@@ -41,7 +45,7 @@ pub State is saved_state.Stored {
   // This runs after every change, whichever mutation, job or sign-up made it. If a rule is broken,
   // nothing is saved.
   fn rules(before: State, after: State, edit tx: saved_state.Tx) {
-    State { names, challenges, books } = after
+    State { names, challenges, books, objections: _ } = after
     user_id = copy tx.user_id
     is_librarian = tx.role >= Role.librarian.rank()
 
@@ -100,7 +104,7 @@ pub State is saved_state.Stored {
 
   // These are true of all the rows, so a new release tests them as it starts too.
   fn invariants(before: State, after: State, edit checks: saved_state.Checks) {
-    State { challenges, books, .. } = after
+    State { challenges, books, objections, .. } = after
 
     books_belong = books.all_changes(before.books, (_, _, now) => {
       book = now else return true
@@ -115,6 +119,13 @@ pub State is saved_state.Stored {
     })
 
     checks.guard_rule("no change to a challenge leaves out one of its books", none_left_out)
+
+    objections_match = books.all_changes(before.books, (id, _, _) => after.objection_matches(id))
+      and objections.all_changes(before.objections, (id, _, _) => after.objection_matches(id))
+    checks.guard_rule(
+      "a reader has an objection just while their book is sent back",
+      objections_match,
+    )
   }
 }
 
@@ -123,10 +134,22 @@ fn State.is_open_for(self, book: Book?) -> Bool {
   @challenges.get(saved.challenge_id)?.stage == :open
 }
 
+fn State.objection_matches(self, book_id: Str) -> Bool {
+  if @books.get(book_id) is some(book) and book.status is :sent_back {
+    @objections.get(book_id)?.owner == book.reader_id
+  } else {
+    not @objections.has(book_id)
+  }
+}
+
 pub fn State.is_ticked(self, challenge_id: Str, prompt_id: Int) -> Bool {
   @books.count_by(it => it.tick, (challenge_id, prompt_id)) > 0
 }
 
 pub fn State.has_books(self, challenge_id: Str) -> Bool {
   @books.count_by(it => it.challenge, challenge_id) > 0
+}
+
+pub fn State.count_waiting(self, challenge_id: Str) -> Int {
+  @books.count_by(it => it.waiting, challenge_id)
 }

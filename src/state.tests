@@ -121,3 +121,14 @@ test "books and their challenge agree" {
   expect not is_allowed("lib", db => db.edit_spring(it => it.details.first_day = day("2027-02-11")))
   expect not is_allowed("lib", db => db.challenges.remove("spring"))
 }
+
+fn State.send_back(edit self, owner: Str) {
+  @edit_book(it => it.status = :sent_back)
+  @objections.put("moby", Private(owner, Objection { member_id: "bo", reason: "No" }))
+}
+
+test "a reader has an objection just while their book is sent back" {
+  owner = each("ann", "bo")
+  expect is_allowed("bo", db => db.send_back(owner)) == (owner == "ann")
+  expect not is_allowed("bo", db => db.edit_book(it => it.status = :sent_back))
+}

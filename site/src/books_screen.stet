@@ -48,10 +48,11 @@ view BookRow(id: Text, book: OwnBook, overview: Overview) {
         match book.progress {
           :waiting => <span class="status warning">"Waiting for approval"</span>
           :approved(approver) => <span class="status success">"Approved by {approver}"</span>
-          :sent_back => <span class="status danger">"Sent back"</span>
+          :sent_back(member, _) => <span class="status danger">"Sent back by {member}"</span>
         }
         <span class="muted">"Finished {locale.date(@entry.finished_on)}"</span>
       </p>
+      if book.progress is :sent_back(_, reason) { <blockquote>{reason}</blockquote> }
     </BookLine>
     if overview.stage is :open {
       <span class="row">

@@ -1,4 +1,5 @@
 // Where a librarian writes a challenge, opens it and closes it.
+import calls
 import editing { Draft }
 import router
 import widgets/dialog
@@ -26,15 +27,19 @@ view ManageScreen(id: Text) at "/challenges/{id}/manage" in ChallengeLayout {
 }
 
 view StageCard(id: Text, managed: Managed) {
+  live decision = calls.deciding_on(managed.waiting_count)
+
   action close() {
     skip if running
 
-    if await dialog.confirm(
-      "Close this challenge?",
-      detail: "The standings will be final.",
-      accept: "Close it",
-    ) {
-      await Server.manage.close(id)
+    detail: Text = match managed.waiting_count {
+      0 => "The standings will be final."
+      1 => "1 book still waits for approval, and won't count."
+      else => "{managed.waiting_count} books still wait for approval, and won't count."
+    }
+
+    if await dialog.confirm("Close this challenge?", detail: detail, accept: "Close it") {
+      await Server.manage.close(id, @decision.seen)
     }
   }
 

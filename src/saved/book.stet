@@ -29,6 +29,12 @@ pub data Book {
   status: Status = :waiting,
 }
 
+pub type Reason = Text
+  where not it.is_blank() and it.char_count() <= 500, "Say why, in up to 500 characters."
+
+// Who sent a book back, and why.
+pub data Objection { member_id: Text, reason: Reason }
+
 // This is the same for "Moby-Dick" by "H. Melville" and "moby dick" by "h melville".
 pub fn Reading.identity(self) -> Text { "{letters(@title)} {letters(@author)}" }
 

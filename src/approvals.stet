@@ -1,0 +1,58 @@
+// Approving other people's books, or sending them back.
+import calls { Seen }
+import server/backend { Tx, User }
+import server/private_rows { Private }
+import ./access
+import ./account
+import ./saved/book { Approval, Book, Note, Objection, Reading, Reason }
+import ./saved/challenge { Challenge, Prompt }
+import ./state { State }
+
+// All that a decision rests on. The page sends back the one that it showed, and the decision is
+// refused if any of it has changed since.
+pub data Review { id: Text, reading: Reading, prompts: List<Prompt>, note: Note, is_approved: Bool }
+
+pub fn Review.new(id: Str, book: Book, challenge: Challenge) -> Review {
+  Review {
+    id,
+    reading: book.reading,
+    prompts: book.reading.ticks.filter_map(prompt_id => challenge.prompt(prompt_id)),
+    note: book.note,
+    is_approved: book.status is :approved(_),
+  }
+}
+
+pub data Request { reader: Text, review: Review }
+
+// `next` is what to pass as `after` for the following page, if there is one.
+pub data Queue { requests: List<Request>, next: Text? }
+
+const page_size = 20
+
+// Gives other people's books that wait for approval, in the order that they were logged.
+export query queue(user: User, db: State, challenge_id: Text, after: Text?) -> Queue {
+  challenge = access.challenge(db, user, challenge_id)
+  page = access.books_to_approve(db, user, challenge_id, after else "", page_size)
+  requests = page.items.map(((id, book)) => Request {
+    reader: account.name_of(db, book.reader_id),
+    review: Review(id, book, challenge),
+  })
+
+  Queue { requests, next: page.next }
+}
+
+export mutation approve(user: User, edit db: State, edit tx: Tx, seen: Seen<Review>) {
+  id = seen.value.id
+  book = access.book_to_judge(db, user, id, :approve)
+  seen.check_unchanged(Review(id, book, access.challenge(db, user, book.challenge_id)))
+  approval = Approval { id: tx.new_id(), approver_id: user.id, at: tx.now }
+  db.books.put(id, Book { ..book, status: :approved(approval) })
+}
+
+export mutation send_back(user: User, edit db: State, seen: Seen<Review>, reason: Reason) {
+  id = seen.value.id
+  book = access.book_to_judge(db, user, id, :send_back)
+  seen.check_unchanged(Review(id, book, access.challenge(db, user, book.challenge_id)))
+  db.objections.put(id, Private(book.reader_id, Objection { member_id: user.id, reason }))
+  db.books.put(id, Book { ..book, status: :sent_back })
+}

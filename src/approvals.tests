@@ -1,0 +1,155 @@
+import calls { Edit }
+import tasks
+import server/scenarios
+import ./account { joined }
+import ./books { Entry }
+import ./challenges
+import ./fixtures {
+  approve_all, classic, day, entry, log_approved, next_review, opened, own_book, sea,
+}
+import ./main { play }
+import ./manage
+
+with scenarios
+
+test "not even a librarian can approve their own book, or send it back" {
+  play(() => {
+    ((librarian, id), bo) = (opened(), joined("bo"))
+    _ = librarian.send(Server.books.log(id, entry("Emma", [classic])))
+    expect librarian.send(Server.approvals.queue(id, none)).requests.is_empty()
+
+    seen = Seen.of(next_review(bo, id))
+    for call in [Server.approvals.approve(seen), Server.approvals.send_back(seen, "No")] {
+      expect librarian.send(call) fails e
+        and e.message == "Another member has to decide on your own book."
+    }
+  })
+}
+
+test "every edit needs fresh approval, but for one to the note" {
+  emma = entry("Emma", [sea, classic])
+  (edited, stays_approved) = each(
+    (entry("Emma", [classic]), false),
+    (entry("Kim", [sea, classic]), false),
+    (Entry { ..emma, author: "Another" }, false),
+    (Entry { ..emma, finished_on: day("2027-02-11") }, false),
+    (Entry { ..emma, note: "Lovely" }, true),
+    (entry("Emma", [classic, sea]), true),
+  )
+
+  play(() => {
+    ((bo, id), ann) = (opened(), joined("ann"))
+    book_id = log_approved(ann, bo, id, emma)
+    _ = ann.send(Server.books.update(book_id, Edit.of(emma, edited)))
+    expect own_book(ann, id, edited.title).progress
+      == if stays_approved { :approved("Admin") } else { :waiting }
+  })
+}
+
+test "a tick that's slipped in after the approver looked isn't approved" {
+  play(() => {
+    ((bo, id), ann) = (opened(), joined("ann"))
+    book_id = ann.send(Server.books.log(id, entry("Emma", [classic])))
+    seen = Seen.of(next_review(bo, id))
+    _ = ann.send(
+      Server.books.update(book_id, Edit.of(entry("Emma", [classic]), entry("Emma", [classic, sea])))
+    )
+    for call in [Server.approvals.approve(seen), Server.approvals.send_back(seen, "No")] {
+      expect bo.send(call) fails e and e.code == "changed_elsewhere"
+    }
+  })
+}
+
+test "a book that's sent back can't be approved until its reader asks again" {
+  play(() => {
+    ((ann, id), bo, emma) = (opened(), joined("bo"), entry("Emma", [sea]))
+    book_id = ann.send(Server.books.log(id, emma))
+    seen = Seen.of(next_review(bo, id))
+    bo.send(Server.approvals.send_back(seen, "It's all on land."))
+    expect own_book(ann, id, "Emma").progress == :sent_back("bo", "It's all on land.")
+    expect bo.send(Server.approvals.approve(seen)) fails e and e.kind is :not_found
+
+    _ = ann.send(Server.books.update(book_id, Edit.of(emma, emma)))
+    approve_all(bo, id)
+    expect own_book(ann, id, "Emma").progress == :approved("bo")
+  })
+}
+
+test "only a librarian can send back an approved book" {
+  play(() => {
+    ((librarian, id), ann, bo) = (opened(), joined("ann"), joined("bo"))
+    _ = ann.send(Server.books.log(id, entry("Emma", [sea])))
+    undo =
+      Server.approvals.send_back(Seen.of(Review { ..next_review(bo, id), is_approved: true }), "No")
+    approve_all(bo, id)
+    expect bo.send(undo) fails e and e.kind is :forbidden
+    librarian.send(undo)
+    emma = own_book(ann, id, "Emma")
+    expect emma.progress == :sent_back("Admin", "No")
+    ann.send(Server.books.remove(Seen.of(emma)))
+  })
+}
+
+test "closing takes note of the books that wait, which then can't be approved" {
+  play(() => {
+    ((librarian, id), ann) = (opened(), joined("ann"))
+    _ = ann.send(Server.books.log(id, entry("Emma", [classic])))
+    seen = Seen.of(next_review(librarian, id))
+    expect librarian.send(Server.manage.close(id, Seen.of(0))) fails e
+      and e.code == "changed_elsewhere"
+    librarian.send(Server.manage.close(id, Seen.of(1)))
+    expect librarian.send(Server.approvals.approve(seen)) fails e
+      and e.message.contains("has closed")
+  })
+}
+
+test "the queue's pages and its count leave out one's own books" {
+  play(() => {
+    ((bo, id), ann) = (opened(), joined("ann"))
+    _ = bo.send(Server.books.log(id, entry("Mine", [sea])))
+    for number in 1..=21 { _ = ann.send(Server.books.log(id, entry("{number}", [sea]))) }
+    expect bo.send(Server.challenges.overview(id)).to_approve == 21
+    first = bo.send(Server.approvals.queue(id, none))
+    expect first.requests.size == 20 and first.requests[0].review.reading.title == "1"
+    expect bo.send(Server.approvals.queue(id, first.next)).requests
+        .map(it => it.review.reading.title)
+      == ["21"]
+  })
+}
+
+test "of three people who decide at once, exactly one succeeds" {
+  play(() => {
+    simulate(only: [], () => {
+      (ann, id) = opened()
+      members = ["bo", "cy", "di"].map(name => joined(name))
+      _ = ann.send(Server.books.log(id, entry("Emma", [classic])))
+      seen = Seen.of(next_review(members[0], id))
+      decisions = [
+        Server.approvals.approve(seen),
+        Server.approvals.send_back(seen, "No"),
+        Server.approvals.approve(seen),
+      ]
+      replies = tasks.map_index(3, i => members[i].post_call(decisions[i]))
+      expect replies.count(reply => reply.status() == 200) == 1
+    })
+  })
+}
+
+test "an edit that races an approval always ends up waiting" {
+  play(() => {
+    simulate(only: [], () => {
+      ((bo, id), ann) = (opened(), joined("ann"))
+      book_id = ann.send(Server.books.log(id, entry("Emma", [classic])))
+      approval = Server.approvals.approve(Seen.of(next_review(bo, id)))
+      change = Server.books.update(book_id, Edit.of(entry("Emma", [classic]), entry("Emma", [sea])))
+      _ = tasks.map_index(2, i => if i == 0 {
+        bo.post_call(approval)
+      } else {
+        ann.post_call(change)
+      })
+
+      emma = own_book(ann, id, "Emma")
+      expect emma.entry.ticks == [sea] and emma.progress is :waiting
+    })
+  })
+}
