@@ -4,6 +4,7 @@ import calls { CallError }
 import site
 import ./layout { Layout }
 import ./account_screen
+import ./approve_screen
 import ./book_forms
 import ./books_screen
 import ./challenges_screen

@@ -60,8 +60,11 @@ view EditForm(id: Text, book: OwnBook, prompts: List<Prompt>) {
         "This book is approved. If you change anything but the note, it leaves your card until someone approves it again."
       </p>
     }
+    if book.progress is :sent_back(member, reason) {
+      <p class="alert danger">"{member} sent this back: {reason}"</p>
+    }
     <EntryFields entry={edit @draft} prompts={prompts}/>
-    <Buttons id={id} label="Save"/>
+    <Buttons id={id} label={if book.progress is :sent_back(_, _) { "Ask again" } else { "Save" }}/>
   </form>
 }
 

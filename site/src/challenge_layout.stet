@@ -22,6 +22,12 @@ pub view ChallengeLayout(id: Text, children: view()) at "/challenges/{id}" in Sh
   </header>
   <nav class="sections" aria-label="This challenge">
     <SectionLink section="books" href="/challenges/{id}/books">"My books"</SectionLink>
+    if @overview.stage is :open {
+      <SectionLink section="approve" href="/challenges/{id}/approve">
+        "Approve"
+        if @overview.to_approve > 0 { <span class="badge primary">"{@overview.to_approve}"</span> }
+      </SectionLink>
+    }
     if @overview.may_manage {
       <SectionLink section="manage" href="/challenges/{id}/manage">"Manage"</SectionLink>
     }

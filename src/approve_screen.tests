@@ -1,0 +1,81 @@
+import calls { Edit }
+import test_tabs { css }
+import server/scenarios { becomes_true, wait }
+import ./account { joined }
+import ./books
+import ./fixtures { classic, entry, opened, own_book, sea }
+import ./main { play }
+
+with scenarios
+
+test "a member reads the ticks and approves, and the reader's screen follows" with test_tabs {
+  play(() => {
+    ((_, id), ann) = (opened(), joined("ann"))
+    _ = ann.send(Server.books.log(id, books.Entry {
+      ..entry("Typee", [classic, sea]),
+      note: "From 1846",
+    }))
+
+    expect ann.open_tab("/challenges/{id}/approve").is_visible("Nothing to approve")
+
+    (hers, his) =
+      (ann.open_tab("/challenges/{id}/books"), joined("bo").open_tab("/challenges/{id}/approve"))
+    expect his.texts(css(".sections .badge")) == ["1"]
+    expect his.texts(css(".claimed li, blockquote")) == ["Set at sea", "A classic", "From 1846"]
+    expect his.is_visible("ann finished it on Feb 10, 2027")
+    his.click("Approve ann's Typee")
+    expect his.is_visible("Nothing to approve") and his.is_visible("You approved ann's book.")
+    expect becomes_true(15s, () => hers.is_visible("Approved by bo"))
+  })
+}
+
+test "a reader sees why a book was sent back, and asks again" with test_tabs {
+  play(() => {
+    ((_, id), ann) = (opened(), joined("ann"))
+    _ = ann.send(Server.books.log(id, entry("Emma", [classic, sea])))
+    his = joined("bo").open_tab("/challenges/{id}/approve")
+    his.click("Send back ann's Emma")
+    his.type("Reason", "It's all on land.")
+    his.click("Send it back")
+    expect his.is_visible("Nothing to approve")
+
+    hers = ann.open_tab("/challenges/{id}/books")
+    expect hers.is_visible("Sent back by bo") and hers.is_visible("It's all on land.")
+    hers.click("Edit Emma")
+    hers.click("Set at sea")
+    hers.click("Ask again")
+    expect becomes_true(15s, () => his.texts(css(".claimed li")) == ["A classic"])
+  })
+}
+
+test "Approve stops once if the ticks have changed under the approver's eyes" with test_tabs {
+  play(() => {
+    ((bo, id), ann) = (opened(), joined("ann"))
+    book_id = ann.send(Server.books.log(id, entry("Emma", [classic])))
+    tab = bo.open_tab("/challenges/{id}/approve")
+    _ = ann.send(
+      Server.books.update(book_id, Edit.of(entry("Emma", [classic]), entry("Emma", [sea])))
+    )
+    expect becomes_true(15s, () => tab.is_visible("Set at sea"))
+    tab.click("Approve ann's Emma")
+    expect tab.has_text(css("body"), "has changed since")
+      and own_book(ann, id, "Emma").progress is :waiting
+    tab.click("Approve ann's Emma")
+    expect own_book(ann, id, "Emma").progress is :approved(_)
+  })
+}
+
+test "the slower of two approvers is told what happened" with test_tabs {
+  play(() => {
+    (reader, id) = opened()
+    _ = reader.send(Server.books.log(id, entry("Emma", [classic])))
+    address: Text = "/challenges/{id}/approve"
+    (slow, quick) = (joined("bo").open_tab(address), joined("cy").open_tab(address))
+    slow.set_network(:late_request(2s))
+    slow.click("Approve Admin's Emma")
+    quick.click("Approve Admin's Emma")
+    wait(3s)
+    expect slow.is_visible("Someone has already approved that book.")
+    expect own_book(reader, id, "Emma").progress == :approved("cy")
+  })
+}
