@@ -1,9 +1,16 @@
+import calls { Seen }
 import server/access_test { Customer }
 import server/scenarios { anonymous }
 import server/two_worlds
 import ./account { joined, signed_in }
+import ./approvals
+import ./books
+import ./fixtures { classic, entry, next_review, opened, sea, spring }
 import ./main { play }
+import ./manage
 import ./people { invited }
+import ./prompts
+import ./saved/challenge { Details }
 
 // This fails if a user can see or change what's another's, or use what's only for staff. It finds
 // each export by itself. If the app is meant to share
@@ -14,13 +21,15 @@ test "each route keeps users apart" with scenarios {
     :shared("/_calls/account/join"),
     :shared("/_calls/reset/*"),
     :shared("/_calls/challenges/*"),
+    :shared("/_calls/approvals/*"),
+    // Anyone may take part in a challenge.
+    :shared_input("POST /_calls/books/log", "challenge_id"),
   ])
 }
 
 // The test above lets a `:shared` route send anything. This one plays a scene twice, changing only
-// a secret, and fails if any route then sends an outsider something different. Copy it for each
-// thing that your app hides, such as a private title or a bid.
-test "only staff can tell what a member's email address is" with scenarios {
+// a secret, and fails if any route then sends an outsider something different.
+test "only librarians can tell what a member's email address is" with scenarios {
   set_time_limit(5m)
   two_worlds.run(play, worlds => {
     (admin, (bo, _)) = (signed_in("admin"), invited("bo"))
@@ -29,6 +38,34 @@ test "only staff can tell what a member's email address is" with scenarios {
       outsiders: [bo, anonymous()],
       () => admin.post_call(Server.people.invite("Ann", "ann@example.com", :member)),
       () => admin.post_call(Server.people.invite("Ann", "amy@example.com", :member)),
+    )
+  })
+}
+
+test "only its reader can tell why a book was sent back" with scenarios {
+  set_time_limit(5m)
+  two_worlds.run(play, worlds => {
+    ((admin, id), ann, bo, cy) = (opened(), joined("ann"), joined("bo"), joined("cy"))
+    _ = ann.send(Server.books.log(id, entry("Emma", [sea])))
+    seen = Seen.of(next_review(bo, id))
+    _ = worlds.secretly_either(
+      owner: ann,
+      outsiders: [admin, cy, anonymous()],
+      () => bo.post_call(Server.approvals.send_back(seen, "No sea")),
+      () => bo.post_call(Server.approvals.send_back(seen, "Unread")),
+    )
+  })
+}
+
+test "only librarians can tell what's in a draft" with scenarios {
+  set_time_limit(5m)
+  two_worlds.run(play, worlds => {
+    (admin, ann) = (signed_in("admin"), joined("ann"))
+    _ = worlds.secretly_either(
+      owner: admin,
+      outsiders: [ann, anonymous()],
+      () => admin.post_call(Server.manage.create(Details { ..spring(), title: "Summer" })),
+      () => admin.post_call(Server.manage.create(Details { ..spring(), title: "Winter" })),
     )
   })
 }
@@ -46,6 +83,9 @@ fn set_up_users(name: Str) -> Customer {
   expect signed_out.post("/_calls/sign_out", "").status() == 204
   ((clerk, _), (leaver, leaver_id)) =
     (invited("clerk-{name}", :librarian), invited("left-{name}", :librarian))
+  (_, challenge_id) = opened()
+  admin.send(Server.prompts.move(challenge_id, classic, sea))
+  _ = user.send(Server.books.log(challenge_id, entry("The {name}", [sea])))
   Customer {
     people: [user],
     staff: [copy admin, copy clerk],  // They may see every user's data.
