@@ -8,6 +8,7 @@ import server/store
 import ./roles { Role }
 import ./saved/book { Book, Objection }
 import ./saved/challenge { Challenge }
+import ./scoring { Approved }
 import ./state { State }
 
 pub fn is_librarian(user: User) -> Bool { user.role >= Role.librarian.rank() }
@@ -57,6 +58,13 @@ const not_yours = "That isn't one of your books. It may have been removed."
 
 pub fn own_books(db: State, user: User, challenge_id: Str) -> List<(Text, Book)> {
   db.books.all_with_key(it => it.reader, (challenge_id, user.id)).to_list()
+}
+
+// Any member may see anyone's approved books.
+pub fn approved_books(db: State, _: User, challenge_id: Str, reader_id: Str) -> List<Approved> {
+  scoring.approved_in_order(
+    db.books.all_with_key(it => it.reader, (challenge_id, reader_id)).to_list()
+  )
 }
 
 pub fn book_to_edit(db: State, user: User, id: Str) -> Book {

@@ -1,4 +1,4 @@
-import calls { Seen }
+import calls { Edit, Seen }
 import server/access_test { Customer }
 import server/scenarios { anonymous }
 import server/two_worlds
@@ -22,6 +22,7 @@ test "each route keeps users apart" with scenarios {
     :shared("/_calls/reset/*"),
     :shared("/_calls/challenges/*"),
     :shared("/_calls/approvals/*"),
+    :shared("/_calls/cards/*"),
     // Anyone may take part in a challenge.
     :shared_input("POST /_calls/books/log", "challenge_id"),
   ])
@@ -85,7 +86,9 @@ fn set_up_users(name: Str) -> Customer {
     (invited("clerk-{name}", :librarian), invited("left-{name}", :librarian))
   (_, challenge_id) = opened()
   admin.send(Server.prompts.move(challenge_id, classic, sea))
-  _ = user.send(Server.books.log(challenge_id, entry("The {name}", [sea])))
+  book = entry("The {name}", [sea])
+  book_id = user.send(Server.books.log(challenge_id, book))
+  _ = user.send(Server.books.update(book_id, Edit.of(book, book)))
   Customer {
     people: [user],
     staff: [copy admin, copy clerk],  // They may see every user's data.

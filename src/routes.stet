@@ -5,6 +5,7 @@ import ./account
 import ./account_mail
 import ./approvals
 import ./books
+import ./cards
 import ./challenges
 import ./manage
 import ./people
@@ -24,6 +25,7 @@ pub fn add(edit router: backend.Router) {
   account.add_routes(edit router)
   approvals.add_routes(edit router)
   books.add_routes(edit router)
+  cards.add_routes(edit router)
   challenges.add_routes(edit router)
   manage.add_routes(edit router)
   people.add_routes(edit router)
