@@ -7,6 +7,7 @@ import ./account_screen
 import ./approve_screen
 import ./book_forms
 import ./books_screen
+import ./card_screen
 import ./challenges_screen
 import ./manage_screen
 import ./people_screen

@@ -21,6 +21,7 @@ pub view ChallengeLayout(id: Text, children: view()) at "/challenges/{id}" in Sh
     }
   </header>
   <nav class="sections" aria-label="This challenge">
+    <SectionLink section="" href="/challenges/{id}">"Card"</SectionLink>
     <SectionLink section="books" href="/challenges/{id}/books">"My books"</SectionLink>
     if @overview.stage is :open {
       <SectionLink section="approve" href="/challenges/{id}/approve">

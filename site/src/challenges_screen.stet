@@ -59,7 +59,7 @@ view ChallengeRow(listed: Listed) {
         if listed.stage is :draft {
           <a href="/challenges/{listed.id}/manage">{@details.title}</a>
         } else {
-          <a href="/challenges/{listed.id}/books">{@details.title}</a>
+          <a href="/challenges/{listed.id}">{@details.title}</a>
         }
       </h3>
       <Dates details={@details} stage={listed.stage}/>

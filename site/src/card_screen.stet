@@ -1,0 +1,28 @@
+// The user's own card, which is a challenge's first screen.
+import ../../src/books
+import ../../src/cards
+import ../../src/challenges
+import ./card { CardView }
+import ./challenge_layout { ChallengeLayout }
+
+view MyCard(id: Text) at "/challenges/{id}" in ChallengeLayout {
+  live overview = await Server.challenges.overview(id)
+  live card = await Server.cards.get(id)
+  live mine = await Server.books.mine(id)
+  live waiting = @mine.count(book => book.progress is :waiting)
+  live sent_back = @mine.count(book => book.progress is :sent_back(_, _))
+
+  if not @overview.details.blurb.is_blank() { <p class="muted">{@overview.details.blurb}</p> }
+  <CardView card={@card}>
+    if @overview.stage is :open and @waiting > 0 {
+      <a class="status warning" href="/challenges/{id}/books">
+        "{@waiting.with_noun("book", "books")} waiting for approval"
+      </a>
+    }
+    if @overview.stage is :open and @sent_back > 0 {
+      <a class="status danger" href="/challenges/{id}/books">
+        "{@sent_back.with_noun("book", "books")} sent back"
+      </a>
+    }
+  </CardView>
+}
