@@ -67,6 +67,17 @@ pub fn approved_books(db: State, _: User, challenge_id: Str, reader_id: Str) -> 
   )
 }
 
+// The same for everyone who has any, by their id.
+pub fn approved_by_reader(db: State, _: User, challenge_id: Str) -> Map<Text, List<Approved>> {
+  logged = db.books.all_with_key(it => it.challenge, challenge_id).to_list()
+  var by_reader = Map<Text, List<Approved>>()
+  for approved in scoring.approved_in_order(logged) {
+    by_reader.get_or_insert(approved.book.reader_id, []).push(approved)
+  }
+
+  by_reader
+}
+
 pub fn book_to_edit(db: State, user: User, id: Str) -> Book {
   book = db.books.get(id) else fail calls.forbidden(not_yours)
   if book.reader_id != user.id { fail calls.forbidden(not_yours) }

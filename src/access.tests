@@ -23,6 +23,7 @@ test "each route keeps users apart" with scenarios {
     :shared("/_calls/challenges/*"),
     :shared("/_calls/approvals/*"),
     :shared("/_calls/cards/*"),
+    :shared("/_calls/standings/*"),
     // Anyone may take part in a challenge.
     :shared_input("POST /_calls/books/log", "challenge_id"),
   ])

@@ -2,16 +2,22 @@
 import server/backend { User }
 import ./access
 import ./saved/challenge { Details, Prompt, Stage }
+import ./scoring
 import ./state { State }
 
-pub data Listed { key id: Text, details: Details, stage: Stage }
+// `squares` says which prompts the user has filled.
+pub data Listed { key id: Text, details: Details, stage: Stage, squares: List<Bool> }
 
 // Gives the latest challenge first.
 export query list(user: User, db: State) -> List<Listed> {
-  access.challenges(db, user)
-    .map(((id, saved)) => Listed { id, details: saved.details, stage: saved.stage })
-    .sorted_by(listed => listed.details.first_day)
-    .reversed()
+  var all = List<Listed>()
+  for (id, saved) in access.challenges(db, user) {
+    filled = scoring.arrange(access.approved_books(db, user, id, user.id)).filled
+    squares = saved.prompts.map(prompt => filled.has(prompt.id))
+    all.push(Listed { id, details: saved.details, stage: saved.stage, squares })
+  }
+
+  all.sorted_by(listed => listed.details.first_day).reversed()
 }
 
 pub data Overview {

@@ -13,6 +13,7 @@ import ./manage_screen
 import ./people_screen
 import ./reset_screens
 import ./sign_in { SignInForm }
+import ./standings_screen
 
 const config = site.Config {}
 

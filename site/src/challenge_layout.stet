@@ -29,6 +29,7 @@ pub view ChallengeLayout(id: Text, children: view()) at "/challenges/{id}" in Sh
         if @overview.to_approve > 0 { <span class="badge primary">"{@overview.to_approve}"</span> }
       </SectionLink>
     }
+    <SectionLink section="standings" href="/challenges/{id}/standings">"Standings"</SectionLink>
     if @overview.may_manage {
       <SectionLink section="manage" href="/challenges/{id}/manage">"Manage"</SectionLink>
     }

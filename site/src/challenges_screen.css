@@ -10,6 +10,7 @@
 
 .challenges li:hover { border-color: var(--primary-text) }
 .about { display: grid; flex: 1 1 18rem; gap: 0.5rem }
+.so-far { display: grid; gap: 0.4rem; --shelf-height: 3.5rem }
 h3 { font-size: 1.5rem }
 h3 a { text-decoration: none }
 

@@ -10,6 +10,7 @@ import ../../src/saved/challenge { Details, Stage }
 import ./dates { Dates }
 import ./details_fields { DetailsFields }
 import ./layout { Empty, Shell }
+import ./shelf { Shelf }
 
 view ChallengesScreen() at "/" in Shell {
   live all = await Server.challenges.list()
@@ -65,6 +66,15 @@ view ChallengeRow(listed: Listed) {
       <Dates details={@details} stage={listed.stage}/>
       <p>{@details.blurb}</p>
     </div>
+    if listed.stage != :draft {
+      verb = if listed.stage is :open { "You've filled" } else { "You filled" }
+      <div class="so-far">
+        <Shelf squares={listed.squares}/>
+        <span class="muted">
+          "{verb} {listed.squares.count(it => it)} of {listed.squares.size}"
+        </span>
+      </div>
+    }
   </li>
 }
 

@@ -1,0 +1,51 @@
+import calls { Seen }
+import test_tabs { css }
+import server/scenarios { becomes_true }
+import ./account { joined }
+import ./books
+import ./card_screen { squares }
+import ./fixtures { classic, entry, log_approved, opened, sea, short }
+import ./main { play }
+import ./manage
+
+with scenarios
+
+test "readers are ranked by prompts filled, and not by books read" with test_tabs {
+  play(() => {
+    ((librarian, id), ann, bo, cy) = (opened(), joined("ann"), joined("bo"), joined("cy"))
+    for title in ["Jaws", "Typee", "Omoo"] { log_approved(ann, librarian, id, entry(title, [sea])) }
+    for reader in [cy, bo] {
+      log_approved(reader, librarian, id, entry("Odyssey", [sea, classic]))
+      log_approved(reader, librarian, id, entry("Jaws", [sea]))
+    }
+
+    for reader in [copy ann, copy librarian] {
+      _ = reader.send(Server.books.log(id, entry("Silk", [short])))
+    }
+
+    tab = ann.open_tab("/challenges/{id}/standings")
+    expect tab.texts(css("tbody :is(.figure, a, .me)")).join(" ")
+      == "1 bo 2 0 1 cy 2 0 3 ann You 1 2"
+    expect [1, 2, 3, 4].map(n => tab.count(css(".shelf .filled:nth-child({n})"))) == [3, 0, 2, 0]
+    expect tab.is_visible("bo and cy share the lead with 2 of 4")
+
+    librarian.send(Server.manage.close(id, Seen.of(2)))
+    expect becomes_true(15s, () => tab.is_visible("bo and cy shared the win with 2 of 4"))
+    tab.click("cy")
+    expect tab.is_visible("cy's card")
+    expect squares(tab) == ["Set at sea: Jaws", "In translation", "A classic: Odyssey", "Short"]
+
+    tab.visit("/")
+    expect tab.is_visible("You filled 1 of 4") and tab.count(css(".shelf .filled")) == 1
+  })
+}
+
+test "the standings begin with the first approved book" with test_tabs {
+  play(() => {
+    ((librarian, id), ann) = (opened(), joined("ann"))
+    tab = librarian.open_tab("/challenges/{id}/standings")
+    expect tab.is_visible("Nobody has scored yet")
+    log_approved(ann, librarian, id, entry("Jaws", [sea, short]))
+    expect becomes_true(15s, () => tab.is_visible("ann leads with 1 of 4"))
+  })
+}
