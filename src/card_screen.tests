@@ -4,7 +4,9 @@ import server/scenarios { becomes_true }
 import ./account { joined }
 import ./approvals
 import ./books
-import ./fixtures { classic, entry, log_approved, next_review, opened, sea, short, translation }
+import ./fixtures {
+  approve_all, classic, entry, log_approved, next_review, opened, sea, short, translation,
+}
 import ./main { play }
 
 with scenarios
@@ -50,5 +52,31 @@ test "books that don't count yet are mentioned beside the score" with test_tabs 
     tab = ann.open_tab("/challenges/{id}")
     expect tab.texts(css(".score, .tally .status"))
       == ["0 of 4 prompts filled", "2 books waiting for approval", "1 book sent back"]
+  })
+}
+
+test "the form foretells the moves that the card then reports" with test_tabs {
+  play(() => {
+    ((bo, id), ann) = (opened(), joined("ann"))
+    log_approved(ann, bo, id, entry("Odyssey", [sea, translation]))
+    log_approved(ann, bo, id, entry("Candide", [translation, classic]))
+    log_approved(ann, bo, id, entry("Silk", [short]))
+    tab = ann.open_tab("/challenges/{id}/log")
+    tab.type("Title", "Jaws")
+    tab.type("Author", "Peter Benchley")
+    tab.click("Short")
+    expect tab.has_text(css(".forecast"), "it would be a spare")
+    tab.click("Set at sea")
+    knock_ons: List<Text> = ["Odyssey moves to “In translation”", "Candide moves to “A classic”"]
+    expect tab.is_visible("Once it's approved, this fills “Set at sea” and takes your score to 4.")
+    expect tab.texts(css(".knock-on")) == knock_ons
+
+    tab.click("Ask for approval")
+    approve_all(bo, id)
+    tab.visit("/challenges/{id}")
+    expect squares(tab)
+      == ["Set at sea: Jaws", "In translation: Odyssey", "A classic: Candide", "Short: Silk"]
+    expect tab.texts(css(".step p"))[0] == "Jaws takes “Set at sea”"
+    expect tab.texts(css(".knock-on")) == knock_ons
   })
 }

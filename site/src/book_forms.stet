@@ -3,14 +3,16 @@ import editing { Draft }
 import router
 import widgets/toasts
 import ../../src/books { Entry, OwnBook }
+import ../../src/cards { Card }
 import ../../src/challenges
-import ../../src/saved/challenge { Prompt }
 import ./challenge_layout { ChallengeLayout }
 import ./dates { today }
 import ./layout { Empty, Field }
+import ./moves { Forecast }
 
 view LogScreen(id: Text) at "/challenges/{id}/log" in ChallengeLayout {
   live overview = await Server.challenges.overview(id)
+  live card = await Server.cards.get(id)
   var likely_day = min(today(), @overview.details.last_day)
   var draft = Draft<Entry>.blank().preset((edit new) => new.finished_on.set(@likely_day))
 
@@ -26,23 +28,23 @@ view LogScreen(id: Text) at "/challenges/{id}/log" in ChallengeLayout {
     }
   >
     <h2>"What did you finish?"</h2>
-    <EntryFields entry={edit @draft} prompts={@overview.prompts}/>
+    <EntryFields entry={edit @draft} card={@card}/>
     <Buttons id={id} label="Ask for approval"/>
   </form>
 }
 
 view EditScreen(id: Text, book_id: Text) at "/challenges/{id}/books/{book_id}" in ChallengeLayout {
-  live overview = await Server.challenges.overview(id)
+  live card = await Server.cards.get(id)
   live mine = await Server.books.mine(id)
 
   if @mine.first_where(it => it.id == book_id) is some(book) {
-    <EditForm id={id} book={book} prompts={@overview.prompts}/>
+    <EditForm id={id} book={book} card={@card}/>
   } else {
     <Empty title="That isn't one of your books">"It may have been removed."</Empty>
   }
 }
 
-view EditForm(id: Text, book: OwnBook, prompts: List<Prompt>) {
+view EditForm(id: Text, book: OwnBook, card: Card) {
   var draft = Draft.of(book.entry)
 
   <form
@@ -63,12 +65,12 @@ view EditForm(id: Text, book: OwnBook, prompts: List<Prompt>) {
     if book.progress is :sent_back(member, reason) {
       <p class="alert danger">"{member} sent this back: {reason}"</p>
     }
-    <EntryFields entry={edit @draft} prompts={prompts}/>
+    <EntryFields entry={edit @draft} card={card} is_approved={book.progress is :approved(_)}/>
     <Buttons id={id} label={if book.progress is :sent_back(_, _) { "Ask again" } else { "Save" }}/>
   </form>
 }
 
-view EntryFields(edit entry: Draft<Entry>, prompts: List<Prompt>) {
+view EntryFields(edit entry: Draft<Entry>, card: Card, is_approved: Bool = false) {
   <div class="field-pair">
     <Field label="Title" value={edit @entry.title} required autocomplete="off"/>
     <Field label="Author" value={edit @entry.author} required autocomplete="off"/>
@@ -79,7 +81,7 @@ view EntryFields(edit entry: Draft<Entry>, prompts: List<Prompt>) {
       "Tick every prompt that it fits. More ticks give us more ways to fill your card."
     </legend>
     <div class="choices">
-      for prompt in prompts {
+      for prompt in card.squares.map(square => square.prompt) {
         <label>
           <input type="checkbox" value={prompt.id} checked={edit @entry.ticks}/>
           <span>{prompt.text} <small>{prompt.hint}</small></span>
@@ -87,6 +89,9 @@ view EntryFields(edit entry: Draft<Entry>, prompts: List<Prompt>) {
       }
     </div>
   </fieldset>
+  if not is_approved {
+    <Forecast card={card} ticks={@entry.ticks.filter_map(tick => tick.value())}/>
+  }
   <div>
     <label>
       "Note for whoever approves it (optional)" <textarea value={edit @entry.note}></textarea>

@@ -54,7 +54,8 @@ cite, .author { display: -webkit-box; overflow: hidden; -webkit-box-orient: vert
 
 .vacant .prompt { color: var(--muted-foreground); font: italic 1.15em / 1.25 var(--font-heading) }
 
-aside { --gap: 0.75rem; --cover-width: 2rem }
+aside { gap: 2rem; --cover-width: 2rem }
+aside :global(section) { gap: 0.75rem }
 
 @keyframes land { from { opacity: 0; scale: 0.92 } }
 @media (prefers-reduced-motion) { .cover { animation: none } }

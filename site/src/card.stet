@@ -1,6 +1,7 @@
 // Draws a reader's card, with their score and their spare books.
 import ../../src/cards { Card, Square }
 import ./book_parts { BookLine, cloth }
+import ./moves { LatestMoves }
 
 // `children` goes beside the score.
 pub view CardView(card: Card, children: view()) {
@@ -22,7 +23,8 @@ pub view CardView(card: Card, children: view()) {
       </ul>
     </div>
     <aside class="stack">
-      <Spares card={card}/>
+      <section class="stack"><Spares card={card}/></section>
+      <LatestMoves card={card}/>
     </aside>
   </div>
 }
