@@ -78,6 +78,17 @@ pub fn approved_by_reader(db: State, _: User, challenge_id: Str) -> Map<Text, Li
   by_reader
 }
 
+pub fn approved_for_prompt(
+  db: State,
+  _: User,
+  challenge_id: Str,
+  prompt_id: Int,
+) -> List<Approved> {
+  scoring.approved_in_order(
+    db.books.all_with_key(it => it.tick, (challenge_id, prompt_id)).to_list()
+  )
+}
+
 pub fn book_to_edit(db: State, user: User, id: Str) -> Book {
   book = db.books.get(id) else fail calls.forbidden(not_yours)
   if book.reader_id != user.id { fail calls.forbidden(not_yours) }

@@ -8,6 +8,7 @@ import ./fixtures {
   approve_all, classic, entry, log_approved, next_review, opened, sea, short, translation,
 }
 import ./main { play }
+import ./standings
 
 with scenarios
 
@@ -78,5 +79,64 @@ test "the form foretells the moves that the card then reports" with test_tabs {
       == ["Set at sea: Jaws", "In translation: Odyssey", "A classic: Candide", "Short: Silk"]
     expect tab.texts(css(".step p"))[0] == "Jaws takes “Set at sea”"
     expect tab.texts(css(".knock-on")) == knock_ons
+  })
+}
+
+fn open_square(tab: BrowserTab, number: Int) {
+  tab.click(css(".squares li:nth-child({number}) > button"))
+}
+
+test "each square says whether another book for it would score" with test_tabs {
+  play(() => {
+    ((bo, id), ann) = (opened(), joined("ann"))
+    log_approved(ann, bo, id, entry("Odyssey", [sea, classic]))
+    log_approved(ann, bo, id, entry("Silk", [short]))
+    tab = ann.open_tab("/challenges/{id}")
+    expect tab.texts(css(".tile:has(.can-move) cite")) == ["Odyssey"]
+
+    open_square(tab, 1)
+    expect tab.is_visible("Approved by Admin on Mar 1, 2027")
+    expect tab.texts(css(".advice p"))
+      == ["Another book for this would still add a point:", "Odyssey moves to “A classic”"]
+    tab.click("Close")
+    open_square(tab, 4)
+    expect tab.has_text(css(".advice"), "would be a spare")
+    tab.click("Close")
+    open_square(tab, 2)
+    expect tab.is_visible("A book that fits this would add a point.")
+    tab.click("Log a book for this")
+    expect tab.is_checked("In translation") and not tab.is_checked("Set at sea")
+  })
+}
+
+test "a square suggests other people's approved books, the most read first" with test_tabs {
+  play(() => {
+    ((ann, id), bo, cy) = (opened(), joined("bo"), joined("cy"))
+    for title in ["Omoo", "Jaws", "Typee"] { log_approved(bo, ann, id, entry(title, [sea])) }
+    log_approved(cy, ann, id, entry("JAWS", [sea]))
+    log_approved(cy, ann, id, entry("Emma", [classic]))
+    _ = cy.send(Server.books.log(id, entry("Unchecked", [sea])))
+    _ = ann.send(Server.books.log(id, entry("Typee", [classic])))
+    tab = ann.open_tab("/challenges/{id}")
+    open_square(tab, 1)
+    expect tab.texts(css(".ideas cite")) == ["Jaws", "Omoo"]
+  })
+}
+
+test "a librarian sends a book back from a card, where a member can only look" with test_tabs {
+  play(() => {
+    ((librarian, id), ann, bo) = (opened(), joined("ann"), joined("bo"))
+    for title in ["Emma", "Jaws"] { log_approved(ann, bo, id, entry(title, [sea])) }
+    ann_id = copy bo.send(Server.standings.list(id))[0].reader_id
+    address: Text = "/challenges/{id}/standings/{ann_id}"
+    (his, office) = (bo.open_tab(address), librarian.open_tab(address))
+    for tab in [his, office] { open_square(tab, 1) }
+    expect his.is_visible("Close") and not his.is_visible("Send back ann's Emma")
+
+    office.click("Send back ann's Emma")
+    office.type("Reason", "It's all on land.")
+    office.click("Send it back")
+    office.click("Close")
+    expect squares(office)[0] == "Set at sea: Jaws"
   })
 }

@@ -50,3 +50,26 @@ fn shown(db: State, user: User, challenge: Challenge, approved: Approved) -> Car
       and access.verdict_refusal(user, approved.book, :send_back) is none,
   }
 }
+
+pub data Idea { title: Text, author: Text, readers: Int = 0 }
+
+const ideas_shown = 5
+
+// Gives the books that were approved most often for a prompt, apart from any that the user has
+// logged.
+export query ideas(user: User, db: State, challenge_id: Text, prompt_id: Int) -> List<Idea> {
+  own = Set.of(access.own_books(db, user, challenge_id).map(((_, book)) => book.reading.identity()))
+  var found = Map<Text, Idea>()
+  for approved in access.approved_for_prompt(db, user, challenge_id, prompt_id) {
+    reading = approved.book.reading
+    if own.has(reading.identity()) { continue }
+    found.get_or_insert(reading.identity(), Idea {
+      title: reading.title,
+      author: reading.author,
+    }).readers += 1
+  }
+
+  var popular = found.values().sorted_by(idea => -idea.readers)
+  popular.truncate(min(popular.size, ideas_shown))
+  popular
+}

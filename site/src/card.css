@@ -15,7 +15,11 @@
 
 .squares li { display: grid; margin: 0; break-inside: avoid }
 
+.squares button { display: grid; grid-template-columns: minmax(0, 1fr); align-items: stretch; padding: 0; font: inherit; transition: translate 0.15s }
+.squares button:hover { translate: 0 -3px }
+
 .tile {
+  position: relative;
   display: flex;
   flex-direction: column;
   gap: 0.5em;
@@ -43,6 +47,20 @@ cite { margin-block: auto; font: 600 1.25em / 1.15 var(--font-heading); hyphens:
 /* One long title would otherwise stretch every square. */
 cite, .author { display: -webkit-box; overflow: hidden; -webkit-box-orient: vertical; -webkit-line-clamp: 4 }
 .author { -webkit-line-clamp: 2 }
+
+.can-move {
+  position: absolute;
+  inset: auto -0.3em -0.3em auto;
+  display: grid;
+  padding: 0.3em;
+  border: 2px solid var(--card);
+  border-radius: 50%;
+  background: #f3dfae;
+  color: #3b3026;
+}
+
+.can-move :global(svg) { width: 0.85em; height: 0.85em }
+.legend { display: flex; align-items: center; gap: 0.5rem; font-size: 0.85rem }
 
 .vacant {
   justify-content: center;

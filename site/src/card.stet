@@ -1,11 +1,17 @@
 // Draws a reader's card, with their score and their spare books.
+import icons { Icon }
 import ../../src/cards { Card, Square }
-import ./book_parts { BookLine, cloth }
-import ./moves { LatestMoves }
+import ./book_parts { cloth }
+import ./moves { LatestMoves, matching_of }
+import ./square_dialog { ApprovedBook, SquareDialog }
 
 // `children` goes beside the score.
-pub view CardView(card: Card, children: view()) {
+pub view CardView(id: Text, card: Card, may_log: Bool = false, children: view()) {
   live size = card.squares.size
+  live matching = matching_of(card)
+  live movable =
+    card.squares.filter(square => may_log and @matching.moves_for([square.prompt.id]).size > 1)
+  var open_prompt: Int? = none
 
   <div class="with-sidebar">
     <div class="card stack sheet">
@@ -18,24 +24,48 @@ pub view CardView(card: Card, children: view()) {
       </div>
       <ul class="squares" aria-label="Prompts">
         for square in card.squares key square.prompt.id {
-          <li><Tile card={card} square={square}/></li>
+          <li>
+            <button class="plain" on.click={@open_prompt = square.prompt.id}>
+              <Tile card={card} square={square} can_move={@movable.has(square)}/>
+            </button>
+          </li>
         }
       </ul>
+      if not @movable.is_empty() {
+        <p class="legend muted">
+          <Icon name={icons.shuffle}/>
+          "This book can move aside, so another for its prompt would still score."
+        </p>
+      }
     </div>
     <aside class="stack">
       <section class="stack"><Spares card={card}/></section>
       <LatestMoves card={card}/>
     </aside>
   </div>
+  if card.squares.first_where(it => it.prompt.id == @open_prompt) is some(square) {
+    <SquareDialog
+      id={id}
+      card={card}
+      square={square}
+      may_log={may_log}
+      on.close={@open_prompt = none}
+    />
+  }
 }
 
-view Tile(card: Card, square: Square) {
+view Tile(card: Card, square: Square, can_move: Bool) {
   if square.book is some(number) {
     reading = card.books[number].review.reading
     <span class="tile cover cloth-{cloth(reading.title)}" key={reading.title}>
       <span class="prompt">{square.prompt.text}</span>
       <cite>{reading.title}</cite>
       <span class="author">{reading.author}</span>
+      if can_move {
+        <span class="can-move" role="img" aria-label="Can move aside">
+          <Icon name={icons.shuffle}/>
+        </span>
+      }
     </span>
   } else {
     <span class="tile vacant"><span class="prompt">{square.prompt.text}</span></span>
@@ -52,11 +82,6 @@ view Spares(card: Card) {
     }
   </p>
   for number in card.spares key card.books[number].review.id {
-    book = card.books[number]
-    <div class="spare">
-      <BookLine title={book.review.reading.title} author={book.review.reading.author}>
-        <small class="muted">{book.review.prompts.map(prompt => prompt.text).join(" · ")}</small>
-      </BookLine>
-    </div>
+    <div class="spare"><ApprovedBook reader={card.reader} book={card.books[number]}/></div>
   }
 }

@@ -85,6 +85,6 @@ view ReaderCard(
     <Empty title="There's no such reader">"Choose someone from the standings."</Empty>
   } else {
     <h2>"{@card.reader}'s card"</h2>
-    <CardView card={@card}/>
+    <CardView id={id} card={@card}/>
   }
 }
