@@ -13,12 +13,13 @@ h2, h3 { font-family: var(--font-heading) }
 h1 { font-size: clamp(1.75rem, 5vw, 2.4rem) }
 h2 { font-size: 1.4rem }
 h3 { font-size: 1.2rem }
+blockquote { padding-inline-start: 0.75rem; border-inline-start: 2px solid var(--border); white-space: pre-line }
 main, dialog { overflow-wrap: anywhere }
 
 .with-sidebar { display: grid; grid-template-columns: minmax(0, 1fr); gap: 2rem; align-items: start }
 @media (min-width: 60rem) { .with-sidebar { grid-template-columns: minmax(0, 1fr) 19rem } }
 
-.field-pair { display: grid; grid-template-columns: repeat(auto-fit, minmax(9rem, 1fr)); gap: 1rem }
+.field-pair { display: grid; grid-template-columns: repeat(auto-fit, minmax(12rem, 1fr)); gap: 1rem }
 
 /* A clothbound book, with the crease of its hinge near the spine. White text is legible on each cloth. */
 .cover {

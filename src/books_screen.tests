@@ -3,7 +3,7 @@ import test_tabs { css }
 import server/scenarios
 import ./account { joined }
 import ./books
-import ./fixtures { entry, opened, sea }
+import ./fixtures { classic, entry, log_approved, opened, sea }
 import ./main { play }
 import ./manage
 
@@ -61,5 +61,15 @@ test "a closed challenge offers no way to change a book" with test_tabs {
     tab = reader.open_tab("/challenges/{id}/books")
     expect tab.is_visible("Typee")
     for button in ["Log a book", "Edit Typee", "Remove Typee"] { expect not tab.is_visible(button) }
+  })
+}
+
+test "the list says which prompt each book fills, with the latest book first" with test_tabs {
+  play(() => {
+    ((bo, id), ann) = (opened(), joined("ann"))
+    log_approved(ann, bo, id, entry("Odyssey", [sea, classic]))
+    for title in ["Jaws", "Typee"] { log_approved(ann, bo, id, entry(title, [sea])) }
+    expect ann.open_tab("/challenges/{id}/books").texts(css(".list :is(cite, .status)"))
+      == ["Typee", "Spare", "Jaws", "Fills “Set at sea”", "Odyssey", "Fills “A classic”"]
   })
 }

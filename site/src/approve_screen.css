@@ -1,10 +1,11 @@
 .requests, .claimed { display: grid; padding: 0; list-style: none }
 .requests { grid-template-columns: repeat(auto-fill, minmax(min(20rem, 100%), 1fr)); gap: 1rem }
 .requests > li { display: flex; flex-direction: column; gap: 1rem; margin: 0 }
+.requests > li > * { margin-block: 0 }
 .claimed { gap: 0.4rem }
 .claimed li { display: flex; gap: 0.5rem; margin: 0 }
 .claimed :global(svg) { flex: none; margin-top: 0.2em; color: var(--primary-text) }
 .claimed small { display: block }
-.verdicts { margin-top: auto }
+.requests > li > .verdicts { margin-top: auto }
 .approve { background: #2f6247; color: white }
 .approve:hover { background: #264f39 }

@@ -16,8 +16,11 @@ pub view BookLine(title: Str, author: Str, children: view()) {
   </div>
 }
 
-pub view TickList(ticks: List<Int>, prompts: List<Prompt>) {
+// `filling` is the id of the prompt that the book is on.
+pub view TickList(ticks: List<Int>, prompts: List<Prompt>, filling: Int? = none) {
   <ul class="ticks" aria-label="Ticked prompts">
-    for prompt in prompts if ticks.has(prompt.id) { <li>{prompt.text}</li> }
+    for prompt in prompts if ticks.has(prompt.id) {
+      <li class.filling={prompt.id == filling}>{prompt.text}</li>
+    }
   </ul>
 }

@@ -4,6 +4,7 @@ import icons { Icon }
 import locale
 import widgets/dialog
 import ../../src/books { OwnBook }
+import ../../src/cards { Card }
 import ../../src/challenges { Overview }
 import ./book_parts { BookLine, TickList }
 import ./challenge_layout { ChallengeLayout }
@@ -12,19 +13,25 @@ import ./layout { Empty }
 view BooksScreen(id: Text) at "/challenges/{id}/books" in ChallengeLayout {
   live overview = await Server.challenges.overview(id)
   live mine = await Server.books.mine(id)
+  live card = await Server.cards.get(id)
 
   if @mine.is_empty() {
     <Empty title="No books yet">
       "When you finish a book, log it and tick every prompt that it fits."
     </Empty>
   }
-  <ul class="list own-books">
-    for book in @mine { <BookRow id={id} book={book} overview={@overview}/> }
+  <ul class="list">
+    for book in @mine {
+      <BookRow id={id} book={book} card={@card} overview={@overview}/>
+    }
   </ul>
 }
 
-view BookRow(id: Text, book: OwnBook, overview: Overview) {
+view BookRow(id: Text, book: OwnBook, card: Card, overview: Overview) {
   live entry = book.entry
+  live filling = card.squares.first_where(
+    it => it.book is some(n) and card.books[n].review.id == book.id
+  )?.prompt
   live decision = calls.deciding_on(book)
 
   action remove() {
@@ -43,11 +50,16 @@ view BookRow(id: Text, book: OwnBook, overview: Overview) {
 
   <li>
     <BookLine title={@entry.title} author={@entry.author}>
-      <TickList ticks={@entry.ticks} prompts={overview.prompts}/>
-      <p class="row">
+      <TickList ticks={@entry.ticks} prompts={overview.prompts} filling={@filling?.id}/>
+      <p class="row facts">
         match book.progress {
           :waiting => <span class="status warning">"Waiting for approval"</span>
-          :approved(approver) => <span class="status success">"Approved by {approver}"</span>
+          :approved(approver) => {
+            <span class="status success">
+              if @filling is some(prompt) { "Fills “{prompt.text}”" } else { "Spare" }
+            </span>
+            <span class="muted">"Approved by {approver}"</span>
+          }
           :sent_back(member, _) => <span class="status danger">"Sent back by {member}"</span>
         }
         <span class="muted">"Finished {locale.date(@entry.finished_on)}"</span>

@@ -1,4 +1,4 @@
-.sheet { padding: clamp(0.6rem, 2.5vw, 1.5rem); border-top: 5px double var(--primary-text) }
+.sheet { padding: clamp(0.6rem, 2.5vw, 1.5rem); box-shadow: 0 6px 24px #3b302612 }
 .tally .end { --gap: 0.25rem 1rem }
 .score { font: 1.2rem / 1 var(--font-heading) }
 .score b { color: var(--primary-text); font-size: 2.75rem }
@@ -41,7 +41,7 @@
   line-height: 1.25;
 }
 
-cite { margin-block: auto; font: 600 1.25em / 1.15 var(--font-heading); hyphens: auto }
+cite { margin-block: auto; font: 600 clamp(0.92rem, 2.6vw, 1.25rem) / 1.15 var(--font-heading); hyphens: auto }
 .author { font-size: 0.82em; line-height: 1.25 }
 
 /* One long title would otherwise stretch every square. */

@@ -6,7 +6,7 @@ import ./moves { LatestMoves, matching_of }
 import ./square_dialog { ApprovedBook, SquareDialog }
 
 // `children` goes beside the score.
-pub view CardView(id: Text, card: Card, may_log: Bool = false, children: view()) {
+pub view CardView(id: Text, card: Card, may_log: Bool = false, blurb: Str = "", children: view()) {
   live size = card.squares.size
   live matching = matching_of(card)
   live movable =
@@ -41,6 +41,11 @@ pub view CardView(id: Text, card: Card, may_log: Bool = false, children: view())
     <aside class="stack">
       <section class="stack"><Spares card={card}/></section>
       <LatestMoves card={card}/>
+      if not blurb.is_blank() {
+        <section class="stack">
+          <h2>"From the librarian"</h2><blockquote>{blurb}</blockquote>
+        </section>
+      }
     </aside>
   </div>
   if card.squares.first_where(it => it.prompt.id == @open_prompt) is some(square) {

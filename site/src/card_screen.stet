@@ -12,8 +12,7 @@ view MyCard(id: Text) at "/challenges/{id}" in ChallengeLayout {
   live waiting = @mine.count(book => book.progress is :waiting)
   live sent_back = @mine.count(book => book.progress is :sent_back(_, _))
 
-  if not @overview.details.blurb.is_blank() { <p class="muted">{@overview.details.blurb}</p> }
-  <CardView id={id} card={@card} may_log={@overview.stage is :open}>
+  <CardView id={id} card={@card} may_log={@overview.stage is :open} blurb={@overview.details.blurb}>
     if @overview.stage is :open and @waiting > 0 {
       <a class="status warning" href="/challenges/{id}/books">
         "{@waiting.with_noun("book", "books")} waiting for approval"

@@ -1,6 +1,8 @@
 .sections {
   display: flex;
-  gap: clamp(0.9rem, 3vw, 1.75rem);
+  gap: clamp(0.7rem, 3vw, 1.75rem);
+  margin-block: 1rem 1.5rem;
+  font-size: clamp(0.9rem, 3.5vw, 1rem);
   overflow-x: auto;
   border-bottom: 1px solid var(--border);
 }

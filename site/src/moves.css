@@ -1,3 +1,4 @@
+p { margin: 0 }
 cite { color: var(--foreground); font: 600 1.07em var(--font-heading) }
 .knock-on { display: flex; gap: 0.4rem; color: var(--muted-foreground) }
 .knock-on :global(svg) { flex: none; margin-top: 0.15em }
