@@ -1,11 +1,13 @@
 import calls { Seen }
 import test_tabs { css }
-import server/scenarios
+import server/scenarios { becomes_true }
 import ./account { joined }
 import ./books
 import ./fixtures { classic, entry, log_approved, opened, sea }
 import ./main { play }
 import ./manage
+import ./prompts
+import ./saved/challenge { Prompt }
 
 with scenarios
 
@@ -71,5 +73,19 @@ test "the list says which prompt each book fills, with the latest book first" wi
     for title in ["Jaws", "Typee"] { log_approved(ann, bo, id, entry(title, [sea])) }
     expect ann.open_tab("/challenges/{id}/books").texts(css(".list :is(cite, .status)"))
       == ["Typee", "Spare", "Jaws", "Fills “Set at sea”", "Odyssey", "Fills “A classic”"]
+  })
+}
+
+test "a prompt that's removed while it's ticked in a form doesn't block the form" with test_tabs {
+  play(() => {
+    (librarian, id) = opened()
+    tab = joined("ann").open_tab("/challenges/{id}/log?tick={sea}")
+    tab.type("Title", "Typee")
+    tab.type("Author", "Herman Melville")
+    tab.click("A classic")
+    librarian.send(Server.prompts.remove(id, Seen.of(Prompt { id: sea, text: "Set at sea" })))
+    expect becomes_true(15s, () => not tab.is_visible("Set at sea"))
+    tab.click("Ask for approval")
+    expect tab.texts(css(".ticks li")) == ["A classic"]
   })
 }

@@ -75,6 +75,15 @@ view EditForm(id: Text, book: OwnBook, card: Card) {
 }
 
 view EntryFields(edit entry: Draft<Entry>, card: Card, is_approved: Bool = false) {
+  live prompts = card.squares.map(square => square.prompt)
+
+  // A removed prompt has no box left to untick, and the server would refuse it.
+  task drop_removed_ticks {
+    restart on @prompts
+
+    @entry.ticks.retain(tick => @prompts.any(prompt => prompt.id == tick.value()))
+  }
+
   <div class="field-pair">
     <Field label="Title" value={edit @entry.title} required autocomplete="off"/>
     <Field label="Author" value={edit @entry.author} required autocomplete="off"/>
@@ -85,7 +94,7 @@ view EntryFields(edit entry: Draft<Entry>, card: Card, is_approved: Bool = false
       "Tick every prompt that it fits. More ticks give us more ways to fill your card."
     </legend>
     <div class="choices">
-      for prompt in card.squares.map(square => square.prompt) {
+      for prompt in @prompts {
         <label>
           <input type="checkbox" value={prompt.id} checked={edit @entry.ticks}/>
           <span>{prompt.text} <small>{prompt.hint}</small></span>
