@@ -1,9 +1,9 @@
 // Draws a reader's card, with their score and their spare books.
 import icons { Icon }
 import ../../src/cards { Card, Square }
-import ./book_parts { cloth }
 import ./moves { LatestMoves, matching_of }
 import ./square_dialog { ApprovedBook, SquareDialog }
+import ./tiles { BookTile, VacantTile }
 
 // `children` goes beside the score.
 pub view CardView(id: Text, card: Card, may_log: Bool = false, blurb: Str = "", children: view()) {
@@ -62,18 +62,15 @@ pub view CardView(id: Text, card: Card, may_log: Bool = false, blurb: Str = "", 
 view Tile(card: Card, square: Square, can_move: Bool) {
   if square.book is some(number) {
     reading = card.books[number].review.reading
-    <span class="tile cover cloth-{cloth(reading.title)}" key={reading.title}>
-      <span class="prompt">{square.prompt.text}</span>
-      <cite>{reading.title}</cite>
-      <span class="author">{reading.author}</span>
-      if can_move {
-        <span class="can-move" role="img" aria-label="Can move aside">
-          <Icon name={icons.shuffle}/>
-        </span>
-      }
-    </span>
+    <BookTile
+      prompt={square.prompt.text}
+      title={reading.title}
+      author={reading.author}
+      can_move={can_move}
+      key={reading.title}
+    />
   } else {
-    <span class="tile vacant"><span class="prompt">{square.prompt.text}</span></span>
+    <VacantTile prompt={square.prompt.text}/>
   }
 }
 
