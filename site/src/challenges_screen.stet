@@ -14,7 +14,7 @@ import ./shelf { Shelf }
 
 view ChallengesScreen() at "/" in Shell {
   live all = await Server.challenges.list()
-  live is_librarian = await Server.account.is_staff()
+  live is_librarian = await Server.account.is_librarian()
   var is_creating = false
 
   <header>

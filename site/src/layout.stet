@@ -25,7 +25,7 @@ pub view Narrow(children: view()) in Layout { <main class="flow narrow">children
 // Goes around the screens that need an account.
 pub view Shell(children: view()) in Layout {
   live name = await Server.account.my_name()
-  live is_librarian = await Server.account.is_staff()
+  live is_librarian = await Server.account.is_librarian()
   live section = router.segments().first() else "challenges"
 
   task live { await Server.follow_changes() }
