@@ -1,4 +1,6 @@
-// The staff's list of accounts. For anyone else the query is refused, and they get the error page.
+// The librarians' list of accounts. For anyone else the query is refused, and they get the error
+// page.
+import extra/data_table
 import ../../src/account
 import ../../src/people { Person }
 import ../../src/roles { Role }
@@ -7,13 +9,30 @@ import ./layout { Field, Shell }
 view PeopleScreen() at "/people" in Shell {
   live everyone = await Server.people.list()
   live is_admin = await Server.account.is_admin()
+  live columns = [
+    data_table.column("name", "Name", cell_class: "wrap", also_shows: ["email"]),
+    data_table.column("role", "Role"),
+    data_table.column("changes", "Change", has_data: false),
+  ]
+  live table = data_table.table(@everyone, person => person.id, @columns, default_sort: "name")
 
   <title>"People"</title>
   <h1>"People"</h1>
-  <ul class="list">
-    for person in @everyone { <PersonRow person={person} is_admin={@is_admin}/> }
-  </ul>
-  <h2>"Invite someone"</h2>
+  <div class="with-sidebar">
+    <div class="stack">
+      <data_table.Search table={@table}/>
+      <data_table.Table table={@table} label="Accounts">
+        view cell(person, field) {
+          <PersonCell person={person} field={field} is_admin={@is_admin}/>
+        }
+      </data_table.Table>
+      <data_table.Footer table={@table}/>
+    </div>
+    <InviteForm is_admin={@is_admin}/>
+  </div>
+}
+
+view InviteForm(is_admin: Bool) {
   <form
     class="card"
     on.submit={
@@ -21,56 +40,63 @@ view PeopleScreen() at "/people" in Shell {
       form.reset()
     }
   >
+    <h2>"Invite someone"</h2>
     <Field label="Their name" name="name" required autocomplete="off"/>
     <Field label="Their email" name="email" type="email" required autocomplete="off"/>
     <label>
       "Their role"
       <select name="role">
-        for role in Role.all.filter(it => @is_admin or it is :member) key role {
+        for role in Role.all.filter(it => is_admin or it is :member) key role {
           <option value={role}>{role.name}</option>
         }
       </select>
     </label>
-    if @is_admin {
+    if is_admin {
       <p class="muted">"An admin can demote or disable any other admin, including you."</p>
     }
     <button class="primary">"Invite"</button>
   </form>
 }
 
-view PersonRow(person: Person, is_admin: Bool) {
-  <li tabindex="-1">
-    <div>
-      "{person.name} ({person.email})"
-      <small>
-        {person.role.name}
-        if person.is_invited { ", invited" }
-      </small>
-    </div>
-    if person.may_change {
-      for role in Role.all.filter(it => is_admin and it != person.role) key role {
-        <button
-          aria-label="Make {person.email} {role.name}"
-          on.click={await Server.people.set_role(person.id, role)}
-        >
-          "Make {role.name}"
-        </button>
-      }
-      verb = if person.is_disabled { "Enable" } else { "Disable" }
-      <button
-        aria-label="{verb} {person.email}"
-        on.click={await Server.people.set_disabled(person.id, not person.is_disabled)}
-      >
-        {verb}
-      </button>
-      if person.is_invited {
-        <button
-          aria-label="Delete {person.email}"
-          on.click={await Server.people.withdraw(person.id)}
-        >
-          "Delete"
-        </button>
-      }
+view PersonCell(person: Person, field: Str, is_admin: Bool) {
+  match field {
+    "name" => <div>{person.name}<br/><small class="muted">{person.email}</small></div>
+    "role" => {
+      {person.role.name}
+      if person.is_invited { ", invited" }
+      if person.is_disabled { ", disabled" }
     }
-  </li>
+    else => if person.may_change { <Changes person={person} is_admin={is_admin}/> }
+  }
+}
+
+view Changes(person: Person, is_admin: Bool) {
+  <div class="row">
+    for role in Role.all.filter(it => is_admin and it != person.role) key role {
+      <button
+        class="small"
+        aria-label="Make {person.email} {role.name}"
+        on.click={await Server.people.set_role(person.id, role)}
+      >
+        "Make {role.name}"
+      </button>
+    }
+    verb = if person.is_disabled { "Enable" } else { "Disable" }
+    <button
+      class="small"
+      aria-label="{verb} {person.email}"
+      on.click={await Server.people.set_disabled(person.id, not person.is_disabled)}
+    >
+      {verb}
+    </button>
+    if person.is_invited {
+      <button
+        class="small"
+        aria-label="Delete {person.email}"
+        on.click={await Server.people.withdraw(person.id)}
+      >
+        "Delete"
+      </button>
+    }
+  </div>
 }
