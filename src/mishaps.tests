@@ -1,0 +1,103 @@
+// Lost replies, restarts, two devices, and screens that have been left open.
+import calls { Seen }
+import test_tabs { BrowserTab, css }
+import server/scenarios { anonymous, kill, start, wait }
+import ./account { joined }
+import ./approvals
+import ./books
+import ./cards
+import ./challenges
+import ./fixtures { classic, day, entry, log_approved, next_review, opened, own_book, sea, spring }
+import ./main { play }
+import ./manage
+import ./saved/challenge { Details }
+import ./standings
+
+with scenarios
+
+fn fill_in(tab: BrowserTab) {
+  tab.type("Title", "Jaws")
+  tab.type("Author", "Peter Benchley")
+  tab.click("Set at sea")
+}
+
+test "a book is logged once, whatever the network does" with test_tabs {
+  play(() => {
+    (reader, id) = opened()
+    tab = reader.open_tab("/challenges/{id}/log")
+    fill_in(tab)
+    tab.set_network(each(:lost_request(1), :lost_reply(1), :repeat(5s)))
+    tab.click("Ask for approval")
+    wait(45s)
+    expect tab.texts(css(".book-name")) == ["Jaws by Peter Benchley"]
+  })
+}
+
+test "a card is the same after a restart, even if an approval is then sent again" {
+  play(() => {
+    ((bo, id), ann) = (opened(), joined("ann"))
+    log_approved(ann, bo, id, entry("Odyssey", [sea, classic]))
+    _ = ann.send(Server.books.log(id, entry("Jaws", [sea])))
+    approval = Server.approvals.approve(Seen.of(next_review(bo, id)))
+    same_call = bo.with_header("idempotency-key", "k1")
+    same_call.send(approval)
+    card = ann.send(Server.cards.get(id))
+
+    kill()
+    start([])
+    same_call.send(approval)
+    expect card.score == 2 and ann.send(Server.cards.get(id)) == card
+  })
+}
+
+test "an edit doesn't overwrite one from another device" with test_tabs {
+  play(() => {
+    (reader, id) = opened()
+    address: Text =
+      "/challenges/{id}/books/{reader.send(Server.books.log(id, entry("Jaws", [sea])))}"
+    (laptop, phone) = (reader.open_tab(address), reader.open_tab(address, browser: "phone"))
+    laptop.type("Title", "Typee")
+    phone.type("Title", "Omoo")
+    for tab in [laptop, phone] { tab.click("Save") }
+    expect phone.has_text(css("body"), "This changed to “Typee” while you were editing")
+    expect reader.send(Server.books.mine(id)).map(book => book.entry.title) == ["Typee"]
+  })
+}
+
+test "a form that was open when the challenge closed is refused" with test_tabs {
+  play(() => {
+    (librarian, id) = opened()
+    tab = joined("ann").open_tab("/challenges/{id}/log")
+    fill_in(tab)
+    librarian.send(Server.manage.close(id, Seen.of(0)))
+    tab.click("Ask for approval")
+    expect tab.is_visible("This challenge has closed, so its books can't be changed.")
+  })
+}
+
+test "after the last day, a book that was finished in time can still be logged" with test_tabs {
+  play(() => {
+    (reader, id) = opened()
+    _ = reader.send(Server.manage.update(id, calls.Edit.of(spring(), Details {
+      ..spring(),
+      last_day: day("2027-02-20"),
+    })))
+
+    tab = reader.open_tab("/challenges/{id}/log")
+    fill_in(tab)
+    tab.click("Ask for approval")
+    expect own_book(reader, id, "Jaws").entry.finished_on == day("2027-02-20")
+  })
+}
+
+test "a visitor sees nothing of a challenge" {
+  play(() => {
+    ((_, id), visitor) = (opened(), anonymous())
+    expect visitor.send(Server.challenges.list()) fails e and e.kind is :signed_out
+    expect visitor.send(Server.challenges.overview(id)) fails e and e.kind is :signed_out
+    expect visitor.send(Server.standings.list(id)) fails e and e.kind is :signed_out
+    expect visitor.send(Server.cards.get(id)) fails e and e.kind is :signed_out
+    expect visitor.send(Server.cards.ideas(id, sea)) fails e and e.kind is :signed_out
+    expect visitor.send(Server.approvals.queue(id, none)) fails e and e.kind is :signed_out
+  })
+}
