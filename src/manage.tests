@@ -1,8 +1,9 @@
 import test_tabs { css }
 import server/scenarios
 import ./account { joined, signed_in }
+import ./books
 import ./challenges
-import ./fixtures { drafted, opened, spring }
+import ./fixtures { day, drafted, entry, log_approved, opened, sea, spring }
 import ./main { play }
 
 test "a librarian drafts a challenge, which members can't see" with scenarios, test_tabs {
@@ -114,5 +115,36 @@ test "a librarian renames, opens, closes, reopens and deletes a challenge"
     tab.click("Delete challenge")
     tab.click("Delete it")
     expect tab.is_visible("No challenges yet")
+  })
+}
+
+test "closing warns of the books that still wait" with scenarios, test_tabs {
+  play(() => {
+    ((librarian, id), ann) = (opened(), joined("ann"))
+    log_approved(ann, librarian, id, entry("Omoo", [sea]))
+    for reader in [ann, copy librarian] {
+      _ = reader.send(Server.books.log(id, entry("Jaws", [sea])))
+    }
+
+    tab = librarian.open_tab("/challenges/{id}/manage")
+    tab.click("Close challenge")
+    expect tab.is_visible("2 books still wait for approval, and won't count.")
+  })
+}
+
+test "challenges are grouped by stage, with the latest first" with scenarios, test_tabs {
+  play(() => {
+    ((librarian, id), _) = (opened(), opened())
+    librarian.send(Server.manage.close(id, Seen.of(0)))
+    for (title, first_day) in [("B", "2027-02-02"), ("C", "2027-02-03"), ("A", "2027-02-01")] {
+      _ = librarian.send(Server.manage.create(Details {
+        ..spring(),
+        title,
+        first_day: day(first_day),
+      }))
+    }
+
+    expect librarian.open_tab("/").texts(css("h2, h3"))
+      == ["Open now", "Spring Reading", "Drafts", "C", "B", "A", "Finished", "Spring Reading"]
   })
 }
