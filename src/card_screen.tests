@@ -8,6 +8,8 @@ import ./fixtures {
   approve_all, classic, entry, log_approved, next_review, opened, sea, short, translation,
 }
 import ./main { play }
+import ./manage
+import ./prompts
 import ./standings
 
 with scenarios
@@ -138,5 +140,23 @@ test "a librarian sends a book back from a card, where a member can only look" w
     office.click("Send it back")
     office.click("Close")
     expect squares(office)[0] == "Set at sea: Jaws"
+
+    open_square(office, 1)
+    expect office.is_visible("Send back ann's Jaws")
+    librarian.send(Server.manage.close(id, Seen.of(0)))
+    expect becomes_true(15s, () => not office.is_visible("Send back ann's Jaws"))
+  })
+}
+
+test "the forecast still matches the card after the prompts are reordered" with test_tabs {
+  play(() => {
+    ((librarian, id), ann) = (opened(), joined("ann"))
+    librarian.send(Server.prompts.move(id, short, sea))
+    tab = ann.open_tab("/challenges/{id}/log")
+    for prompt in ["Short", "Set at sea"] { tab.click(prompt) }
+    expect tab.has_text(css(".forecast"), "fills “Set at sea”")
+    log_approved(ann, librarian, id, entry("Jaws", [short, sea]))
+    expect squares(ann.open_tab("/challenges/{id}"))
+      == ["Short", "Set at sea: Jaws", "In translation", "A classic"]
   })
 }
