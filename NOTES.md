@@ -33,7 +33,7 @@ The challenge:
 - Books change only while their challenge is open. A closed challenge's cards and scores stay as they are, unless a librarian reopens it.
 
 ## Other rules
-- A challenge has up to 50 prompts, and needs one to open. Prompts can be added and reordered, and their hints edited, until it closes.
+- A challenge has up to 50 prompts, which all differ, and needs at least one while it's open. Prompts can be added and reordered, and their hints edited, until it closes.
 - A challenge doesn't close by itself. After its last day, readers can still log what they finished in time, and approve each other's books, until a librarian closes it.
 - A challenge can be deleted only while it has no books and isn't closed.
 - A reader may log up to 200 books in a challenge, and each needs at least one tick.
@@ -41,4 +41,6 @@ The challenge:
 - A book can't be finished in the future. A day counts as begun once it has begun anywhere on Earth.
 - Books go on a card in the order that they were approved, and each moves as few earlier ones as it can. One that can't add a point is a spare.
 - Editing only a book's note keeps its approval. Saving a book that was sent back, even unchanged, asks for approval again.
+- A book that was sent back still holds its prompts and its challenge's dates in place, until its reader removes it.
+- Members can change their own name, and two may have the same one.
 - The standings list everyone who has an approved book, even if their account has since been disabled.
