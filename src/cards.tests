@@ -1,5 +1,5 @@
 import calls { Edit, Seen }
-import server/scenarios { TestClient }
+import server/scenarios { TestClient, kill, move_clock, start }
 import ./account { joined }
 import ./books
 import ./fixtures {
@@ -55,6 +55,20 @@ test "a book that's approved late doesn't push off one that was logged after it"
     typee = copy bo.send(Server.approvals.queue(id, none)).requests[1].review
     bo.send(Server.approvals.approve(Seen.of(typee)))
     approve_all(bo, id)
+    expect titles(ann, id) == "Typee - - - / Jaws"
+  })
+}
+
+test "a later approval comes later, even after a restart with the clock set back" {
+  play(() => {
+    ((bo, id), ann) = (opened(), joined("ann"))
+    log_approved(ann, bo, id, entry("Typee", [sea]))
+    kill()
+    move_clock(-1h)
+    start([])
+    log_approved(ann, bo, id, entry("Jaws", [sea]))
+    books = ann.send(Server.cards.get(id)).books
+    expect books[1].approved_at < books[0].approved_at
     expect titles(ann, id) == "Typee - - - / Jaws"
   })
 }
