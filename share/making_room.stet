@@ -18,7 +18,7 @@ fn make_room(ticks: [List<Int>], filled: Arrangement, jammed: Set<Int>) -> Searc
       and not moves.is_empty()
       and (every prompt in jammed { found.get(prompt) == filled.get(prompt) })
       and every book in 0..ticks.size {
-        if needs_a_place(ticks, filled, book) { is_placed(found, book) }
+        is_placed(found, book) == needs_a_place(ticks, filled, book)
       }
   }
 
@@ -63,7 +63,8 @@ spec fn needs_a_place(ticks: [List<Int>], filled: Arrangement, book: Int) -> Boo
   book == ticks.size - 1 or is_placed(filled, book)
 }
 
-// The attempt has dropped no book, and has changed only prompts that this search has tried.
+// The attempt has dropped no book and placed no spare, and has changed only prompts that this
+// search has tried.
 spec fn is_sound(
   attempt: Attempt,
   ticks: [List<Int>],
@@ -81,9 +82,8 @@ spec fn is_sound(
       }
     })
     and every book in 0..ticks.size {
-      if needs_a_place(ticks, filled, book) {
-        book == attempt.in_hand or is_placed(attempt.filled, book)
-      }
+      needs_a_place(ticks, filled, book)
+        == (book == attempt.in_hand or is_placed(attempt.filled, book))
     }
 }
 

@@ -17,6 +17,17 @@ pub spec fn is_placed(arrangement: Arrangement, book: Int) -> Bool {
   any _, placed in arrangement { placed == book }
 }
 
+// With this book, the ones before it can fill more prompts than they could in any way without it.
+pub spec fn adds_a_point(ticks: [List<Int>], book: Int) -> Bool {
+  opaque
+
+  0 <= book < ticks.size and any better: Arrangement {
+    is_allowed(ticks[..book + 1], better) and every rival: Arrangement {
+      if is_allowed(ticks[..book], rival) { rival.size < better.size }
+    }
+  }
+}
+
 spec fn is_within(prompts: [Int], set: Set<Int>) -> Bool {
   every prompt in prompts { set.has(prompt) }
 }
@@ -43,8 +54,21 @@ pub data Move { book: Size, to: Int }
 pub fn arrange(ticks: [List<Int>]) -> Matching {
   claim result.ticks == ticks
 
+  // A book is on the card just if it added a point to the books before it, whatever came after it.
+  claim every book in 0..ticks.size { is_placed(result.filled, book) == adds_a_point(ticks, book) }
+
   var matching = Matching {}
-  for prompts in ticks { _ = matching.add(prompts) }
+  for added, prompts in ticks {
+    invariant matching.ticks == ticks[..added]
+    invariant every book in 0..added {
+      is_placed(matching.filled, book) == adds_a_point(ticks, book)
+    }
+
+    spec before = matching
+    _ = matching.add(prompts)
+    proof a_point_shows_in_the_score(ticks, added, before, matching)
+  }
+
   matching
 }
 
@@ -56,6 +80,13 @@ pub fn Matching.add(edit self, prompts: List<Int>) -> List<Move> {
 
   // No book is pushed off the card.
   claim every _, book in old @filled { is_placed(@filled, book) }
+
+  // A spare stays a spare, and the new book is one just if there are no moves.
+  claim every book in 0..old @ticks.size {
+    is_placed(@filled, book) == is_placed(old @filled, book)
+  }
+
+  claim is_placed(@filled, old @ticks.size) != result.is_empty()
 
   @ticks.push(prompts)
   match make_room(@ticks, @filled, @jammed) {
@@ -100,4 +131,44 @@ pub proof fn more_books_never_lower_the_score(earlier: Matching, later: Matching
   claim earlier.filled.size <= later.filled.size
 
   nothing_fills_more(later, earlier.filled)
+}
+
+// The server arranges a reader's books afresh on every request, so this compares two whole runs.
+pub proof fn more_books_push_none_off(earlier: List<List<Int>>, later: List<List<Int>>) {
+  require earlier.is_prefix_of(later)
+  claim if arrange(earlier) returns before and arrange(later) returns after {
+    every _, book in before.filled { is_placed(after.filled, book) }
+  }
+
+  prove every book in 0..earlier.size {
+    adds_a_point(earlier, book) == adds_a_point(later, book)
+  } by {
+    prove identical(earlier[..book], later[..book])
+    prove identical(earlier[..book + 1], later[..book + 1])
+  }
+}
+
+proof fn a_point_shows_in_the_score(
+  ticks: [List<Int>],
+  book: Int,
+  before: Matching,
+  after: Matching,
+) {
+  require 0 <= book < ticks.size
+    and before.ticks == ticks[..book]
+    and after.ticks == ticks[..book + 1]
+  claim adds_a_point(ticks, book) == (after.filled.size > before.filled.size)
+
+  prove is_allowed(ticks[..book], before.filled) and is_allowed(ticks[..book + 1], after.filled)
+  prove every rival: Arrangement {
+    if is_allowed(ticks[..book + 1], rival) { rival.size <= after.filled.size }
+  } by {
+    nothing_fills_more(after, rival)
+  }
+
+  prove every rival: Arrangement {
+    if is_allowed(ticks[..book], rival) { rival.size <= before.filled.size }
+  } by {
+    nothing_fills_more(before, rival)
+  }
 }

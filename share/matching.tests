@@ -61,3 +61,11 @@ test "the moves are exactly what changed" (shelf: Shelf) {
     expect replayed == matching.filled
   }
 }
+
+test "a longer list places just those earlier books that a shorter one did" (shelf: Shelf) {
+  ticks = sparse_ticks(shelf)
+  placed = arrange(ticks).filled.values().sorted()
+  for count in 0..ticks.size {
+    expect arrange(ticks[..count]).filled.values().sorted() == placed.filter(book => book < count)
+  }
+}
