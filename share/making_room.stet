@@ -33,9 +33,11 @@ fn make_room(ticks: [List<Int>], filled: Arrangement, jammed: Set<Int>) -> Searc
   var attempts: List<Attempt> = [Attempt { filled, in_hand: ticks.size - 1 }]
   var tried = copy jammed, next = 0
   while next < attempts.size {
+    decreases attempts.size - next + count_untried(filled, tried)
     invariant every queued in attempts { is_sound(queued, ticks, filled, jammed, tried) }
     invariant misses_nothing(attempts, next, ticks, filled, jammed, tried)
 
+    spec most_attempts = attempts.size + count_untried(filled, tried)
     attempt = copy attempts[next]
     for at, prompt in ticks[attempt.in_hand] {
       invariant every queued in attempts { is_sound(queued, ticks, filled, jammed, tried) }
@@ -43,6 +45,7 @@ fn make_room(ticks: [List<Int>], filled: Arrangement, jammed: Set<Int>) -> Searc
       invariant next < attempts.size and attempts[next].in_hand == attempt.in_hand
       invariant is_sound(attempt, ticks, filled, jammed, tried)
       invariant is_within(ticks[attempt.in_hand][..at], tried)
+      invariant attempts.size + count_untried(filled, tried) <= most_attempts
 
       if tried.has(prompt) { continue }
       tried.add(prompt)
@@ -57,6 +60,11 @@ fn make_room(ticks: [List<Int>], filled: Arrangement, jammed: Set<Int>) -> Searc
   }
 
   :stuck(tried)
+}
+
+// Each of these prompts can give rise to one more attempt.
+spec fn count_untried(filled: Arrangement, tried: Set<Int>) -> Int {
+  filled.keys().count(prompt => not tried.has(prompt))
 }
 
 spec fn needs_a_place(ticks: [List<Int>], filled: Arrangement, book: Int) -> Bool {

@@ -52,6 +52,8 @@ pub type Matching {
 pub data Move { book: Size, to: Int }
 
 pub fn arrange(ticks: [List<Int>]) -> Matching {
+  claim terminates
+  claim never panics
   claim result.ticks == ticks
 
   // A book is on the card just if it added a point to the books before it, whatever came after it.
