@@ -69,3 +69,24 @@ test "a longer list places just those earlier books that a shorter one did" (she
     expect arrange(ticks[..count]).filled.values().sorted() == placed.filter(book => book < count)
   }
 }
+
+// Tries every way to place all of these books, and gives the fewest that leave their old prompts.
+fn fewest_moves(matching: Matching, books: [(Size, List<Int>)], taken: List<Int>) -> Int? {
+  (book, fits) = books.first() else return 0
+  fits
+    .filter(prompt => not taken.has(prompt))
+    .filter_map(prompt => {
+      others = try fewest_moves(matching, books[1..], taken + [prompt])
+      some(others + if matching.filled.get(prompt) == book { 0 } else { 1 })
+    })
+    .min()
+}
+
+test "no other way of making room moves fewer books" (shelf: Shelf) {
+  var matching = arrange([])
+  for prompts in sparse_ticks(shelf) {
+    placed = matching.filled.values().map(book => (book, matching.ticks[book]))
+    fewest = fewest_moves(matching, placed + [(matching.ticks.size, prompts)], [])
+    expect matching.add(prompts).size == (fewest else 0)
+  }
+}
