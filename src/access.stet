@@ -60,22 +60,68 @@ pub fn own_books(db: State, user: User, challenge_id: Str) -> List<(Text, Book)>
   db.books.all_with_key(it => it.reader, (challenge_id, user.id)).to_list()
 }
 
+pub spec fn counts_for(book: Book, challenge_id: Str, reader_id: Str) -> Bool {
+  book.challenge_id == challenge_id and book.reader_id == reader_id and book.status is :approved(_)
+}
+
+// These are all of the saved books that count for the reader, and no others. Each comes once, in
+// the order of approval.
+pub spec fn are_all_approved(
+  books: [Approved],
+  db: State,
+  challenge_id: Str,
+  reader_id: Str,
+) -> Bool {
+  (every approved in books {
+    db.books.row(approved.id) == approved.book
+      and counts_for(approved.book, challenge_id, reader_id)
+      and approved.book.status == :approved(approved.approval)
+  })
+    and (every id: Text {
+      if db.books.row(id) is some(book) and counts_for(book, challenge_id, reader_id) {
+        any approved in books { approved.id == id }
+      }
+    })
+    and scoring.has_no_repeats(books)
+    and scoring.is_in_order(books)
+}
+
 // Any member may see anyone's approved books.
 pub fn approved_books(db: State, _: User, challenge_id: Str, reader_id: Str) -> List<Approved> {
-  scoring.approved_in_order(
-    db.books.all_with_key(it => it.reader, (challenge_id, reader_id)).to_list()
-  )
+  claim are_all_approved(result, db, challenge_id, reader_id)
+
+  logged = db.books.all_with_key(it => it.reader, (challenge_id, reader_id)).to_list()
+  prove logged.all_distinct(((id, _)) => id)
+  prove every id: Text {
+    if db.books.row(id) is some(book) and counts_for(book, challenge_id, reader_id) {
+      logged.has((id, book))
+    }
+  }
+
+  scoring.approved_in_order(logged)
 }
 
 // The same for everyone who has any, by their id.
 pub fn approved_by_reader(db: State, _: User, challenge_id: Str) -> Map<Text, List<Approved>> {
-  logged = db.books.all_with_key(it => it.challenge, challenge_id).to_list()
-  var by_reader = Map<Text, List<Approved>>()
-  for approved in scoring.approved_in_order(logged) {
-    by_reader.get_or_insert(approved.book.reader_id, []).push(approved)
+  claim every reader_id, books in result {
+    not books.is_empty() and are_all_approved(books, db, challenge_id, reader_id)
   }
 
-  by_reader
+  claim every id: Text {
+    if db.books.row(id) is some(book) and counts_for(book, challenge_id, book.reader_id) {
+      result.has(book.reader_id)
+    }
+  }
+
+  logged = db.books.all_with_key(it => it.challenge, challenge_id).to_list()
+  prove logged.all_distinct(((id, _)) => id)
+  prove every id: Text {
+    if db.books.row(id) is some(book) and book.challenge_id == challenge_id {
+      logged.has((id, book))
+    }
+  }
+
+  scoring.by_reader(scoring.approved_in_order(logged))
 }
 
 pub fn approved_for_prompt(

@@ -5,6 +5,18 @@ import ./saved/book { Approval, Book }
 
 pub data Approved { id: Text, book: Book, approval: Approval }
 
+pub spec fn has_no_repeats(books: [Approved]) -> Bool {
+  every j, later in books {
+    every i in 0..j { books[i].id != later.id }
+  }
+}
+
+pub spec fn is_in_order(books: [Approved]) -> Bool {
+  every j, later in books {
+    every i in 0..j { books[i].approval.id <= later.approval.id }
+  }
+}
+
 // Gives the approved books in the order that they go on the card, so that the latest approval only
 // ever adds to the end.
 pub fn approved_in_order(books: [(Text, Book)]) -> List<Approved> {
@@ -16,7 +28,14 @@ pub fn approved_in_order(books: [(Text, Book)]) -> List<Approved> {
     result.map(approved => (approved.id, approved.book)),
     books.filter(((_, book)) => book.status is :approved(_)),
   )
-  claim every i in 1..result.size { result[i - 1].approval.id <= result[i].approval.id }
+  claim every (id, book) in books {
+    if book.status is :approved(_) {
+      any approved in result { approved.id == id }
+    }
+  }
+
+  claim if books.all_distinct(((id, _)) => id) { has_no_repeats(result) }
+  claim is_in_order(result)
 
   var found = List<Approved>()
   for (id, book) in books {
@@ -25,6 +44,28 @@ pub fn approved_in_order(books: [(Text, Book)]) -> List<Approved> {
 
   found.sort_by(approved => approved.approval.id[..])
   found
+}
+
+// Gives each reader's books, by their id.
+pub fn by_reader(books: [Approved]) -> Map<Text, List<Approved>> {
+  claim every reader_id, own in result { not own.is_empty() and are_own(own, books, reader_id) }
+  claim every approved in books { result.has(approved.book.reader_id) }
+
+  books.group_by(approved => approved.book.reader_id)
+}
+
+// `own` has just this reader's part of `books`, and is no less orderly.
+pub spec fn are_own(own: [Approved], books: [Approved], reader_id: Str) -> Bool {
+  (every approved in own {
+    approved.book.reader_id == reader_id and any other in books { identical(other, approved) }
+  })
+    and (every approved in books {
+      if approved.book.reader_id == reader_id {
+        any other in own { other.id == approved.id }
+      }
+    })
+    and (if has_no_repeats(books) { has_no_repeats(own) })
+    and if is_in_order(books) { is_in_order(own) }
 }
 
 // A book's number in the Matching is its position in `books`.

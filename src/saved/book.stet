@@ -58,6 +58,14 @@ pub data BookIndexes {
 
 pub BookIndexes is store.Indexes<Text, Book> {
   fn add_keys(edit self, _id: Text, book: Book) {
+    claim every id: Text {
+      @challenge.has(id) == ((old @challenge).has(id) or id == book.challenge_id)
+    }
+
+    claim every ids: (Text, Text) {
+      @reader.has(ids) == ((old @reader).has(ids) or ids == (book.challenge_id, book.reader_id))
+    }
+
     @challenge.add(book.challenge_id)
     if book.status is :waiting { @waiting.add(book.challenge_id) }
     @reader.add((book.challenge_id, book.reader_id))
