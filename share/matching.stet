@@ -17,6 +17,14 @@ pub spec fn is_placed(arrangement: Arrangement, book: Int) -> Bool {
   any _, placed in arrangement { placed == book }
 }
 
+// Some arrangement fills this many prompts, and none fills more.
+pub spec fn is_best_score(ticks: [List<Int>], score: Int) -> Bool {
+  opaque
+
+  (any best: Arrangement { is_allowed(ticks, best) and best.size == score })
+    and every rival: Arrangement { if is_allowed(ticks, rival) { rival.size <= score } }
+}
+
 // With this book, the ones before it can fill more prompts than they could in any way without it.
 pub spec fn adds_a_point(ticks: [List<Int>], book: Int) -> Bool {
   opaque
@@ -55,6 +63,7 @@ pub fn arrange(ticks: [List<Int>]) -> Matching {
   claim terminates
   claim never panics
   claim result.ticks == ticks
+  claim is_best_score(ticks, result.filled.size)
 
   // A book is on the card just if it added a point to the books before it, whatever came after it.
   claim every book in 0..ticks.size { is_placed(result.filled, book) == adds_a_point(ticks, book) }
@@ -71,6 +80,7 @@ pub fn arrange(ticks: [List<Int>]) -> Matching {
     proof a_point_shows_in_the_score(ticks, added, before, matching)
   }
 
+  proof has_the_best_score(matching)
   matching
 }
 
@@ -126,6 +136,14 @@ pub proof fn nothing_fills_more(matching: Matching, rival: Arrangement) {
     },
     matching.filled.values(),
   )
+}
+
+proof fn has_the_best_score(matching: Matching) {
+  claim is_best_score(matching.ticks, matching.filled.size)
+
+  prove every rival: Arrangement {
+    if is_allowed(matching.ticks, rival) { rival.size <= matching.filled.size }
+  } by { nothing_fills_more(matching, rival) }
 }
 
 pub proof fn more_books_never_lower_the_score(earlier: Matching, later: Matching) {

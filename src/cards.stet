@@ -1,5 +1,8 @@
 // A reader's card.
+part card_spec
+
 import server/backend { User }
+import ../share/matching { adds_a_point, Arrangement, is_best_score, is_placed }
 import ./access
 import ./account
 import ./approvals { Review }
@@ -22,23 +25,54 @@ pub data Card {
 
 // With no `reader_id`, this gives the user's own card.
 export query get(user: User, db: State, challenge_id: Text, reader_id: Text? = none) -> Card {
-  whose = reader_id else user.id
-  challenge = access.challenge(db, user, challenge_id)
-  books = access.approved_books(db, user, challenge_id, whose)
-  filled = scoring.arrange(books).filled
-  placed = filled.values()
-  var spares = List<Size>()
-  for number, _ in books {
-    if not placed.has(number) { spares.push(number) }
+  claim if succeeds {
+    db.challenges.row(challenge_id) is some(saved) and any counted: List<Approved> {
+      access.are_all_approved(counted, db, challenge_id, reader_id else user.id)
+        and result.is_true_to(saved.prompts, counted)
+    }
   }
 
-  Card {
+  claim if db.challenges.row(challenge_id) is some(saved) and saved.stage != :draft { succeeds }
+
+  whose = reader_id else user.id
+  challenge = access.challenge(db, user, challenge_id)
+  card_of(db, user, challenge, whose, access.approved_books(db, user, challenge_id, whose))
+}
+
+fn card_of(db: State, user: User, challenge: Challenge, whose: Str, books: [Approved]) -> Card {
+  claim result.lists(challenge.prompts, books)
+  claim result.places_fairly(books)
+  claim is_best_score(scoring.ticks_of(books), result.score)
+  claim result.has_the_right_spares(books)
+  claim if scoring.fit_together(challenge.prompts, books) { result.adds_up() }
+
+  filled = scoring.arrange(books).filled
+  card = Card {
     reader: account.name_of(db, whose),
     score: filled.size,
     books: books.map(approved => shown(db, user, challenge, approved)),
     squares: challenge.prompts.map(prompt => Square { prompt, book: filled.get(prompt.id) }),
-    spares,
+    spares: spares_among(books.size, filled),
   }
+
+  proof squares_show_the_arrangement(card.squares, challenge.prompts, books, filled)
+  card
+}
+
+fn spares_among(book_count: Size, filled: Arrangement) -> List<Size> {
+  claim result.all_distinct(number => number) and every number in result { number < book_count }
+  claim every number in 0..book_count { result.has(number) != is_placed(filled, number) }
+
+  placed = filled.values()
+  var spares = List<Size>()
+  for number in 0..book_count {
+    invariant spares.all_distinct(spare => spare) and every spare in spares { spare < number }
+    invariant every earlier in 0..number { spares.has(earlier) != is_placed(filled, earlier) }
+
+    if not placed.has(number) { spares.push(number) }
+  }
+
+  spares
 }
 
 fn shown(db: State, user: User, challenge: Challenge, approved: Approved) -> CardBook {

@@ -1,7 +1,8 @@
 // Turns a reader's saved books into their card. No card or score is ever saved, so none can be out
 // of date.
-import ../share/matching { Matching }
+import ../share/matching { Arrangement, Matching }
 import ./saved/book { Approval, Book }
+import ./saved/challenge { Prompt }
 
 pub data Approved { id: Text, book: Book, approval: Approval }
 
@@ -68,9 +69,39 @@ pub spec fn are_own(own: [Approved], books: [Approved], reader_id: Str) -> Bool 
     and if is_in_order(books) { is_in_order(own) }
 }
 
+pub spec fn ticks_of(books: [Approved]) -> [List<Int>] {
+  books.map(approved => approved.book.reading.ticks)
+}
+
+// The prompts' ids all differ, and each tick is one of them. `State.invariants` sees to both.
+pub spec fn fit_together(prompts: [Prompt], books: [Approved]) -> Bool {
+  prompts.all_distinct(prompt => prompt.id) and every approved in books {
+    every id in approved.book.reading.ticks { any prompt in prompts { prompt.id == id } }
+  }
+}
+
+pub proof fn every_point_has_a_square(prompts: [Prompt], books: [Approved], filled: Arrangement) {
+  require matching.is_allowed(ticks_of(books), filled)
+  claim if fit_together(prompts, books) {
+    prompts.count(prompt => filled.has(prompt.id)) == filled.size
+  }
+
+  if fit_together(prompts, books) {
+    shown = prompts.filter(prompt => filled.has(prompt.id))
+    pigeonhole(shown, prompt => prompt.id, filled.keys())
+    prove every id, _ in filled { any prompt in prompts { prompt.id == id } }
+    prove every id, _ in filled { any prompt in shown { prompt.id == id } }
+    pigeonhole(filled.keys(), id => id, shown.map(prompt => prompt.id))
+  }
+}
+
 // A book's number in the Matching is its position in `books`.
 pub fn arrange(books: [Approved]) -> Matching {
-  claim result.ticks == books.map(approved => approved.book.reading.ticks)
+  claim result.ticks == ticks_of(books)
+  claim matching.is_best_score(ticks_of(books), result.filled.size)
+  claim every number in 0..books.size {
+    matching.is_placed(result.filled, number) == matching.adds_a_point(ticks_of(books), number)
+  }
 
   matching.arrange(books.map(approved => approved.book.reading.ticks))
 }
