@@ -1,10 +1,14 @@
 // Who has filled the most prompts.
+part standings_spec
+
 import fields
 import unicode
 import server/backend { User }
+import ../share/matching { Arrangement, is_allowed, is_best_score }
 import ./access
 import ./account
-import ./scoring
+import ./saved/challenge { Challenge, Prompt }
+import ./scoring { Approved }
 import ./state { State }
 
 // `squares` says which prompts are filled, in the card's order.
@@ -21,29 +25,79 @@ pub data Standing {
 pub Standing is fields.Fields
 
 export query list(user: User, db: State, challenge_id: Text) -> List<Standing> {
-  challenge = access.challenge(db, user, challenge_id)
-  var standings = List<Standing>()
-  for reader_id, books in access.approved_by_reader(db, user, challenge_id) {
-    filled = scoring.arrange(books).filled
-    standings.push(Standing {
-      reader_id,
-      name: account.name_of(db, reader_id),
-      is_me: reader_id == user.id,
-      score: filled.size,
-      spares: books.size - filled.size,
-      squares: challenge.prompts.map(prompt => filled.has(prompt.id)),
-    })
+  claim if db.challenges.row(challenge_id) is some(saved) and saved.stage != :draft { succeeds }
+
+  // Each row is true to its reader's approved books.
+  claim if succeeds {
+    every standing in result { standing.is_right(db, challenge_id) }
   }
 
-  ranked(standings)
+  // Everyone who has an approved book has one row.
+  claim if succeeds { result.all_distinct(standing => standing.reader_id) }
+  claim if succeeds {
+    every id: Text {
+      if db.books.row(id) is some(book) and access.counts_for(book, challenge_id, book.reader_id) {
+        is_listed(result, book.reader_id)
+      }
+    }
+  }
+
+  claim if succeeds { are_ranked(result) }
+
+  challenge = access.challenge(db, user, challenge_id)
+  by_reader = access.approved_by_reader(db, user, challenge_id)
+  rows = by_reader.map((reader_id, books) => standing_of(db, user, challenge, reader_id, books))
+  prove rows.map(row => row.reader_id) == by_reader.keys()
+  prove every row in rows {
+    by_reader.get(row.reader_id) is some(books) and row.is_true_to(challenge.prompts, books)
+  }
+
+  prove every row in rows { row.is_right(db, challenge_id) }
+  prove rows.all_distinct(standing => standing.reader_id)
+  prove every reader_id, _ in by_reader { is_listed(rows, reader_id) }
+  spec unsorted = rows
+  standings = ranked(rows)
+  proof ranking_keeps_the_rows(standings, unsorted, db, challenge_id)
+  standings
+}
+
+fn standing_of(
+  db: State,
+  user: User,
+  challenge: Challenge,
+  reader_id: Str,
+  books: [Approved],
+) -> Standing {
+  claim result.reader_id == reader_id and result.is_true_to(challenge.prompts, books)
+
+  filled = scoring.arrange(books).filled
+  proof scoring.every_point_has_a_square(challenge.prompts, books, filled)
+  Standing {
+    reader_id,
+    name: account.name_of(db, reader_id),
+    is_me: reader_id == user.id,
+    score: filled.size,
+    spares: books.size - filled.size,
+    squares: challenge.prompts.map(prompt => filled.has(prompt.id)),
+  }
 }
 
 // Equal scores share a place, and the next place is skipped, as in 1, 1, 3.
 fn ranked(take standings: List<Standing>) -> List<Standing> {
+  claim are_ranked(result)
+
+  // Only the places and the order change.
+  claim is_permutation(result.map(unranked), (old standings).map(unranked))
+
   scores = standings.map(standing => standing.score)
   for edit standing in standings {
     standing.place = 1 + scores.count(score => score > standing.score)
   }
 
-  standings.sorted_by(standing => (standing.place, unicode.name_key(standing.name)))
+  prove identical(standings.map(standing => standing.score), scores)
+  prove have_their_places(standings)
+  spec unsorted = standings
+  standings.sort_by(standing => (standing.place, unicode.name_key(standing.name)))
+  proof order_keeps_places(standings, unsorted)
+  standings
 }

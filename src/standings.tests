@@ -40,6 +40,21 @@ test "readers are ranked by prompts filled, and not by books read" with test_tab
   })
 }
 
+// Ranks readers who are named a, B, c, D and e, and have these scores.
+fn places(scores: List<Int>) -> Text {
+  var rows = List<Standing>()
+  for i, score in reverse scores {
+    name = ["a", "B", "c", "D", "e"][i]
+    rows.push(Standing { reader_id: name, name, is_me: false, score, spares: 0, squares: [] })
+  }
+
+  ranked(rows).map(row => "{row.place}{row.name}").join(" ")
+}
+
+expect places([]) == ""
+expect places([2, 2, 2]) == "1a 1B 1c"
+expect places([1, 3, 50, 1, 3]) == "1c 2B 2e 4a 4D"
+
 test "the standings begin with the first approved book" with test_tabs {
   play(() => {
     ((librarian, id), ann) = (opened(), joined("ann"))
