@@ -42,6 +42,27 @@ export query queue(user: User, db: State, challenge_id: Text, after: Text?) -> Q
 }
 
 export mutation approve(user: User, edit db: State, edit tx: Tx, seen: Seen<Review>) {
+  // The book was waiting, and is approved with just the ticks that the approver saw.
+  claim if succeeds {
+    (old db).books.row(seen.value.id)?.status == :waiting
+      and db.books.row(seen.value.id) is some(saved)
+      and saved.status is :approved(_)
+      and saved.reading == seen.value.reading
+  }
+
+  claim db.books.differs_only_at((old db).books, seen.value.id)
+
+  // Any other member can approve a waiting book that hasn't changed, while its challenge is open.
+  claim if (old db).books.row(seen.value.id) is some(waiting)
+      and (old db).challenges.row(waiting.challenge_id) is some(challenge)
+      and waiting.status is :waiting
+      and waiting.reader_id != user.id
+      and challenge.stage is :open
+      and Review(seen.value.id, waiting, challenge) returns current
+      and current == seen.value {
+    succeeds
+  }
+
   id = seen.value.id
   book = access.book_to_judge(db, user, id, :approve)
   seen.check_unchanged(Review(id, book, access.challenge(db, user, book.challenge_id)))
