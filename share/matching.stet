@@ -22,7 +22,9 @@ pub spec fn is_best_score(ticks: [List<Int>], score: Int) -> Bool {
   opaque
 
   (any best: Arrangement { is_allowed(ticks, best) and best.size == score })
-    and every rival: Arrangement { if is_allowed(ticks, rival) { rival.size <= score } }
+    and every rival: Arrangement {
+      if is_allowed(ticks, rival) { rival.size <= score }
+    }
 }
 
 // With this book, the ones before it can fill more prompts than they could in any way without it.
@@ -143,7 +145,9 @@ proof fn has_the_best_score(matching: Matching) {
 
   prove every rival: Arrangement {
     if is_allowed(matching.ticks, rival) { rival.size <= matching.filled.size }
-  } by { nothing_fills_more(matching, rival) }
+  } by {
+    nothing_fills_more(matching, rival)
+  }
 }
 
 pub proof fn more_books_never_lower_the_score(earlier: Matching, later: Matching) {
@@ -160,7 +164,21 @@ pub proof fn more_books_push_none_off(earlier: List<List<Int>>, later: List<List
     every _, book in before.filled { is_placed(after.filled, book) }
   }
 
-  prove every book in 0..earlier.size {
+  later_books_change_no_point(earlier, later)
+}
+
+pub proof fn best_score_never_falls(earlier: [List<Int>], later: [List<Int>], was: Int, now: Int) {
+  require earlier.is_prefix_of(later) and is_best_score(earlier, was) and is_best_score(later, now)
+  claim was <= now
+
+  prove every rival: Arrangement {
+    if is_allowed(earlier, rival) { is_allowed(later, rival) }
+  }
+}
+
+pub proof fn later_books_change_no_point(earlier: [List<Int>], later: [List<Int>]) {
+  require earlier.is_prefix_of(later)
+  claim every book in 0..earlier.size {
     adds_a_point(earlier, book) == adds_a_point(later, book)
   } by {
     prove identical(earlier[..book], later[..book])

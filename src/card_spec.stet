@@ -1,6 +1,19 @@
 // What's claimed of a card, given its challenge's prompts and its reader's approved books.
 part of cards
 
+// `books` are the reader's approved books, and the card is true to them.
+pub spec fn Card.is_right(
+  self,
+  db: State,
+  challenge_id: Str,
+  reader_id: Str,
+  books: [Approved],
+) -> Bool {
+  access.are_all_approved(books, db, challenge_id, reader_id)
+    and db.challenges.row(challenge_id) is some(saved)
+    and @is_true_to(saved.prompts, books)
+}
+
 spec fn Card.is_true_to(self, prompts: [Prompt], books: [Approved]) -> Bool {
   @lists(prompts, books)
     and @places_fairly(books)

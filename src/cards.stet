@@ -26,9 +26,8 @@ pub data Card {
 // With no `reader_id`, this gives the user's own card.
 export query get(user: User, db: State, challenge_id: Text, reader_id: Text? = none) -> Card {
   claim if succeeds {
-    db.challenges.row(challenge_id) is some(saved) and any counted: List<Approved> {
-      access.are_all_approved(counted, db, challenge_id, reader_id else user.id)
-        and result.is_true_to(saved.prompts, counted)
+    any books: List<Approved> {
+      result.is_right(db, challenge_id, reader_id else user.id, books)
     }
   }
 

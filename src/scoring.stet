@@ -76,7 +76,9 @@ pub spec fn ticks_of(books: [Approved]) -> [List<Int>] {
 // The prompts' ids all differ, and each tick is one of them. `State.invariants` sees to both.
 pub spec fn fit_together(prompts: [Prompt], books: [Approved]) -> Bool {
   prompts.all_distinct(prompt => prompt.id) and every approved in books {
-    every id in approved.book.reading.ticks { any prompt in prompts { prompt.id == id } }
+    every id in approved.book.reading.ticks {
+      any prompt in prompts { prompt.id == id }
+    }
   }
 }
 
@@ -89,8 +91,14 @@ pub proof fn every_point_has_a_square(prompts: [Prompt], books: [Approved], fill
   if fit_together(prompts, books) {
     shown = prompts.filter(prompt => filled.has(prompt.id))
     pigeonhole(shown, prompt => prompt.id, filled.keys())
-    prove every id, _ in filled { any prompt in prompts { prompt.id == id } }
-    prove every id, _ in filled { any prompt in shown { prompt.id == id } }
+    prove every id, _ in filled {
+      any prompt in prompts { prompt.id == id }
+    }
+
+    prove every id, _ in filled {
+      any prompt in shown { prompt.id == id }
+    }
+
     pigeonhole(filled.keys(), id => id, shown.map(prompt => prompt.id))
   }
 }
