@@ -86,6 +86,19 @@ pub spec fn are_all_approved(
     and scoring.is_in_order(books)
 }
 
+// Some claims about cards and standings hold only if the prompts and books fit together. They do.
+pub proof fn saved_books_fit(
+  db: State,
+  challenge_id: Text,
+  reader_id: Text,
+  books: List<Approved>,
+) {
+  require db.is_valid() and are_all_approved(books, db, challenge_id, reader_id)
+  claim if db.challenges.row(challenge_id) is some(saved) {
+    scoring.fit_together(saved.prompts, books)
+  }
+}
+
 // Any member may see anyone's approved books.
 pub fn approved_books(db: State, _: User, challenge_id: Str, reader_id: Str) -> List<Approved> {
   claim are_all_approved(result, db, challenge_id, reader_id)
@@ -144,9 +157,16 @@ pub fn book_to_edit(db: State, user: User, id: Str) -> Book {
 
 // The days on which a challenge's books were finished, which its dates have to cover.
 pub fn finishing_days(db: State, _: Staff, challenge_id: Str) -> List<time.Date> {
+  claim every id: Text {
+    if db.books.row(id) is some(book) and book.challenge_id == challenge_id {
+      result.has(book.reading.finished_on)
+    }
+  }
+
   db.books
     .all_with_key(it => it.challenge, challenge_id)
-    .map(row => row.value().reading.finished_on)
+    .values()
+    .map(book => book.reading.finished_on)
 }
 
 // Why one of the user's own books was sent back.

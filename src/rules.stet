@@ -45,3 +45,20 @@ pub fn belongs_in(challenge: Challenge, book: Book) -> Bool {
   challenge.details.first_day <= book.reading.finished_on <= challenge.details.last_day
     and book.reading.ticks.all(id => challenge.prompts.any(prompt => prompt.id == id))
 }
+
+// No two prompts have the same id, and none has one that a later prompt could be given.
+pub spec fn has_sound_ids(challenge: Challenge) -> Bool {
+  challenge.prompts.all_distinct(prompt => prompt.id)
+    and every prompt in challenge.prompts { prompt.id <= challenge.last_prompt_id }
+}
+
+pub fn prompt_ids_differ(challenge: Challenge) -> Bool {
+  claim result == has_sound_ids(challenge)
+
+  for at, prompt in challenge.prompts {
+    if prompt.id > challenge.last_prompt_id { return false }
+    if challenge.prompts[..at].any(earlier => earlier.id == prompt.id) { return false }
+  }
+
+  true
+}

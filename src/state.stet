@@ -99,11 +99,24 @@ pub State is saved_state.Stored {
     })
 
     tx.guard_rule("a prompt that's ticked keeps its wording", same_wording)
+
+    // Only the tests that break a rule on purpose skip the proof.
+    if not tx.skips_proof {
+      proved require if before.is_valid() { same_wording }
+      proved require if before.is_valid() { after.is_valid() }
+    }
   }
 
   // These are true of all the rows, so a new release tests them as it starts too.
   fn invariants(before: State, after: State, edit checks: saved_state.Checks) {
     State { challenges, books, objections, .. } = after
+
+    // Two prompts with one id would both show the same book.
+    ids_differ = challenges.all_changes(before.challenges, (_, _, now) => {
+      rules.prompt_ids_differ(now else return true)
+    })
+
+    checks.guard_rule("each prompt has an id of its own", ids_differ)
 
     books_belong = books.all_changes(before.books, (_, _, now) => {
       book = now else return true
@@ -125,8 +138,24 @@ pub State is saved_state.Stored {
       "a reader has an objection just while their book is sent back",
       objections_match,
     )
+
+    proved require if before.is_valid() and checks.have_passed() { after.is_valid() }
   }
 }
+
+// Every change keeps this true, and a release starts only on rows of which it is.
+pub spec fn State.is_valid(self) -> Bool {
+  (every id: Text {
+    if @challenges.row(id) is some(challenge) { rules.has_sound_ids(challenge) }
+  })
+    and every id: Text {
+      if @books.row(id) is some(book) {
+        @challenges.row(book.challenge_id) is some(challenge) and rules.belongs_in(challenge, book)
+      }
+    }
+}
+
+pub proof fn new_state_is_valid() { claim State {}.is_valid() }
 
 fn State.is_open_for(self, book: Book?) -> Bool {
   saved = book else return true

@@ -29,7 +29,13 @@ fn is_allowed(
 ) -> Bool {
   var before = State {}
   prompts: List<Prompt> = [Prompt { id: 1, text: "Set at sea" }, Prompt { id: 2, text: "Short" }]
-  before.challenges.insert("spring", Challenge { details: spring(), stage, prompts })
+  before.challenges.insert("spring", Challenge {
+    details: spring(),
+    stage,
+    prompts,
+    last_prompt_id: 2,
+  })
+
   if stage != :draft { before.books.insert("moby", moby_dick(status)) }
 
   role = if user_id == "lib" { Role.librarian } else { Role.member }
@@ -112,6 +118,16 @@ test "a prompt that's ticked keeps its wording" {
   expect is_allowed("lib", db => db.edit_spring(it => it.prompts[at].text = "In space"))
     == (at == 1)
   expect is_allowed("lib", db => db.edit_spring(it => { _ = it.prompts.remove(at) })) == (at == 1)
+}
+
+test "each prompt has an id of its own" {
+  (id, last_id) = (each(2, 3), each(2, 3))
+  is_added = is_allowed("lib", db => db.edit_spring(it => {
+    it.prompts.push(Prompt { id, text: "Long" })
+    it.last_prompt_id = last_id
+  }))
+
+  expect is_added == (id == 3 and last_id == 3)
 }
 
 test "books and their challenge agree" {

@@ -66,6 +66,11 @@ pub BookIndexes is store.Indexes<Text, Book> {
       @reader.has(ids) == ((old @reader).has(ids) or ids == (book.challenge_id, book.reader_id))
     }
 
+    claim every ids: (Text, Int) {
+      @tick.has(ids)
+        == ((old @tick).has(ids) or (ids.0 == book.challenge_id and book.reading.ticks.has(ids.1)))
+    }
+
     @challenge.add(book.challenge_id)
     if book.status is :waiting { @waiting.add(book.challenge_id) }
     @reader.add((book.challenge_id, book.reader_id))
