@@ -1,95 +1,287 @@
-// Plays a reader's whole season at random through the real server. After each step, the card and
-// the standings are compared with a plain model that shares no code with them.
+// Plays whole seasons at random through the real server, with three people in two challenges. Each
+// reply, and all that they then see, is compared with a plain model.
 import calls { Edit, Seen }
-import random
-import server/scenarios { TestClient }
-import ./account { joined }
-import ./approvals
-import ./books
+import json
+import random { Rng }
+import server/scenarios { Call, Reply, TestClient }
+import ./account { joined, signed_in }
+import ./approvals { Review }
+import ./books { Entry }
 import ./cards { Card }
-import ./fixtures { entry, opened }
+import ./challenges
+import ./fixtures { drafted, entry }
 import ./main { play }
+import ./manage
+import ./plain_contest { Action, Contest, Logged, OwnScreens, Person, reason, Row, Screens, Step }
+import ./prompts { Wording }
 import ./standings
 
-// The ticks of each approved book, by its title.
-type Model = Map<Text, List<Int>>
+// An open challenge on the server, and the model of it.
+pub data Season { id: Text, clients: List<TestClient>, model: Contest }
 
-// Tries every book on each prompt in turn.
-fn best_score(model: Model, prompts: [Int], used: List<Text> = []) -> Int {
-  prompt = prompts.first() else return 0
-  var best = best_score(model, prompts[1..], used)
-  for title, ticks in model {
-    if ticks.has(prompt) and not used.has(title) {
-      best = max(best, 1 + best_score(model, prompts[1..], used + [title]))
+// A client for each Person.
+pub fn everyone() -> List<TestClient> { [signed_in("admin"), joined("ann"), joined("bo")] }
+
+pub fn Season.new(clients: List<TestClient>) -> Season {
+  id = drafted(clients[0])
+  clients[0].send(Server.manage.open(id))
+  prompts = clients[0].send(Server.manage.get(id)).prompts
+  Season { id, clients, model: Contest { prompts, prompts_added: prompts.size } }
+}
+
+// ## Sending a step
+
+pub fn Season.call_for(self, step: Step) -> Call {
+  client = @clients[Int(step.who)]
+  match step.action {
+    :log(typed) => client.new_call(Server.books.log(@id, typed))
+    :update(seen, typed) =>
+      client.new_call(Server.books.update(seen.id, Edit.of(seen.entry, typed)))
+    :remove(seen) => client.new_call(Server.books.remove(Seen.of(seen)))
+    :approve(seen) => client.new_call(Server.approvals.approve(Seen.of(seen)))
+    :send_back(seen) => client.new_call(Server.approvals.send_back(Seen.of(seen), reason))
+    :add_prompt(typed) => client.new_call(Server.prompts.add(@id, typed))
+    :update_prompt(seen, typed) => {
+      change = Edit.of(Wording { text: seen.text, hint: seen.hint }, typed)
+      client.new_call(Server.prompts.update(@id, seen.id, change))
+    }
+    :move_prompt(id, before) => client.new_call(Server.prompts.move(@id, id, before))
+    :remove_prompt(seen) => client.new_call(Server.prompts.remove(@id, Seen.of(seen)))
+    :close(waiting) => client.new_call(Server.manage.close(@id, Seen.of(waiting)))
+    :reopen => client.new_call(Server.manage.open(@id))
+  }
+}
+
+// A refusal has to be the route's own, and not the 500 of a broken rule.
+pub fn is_accepted(reply: Reply) -> Bool {
+  expect reply.status() is 200 | 400 | 403 | 404
+  reply.status() == 200
+}
+
+// The id of the book that was logged, if one was.
+pub fn new_id(reply: Reply) -> Text { json.try_decode<Text>(reply.body) else "" }
+
+// Returns whether the step was accepted.
+pub fn Season.send(edit self, step: Step) -> ignorable Bool {
+  reply = @call_for(step).send()
+  next = @model.after(step, new_id(reply))
+  expect is_accepted(reply) == (next is not none)
+  @model = next else return false
+  true
+}
+
+// ## Reading the screens
+
+pub fn Season.screens(self) -> Screens {
+  member = @clients[Int(Person.ann)]
+  overview = member.send(Server.challenges.overview(@id))
+  rows = member.send(Server.standings.list(@id))
+  own = Person.all.map(who => {
+    client = @clients[Int(who)]
+    card = client.send(Server.cards.get(@id))
+    check_squares(card)
+    expect card.squares.map(square => square.prompt) == overview.prompts
+
+    // The first screen and the standings each draw the card again.
+    filled: List<Bool> = card.squares.map(square => square.book is not none)
+    expect client.send(Server.challenges.list()).first_where(it => it.id == @id)?.squares == filled
+    if rows.first_where(it => it.name == who.shown_as) is some(row) {
+      expect row.squares == filled and row.is_me == (who is :ann)
+      expect member.send(Server.cards.get(@id, row.reader_id)).squares == card.squares
+    }
+
+    OwnScreens {
+      books: client.send(Server.books.mine(@id)),
+      to_approve: client.send(Server.approvals.queue(@id, none)).requests.map(it => it.review),
+      approved: card.books.map(book => book.review),
+      score: card.score,
+      spares: card.spares,
+    }
+  })
+
+  expect overview.to_approve == own[Int(Person.ann)].to_approve.size
+  Screens {
+    is_open: overview.stage is :open,
+    prompts: overview.prompts,
+    standings: rows.map(it => Row {
+      place: it.place,
+      name: it.name,
+      score: it.score,
+      spares: it.spares,
+    }),
+    own,
+  }
+}
+
+// The model says which books are on the card, but not where, since there may be several ways.
+fn check_squares(card: Card) {
+  placed = card.squares.filter_map(square => square.book)
+  expect placed.size == card.score
+  expect (placed + card.spares).sorted() == List.filled_by(card.books.size, number => number)
+  for square in card.squares {
+    number = square.book else continue
+    expect card.books[number].review.reading.ticks.has(square.prompt.id)
+  }
+}
+
+// ## Choosing a step
+
+fn pick<T: Copy>(edit dice: Rng, choices: [T]) -> T { choices[dice.below(choices.size)] }
+
+// There are few titles and wordings, so that some are repeated, and a queue fits on one page.
+fn any_entry(edit dice: Rng, model: Contest) -> Entry {
+  ticks: List<Int> = [pick(edit dice, model.prompts).id, pick(edit dice, model.prompts).id]
+  entry("Book {dice.below(10)}", ticks)
+}
+
+fn any_wording(edit dice: Rng) -> Wording { Wording { text: "Prompt {dice.below(3)}" } }
+
+// `history` has how things stand, and then how they stood before each earlier step. A step is
+// sometimes chosen from one of those, as on a screen that was left open.
+fn any_step_after(edit dice: Rng, history: [Contest]) -> Step {
+  if history.get(1) is some(previous) {
+    for logged in previous.waiting() {
+      seen = previous.review(logged.book)
+      if is_outdated(seen, history[0]) {
+        return Step { who: anyone_but(edit dice, logged.reader), action: :approve(seen) }
+      }
     }
   }
 
-  best
+  age = if dice.below(3) == 0 { dice.below(min(history.size, 12)) } else { 0 }
+  any_step(edit dice, history[age])
 }
 
-fn placed_titles(card: Card) -> List<Text> {
-  card.squares.filter_map(square => square.book.map(n => card.books[n].review.reading.title))
+fn anyone_but(edit dice: Rng, reader: Person) -> Person {
+  pick(edit dice, Person.all.filter(who => who != reader))
 }
 
-fn check_against(model: Model, reader: TestClient, id: Text) {
-  card = reader.send(Server.cards.get(id))
-  placed = placed_titles(card)
-  expect card.score == best_score(model, [1, 2, 3, 4]) and placed.size == card.score
-  expect reader.send(Server.standings.list(id)).sum(row => row.score) == card.score
+// Usually this is by the right person, and now and then by anyone.
+pub fn any_step(edit dice: Rng, model: Contest) -> Step {
+  step = if not model.is_open and dice.below(3) == 0 {
+    Step { who: :librarian, action: :reopen }
+  } else if dice.below(5) == 0 {
+    Step { who: :librarian, action: any_managing(edit dice, model) }
+  } else {
+    any_step_with_books(edit dice, model)
+  }
 
-  spares: List<Text> = card.spares.map(n => card.books[n].review.reading.title)
-  expect (placed + spares).sorted() == model.keys().sorted()
-  for square in card.squares {
-    number = square.book else continue
-    expect model.get(card.books[number].review.reading.title)?.has(square.prompt.id) == true
+  if dice.below(8) == 0 { Step { ..step, who: pick(edit dice, Person.all) } } else { step }
+}
+
+fn any_managing(edit dice: Rng, model: Contest) -> Action {
+  prompt = pick(edit dice, model.prompts)
+  match dice.below(7) {
+    0 => :add_prompt(any_wording(edit dice))
+    1 => :update_prompt(prompt, any_wording(edit dice))
+    2 => :update_prompt(prompt, Wording { text: prompt.text, hint: "Hint {dice.below(99)}" })
+    3 => :move_prompt(prompt.id, pick(edit dice, model.prompts).id)
+    4 => :move_prompt(prompt.id, none)
+    5 => :remove_prompt(prompt)
+    else => :close(model.waiting().size)
   }
 }
 
-fn approve_without_harm(
-  reader: TestClient,
-  approver: TestClient,
-  id: Text,
-  review: approvals.Review,
-) {
-  before = reader.send(Server.cards.get(id))
-  approver.send(Server.approvals.approve(Seen.of(review)))
-  after = reader.send(Server.cards.get(id))
-  expect after.score >= before.score
-  expect placed_titles(before).all(title => placed_titles(after).has(title))
+fn any_step_with_books(edit dice: Rng, model: Contest) -> Step {
+  roll = dice.below(16)
+  books = if roll is 0..=6 | 11 { model.waiting() } else { model.logged }
+  if roll >= 12 or books.is_empty() {
+    // Ann reads the most, so that her books get in each other's way.
+    return Step {
+      who: pick(edit dice, [Person.librarian, :ann, :ann, :bo]),
+      action: :log(any_entry(edit dice, model)),
+    }
+  }
+
+  Logged { reader, book, .. } = pick(edit dice, books)
+  other = anyone_but(edit dice, reader)
+  match roll {
+    0..=5 => Step { who: other, action: :approve(model.review(book)) }
+    6 | 7 => Step { who: other, action: :send_back(model.review(book)) }
+    8 => Step { who: reader, action: :remove(book) }
+    else => Step { who: reader, action: :update(book, any_edit(edit dice, model, book.entry)) }
+  }
 }
 
-test "the card is always the best that the approved books allow" with scenarios {
-  set_time_limit(2m)
-  seed = each(0..12)
-  play(() => {
-    ((bo, id), ann) = (opened(), joined("ann"))
-    var model = Model(), dice = random.new(seed)
-    for step in 0..40 {
-      (mine, queue) =
-        (ann.send(Server.books.mine(id)), bo.send(Server.approvals.queue(id, none)).requests)
-      ticks: List<Int> = [1 + dice.below(4), 1 + dice.below(4)]
-      match dice.below(9) {
-        0..=3 if not queue.is_empty() => {
-          review = queue[dice.below(queue.size)].review
-          approve_without_harm(ann, bo, id, review)
-          model[review.reading.title] = review.reading.ticks
-        }
-        4 if not mine.is_empty() => {
-          book = mine[dice.below(mine.size)]
-          _ = ann.send(
-            Server.books.update(book.id, Edit.of(book.entry, entry(book.entry.title, ticks)))
-          )
-          if Set.of(ticks) != Set.of(book.entry.ticks) { _ = model.swap_remove(book.entry.title) }
-        }
-        5 if not mine.is_empty() => {
-          book = mine[dice.below(mine.size)]
-          ann.send(Server.books.remove(Seen.of(book)))
-          _ = model.swap_remove(book.entry.title)
-        }
-        else => _ = ann.send(Server.books.log(id, entry("Book {step}", ticks)))
-      }
+fn any_edit(edit dice: Rng, model: Contest, was: Entry) -> Entry {
+  match dice.below(5) {
+    0 => was
+    1 => Entry { ..was, note: "Note {dice.below(99)}" }
+    2 => Entry { ..was, title: any_entry(edit dice, model).title }
+    else => Entry { ..was, ticks: any_entry(edit dice, model).ticks }
+  }
+}
 
-      check_against(model, ann, id)
+// ## The seasons
+
+fn check_no_harm(before: Screens, after: Screens) {
+  for i, was in before.own {
+    now = after.own[i]
+    expect now.score >= was.score and now.approved[..was.approved.size] == was.approved
+    expect now.spares.filter(number => number < was.approved.size) == was.spares
+  }
+}
+
+// Returns what came up, such as "approve accepted".
+fn play_seasons(seed: Int, step_count: Int) -> ignorable Set<Text> {
+  clients = everyone()
+  var seasons = [Season(clients), Season(clients)], histories: List<List<Contest>> = [[], []]
+  var dice = random.new(seed), came_up = Set<Text>()
+  for _ in 0..step_count {
+    which = if dice.below(4) == 0 { 1 } else { 0 }
+    edit season = seasons[which]
+    edit history = histories[which]
+    history.insert(0, season.model)
+    step = any_step_after(edit dice, history)
+    outcome = if season.send(step) { "accepted" } else { "refused" }
+    screens = season.screens()
+    expect screens == season.model.screens()
+    if step.action is :approve(seen) {
+      check_no_harm(history[0].screens(), screens)
+      if is_outdated(seen, history[0]) { came_up.add("outdated review") }
+    }
+
+    came_up.add("{kind_of(step.action)} {outcome}")
+    if screens.own.any(it => not it.spares.is_empty()) { came_up.add("spare") }
+  }
+
+  for season in seasons { expect season.screens() == season.model.screens() }
+  came_up
+}
+
+// The book could be approved, except that it has been edited since this review.
+fn is_outdated(seen: Review, model: Contest) -> Bool {
+  model.is_open
+    and model.waiting()
+      .any(it => it.book.id == seen.id and model.review(it.book).reading != seen.reading)
+}
+
+table kind_of(action: Action) -> Str {
+  :log(_)       => "log"
+  :update(_, _) => "update"
+  :remove(_)    => "remove"
+  :approve(_)   => "approve"
+  :send_back(_) => "send back"
+  :close(_)     => "close"
+  :reopen       => "reopen"
+  else          => "prompts"
+}
+
+test "a season goes just as the plain model says" (seed: u32) with scenarios {
+  set_time_limit(5m)
+  play(() => { play_seasons(seed, 60) })
+}
+
+test "so does a long one, in which each kind of step comes up" with scenarios {
+  set_time_limit(5m)
+  seed = each(0..4)
+  play(() => {
+    came_up = play_seasons(seed, 600)
+    expect came_up.has("outdated review")
+      and came_up.has("spare")
+      and came_up.has("reopen accepted")
+    for kind in ["log", "update", "remove", "approve", "send back", "close", "prompts"] {
+      expect came_up.has("{kind} accepted") and came_up.has("{kind} refused")
     }
   })
 }

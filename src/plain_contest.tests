@@ -1,0 +1,219 @@
+// A plain model of one challenge, written from NOTES.md. It uses the types that the page is sent,
+// but none of the server's code.
+import ./approvals { Review }
+import ./books { Entry, OwnBook }
+import ./prompts { Wording }
+import ./saved/book { Reading }
+import ./saved/challenge { Prompt }
+
+// They're in the order of their names. Only the first is a librarian.
+pub table Person | shown_as: Str {
+  librarian      | "Admin"
+  ann            | "ann"
+  bo             | "bo"
+}
+
+// An action holds what its sender saw, which may be out of date by the time that it's sent.
+pub type Action =
+  | log(Entry)
+  | update(OwnBook, Entry)
+  | remove(OwnBook)
+  | approve(Review)
+  | send_back(Review)
+  | add_prompt(Wording)
+  | update_prompt(Prompt, Wording)
+  | move_prompt(id: Int, before: Int?)
+  | remove_prompt(Prompt)
+  | close(waiting: Int)
+  | reopen
+
+pub data Step { who: Person, action: Action }
+
+pub const reason = "It doesn't fit."
+
+pub data Logged { reader: Person, book: OwnBook, approval_number: Int = 0 }
+
+pub data Contest {
+  prompts: List<Prompt>,
+  prompts_added: Int,
+  is_open: Bool = true,
+  logged: List<Logged> = [],
+  approvals_given: Int = 0,
+}
+
+// ## Changes
+
+// Returns none if the step is refused. `new_id` is for the book, if the step logs one.
+pub fn Contest.after(self, step: Step, new_id: Str) -> Contest? {
+  Step { who, action } = step
+  try only_if(@is_open or action is :close(_) | :reopen)
+  try only_if(
+    who is :librarian
+      or action is :log(_) | :update(_, _) | :remove(_) | :approve(_) | :send_back(_)
+  )
+
+  var next = copy self
+  match action {
+    :log(entry) => {
+      book = OwnBook { id: new_id, entry: try @tidied(entry, who, new_id), progress: :waiting }
+      next.logged.push(Logged { reader: who, book })
+    }
+    :update(seen, typed) => {
+      at = try @logged.find_where(it => it.reader == who and it.book.id == seen.id)
+      edit book = next.logged[at].book
+      try only_if(book.entry == seen.entry)
+      entry = try @tidied(typed, who, seen.id)
+      if Entry { ..entry, note: book.entry.note } != book.entry
+          or book.progress is :sent_back(_, _) {
+        book.progress = :waiting
+      }
+
+      book.entry = entry
+    }
+    :remove(seen) =>
+      _ = next.logged.remove(try @logged.find_where(it => it.reader == who and it.book == seen))
+    :approve(seen) => {
+      at = try @logged.find_where(it => it.reader != who and @review(it.book) == seen)
+      try only_if(not seen.is_approved and @logged[at].book.progress is :waiting)
+      next.approvals_given += 1
+      next.logged[at].approval_number = next.approvals_given
+      next.logged[at].book.progress = :approved(who.shown_as)
+    }
+    :send_back(seen) => {
+      at = try @logged.find_where(it => it.reader != who and @review(it.book) == seen)
+      try only_if(@logged[at].book.progress is :waiting or (seen.is_approved and who is :librarian))
+      next.logged[at].book.progress = :sent_back(who.shown_as, reason)
+    }
+    :add_prompt(wording) => {
+      next.prompts_added += 1
+      next.prompts.push(Prompt { id: next.prompts_added, text: wording.text, hint: wording.hint })
+    }
+    :update_prompt(seen, wording) => {
+      try only_if(wording.text == seen.text or not @is_ticked(seen.id))
+      next.prompts[try @prompts.find(seen)] = Prompt {
+        id: seen.id,
+        text: wording.text,
+        hint: wording.hint,
+      }
+    }
+    :move_prompt(id, before) => {
+      moved = next.prompts.remove(try @prompts.find_where(it => it.id == id))
+      to = if before is none {
+        next.prompts.size
+      } else {
+        try next.prompts.find_where(it => it.id == before)
+      }
+
+      next.prompts.insert(to, moved)
+    }
+    :remove_prompt(seen) => {
+      try only_if(@prompts.size > 1 and not @is_ticked(seen.id))
+      _ = next.prompts.remove(try @prompts.find(seen))
+    }
+    :close(waiting) => {
+      try only_if(waiting == @waiting().size)
+      next.is_open = false
+    }
+    :reopen => next.is_open = true
+  }
+
+  try only_if(Set.of(next.prompts.map(it => it.text)).size == next.prompts.size)
+  next
+}
+
+fn only_if(is_allowed: Bool) -> ()? {
+  if is_allowed { some(()) } else { none }
+}
+
+// The entry as it's saved, or none if a tick isn't on the card or the reader has that book already.
+fn Contest.tidied(self, entry: Entry, reader: Person, id: Str) -> Entry? {
+  try only_if(entry.ticks.all(tick => @prompts.any(it => it.id == tick)))
+  others = @logged.filter(it => it.reader == reader and it.book.id != id)
+  try only_if(others.all(it => it.book.entry.title != entry.title))
+  Entry { ..entry, ticks: Set.of(entry.ticks).into_list().sorted() }
+}
+
+fn Contest.is_ticked(self, id: Int) -> Bool { @logged.any(it => it.book.entry.ticks.has(id)) }
+
+pub fn Contest.waiting(self) -> List<Logged> { @logged.filter(it => it.book.progress is :waiting) }
+
+pub fn Contest.review(self, book: OwnBook) -> Review {
+  Entry { title, author, finished_on, ticks, note } = book.entry
+  Review {
+    id: book.id,
+    reading: Reading { title, author, finished_on, ticks },
+    prompts: @prompts.filter(it => ticks.has(it.id)).sorted_by(it => it.id),
+    note,
+    is_approved: book.progress is :approved(_),
+  }
+}
+
+// ## What people see
+
+pub data Row { place: Int, name: Text, score: Int, spares: Int }
+
+pub data OwnScreens {
+  books: List<OwnBook>,
+  to_approve: List<Review>,
+  approved: List<Review>,  // in the order that they went on the card
+  score: Int,
+  spares: List<Size>,
+}
+
+pub data Screens {
+  is_open: Bool,
+  prompts: List<Prompt>,
+  standings: List<Row>,
+  own: List<OwnScreens>,  // for each Person
+}
+
+pub fn Contest.screens(self) -> Screens {
+  own = Person.all.map(who => @own_screens(who))
+  var standings = List<Row>()
+  for score in reverse 0..=@prompts.size {
+    place = standings.size + 1
+    for i, screens in own {
+      if screens.score != score or screens.approved.is_empty() { continue }
+      standings.push(Row {
+        place,
+        name: Person.all[i].shown_as,
+        score,
+        spares: screens.spares.size,
+      })
+    }
+  }
+
+  Screens { is_open: @is_open, prompts: @prompts, standings, own }
+}
+
+fn Contest.own_screens(self, who: Person) -> OwnScreens {
+  own = @logged.filter(it => it.reader == who)
+  approved = own.filter(it => it.book.progress is :approved(_)).sorted_by(it => it.approval_number)
+  var score = 0, spares = List<Size>()
+  for number, _ in approved {
+    best = best_score(approved[..number + 1], @prompts)
+    if best == score { spares.push(number) }
+    score = best
+  }
+
+  OwnScreens {
+    books: own.map(it => it.book).reversed(),
+    to_approve: @waiting().filter(it => it.reader != who).map(it => @review(it.book)),
+    approved: approved.map(it => @review(it.book)),
+    score,
+    spares,
+  }
+}
+
+// Tries every book on each prompt in turn.
+fn best_score(books: [Logged], prompts: [Prompt], used: List<Size> = []) -> Int {
+  prompt = prompts.first() else return 0
+  var best = best_score(books, prompts[1..], used)
+  for number, logged in books {
+    if logged.book.entry.ticks.has(prompt.id) and not used.has(number) {
+      best = max(best, 1 + best_score(books, prompts[1..], used + [number]))
+    }
+  }
+
+  best
+}
