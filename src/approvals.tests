@@ -1,11 +1,10 @@
 import calls { Edit }
-import tasks
 import server/scenarios
 import ./account { joined }
-import ./books { Entry }
+import ./books { Entry, Progress }
 import ./challenges
 import ./fixtures {
-  approve_all, classic, day, entry, log_approved, next_review, opened, own_book, sea,
+  approve_all, classic, day, entry, log_approved, next_review, opened, own_book, race, sea,
 }
 import ./main { play }
 import ./manage
@@ -117,39 +116,41 @@ test "the queue's pages and its count leave out one's own books" {
   })
 }
 
-test "of three people who decide at once, exactly one succeeds" {
+test "of three people who decide at once, exactly one succeeds" (seed: u32) {
+  set_time_limit(2m)
   play(() => {
-    simulate(only: [], () => {
-      (ann, id) = opened()
-      members = ["bo", "cy", "di"].map(name => joined(name))
-      _ = ann.send(Server.books.log(id, entry("Emma", [classic])))
-      seen = Seen.of(next_review(members[0], id))
-      decisions = [
-        Server.approvals.approve(seen),
-        Server.approvals.send_back(seen, "No"),
-        Server.approvals.approve(seen),
-      ]
-      replies = tasks.map_index(3, i => members[i].post_call(decisions[i]))
-      expect replies.count(reply => reply.status() == 200) == 1
-    })
+    (ann, id) = opened()
+    (bo, cy, di) = (joined("bo"), joined("cy"), joined("di"))
+    _ = ann.send(Server.books.log(id, entry("Emma", [classic])))
+    seen = Seen.of(next_review(bo, id))
+    replies = race(seed, [
+      bo.new_call(Server.approvals.approve(seen)),
+      cy.new_call(Server.approvals.send_back(seen, "No")),
+      di.new_call(Server.approvals.approve(seen)),
+    ])
+
+    statuses: List<Int> = replies.map(reply => reply.status())
+    endings: List<(List<Int>, Progress)> = [
+      ([200, 403, 403], :approved("bo")),
+      ([404, 200, 404], :sent_back("cy", "No")),
+      ([403, 403, 200], :approved("di")),
+    ]
+    expect endings.has((statuses, own_book(ann, id, "Emma").progress))
   })
 }
 
-test "an edit that races an approval always ends up waiting" {
+test "an edit that races an approval always ends up waiting" (seed: u32) {
+  set_time_limit(2m)
   play(() => {
-    simulate(only: [], () => {
-      ((bo, id), ann) = (opened(), joined("ann"))
-      book_id = ann.send(Server.books.log(id, entry("Emma", [classic])))
-      approval = Server.approvals.approve(Seen.of(next_review(bo, id)))
-      change = Server.books.update(book_id, Edit.of(entry("Emma", [classic]), entry("Emma", [sea])))
-      _ = tasks.map_index(2, i => if i == 0 {
-        bo.post_call(approval)
-      } else {
-        ann.post_call(change)
-      })
+    ((bo, id), ann) = (opened(), joined("ann"))
+    book_id = ann.send(Server.books.log(id, entry("Emma", [classic])))
+    approval = Server.approvals.approve(Seen.of(next_review(bo, id)))
+    change = Server.books.update(book_id, Edit.of(entry("Emma", [classic]), entry("Emma", [sea])))
+    replies = race(seed, [bo.new_call(approval), ann.new_call(change)])
+    expect replies[0].status() == 200 or replies[0].text_at("code") == "changed_elsewhere"
+    expect replies[1].status() == 200
 
-      emma = own_book(ann, id, "Emma")
-      expect emma.entry.ticks == [sea] and emma.progress is :waiting
-    })
+    emma = own_book(ann, id, "Emma")
+    expect emma.entry.ticks == [sea] and emma.progress is :waiting
   })
 }

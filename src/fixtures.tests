@@ -1,7 +1,10 @@
 // What the tests share. A scene starts on 2027-03-01.
 import calls { Seen }
+import random
+import sim
+import tasks
 import time
-import server/scenarios { TestClient }
+import server/scenarios { Call, Reply, TestClient }
 import ./account { signed_in }
 import ./approvals { Review }
 import ./books { Entry, OwnBook }
@@ -67,4 +70,16 @@ pub fn log_approved(
   id = reader.send(Server.books.log(challenge_id, book))
   approve_all(approver, challenge_id)
   id
+}
+
+// Sends these calls within a few milliseconds of each other, which is less than one of them takes.
+// Make `seed` a parameter of the test. Starting the server uses up most of what `simulate` may
+// spend, so by itself that tries only a dozen orders, where a test with a parameter gets 200.
+pub fn race(seed: Int, racers: [Call]) -> List<Reply> {
+  var dice = random.new(seed)
+  delays = List.filled_by(racers.size, _ => 1ms * dice.below(4))
+  simulate(only: [], () => tasks.map_index(racers.size, i => {
+    sim.sleep(delays[i])
+    racers[i].send()
+  }))
 }

@@ -1,0 +1,103 @@
+// People who act at the same time. Their replies, and all that they then see, have to be what the
+// plain model gives for those steps one at a time, in some order.
+import random
+import server/scenarios { Reply }
+import ./fixtures { classic, entry, race, sea, short }
+import ./main { play }
+import ./plain_contest { Contest, Screens, Step }
+import ./prompts { Wording }
+import ./season { any_step, everyone, is_accepted, new_id, Season }
+
+with scenarios
+
+// Returns the model after these steps, taken in an order that gives these replies and screens.
+fn explained(model: Contest, sent: List<(Step, Reply)>, screens: Screens) -> Contest? {
+  if sent.is_empty() {
+    return if model.screens() == screens { model } else { none }
+  }
+
+  for first in 0..sent.size {
+    var rest = copy sent
+    (step, reply) = rest.remove(first)
+    next = model.after(step, new_id(reply))
+    if is_accepted(reply) != (next is not none) { continue }
+    if explained(next else model, rest, screens) is some(last) { return last }
+  }
+
+  none
+}
+
+fn send_together(edit season: Season, steps: [Step], seed: Int) {
+  replies = race(seed, steps.map(step => season.call_for(step)))
+  sent = List.filled_by(steps.size, i => (steps[i], replies[i]))
+  model = explained(season.model, sent, season.screens())
+  expect model is not none
+  season.model = model else return
+}
+
+// approvals.tests has two more: an approval against an edit, and against other verdicts.
+type Clash =
+  | removal_and_approval
+  | two_edits
+  | two_approvals_for_one_prompt
+  | one_book_logged_twice
+  | closing
+  | tick_and_its_prompt
+
+// Ann's two books wait for approval, and both are ticked as classics.
+fn Clash.steps(self, model: Contest) -> List<Step> {
+  (emma, kim) = (model.logged[0].book, model.logged[1].book)
+  approval = Step { who: :bo, action: :approve(model.review(emma)) }
+  new_ticks = Step { who: :ann, action: :update(emma, entry("Emma", [sea])) }
+  logging = Step { who: :ann, action: :log(entry("Silk", [short])) }
+  last_prompt = model.prompts[3]
+  match self {
+    :removal_and_approval => [Step { who: :ann, action: :remove(emma) }, approval]
+    :two_edits => [new_ticks, Step { who: :ann, action: :update(emma, entry("Emma", [short])) }]
+    :two_approvals_for_one_prompt => [
+      approval,
+      Step { who: :librarian, action: :approve(model.review(kim)) },
+    ]
+    :one_book_logged_twice => [
+      logging,
+      logging,
+      Step { who: :ann, action: :update(kim, entry("Silk", [sea])) },
+    ]
+    :closing => [Step { who: :librarian, action: :close(2) }, approval, logging]
+    :tick_and_its_prompt => [
+      logging,
+      Step { who: :librarian, action: :remove_prompt(last_prompt) },
+      Step { who: :librarian, action: :update_prompt(last_prompt, Wording { text: "Long" }) },
+    ]
+  }
+}
+
+fn with_two_books() -> Season {
+  var season = Season(everyone())
+  for title in ["Emma", "Kim"] {
+    season.send(Step { who: :ann, action: :log(entry(title, [classic])) })
+  }
+
+  season
+}
+
+test "steps that clash take effect one at a time" (seed: u32) {
+  set_time_limit(10m)
+  clash = each(Clash.all)
+  play(() => {
+    var season = with_two_books()
+    steps = clash.steps(season.model)
+    send_together(edit season, steps, seed)
+  })
+}
+
+test "so do steps that are chosen at random" (seed: u32) {
+  set_time_limit(5m)
+  play(() => {
+    var season = with_two_books(), dice = random.new(seed)
+    for _ in 0..10 {
+      steps = List.filled_by(4, _ => any_step(edit dice, season.model))
+      send_together(edit season, steps, dice.below(1_000_000))
+    }
+  })
+}
