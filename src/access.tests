@@ -1,16 +1,19 @@
 import calls { Edit, Seen }
+import json
 import server/access_test { Customer }
-import server/scenarios { anonymous }
+import server/scenarios { Reply, TestClient, anonymous, checkpoint }
 import server/two_worlds
-import ./account { joined, signed_in }
-import ./approvals
-import ./books
-import ./fixtures { classic, entry, next_review, opened, sea, spring }
+import ./account { joined, mailed_code, signed_in }
+import ./approvals { Review }
+import ./books { Entry }
+import ./fixtures { classic, drafted, entry, next_review, opened, sea, short, spring }
 import ./main { play }
 import ./manage
 import ./people { invited }
-import ./prompts
-import ./saved/challenge { Details }
+import ./prompts { Wording }
+import ./reset
+import ./saved/book { Reading }
+import ./saved/challenge { Details, Prompt }
 
 // This fails if a user can see or change what's another's, or use what's only for staff. It finds
 // each export by itself. If the app is meant to share
@@ -34,13 +37,20 @@ test "each route keeps users apart" with scenarios {
 test "only librarians can tell what a member's email address is" with scenarios {
   set_time_limit(5m)
   two_worlds.run(play, worlds => {
-    (admin, (bo, _)) = (signed_in("admin"), invited("bo"))
+    ((admin, id), (bo, _)) = (opened(), invited("bo"))
+    outsiders = [bo, anonymous()]
     _ = worlds.secretly_either(
       owner: admin,
-      outsiders: [bo, anonymous()],
+      outsiders: outsiders,
       () => admin.post_call(Server.people.invite("Ann", "ann@example.com", :member)),
       () => admin.post_call(Server.people.invite("Ann", "amy@example.com", :member)),
     )
+    pry(outsiders, id)
+    for outsider in outsiders {
+      _ = outsider.post_call(Server.reset.send_link("ann@example.com"))
+      _ = outsider.post_call(Server.account.sign_in("ann@example.com", "a-wrong-guess"))
+      _ = outsider.post_call(Server.account.join("Eve", "ann@example.com", "a-password", none))
+    }
   })
 }
 
@@ -50,26 +60,120 @@ test "only its reader can tell why a book was sent back" with scenarios {
     ((admin, id), ann, bo, cy) = (opened(), joined("ann"), joined("bo"), joined("cy"))
     _ = ann.send(Server.books.log(id, entry("Emma", [sea])))
     seen = Seen.of(next_review(bo, id))
+    outsiders = [admin, cy, anonymous()]
     _ = worlds.secretly_either(
       owner: ann,
-      outsiders: [admin, cy, anonymous()],
+      outsiders: outsiders,
       () => bo.post_call(Server.approvals.send_back(seen, "No sea")),
       () => bo.post_call(Server.approvals.send_back(seen, "Unread")),
     )
+    pry(outsiders, id)
   })
+}
+
+test "only its reader can tell what a book that was sent back is" with scenarios {
+  set_time_limit(5m)
+  two_worlds.run(play, worlds => {
+    ((admin, id), ann, bo, cy) = (opened(), joined("ann"), joined("bo"), joined("cy"))
+    (emma, outsiders) = (entry("Emma", [sea]), [admin, cy, anonymous()])
+    omoo = Entry { ..emma, title: "Omoo", author: "H. Melville", note: "Damp" }
+    logged = worlds.secretly_either(
+      owner: ann,
+      outsiders: outsiders,
+      () => log_sent_back(ann, bo, id, emma),
+      () => log_sent_back(ann, bo, id, omoo),
+    )
+    pry(outsiders, id)
+
+    // Each of these guesses is right in one world only.
+    book_id = json.decode<Text>(logged.body)
+    reading = Reading {
+      title: emma.title,
+      author: emma.author,
+      finished_on: emma.finished_on,
+      ticks: [sea],
+    }
+
+    ticked: List<Prompt> = [Prompt { id: sea, text: "Set at sea", hint: "Or a lake" }]
+    guess = Seen.of(Review { id: book_id, reading, prompts: ticked, note: "", is_approved: false })
+    for outsider in outsiders {
+      _ = outsider.post_call(Server.approvals.approve(guess))
+      _ = outsider.post_call(Server.approvals.send_back(guess, "No"))
+      _ = outsider.post_call(Server.books.update(book_id, Edit.of(emma, emma)))
+      _ = outsider.post_call(Server.books.log(id, emma))
+    }
+  })
+}
+
+fn log_sent_back(reader: TestClient, member: TestClient, challenge_id: Text, book: Entry) -> Reply {
+  logged = reader.post_call(Server.books.log(challenge_id, book))
+  member.send(Server.approvals.send_back(Seen.of(next_review(member, challenge_id)), "No sea"))
+  logged
 }
 
 test "only librarians can tell what's in a draft" with scenarios {
   set_time_limit(5m)
   two_worlds.run(play, worlds => {
     (admin, ann) = (signed_in("admin"), joined("ann"))
-    _ = worlds.secretly_either(
+    outsiders = [ann, anonymous()]
+    created = worlds.secretly_either(
       owner: admin,
-      outsiders: [ann, anonymous()],
+      outsiders: outsiders,
       () => admin.post_call(Server.manage.create(Details { ..spring(), title: "Summer" })),
       () => admin.post_call(Server.manage.create(Details { ..spring(), title: "Winter" })),
     )
+    pry(outsiders, json.decode<Text>(created.body))
   })
+}
+
+test "only librarians can tell what a draft's prompts are" with scenarios {
+  set_time_limit(5m)
+  two_worlds.run(play, worlds => {
+    (admin, ann) = (signed_in("admin"), joined("ann"))
+    (id, outsiders) = (drafted(admin), [ann, anonymous()])
+    _ = worlds.secretly(
+      owner: admin,
+      outsiders: outsiders,
+      () => admin.post_call(Server.prompts.remove(id, Seen.of(Prompt {
+        id: sea,
+        text: "Set at sea",
+      }))),
+    )
+    pry(outsiders, id)
+    for outsider in outsiders {
+      _ = outsider.post_call(Server.books.log(id, entry("Emma", [sea])))
+    }
+  })
+}
+
+// Sends the writes that two_worlds can't make up, since several of their arguments have to agree.
+fn pry(outsiders: [TestClient], challenge_id: Text) {
+  (was, now) = (Wording { text: "Set at sea" }, Wording { text: "Set at sea", hint: "Or a lake" })
+  for number, outsider in outsiders {
+    _ = outsider.post_call(Server.prompts.update(challenge_id, sea, Edit.of(was, now)))
+    _ = outsider.post_call(Server.prompts.update(challenge_id, sea, Edit.of(now, Wording {
+      text: "In space",
+    })))
+
+    _ = outsider.post_call(Server.prompts.move(challenge_id, classic, sea))
+    for prompt in [
+      Prompt { id: sea, text: now.text, hint: now.hint },
+      Prompt { id: short, text: "Short" },
+    ] {
+      _ = outsider.post_call(Server.prompts.remove(challenge_id, Seen.of(prompt)))
+    }
+
+    _ = outsider.post_call(Server.manage.close(challenge_id, Seen.of(0)))
+    _ = outsider.post_call(Server.manage.open(challenge_id))
+
+    // They try a wrong code, and then one for a second account of their own.
+    name = "spare-{number}"
+    _ = joined(name)
+    since = checkpoint()
+    outsider.send(Server.reset.send_link("{name}@example.com"))
+    expect outsider.send(Server.reset.set_password("a-guess", "another-password")) fails _
+    outsider.send(Server.reset.set_password(mailed_code(name, since), "another-password"))
+  }
 }
 
 // List what a lower role may use after `except`, so that a route that's added later is refused too.
