@@ -13,18 +13,28 @@ import ./state { State }
 
 pub fn is_librarian(user: User) -> Bool { user.role >= Role.librarian.rank() }
 
+// This doesn't call `is_librarian`, or a slip there would change the claims along with the code.
+pub spec fn is_plain_member(user: User) -> Bool { user.role == Role.member.rank() }
+
 // ## Challenges
 
 fn may_see(user: User, saved: Challenge) -> Bool { saved.stage != :draft or is_librarian(user) }
 
 // The challenges that the user may see, with their ids.
 pub fn challenges(db: State, user: User) -> List<(Text, Challenge)> {
+  claim every (id, saved) in result { db.challenges.row(id) == saved }
+  claim if is_plain_member(user) {
+    every (_, saved) in result { saved.stage != :draft }
+  }
+
   db.challenges.all().to_list().filter(((_, saved)) => may_see(user, saved))
 }
 
 const no_challenge = "There's no such challenge."
 
 pub fn challenge(db: State, user: User, id: Str) -> Challenge {
+  claim if is_plain_member(user) and db.challenges.row(id)?.stage == :draft { fails }
+
   if db.challenges.get(id) is some(saved) and may_see(user, saved) { return saved }
   fail calls.not_found(no_challenge)
 }
@@ -57,6 +67,8 @@ pub fn open_challenge(db: State, user: User, id: Str) -> Challenge {
 const not_yours = "That isn't one of your books. It may have been removed."
 
 pub fn own_books(db: State, user: User, challenge_id: Str) -> List<(Text, Book)> {
+  claim every (_, book) in result { book.reader_id == user.id }
+
   db.books.all_with_key(it => it.reader, (challenge_id, user.id)).to_list()
 }
 
@@ -186,6 +198,10 @@ pub fn books_to_approve(
   cursor: Str,
   limit: Int,
 ) -> store.Page<(Text, Book)> {
+  claim if succeeds {
+    every (_, book) in result.items { book.status is :waiting }
+  }
+
   waiting = db.books.all_with_key(it => it.waiting, challenge_id)
   waiting.page(cursor, limit, (id, book) => if book.reader_id == user.id {
     none

@@ -62,6 +62,11 @@ pub BookIndexes is store.Indexes<Text, Book> {
       @challenge.has(id) == ((old @challenge).has(id) or id == book.challenge_id)
     }
 
+    claim every id: Text {
+      @waiting.has(id)
+        == ((old @waiting).has(id) or (id == book.challenge_id and book.status is :waiting))
+    }
+
     claim every ids: (Text, Text) {
       @reader.has(ids) == ((old @reader).has(ids) or ids == (book.challenge_id, book.reader_id))
     }
