@@ -146,7 +146,14 @@ pub fn approved_by_reader(db: State, _: User, challenge_id: Str) -> Map<Text, Li
     }
   }
 
-  scoring.by_reader(scoring.approved_in_order(logged))
+  in_order = scoring.approved_in_order(logged)
+
+  // Sorting has kept each book under its own id.
+  prove every approved in in_order {
+    db.books.row(approved.id) == approved.book and approved.book.challenge_id == challenge_id
+  }
+
+  scoring.by_reader(in_order)
 }
 
 pub fn approved_for_prompt(
