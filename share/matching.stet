@@ -72,7 +72,7 @@ pub fn arrange(ticks: [List<Int>]) -> Matching {
 
   var matching = Matching {}
   for added, prompts in ticks {
-    invariant matching.ticks == ticks[..added]
+    // Whether a book is on the card is settled when it's added.
     invariant every book in 0..added {
       is_placed(matching.filled, book) == adds_a_point(ticks, book)
     }
@@ -170,20 +170,11 @@ pub proof fn more_books_push_none_off(earlier: List<List<Int>>, later: List<List
 pub proof fn best_score_never_falls(earlier: [List<Int>], later: [List<Int>], was: Int, now: Int) {
   require earlier.is_prefix_of(later) and is_best_score(earlier, was) and is_best_score(later, now)
   claim was <= now
-
-  prove every rival: Arrangement {
-    if is_allowed(earlier, rival) { is_allowed(later, rival) }
-  }
 }
 
 pub proof fn later_books_change_no_point(earlier: [List<Int>], later: [List<Int>]) {
   require earlier.is_prefix_of(later)
-  claim every book in 0..earlier.size {
-    adds_a_point(earlier, book) == adds_a_point(later, book)
-  } by {
-    prove identical(earlier[..book], later[..book])
-    prove identical(earlier[..book + 1], later[..book + 1])
-  }
+  claim every book in 0..earlier.size { adds_a_point(earlier, book) == adds_a_point(later, book) }
 }
 
 proof fn a_point_shows_in_the_score(
@@ -197,7 +188,6 @@ proof fn a_point_shows_in_the_score(
     and after.ticks == ticks[..book + 1]
   claim adds_a_point(ticks, book) == (after.filled.size > before.filled.size)
 
-  prove is_allowed(ticks[..book], before.filled) and is_allowed(ticks[..book + 1], after.filled)
   prove every rival: Arrangement {
     if is_allowed(ticks[..book + 1], rival) { rival.size <= after.filled.size }
   } by {

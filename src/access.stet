@@ -139,7 +139,6 @@ pub fn approved_by_reader(db: State, _: User, challenge_id: Str) -> Map<Text, Li
   }
 
   logged = db.books.all_with_key(it => it.challenge, challenge_id).to_list()
-  prove logged.all_distinct(((id, _)) => id)
   prove every id: Text {
     if db.books.row(id) is some(book) and book.challenge_id == challenge_id {
       logged.has((id, book))

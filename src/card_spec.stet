@@ -77,11 +77,4 @@ proof fn squares_show_the_arrangement(
   }
 
   scoring.every_point_has_a_square(prompts, books, filled)
-  if scoring.fit_together(prompts, books) {
-    prove every id, _ in filled {
-      any prompt in prompts { prompt.id == id }
-    }
-
-    prove every _, number in filled { is_shown(squares, number) }
-  }
 }

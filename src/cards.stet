@@ -65,9 +65,6 @@ fn spares_among(book_count: Size, filled: Arrangement) -> List<Size> {
   placed = filled.values()
   var spares = List<Size>()
   for number in 0..book_count {
-    invariant spares.all_distinct(spare => spare) and every spare in spares { spare < number }
-    invariant every earlier in 0..number { spares.has(earlier) != is_placed(filled, earlier) }
-
     if not placed.has(number) { spares.push(number) }
   }
 

@@ -33,7 +33,6 @@ pub proof fn an_approval_harms_no_card(
       }
     } by {
       earlier_books_come_first(before, after, book_id, challenge_id, whose, earlier, later)
-      prove ticks_of(earlier).is_prefix_of(ticks_of(later))
       matching.later_books_change_no_point(ticks_of(earlier), ticks_of(later))
       matching.best_score_never_falls(ticks_of(earlier), ticks_of(later), was.score, now.score)
     }
@@ -88,12 +87,7 @@ proof fn earlier_books_come_first(
   require are_all_approved(later, after, challenge_id, reader_id)
   claim begins_with(later, earlier, earlier.size)
 
-  prove every book in earlier { approval_id(before, book.id) == book.approval.id }
-  prove every book in later { approval_id(after, book.id) == book.approval.id }
   prove every book in earlier { after.books.row(book.id) == book.book }
-  prove every book in earlier { later.has(book) }
-  prove every book in later { book.id == book_id or before.books.row(book.id) == book.book }
-  prove every book in later { book.id == book_id or earlier.has(book) }
 
   sorted_lists_begin_alike(earlier, later, earlier.size)
 }
@@ -112,9 +106,9 @@ proof fn sorted_lists_begin_alike(earlier: [Approved], later: [Approved], count:
   if count > 0 {
     last = count - 1
     sorted_lists_begin_alike(earlier, later, last)
-    prove any j in last..later.size { later[j] == earlier[last] }
-    prove last < later.size and later[last].approval.id <= earlier[last].approval.id
-    prove any i in last..earlier.size { earlier[i] == later[last] }
-    prove later[last] == earlier[last]
+
+    // Each list's next book is still to come in the other, so neither was approved first.
+    prove (any j in last..later.size { later[j] == earlier[last] })
+      and any i in last..earlier.size { earlier[i] == later[last] }
   }
 }

@@ -55,7 +55,7 @@ pub fn by_reader(books: [Approved]) -> Map<Text, List<Approved>> {
   books.group_by(approved => approved.book.reader_id)
 }
 
-// `own` has just this reader's part of `books`, and is no less orderly.
+// `own` has just this reader's part of `books`, and adds no repeat and no disorder.
 pub spec fn are_own(own: [Approved], books: [Approved], reader_id: Str) -> Bool {
   (every approved in own {
     approved.book.reader_id == reader_id and any other in books { identical(other, approved) }
@@ -88,15 +88,12 @@ pub proof fn every_point_has_a_square(prompts: [Prompt], books: [Approved], fill
     prompts.count(prompt => filled.has(prompt.id)) == filled.size
   }
 
+  // The filled squares and the filled ids pair off, so neither outnumbers the other.
   if fit_together(prompts, books) {
     shown = prompts.filter(prompt => filled.has(prompt.id))
     pigeonhole(shown, prompt => prompt.id, filled.keys())
     prove every id, _ in filled {
       any prompt in prompts { prompt.id == id }
-    }
-
-    prove every id, _ in filled {
-      any prompt in shown { prompt.id == id }
     }
 
     pigeonhole(filled.keys(), id => id, shown.map(prompt => prompt.id))

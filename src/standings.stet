@@ -96,8 +96,6 @@ fn ranked(take standings: List<Standing>) -> List<Standing> {
 
   prove identical(standings.map(standing => standing.score), scores)
   prove have_their_places(standings)
-  spec unsorted = standings
   standings.sort_by(standing => (standing.place, unicode.name_key(standing.name)))
-  proof order_keeps_places(standings, unsorted)
   standings
 }

@@ -44,11 +44,6 @@ pub proof fn places_are_fair(standings: List<Standing>, i: Int, j: Int) {
   claim (standings[i].place < standings[j].place) == (standings[i].score > standings[j].score)
 }
 
-proof fn order_keeps_places(sorted: [Standing], unsorted: [Standing]) {
-  require is_permutation(sorted, unsorted) and have_their_places(unsorted)
-  claim have_their_places(sorted)
-}
-
 proof fn ranking_keeps_the_rows(
   after: [Standing],
   before: [Standing],
@@ -62,9 +57,5 @@ proof fn ranking_keeps_the_rows(
   claim after.all_distinct(standing => standing.reader_id)
   claim every standing in before { is_listed(after, standing.reader_id) }
 
-  permutation_has_same_items(after.map(unranked), before.map(unranked))
   permutation_distinct(after.map(unranked), before.map(unranked), standing => standing.reader_id)
-  prove every standing in after {
-    any row in before { identical(unranked(row), unranked(standing)) }
-  }
 }

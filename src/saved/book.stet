@@ -58,6 +58,7 @@ pub data BookIndexes {
 
 pub BookIndexes is store.Indexes<Text, Book> {
   fn add_keys(edit self, _id: Text, book: Book) {
+    // These tell proofs which books each index finds.
     claim every id: Text {
       @challenge.has(id) == ((old @challenge).has(id) or id == book.challenge_id)
     }
