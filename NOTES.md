@@ -5,6 +5,7 @@ The brief is silent on these. Each has the answer that the app gives today.
 - **Does a book keep its old ticks while new ones wait for approval?** No. It leaves the card until it's approved again, so an edit can lower a score for a while. The form warns of that.
 - **Who may join, and so approve?** Anyone with an email address. Someone with two accounts could approve their own books, so each approval shows who gave it, and a librarian can send an approved book back.
 - **May members see each other's books?** Yes, since they have to approve them. There's no way to log a book in secret.
+- **Is a book that was sent back hidden even from a librarian's guesswork?** Not wholly. It still holds its prompts and the challenge's dates in place, so a refusal to change those can show what it's ticked for and when it was finished. Its title, author and note, and the reason, stay hidden.
 - **How is a tie broken?** It isn't. Equal scores share a place.
 
 ## Rules that always hold

@@ -13,30 +13,54 @@ It's written in Stet, and needs Node 22.15 or later. Some tests need Chromium.
 Sign in as the admin, make a challenge, add prompts and open it. Anyone can join with a mailed code, which `stet run` prints. To go by invitation only, see share/joining.stet. On the People screen, librarians invite and disable members, and admins give roles. Any admin can demote or disable another.
 
 ## What's proved
-Of the matching (share/matching.stet), for any books and ticks, whenever it returns:
+Of the matching (share/matching.stet), for any books and ticks:
+- It always ends, and never panics.
 - A book fills at most one prompt, and only one that it's ticked for.
 - No other arrangement of the same books fills more prompts.
-- Adding a book never lowers the score, and never pushes an earlier book off the card.
-- The function that picks a reader's books for it keeps only approved ones, and as many as are approved.
+- With more books at the end of the list, the score is no lower, and each book that was on the card still is.
 
-Of every change that the server can save (src/state.stet), taking Stet's store on trust:
+The rest takes Stet's store and sign-in on trust, and says nothing of a request that panics.
+
+Of each card and each table of standings that the server sends (src/card_spec.stet, src/standings_spec.stet):
+- They count all of a reader's approved books in that challenge, once each, and no others. A card lists them in the order of approval.
+- The score is the most prompts that those books could fill, and is the number of filled squares.
+- Each book on a card is either on one square, which it's ticked for, or is a spare. The spares are the books that added no point to those before them.
+- The standings have one row for each reader who has an approved book, with the highest score first. A place is one more than the number of readers who scored higher.
+- A member is never refused either of them, unless the challenge is a draft or doesn't exist.
+- Approving a book never lowers a card's score, and never pushes an earlier book off it (src/no_harm.stet).
+
+The order of approval is that of the ids that the store gives out. That a later id sorts later is the store's promise, which is only tested here.
+
+Of every change that the server can save (src/state.stet):
 - No account approves its own book, or approves in another's name.
 - A book isn't approved when it's logged, nor after its ticks, title, author or day have changed, until it's approved afresh.
 - Only its reader logs, edits or removes a book, and only they or a librarian can undo its approval.
 - Books change only while their challenge is open.
 - Only librarians change a challenge, and a closed one can only be reopened.
-
-## What's checked on every save
-- Nobody has the same book twice in a challenge.
-- A ticked prompt stays on the card, in the same words.
+- A ticked prompt stays on the card, in the same words, and no two prompts share an id.
 - Every book is within its challenge's dates.
 
+Of the call that approves a book (src/approvals.stet):
+- It approves only a waiting book, whose ticks, title, author and day are those in the review that the approver sends. It changes no other book.
+- It accepts any other member's up-to-date review of a waiting book, while the challenge is open.
+
+Of secrets (src/privacy.stet, src/access.stet), for these queries and lookups alone, and leaving out how long a reply takes:
+- A member who asks for a draft's overview, card, standings or queue is told just what they would be if it didn't exist. The lookup that lists their challenges finds no draft.
+- Only one function can read why a book was sent back, and only for its reader. Nobody's list of books depends on the reason for someone else's.
+- The lookups behind cards, standings, the queue and a reader's own list find no book of someone else's that was sent back.
+
+## What's checked on every save
+- Nobody has the same book twice in a challenge. Which titles count as the same is only tested.
+- A book has a reason just while it's sent back.
+- Only a librarian sets someone else's name.
+
 ## What's only tested
-- Finding a reader's books, putting them in the order of approval, and turning the matching into a card and standings. Random seasons on the real server are compared with a brute-force search.
-- That the matching ends, moves as few books as it can, and reports its moves truly.
-- That an approval is for the ticks that the approver saw, and what happens in a race, after a lost reply and after a restart.
-- Who may see what. The reasons for sending books back are also private rows, which one function alone can read.
-- Accounts, and everything on the page.
+- That every other valid request is accepted, and does what was asked. Random seasons on the real server, with three people, two challenges and screens that are out of date, are compared with a plain model (src/plain_contest.tests).
+- The names on cards and standings, the order of tied readers, and that the standings and the first screen fill the same squares as the card.
+- That the matching moves as few books as it can, and reports its moves truly.
+- What happens in a race, after a lost reply and after a restart. `--thorough` runs each race about 200 times, with varied timing and order.
+- The rest of who may see what. Each route is tried for leaks of an email address, a draft, its prompts, a book that was sent back, and the reason. NOTES.md says what a librarian can still work out.
+- Accounts, and everything on the page, including that it sends the review that it showed.
 
 ## The code
 - share/ has the matching, which the server and the page both run.
