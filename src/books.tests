@@ -35,6 +35,16 @@ test "a reader can't have the same book twice, however it's spelled" {
   })
 }
 
+test "nor by a space or a mark that an approver can't see" {
+  title = each("Moby\u{a0}Dick", "Mo\u{ad}by Dick", "Moby\u{200b} Dick")
+  play(() => {
+    (reader, id) = opened()
+    _ = reader.send(Server.books.log(id, entry("Moby Dick", [sea])))
+    expect reader.send(Server.books.log(id, entry(title, [classic]))) fails e
+      and e.message.contains("already logged")
+  })
+}
+
 test "a title may grow a lot when it's compared, but may not be a wide space" {
   play(() => {
     (reader, id) = opened()
