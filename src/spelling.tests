@@ -1,0 +1,64 @@
+// Texts that differ only in their spacing, or in what can't be seen, are the same to a reader.
+import calls { Edit }
+import random { Rng }
+import unicode
+import server/scenarios
+import ./books { Entry }
+import ./fixtures { entry, opened, sea, short }
+import ./main { play }
+import ./prompts { Wording }
+
+// Any of Unicode's spaces, control characters or invisible ones.
+fn any_gap(edit dice: Rng) -> Char {
+  property = ["White_Space", "Cc", "Default_Ignorable_Code_Point"][dice.below(3)]
+  ranges = unicode.property_ranges(property) else panic("not a property")
+  at = 2 * dice.below(ranges.size / 2)
+  Char.of(ranges[at] + dice.below(ranges[at + 1] - ranges[at] + 1)) else panic("not a character")
+}
+
+// A gap may even come between a letter and its accent.
+fn respelled(edit dice: Rng, text: Str) -> Text {
+  var spelling = ""
+  for c in unicode.nfd(text).chars {
+    spelling.push_char(if dice.below(2) == 0 { unicode.upper_char(c) } else { c })
+    if dice.below(4) == 0 { spelling.push_char(any_gap(edit dice)) }
+  }
+
+  spelling
+}
+
+test "no respelling makes a second book, but another word does" (seed: u32) with scenarios {
+  set_time_limit(2m)
+  play(() => {
+    (reader, id) = opened()
+    var dice = random.new(seed)
+    first = Entry { ..entry("Les Misérables", [sea]), author: "Victor Hugo" }
+    again = Entry {
+      ..first,
+      title: respelled(edit dice, first.title),
+      author: respelled(edit dice, first.author),
+    }
+
+    sequel = Entry { ..again, title: "{again.title} 2" }
+    _ = reader.send(Server.books.log(id, first))
+    sequel_id = reader.send(Server.books.log(id, sequel))
+    expect reader.send(Server.books.log(id, again)) fails e and e.message.contains("already logged")
+    expect reader.send(Server.books.update(sequel_id, Edit.of(sequel, again))) fails e
+      and e.message.contains("already logged")
+  })
+}
+
+test "nor does one make a second prompt" (seed: u32) with scenarios {
+  set_time_limit(2m)
+  play(() => {
+    (librarian, id) = opened()
+    var dice = random.new(seed)
+    again = Wording { text: respelled(edit dice, "Set at sea") }
+    expect librarian.send(Server.prompts.add(id, again)) fails e
+      and e.message.contains("already on the card")
+    change = Edit.of(Wording { text: "Short" }, again)
+    expect librarian.send(Server.prompts.update(id, short, change)) fails e
+      and e.message.contains("already on the card")
+    librarian.send(Server.prompts.add(id, Wording { text: "{again.text}?" }))
+  })
+}
