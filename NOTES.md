@@ -38,7 +38,7 @@ The challenge:
 - A challenge doesn't close by itself. After its last day, readers can still log what they finished in time, and approve each other's books, until a librarian closes it.
 - A challenge can be deleted only while it has no books and isn't closed.
 - A reader may log up to 200 books in a challenge, and each needs at least one tick.
-- Two books are the same if their titles and authors are, ignoring case, spaces and punctuation.
+- Two books are the same if their titles and authors are, ignoring case, spaces, invisible characters, punctuation and symbols. Prompts are compared in the same way, except that punctuation and symbols count.
 - A book can't be finished in the future. A day counts as begun once it has begun anywhere on Earth.
 - Books go on a card in the order that they were approved, and each moves as few earlier ones as it can. One that can't add a point is a spare.
 - Editing only a book's note keeps its approval. Saving a book that was sent back, even unchanged, asks for approval again.

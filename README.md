@@ -50,7 +50,7 @@ Of secrets (src/privacy.stet, src/access.stet), for these queries and lookups al
 - The lookups behind cards, standings, the queue and a reader's own list find no book of someone else's that was sent back.
 
 ## What's checked on every save
-- Nobody has the same book twice in a challenge. Which titles count as the same is only tested.
+- Nobody logs a book that they already have in a challenge, or edits one to match another. Which titles count as the same is only tested. A repeat that an earlier release let in stays, until it's removed or sent back.
 - A book has a reason just while it's sent back.
 - Only a librarian sets someone else's name.
 

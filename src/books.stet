@@ -130,7 +130,7 @@ fn check_day(day: time.Date, details: Details, now: Moment) {
 fn spelled(day: time.Date) -> Text { zone.format("%b %-d, %Y", day.start_of_day()) }
 
 fn check_is_new(db: State, id: Str, book: Book) {
-  if db.books.has_conflict(id, book) {
+  if db.books.all_with_key(it => it.identity, book.identity()).keys().any(other => other != id) {
     fail calls.invalid(
       "You've already logged that book. Edit it to tick more prompts.",
       field: "title",

@@ -49,6 +49,8 @@ test "a title may grow a lot when it's compared, but may not be a wide space" {
   play(() => {
     (reader, id) = opened()
     _ = reader.send(Server.books.log(id, entry("ﷺ".repeat(150), [sea])))
+    longest = Entry { ..entry("ﷺ".repeat(150), [sea]), author: "ﷺ".repeat(100) }
+    _ = reader.send(Server.books.log(id, longest))
     expect BookTitle.of("\u{3000}") is none
   })
 }

@@ -1,9 +1,9 @@
 // What librarians do to a challenge's prompts. In each export, `id` is the challenge's.
 import calls { Edit, Seen }
-import unicode
 import server/backend { Staff }
 import ./access
 import ./saved/challenge { Challenge, Hint, max_prompts, Prompt, PromptText }
+import ./spelling
 import ./state { State }
 
 pub data Wording { text: PromptText, hint: Hint = "" }
@@ -34,7 +34,8 @@ export mutation update(
   var prompts = copy saved.prompts
   at = position(prompts, prompt_id)
   wording = change.over(Wording { text: prompts[at].text, hint: prompts[at].hint })
-  if wording.text != prompts[at].text and db.is_ticked(id, prompt_id) {
+  is_reworded = wording.text != prompts[at].text
+  if is_reworded and db.is_ticked(id, prompt_id) {
     fail calls.invalid(
       "A reader has ticked this prompt, so only its hint can change.",
       field: "text",
@@ -42,7 +43,7 @@ export mutation update(
   }
 
   prompts[at] = Prompt { id: prompt_id, text: wording.text, hint: wording.hint }
-  check_is_different(saved, prompts[at])
+  if is_reworded { check_is_different(saved, prompts[at]) }
   db.challenges.put(id, Challenge { ..saved, prompts })
   wording
 }
@@ -79,8 +80,8 @@ fn position(prompts: [Prompt], id: Int) -> Size {
 }
 
 fn check_is_different(saved: Challenge, prompt: Prompt) {
-  text = unicode.name_key(prompt.text)
-  if saved.prompts.any(other => other.id != prompt.id and unicode.name_key(other.text) == text) {
+  text = spelling.key_of(prompt.text)
+  if saved.prompts.any(other => other.id != prompt.id and spelling.key_of(other.text) == text) {
     fail calls.invalid("That prompt is already on the card.", field: "text")
   }
 }

@@ -8,6 +8,8 @@ import ./fixtures { entry, opened, sea, short }
 import ./main { play }
 import ./prompts { Wording }
 
+expect loose_key_of("Résumé") != loose_key_of("Resume")
+
 // Any of Unicode's spaces, control characters or invisible ones.
 fn any_gap(edit dice: Rng) -> Char {
   property = ["White_Space", "Cc", "Default_Ignorable_Code_Point"][dice.below(3)]
@@ -39,11 +41,11 @@ test "no respelling makes a second book, but another word does" (seed: u32) with
       author: respelled(edit dice, first.author),
     }
 
-    sequel = Entry { ..again, title: "{again.title} 2" }
     _ = reader.send(Server.books.log(id, first))
-    sequel_id = reader.send(Server.books.log(id, sequel))
+    _ = reader.send(Server.books.log(id, Entry { ..again, title: "{again.title} 2" }))
+    sequel = copy reader.send(Server.books.mine(id))[0]
     expect reader.send(Server.books.log(id, again)) fails e and e.message.contains("already logged")
-    expect reader.send(Server.books.update(sequel_id, Edit.of(sequel, again))) fails e
+    expect reader.send(Server.books.update(sequel.id, Edit.of(sequel.entry, again))) fails e
       and e.message.contains("already logged")
   })
 }

@@ -91,6 +91,15 @@ pub State is saved_state.Stored {
     )
     proved require kept_approvals
 
+    // A unique index would stop a release from starting if it saw two saved titles as the same,
+    // where an earlier one hadn't.
+    logged_once = books.all_new_values(
+      before.books,
+      book => book.identity(),
+      identity => books.count_by(it => it.identity, identity) == 1,
+    )
+    tx.guard_rule("nobody logs the same book twice in a challenge", logged_once)
+
     same_wording = challenges.all_changes(before.challenges, (id, was, now) => {
       previous = was else return true
       previous.prompts.all(

@@ -25,6 +25,7 @@ fn is_allowed(
   user_id: Str,
   stage: Stage = :open,
   status: Status = :waiting,
+  is_logged_twice: Bool = false,
   make_edit: fn(edit State),
 ) -> Bool {
   var before = State {}
@@ -37,6 +38,7 @@ fn is_allowed(
   })
 
   if stage != :draft { before.books.insert("moby", moby_dick(status)) }
+  if is_logged_twice { before.books.insert("again", moby_dick()) }
 
   role = if user_id == "lib" { Role.librarian } else { Role.member }
   var after = copy before, tx = saved_state.fake_tx(user_id, Moment.epoch(), role.rank())
@@ -111,6 +113,15 @@ test "only its reader or a librarian can undo a book's approval" {
   user = each("bo", "lib")
   expect is_allowed(user, status: approved_by("bo"), db => db.edit_book(it => it.status = :waiting))
     == (user == "lib")
+}
+
+test "nobody logs the same book twice in a challenge" {
+  expect not is_allowed("ann", db => db.books.put("again", moby_dick()))
+}
+
+test "a repeat that an earlier release saved can still be sent back or removed" {
+  expect is_allowed("lib", is_logged_twice: true, db => db.send_back("ann"))
+  expect is_allowed("ann", is_logged_twice: true, db => db.books.remove("again"))
 }
 
 test "a prompt that's ticked keeps its wording" {

@@ -1,7 +1,7 @@
 // A book that a reader has logged, as it's saved.
 import time
-import unicode
 import server/store
+import ../spelling
 
 pub const max_books = 200  // for each reader, in each challenge
 
@@ -36,15 +36,13 @@ pub type Reason = Text
 pub data Objection { member_id: Text, reason: Reason }
 
 // This is the same for "Moby-Dick" by "H. Melville" and "moby dick" by "h melville".
-pub fn Reading.identity(self) -> Text { "{letters(@title)} {letters(@author)}" }
+pub fn Reading.identity(self) -> Text {
+  "{spelling.loose_key_of(@title)} {spelling.loose_key_of(@author)}"
+}
 
-fn letters(text: Str) -> Text {
-  var kept = ""
-  for c in unicode.name_key(text).chars {
-    if c != ' ' and not unicode.is_punctuation_or_symbol(c) { kept.push_char(c) }
-  }
-
-  kept
+// Two rows that share this are one book that was logged twice, and could fill two prompts.
+pub fn Book.identity(self) -> (Text, Text, Text) {
+  (@challenge_id, @reader_id, @reading.identity())
 }
 
 // Each key begins with a challenge's id.
@@ -81,8 +79,6 @@ pub BookIndexes is store.Indexes<Text, Book> {
     if book.status is :waiting { @waiting.add(book.challenge_id) }
     @reader.add((book.challenge_id, book.reader_id))
     for prompt_id in book.reading.ticks { @tick.add((book.challenge_id, prompt_id)) }
-
-    // A book that was logged twice could fill two prompts.
-    @identity.add_unique((book.challenge_id, book.reader_id, book.reading.identity()))
+    @identity.add(book.identity())
   }
 }
