@@ -2,14 +2,18 @@
 import calls { Seen }
 import test_tabs { BrowserTab, css }
 import server/scenarios { anonymous, kill, start, wait }
-import ./account { joined }
+import ./account { joined, signed_in }
 import ./approvals
 import ./books
 import ./cards
 import ./challenges
-import ./fixtures { classic, day, entry, log_approved, next_review, opened, own_book, sea, spring }
+import ./fixtures {
+  classic, day, drafted, entry, log_approved, next_review, opened, own_book, sea, spring,
+}
 import ./main { play }
 import ./manage
+import ./people { invited }
+import ./prompts { Wording }
 import ./saved/challenge { Details }
 import ./standings
 
@@ -99,5 +103,24 @@ test "a visitor sees nothing of a challenge" {
     expect visitor.send(Server.cards.get(id)) fails e and e.kind is :signed_out
     expect visitor.send(Server.cards.ideas(id, sea)) fails e and e.kind is :signed_out
     expect visitor.send(Server.approvals.queue(id, none)) fails e and e.kind is :signed_out
+  })
+}
+
+test "Delete doesn't take the work that another librarian did while it was being confirmed"
+    with test_tabs {
+  play(() => {
+    (admin, (bo, _)) = (signed_in("admin"), invited("bo", :librarian))
+    id = drafted(admin)
+    tab = admin.open_tab("/challenges/{id}/manage")
+    tab.click("Delete challenge")
+    bo.send(Server.prompts.add(id, Wording { text: "A blue cover" }))
+    wait(2s)
+    tab.click("Delete it")
+    expect bo.send(Server.challenges.list()).size == 1
+    expect tab.has_text(css("body"), "has changed since")
+
+    tab.click("Delete challenge")
+    tab.click("Delete it")
+    expect tab.is_visible("No challenges yet")
   })
 }
