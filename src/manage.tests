@@ -1,10 +1,11 @@
-import test_tabs { css }
-import server/scenarios
+import test_tabs { BrowserTab, css }
+import server/scenarios { wait }
 import ./account { joined, signed_in }
 import ./books
 import ./challenges
 import ./fixtures { day, drafted, entry, log_approved, opened, sea, spring }
 import ./main { play }
+import ./people { invited }
 
 test "a librarian drafts a challenge, which members can't see" with scenarios, test_tabs {
   play(() => {
@@ -146,5 +147,56 @@ test "challenges are grouped by stage, with the latest first" with scenarios, te
 
     expect librarian.open_tab("/").texts(css("h2, h3"))
       == ["Open now", "Spring Reading", "Drafts", "C", "B", "A", "Finished", "Spring Reading"]
+  })
+}
+
+type Meanwhile = nothing | new_prompt | removed_prompt | new_dates | new_stage
+
+fn Meanwhile.happen(self, tab: BrowserTab, stage: Stage) {
+  if self is :nothing { return }
+  if stage is :closed { tab.click("Reopen challenge") }
+  match self {
+    :new_prompt => tab.click("A debut novel")
+    :removed_prompt => tab.click("Remove Short")
+    :new_dates => {
+      tab.type("Last day", "2027-05-31")
+      tab.click("Save details")
+    }
+    else => if stage is :draft { tab.click("Open to readers") }
+  }
+
+  ends_closed = if self is :new_stage { stage != :closed } else { stage == :closed }
+  if ends_closed {
+    tab.click("Close challenge")
+    tab.click("Close it")
+  }
+}
+
+test "a librarian's decision takes effect just if the challenge is still as they saw it"
+    with scenarios, test_tabs {
+  set_time_limit(2m)
+  meanwhile = each(Meanwhile.all)
+  decisions: List<(Stage, List<Text>)> = [
+    (:draft, ["Open to readers"]),
+    (:draft, ["Delete challenge", "Delete it"]),
+    (:open, ["Delete challenge", "Delete it"]),
+    (:open, ["Close challenge", "Close it"]),
+    (:closed, ["Reopen challenge"]),
+  ]
+  (stage, presses) = each(decisions)
+  play(() => {
+    (admin, (bo, _)) = (signed_in("admin"), invited("bo", :librarian))
+    address: Text = "/challenges/{drafted(admin)}/manage"
+    quick = bo.open_tab(address)
+    if stage != :draft { quick.click("Open to readers") }
+    if stage is :closed { Meanwhile.new_stage.happen(quick, :open) }
+
+    slow = admin.open_tab(address)
+    slow.set_network(:late_request(20s))
+    for button in presses { slow.click(button) }
+    meanwhile.happen(quick, stage)
+    before = bo.send(Server.challenges.list())
+    wait(1m)
+    expect (bo.send(Server.challenges.list()) != before) == (meanwhile is :nothing)
   })
 }
