@@ -36,6 +36,7 @@ The challenge:
 ## Other rules
 - A challenge has up to 50 prompts, which all differ, and needs at least one while it's open. Prompts can be added and reordered, and their hints edited, until it closes.
 - A challenge doesn't close by itself. After its last day, readers can still log what they finished in time, and approve each other's books, until a librarian closes it.
+- Opening, closing, reopening or deleting a challenge is refused if it has changed since the librarian saw it, or if a different number of books now wait. They can look, and press again.
 - A challenge can be deleted only while it has no books and isn't closed.
 - A reader may log up to 200 books in a challenge, and each needs at least one tick.
 - Two books are the same if their titles and authors are, ignoring case, spaces, invisible characters, punctuation and symbols. Prompts are compared in the same way, except that punctuation and symbols count.

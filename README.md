@@ -44,6 +44,9 @@ Of the call that approves a book (src/approvals.stet):
 - It approves only a waiting book, whose ticks, title, author and day are those in the review that the approver sends. It changes no other book.
 - It accepts any other member's up-to-date review of a waiting book, while the challenge is open.
 
+Of the calls that open, close and delete a challenge (src/manage.stet):
+- They succeed only if its details, stage and prompts are those that the librarian sends as seen.
+
 Of secrets (src/privacy.stet, src/access.stet), for these queries and lookups alone, and leaving out how long a reply takes:
 - A member who asks for a draft's overview, card, standings or queue is told just what they would be if it didn't exist. The lookup that lists their challenges finds no draft.
 - Only one function can read why a book was sent back, and only for its reader. Nobody's list of books depends on the reason for someone else's.

@@ -6,9 +6,9 @@ import server/two_worlds
 import ./account { joined, mailed_code, signed_in }
 import ./approvals { Review }
 import ./books { Entry }
-import ./fixtures { classic, drafted, entry, next_review, opened, sea, short, spring }
+import ./fixtures { classic, drafted, entry, fresh_look, next_review, opened, sea, short, spring }
 import ./main { play }
-import ./manage
+import ./manage { Managed }
 import ./people { invited }
 import ./prompts { Wording }
 import ./reset
@@ -163,8 +163,8 @@ fn pry(outsiders: [TestClient], challenge_id: Text) {
       _ = outsider.post_call(Server.prompts.remove(challenge_id, Seen.of(prompt)))
     }
 
-    _ = outsider.post_call(Server.manage.close(challenge_id, Seen.of(0)))
-    _ = outsider.post_call(Server.manage.open(challenge_id))
+    _ = outsider.post_call(Server.manage.close(challenge_id, look_or_guess(outsider, challenge_id)))
+    _ = outsider.post_call(Server.manage.open(challenge_id, look_or_guess(outsider, challenge_id)))
 
     // They try a wrong code, and then one for a second account of their own.
     name = "spare-{number}"
@@ -173,6 +173,18 @@ fn pry(outsiders: [TestClient], challenge_id: Text) {
     outsider.send(Server.reset.send_link("{name}@example.com"))
     expect outsider.send(Server.reset.set_password("a-guess", "another-password")) fails _
     outsider.send(Server.reset.set_password(mailed_code(name, since), "another-password"))
+  }
+}
+
+fn look_or_guess(outsider: TestClient, challenge_id: Text) -> Seen<Managed> {
+  fresh_look(outsider, challenge_id) catch _ {
+    Seen.of(Managed {
+      details: spring(),
+      stage: :draft,
+      prompts: [],
+      waiting_count: 0,
+      may_delete: true,
+    })
   }
 }
 

@@ -4,7 +4,8 @@ import ./account { joined }
 import ./books { Entry, Progress }
 import ./challenges
 import ./fixtures {
-  approve_all, classic, day, entry, log_approved, next_review, opened, own_book, race, sea,
+  approve_all, classic, day, entry, fresh_look, log_approved, next_review, opened, own_book, race,
+  sea,
 }
 import ./main { play }
 import ./manage
@@ -92,11 +93,12 @@ test "only a librarian can send back an approved book" {
 test "closing takes note of the books that wait, which then can't be approved" {
   play(() => {
     ((librarian, id), ann) = (opened(), joined("ann"))
+    none_waiting = fresh_look(librarian, id)
     _ = ann.send(Server.books.log(id, entry("Emma", [classic])))
     seen = Seen.of(next_review(librarian, id))
-    expect librarian.send(Server.manage.close(id, Seen.of(0))) fails e
+    expect librarian.send(Server.manage.close(id, none_waiting)) fails e
       and e.code == "changed_elsewhere"
-    librarian.send(Server.manage.close(id, Seen.of(1)))
+    librarian.send(Server.manage.close(id, fresh_look(librarian, id)))
     expect librarian.send(Server.approvals.approve(seen)) fails e
       and e.message.contains("has closed")
   })

@@ -1,6 +1,6 @@
 import server/scenarios
 import ./account { joined }
-import ./fixtures { classic, day, drafted, entry, opened, own_book, sea, spring }
+import ./fixtures { classic, day, drafted, entry, fresh_look, opened, own_book, sea, spring }
 import ./main { play }
 import ./manage
 import ./prompts { Wording }
@@ -101,7 +101,7 @@ test "books can't change in a draft or a closed challenge" {
 
     _ = librarian.send(Server.books.log(id, entry("Emma", [classic])))
     (emma, other) = (own_book(librarian, id, "Emma"), entry("Kim", [classic]))
-    librarian.send(Server.manage.close(id, Seen.of(1)))
+    librarian.send(Server.manage.close(id, fresh_look(librarian, id)))
     expect librarian.send(Server.books.log(id, other)) fails e and e.message.contains("has closed")
     expect librarian.send(Server.books.update(emma.id, Edit.of(emma.entry, other))) fails e
       and e.message.contains("has closed")
@@ -133,7 +133,7 @@ test "a librarian can't pull a challenge out from under a book" {
     }
 
     expect not librarian.send(Server.manage.get(id)).may_delete
-    expect librarian.send(Server.manage.delete(id)) fails e
+    expect librarian.send(Server.manage.delete(id, fresh_look(librarian, id))) fails e
       and e.message.contains("close the challenge instead")
   })
 }

@@ -3,7 +3,7 @@ import test_tabs { css }
 import server/scenarios { becomes_true }
 import ./account { joined }
 import ./books
-import ./fixtures { classic, entry, log_approved, opened, sea }
+import ./fixtures { classic, entry, fresh_look, log_approved, opened, sea }
 import ./main { play }
 import ./manage
 import ./prompts
@@ -59,7 +59,7 @@ test "a closed challenge offers no way to change a book" with test_tabs {
   play(() => {
     (reader, id) = opened()
     _ = reader.send(Server.books.log(id, entry("Typee", [sea])))
-    reader.send(Server.manage.close(id, Seen.of(1)))
+    reader.send(Server.manage.close(id, fresh_look(reader, id)))
     tab = reader.open_tab("/challenges/{id}/books")
     expect tab.is_visible("Typee")
     for button in ["Log a book", "Edit Typee", "Remove Typee"] { expect not tab.is_visible(button) }

@@ -5,7 +5,8 @@ import ./account { joined }
 import ./approvals
 import ./books
 import ./fixtures {
-  approve_all, classic, entry, log_approved, next_review, opened, sea, short, translation,
+  approve_all, classic, entry, fresh_look, log_approved, next_review, opened, sea, short,
+  translation,
 }
 import ./main { play }
 import ./manage
@@ -143,7 +144,7 @@ test "a librarian sends a book back from a card, where a member can only look" w
 
     open_square(office, 1)
     expect office.is_visible("Send back ann's Jaws")
-    librarian.send(Server.manage.close(id, Seen.of(0)))
+    librarian.send(Server.manage.close(id, fresh_look(librarian, id)))
     expect becomes_true(15s, () => not office.is_visible("Send back ann's Jaws"))
   })
 }

@@ -8,7 +8,7 @@ import server/scenarios { Call, Reply, TestClient }
 import ./account { signed_in }
 import ./approvals { Review }
 import ./books { Entry, OwnBook }
-import ./manage
+import ./manage { Managed }
 import ./prompts { Wording }
 import ./saved/challenge { Details }
 
@@ -33,11 +33,16 @@ pub fn drafted(librarian: TestClient) -> Text {
   id
 }
 
+// What a librarian who has just looked at a challenge sends to open, close or delete it.
+pub fn fresh_look(librarian: TestClient, id: Text) -> Seen<Managed> {
+  Seen.of(librarian.send(Server.manage.get(id)))
+}
+
 // Returns a librarian, and the id of a challenge that they've opened.
 pub fn opened() -> (TestClient, Text) {
   librarian = signed_in("admin")
   id = drafted(librarian)
-  librarian.send(Server.manage.open(id))
+  librarian.send(Server.manage.open(id, fresh_look(librarian, id)))
   (librarian, id)
 }
 

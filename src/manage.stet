@@ -6,6 +6,7 @@ import ./access
 import ./saved/challenge { Challenge, Details, Prompt, Stage }
 import ./state { State }
 
+// What a librarian sees. Opening, closing and deleting are refused if any of it has changed since.
 pub data Managed {
   details: Details,
   stage: Stage,
@@ -15,7 +16,10 @@ pub data Managed {
 }
 
 export query get(librarian: Staff, db: State, id: Text) -> Managed {
-  saved = access.challenge_to_manage(db, librarian, id)
+  shown(db, id, access.challenge_to_manage(db, librarian, id))
+}
+
+fn shown(db: State, id: Str, saved: Challenge) -> Managed {
   Managed {
     details: saved.details,
     stage: saved.stage,
@@ -23,6 +27,11 @@ export query get(librarian: Staff, db: State, id: Text) -> Managed {
     waiting_count: db.count_waiting(id),
     may_delete: saved.stage != :closed and not db.has_books(id),
   }
+}
+
+spec fn Managed.is_current(self, db: State, id: Str) -> Bool {
+  db.challenges.row(id) is some(saved)
+    and (saved.details, saved.stage, saved.prompts) == (@details, @stage, @prompts)
 }
 
 export mutation create(_: Staff, edit db: State, edit tx: Tx, details: Details) -> Text {
@@ -47,8 +56,11 @@ export mutation update(
 }
 
 // Opens a draft, or reopens a closed challenge.
-export mutation open(librarian: Staff, edit db: State, id: Text) {
+export mutation open(librarian: Staff, edit db: State, id: Text, seen: Seen<Managed>) {
+  claim if succeeds { seen.value.is_current(old db, id) }
+
   saved = access.challenge_to_manage(db, librarian, id)
+  seen.check_unchanged(shown(db, id, saved))
   if saved.prompts.is_empty() {
     fail calls.invalid("Add a prompt before you open the challenge.")
   }
@@ -57,15 +69,20 @@ export mutation open(librarian: Staff, edit db: State, id: Text) {
 }
 
 // Books that still wait for approval won't count, so the librarian has to have seen how many do.
-export mutation close(librarian: Staff, edit db: State, id: Text, waiting_count: Seen<Int>) {
+export mutation close(librarian: Staff, edit db: State, id: Text, seen: Seen<Managed>) {
+  claim if succeeds { seen.value.is_current(old db, id) }
+
   saved = access.challenge_to_manage(db, librarian, id)
   if saved.stage is :draft { fail calls.invalid("This challenge hasn't been opened yet.") }
-  waiting_count.check_unchanged(db.count_waiting(id))
+  seen.check_unchanged(shown(db, id, saved))
   db.challenges.put(id, Challenge { ..saved, stage: :closed })
 }
 
-export mutation delete(librarian: Staff, edit db: State, id: Text) {
-  _ = access.challenge_to_edit(db, librarian, id)
+export mutation delete(librarian: Staff, edit db: State, id: Text, seen: Seen<Managed>) {
+  claim if succeeds { seen.value.is_current(old db, id) }
+
+  saved = access.challenge_to_edit(db, librarian, id)
+  seen.check_unchanged(shown(db, id, saved))
   if db.has_books(id) {
     fail calls.invalid("Readers have logged books here, so close the challenge instead.")
   }

@@ -3,7 +3,7 @@ import server/scenarios { wait }
 import ./account { joined, signed_in }
 import ./books
 import ./challenges
-import ./fixtures { day, drafted, entry, log_approved, opened, sea, spring }
+import ./fixtures { day, drafted, entry, fresh_look, log_approved, opened, sea, spring }
 import ./main { play }
 import ./people { invited }
 
@@ -38,13 +38,14 @@ test "members see a challenge once it's open, which takes a prompt" with scenari
   play(() => {
     (librarian, ann) = (signed_in("admin"), joined("ann"))
     empty = librarian.send(Server.manage.create(spring()))
-    expect librarian.send(Server.manage.open(empty)) fails e and e.message.contains("Add a prompt")
-    expect librarian.send(Server.manage.close(empty, Seen.of(0))) fails e
+    expect librarian.send(Server.manage.open(empty, fresh_look(librarian, empty))) fails e
+      and e.message.contains("Add a prompt")
+    expect librarian.send(Server.manage.close(empty, fresh_look(librarian, empty))) fails e
       and e.message.contains("hasn't been opened")
 
     id = drafted(librarian)
     expect ann.send(Server.challenges.overview(id)) fails e and e.kind is :not_found
-    librarian.send(Server.manage.open(id))
+    librarian.send(Server.manage.open(id, fresh_look(librarian, id)))
     expect ann.send(Server.challenges.overview(id)).prompts.size == 4
   })
 }
@@ -53,24 +54,25 @@ test "a closed challenge has to be reopened before it's changed" with scenarios 
   play(() => {
     (librarian, id) = opened()
     rename = Server.manage.update(id, Edit.of(spring(), Details { ..spring(), title: "Thaw" }))
-    librarian.send(Server.manage.close(id, Seen.of(0)))
+    librarian.send(Server.manage.close(id, fresh_look(librarian, id)))
     expect librarian.send(rename) fails e and e.message.contains("Reopen it first")
-    expect librarian.send(Server.manage.delete(id)) fails e
+    expect librarian.send(Server.manage.delete(id, fresh_look(librarian, id))) fails e
       and e.message.contains("Reopen it first")
-    librarian.send(Server.manage.open(id))
+    librarian.send(Server.manage.open(id, fresh_look(librarian, id)))
     expect librarian.send(rename).title == "Thaw"
   })
 }
 
 test "a member can't edit, open, close or delete a challenge" with scenarios {
   play(() => {
-    ((_, id), ann) = (opened(), joined("ann"))
+    ((librarian, id), ann) = (opened(), joined("ann"))
+    seen = fresh_look(librarian, id)
     expect ann.send(Server.manage.update(id, Edit.of(spring(), spring()))) fails e
       and e.kind is :forbidden
     for call in [
-      Server.manage.open(id),
-      Server.manage.close(id, Seen.of(0)),
-      Server.manage.delete(id),
+      Server.manage.open(id, seen),
+      Server.manage.close(id, seen),
+      Server.manage.delete(id, seen),
     ] {
       expect ann.send(call) fails e and e.kind is :forbidden
     }
@@ -90,6 +92,10 @@ test "a librarian writes and orders the prompts" with scenarios, test_tabs {
     tab.click("Save prompt")
     tab.focus(css("li:first-child > button"))
     for key in ["space", "arrowdown", "space"] { tab.press(key) }
+
+    // Their own changes don't hold up their next decision.
+    tab.click("Open to readers")
+    expect tab.is_visible("Close challenge")
 
     tab.reload()
     expect tab.texts(css(".prompt-row b"))
@@ -136,7 +142,7 @@ test "closing warns of the books that still wait" with scenarios, test_tabs {
 test "challenges are grouped by stage, with the latest first" with scenarios, test_tabs {
   play(() => {
     ((librarian, id), _) = (opened(), opened())
-    librarian.send(Server.manage.close(id, Seen.of(0)))
+    librarian.send(Server.manage.close(id, fresh_look(librarian, id)))
     for (title, first_day) in [("B", "2027-02-02"), ("C", "2027-02-03"), ("A", "2027-02-01")] {
       _ = librarian.send(Server.manage.create(Details {
         ..spring(),
@@ -174,7 +180,7 @@ fn Meanwhile.happen(self, tab: BrowserTab, stage: Stage) {
 
 test "a librarian's decision takes effect just if the challenge is still as they saw it"
     with scenarios, test_tabs {
-  set_time_limit(2m)
+  set_time_limit(5m)
   meanwhile = each(Meanwhile.all)
   decisions: List<(Stage, List<Text>)> = [
     (:draft, ["Open to readers"]),

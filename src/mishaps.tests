@@ -8,7 +8,8 @@ import ./books
 import ./cards
 import ./challenges
 import ./fixtures {
-  classic, day, drafted, entry, log_approved, next_review, opened, own_book, sea, spring,
+  classic, day, drafted, entry, fresh_look, log_approved, next_review, opened, own_book, sea,
+  spring,
 }
 import ./main { play }
 import ./manage
@@ -73,7 +74,7 @@ test "a form that was open when the challenge closed is refused" with test_tabs 
     (librarian, id) = opened()
     tab = joined("ann").open_tab("/challenges/{id}/log")
     fill_in(tab)
-    librarian.send(Server.manage.close(id, Seen.of(0)))
+    librarian.send(Server.manage.close(id, fresh_look(librarian, id)))
     tab.click("Ask for approval")
     expect tab.is_visible("This challenge has closed, so its books can't be changed.")
   })

@@ -2,6 +2,8 @@
 // but none of the server's code.
 import ./approvals { Review }
 import ./books { Entry, OwnBook }
+import ./fixtures { spring }
+import ./manage { Managed }
 import ./prompts { Wording }
 import ./saved/book { Reading }
 import ./saved/challenge { Prompt }
@@ -24,8 +26,8 @@ pub type Action =
   | update_prompt(Prompt, Wording)
   | move_prompt(id: Int, before: Int?)
   | remove_prompt(Prompt)
-  | close(waiting: Int)
-  | reopen
+  | close(Managed)
+  | reopen(Managed)
 
 pub data Step { who: Person, action: Action }
 
@@ -46,7 +48,7 @@ pub data Contest {
 // Returns none if the step is refused. `new_id` is for the book, if the step logs one.
 pub fn Contest.after(self, step: Step, new_id: Str) -> Contest? {
   Step { who, action } = step
-  try only_if(@is_open or action is :close(_) | :reopen)
+  try only_if(@is_open or action is :close(_) | :reopen(_))
   try only_if(
     who is :librarian
       or action is :log(_) | :update(_, _) | :remove(_) | :approve(_) | :send_back(_)
@@ -110,11 +112,10 @@ pub fn Contest.after(self, step: Step, new_id: Str) -> Contest? {
       try only_if(@prompts.size > 1 and not @is_ticked(seen.id))
       _ = next.prompts.remove(try @prompts.find(seen))
     }
-    :close(waiting) => {
-      try only_if(waiting == @waiting().size)
-      next.is_open = false
+    :close(seen) | :reopen(seen) => {
+      try only_if(seen == @managed())
+      next.is_open = action is :reopen(_)
     }
-    :reopen => next.is_open = true
   }
 
   try only_if(Set.of(next.prompts.map(it => it.text)).size == next.prompts.size)
@@ -145,6 +146,16 @@ pub fn Contest.review(self, book: OwnBook) -> Review {
     prompts: @prompts.filter(it => ticks.has(it.id)).sorted_by(it => it.id),
     note,
     is_approved: book.progress is :approved(_),
+  }
+}
+
+pub fn Contest.managed(self) -> Managed {
+  Managed {
+    details: spring(),
+    stage: if @is_open { :open } else { :closed },
+    prompts: @prompts,
+    waiting_count: @waiting().size,
+    may_delete: @is_open and @logged.is_empty(),
   }
 }
 

@@ -63,7 +63,7 @@ fn Clash.steps(self, model: Contest) -> List<Step> {
       logging,
       Step { who: :ann, action: :update(kim, entry("Silk", [sea])) },
     ]
-    :closing => [Step { who: :librarian, action: :close(2) }, approval, logging]
+    :closing => [Step { who: :librarian, action: :close(model.managed()) }, approval, logging]
     :tick_and_its_prompt => [
       logging,
       Step { who: :librarian, action: :remove_prompt(last_prompt) },

@@ -9,7 +9,7 @@ import ./approvals { Review }
 import ./books { Entry }
 import ./cards { Card }
 import ./challenges
-import ./fixtures { drafted, entry }
+import ./fixtures { drafted, entry, fresh_look }
 import ./main { play }
 import ./manage
 import ./plain_contest { Action, Contest, Logged, OwnScreens, Person, reason, Row, Screens, Step }
@@ -24,7 +24,7 @@ pub fn everyone() -> List<TestClient> { [signed_in("admin"), joined("ann"), join
 
 pub fn Season.new(clients: List<TestClient>) -> Season {
   id = drafted(clients[0])
-  clients[0].send(Server.manage.open(id))
+  clients[0].send(Server.manage.open(id, fresh_look(clients[0], id)))
   prompts = clients[0].send(Server.manage.get(id)).prompts
   Season { id, clients, model: Contest { prompts, prompts_added: prompts.size } }
 }
@@ -47,8 +47,8 @@ pub fn Season.call_for(self, step: Step) -> Call {
     }
     :move_prompt(id, before) => client.new_call(Server.prompts.move(@id, id, before))
     :remove_prompt(seen) => client.new_call(Server.prompts.remove(@id, Seen.of(seen)))
-    :close(waiting) => client.new_call(Server.manage.close(@id, Seen.of(waiting)))
-    :reopen => client.new_call(Server.manage.open(@id))
+    :close(seen) => client.new_call(Server.manage.close(@id, Seen.of(seen)))
+    :reopen(seen) => client.new_call(Server.manage.open(@id, Seen.of(seen)))
   }
 }
 
@@ -159,7 +159,7 @@ fn anyone_but(edit dice: Rng, reader: Person) -> Person {
 // Usually this is by the right person, and now and then by anyone.
 pub fn any_step(edit dice: Rng, model: Contest) -> Step {
   step = if not model.is_open and dice.below(3) == 0 {
-    Step { who: :librarian, action: :reopen }
+    Step { who: :librarian, action: :reopen(model.managed()) }
   } else if dice.below(5) == 0 {
     Step { who: :librarian, action: any_managing(edit dice, model) }
   } else {
@@ -178,7 +178,7 @@ fn any_managing(edit dice: Rng, model: Contest) -> Action {
     3 => :move_prompt(prompt.id, pick(edit dice, model.prompts).id)
     4 => :move_prompt(prompt.id, none)
     5 => :remove_prompt(prompt)
-    else => :close(model.waiting().size)
+    else => :close(model.managed())
   }
 }
 
@@ -263,7 +263,7 @@ table kind_of(action: Action) -> Str {
   :approve(_)   => "approve"
   :send_back(_) => "send back"
   :close(_)     => "close"
-  :reopen       => "reopen"
+  :reopen(_)   => "reopen"
   else          => "prompts"
 }
 

@@ -1,10 +1,9 @@
-import calls { Seen }
 import test_tabs { css }
 import server/scenarios { becomes_true }
 import ./account { joined }
 import ./books
 import ./card_screen { squares }
-import ./fixtures { classic, entry, log_approved, opened, sea, short }
+import ./fixtures { classic, entry, fresh_look, log_approved, opened, sea, short }
 import ./main { play }
 import ./manage
 
@@ -29,7 +28,7 @@ test "readers are ranked by prompts filled, and not by books read" with test_tab
     expect [1, 2, 3, 4].map(n => tab.count(css(".shelf .filled:nth-child({n})"))) == [3, 0, 2, 0]
     expect tab.is_visible("bo and cy share the lead with 2 of 4")
 
-    librarian.send(Server.manage.close(id, Seen.of(2)))
+    librarian.send(Server.manage.close(id, fresh_look(librarian, id)))
     expect becomes_true(15s, () => tab.is_visible("bo and cy shared the win with 2 of 4"))
     tab.click("cy")
     expect tab.is_visible("cy's card")

@@ -73,7 +73,7 @@ try {
   const details = { title: "Largest", first_day: "2020-01-01", last_day: "2020-12-31" };
   const id = await librarian("manage/create", { details });
   for (const n of prompts) await librarian("prompts/add", { id, wording: { text: long(n, 100), hint: long(n, 200) } });
-  await librarian("manage/open", { id });
+  await librarian("manage/open", { id, seen: await librarian("manage/get", { id }) });
 
   for (let n = 1; n <= 200; n++) {
     const ticks = n < 50 ? [n, n + 1] : n === 50 ? [1] : prompts;

@@ -27,7 +27,7 @@ view ManageScreen(id: Text) at "/challenges/{id}/manage" in ChallengeLayout {
 }
 
 view StageCard(id: Text, managed: Managed) {
-  live decision = calls.deciding_on(managed.waiting_count)
+  live decision = calls.deciding_on(managed)
 
   action close() {
     skip if running
@@ -51,7 +51,7 @@ view StageCard(id: Text, managed: Managed) {
       accept: "Delete it",
       is_destructive: true,
     ) {
-      await Server.manage.delete(id)
+      await Server.manage.delete(id, @decision.seen)
       router.replace("/")
     }
   }
@@ -60,7 +60,9 @@ view StageCard(id: Text, managed: Managed) {
     match managed.stage {
       :draft => {
         <p>"Only librarians can see this draft. Open it when the prompts are ready."</p>
-        <button class="primary" on.click={await Server.manage.open(id)}>"Open to readers"</button>
+        <button class="primary" on.click={await Server.manage.open(id, @decision.seen)}>
+          "Open to readers"
+        </button>
       }
       :open => {
         <p>"Readers can log and approve books until you close the challenge."</p>
@@ -68,7 +70,7 @@ view StageCard(id: Text, managed: Managed) {
       }
       :closed => {
         <p>"The standings are final. Nothing can change unless you reopen the challenge."</p>
-        <button on.click={await Server.manage.open(id)}>"Reopen challenge"</button>
+        <button on.click={await Server.manage.open(id, @decision.seen)}>"Reopen challenge"</button>
       }
     }
     if managed.may_delete {
