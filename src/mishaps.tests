@@ -125,3 +125,23 @@ test "Delete doesn't take the work that another librarian did while it was being
     expect tab.is_visible("No challenges yet")
   })
 }
+
+test "Save stops once if the book was sent back while it was being edited" with test_tabs {
+  play(() => {
+    ((bo, id), ann) = (opened(), joined("ann"))
+    book_id = ann.send(Server.books.log(id, entry("Emma", [sea])))
+    tab = ann.open_tab("/challenges/{id}/books/{book_id}")
+    tab.type("Note for whoever approves it (optional)", "Lovely")
+    tab.set_network(:late_request(2s))
+    tab.click("Save")
+    bo.send(Server.approvals.send_back(Seen.of(next_review(bo, id)), "It's all on land."))
+    tab.set_network(:ok)
+    wait(5s)
+    expect own_book(ann, id, "Emma").progress == :sent_back("Admin", "It's all on land.")
+    expect tab.is_visible("Admin sent this back: It's all on land.")
+
+    tab.click("Ask again")
+    emma = own_book(ann, id, "Emma")
+    expect emma.progress is :waiting and emma.entry.note == "Lovely"
+  })
+}
