@@ -222,6 +222,18 @@ fn check_no_harm(before: Screens, after: Screens) {
   }
 }
 
+// Whatever the step, a book stays sent back, with its reason, unless its reader has seen that.
+fn check_no_reason_is_lost(before: Screens, after: Screens, step: Step) {
+  for i, was in before.own {
+    for book in was.books.filter(it => it.progress is :sent_back(_, _)) {
+      if after.own[i].books.has(book) { continue }
+      expect step.who == Person.all[i]
+        and step.action is :update(seen, _) | :remove(seen)
+        and seen == book
+    }
+  }
+}
+
 // Returns what came up, such as "approve accepted".
 fn play_seasons(seed: Int, step_count: Int) -> ignorable Set<Text> {
   clients = everyone()
@@ -236,8 +248,10 @@ fn play_seasons(seed: Int, step_count: Int) -> ignorable Set<Text> {
     outcome = if season.send(step) { "accepted" } else { "refused" }
     screens = season.screens()
     expect screens == season.model.screens()
+    earlier = history[0].screens()
+    check_no_reason_is_lost(earlier, screens, step)
     if step.action is :approve(seen) {
-      check_no_harm(history[0].screens(), screens)
+      check_no_harm(earlier, screens)
       if is_outdated(seen, history[0]) { came_up.add("outdated review") }
     }
 
@@ -263,7 +277,7 @@ table kind_of(action: Action) -> Str {
   :approve(_)   => "approve"
   :send_back(_) => "send back"
   :close(_)     => "close"
-  :reopen(_)   => "reopen"
+  :reopen(_)    => "reopen"
   else          => "prompts"
 }
 
