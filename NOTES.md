@@ -42,7 +42,7 @@ The challenge:
 - Two books are the same if their titles and authors are, ignoring case, spaces, invisible characters, punctuation and symbols. Prompts are compared in the same way, except that punctuation and symbols count.
 - A book can't be finished in the future. A day counts as begun once it has begun anywhere on Earth.
 - Books go on a card in the order that they were approved, and each moves as few earlier ones as it can. One that can't add a point is a spare.
-- Editing only a book's note keeps its approval. Saving a book that was sent back, even unchanged, asks for approval again.
+- Editing only a book's note keeps its approval. Saving a book that was sent back, even unchanged, asks for approval again, and is refused until the reader's screen has shown why it was.
 - A book that was sent back still holds its prompts and its challenge's dates in place, until its reader removes it.
 - Members can change their own name, and two may have the same one.
 - The standings list everyone who has an approved book, even if their account has since been disabled.

@@ -5,8 +5,10 @@ import server/scenarios { Reply, TestClient, anonymous, checkpoint }
 import server/two_worlds
 import ./account { joined, mailed_code, signed_in }
 import ./approvals { Review }
-import ./books { Entry }
-import ./fixtures { classic, drafted, entry, fresh_look, next_review, opened, sea, short, spring }
+import ./books { Entry, Progress }
+import ./fixtures {
+  approve_all, classic, drafted, entry, fresh_look, next_review, opened, sea, short, spring,
+}
 import ./main { play }
 import ./manage { Managed }
 import ./people { invited }
@@ -58,7 +60,8 @@ test "only its reader can tell why a book was sent back" with scenarios {
   set_time_limit(5m)
   two_worlds.run(play, worlds => {
     ((admin, id), ann, bo, cy) = (opened(), joined("ann"), joined("bo"), joined("cy"))
-    _ = ann.send(Server.books.log(id, entry("Emma", [sea])))
+    emma = entry("Emma", [sea])
+    book_id = ann.send(Server.books.log(id, emma))
     seen = Seen.of(next_review(bo, id))
     outsiders = [admin, cy, anonymous()]
     _ = worlds.secretly_either(
@@ -68,6 +71,15 @@ test "only its reader can tell why a book was sent back" with scenarios {
       () => bo.post_call(Server.approvals.send_back(seen, "Unread")),
     )
     pry(outsiders, id)
+
+    // This guess is right in one world only. Those who can also edit and approve other books.
+    (guess, change) = (Seen.of(Progress.sent_back("bo", "No sea")), Edit.of(emma, emma))
+    for outsider in outsiders {
+      _ = outsider.post_call(Server.books.update(book_id, guess, change))
+      own_id = outsider.send(Server.books.log(id, emma)) catch _ { continue }
+      _ = outsider.post_call(Server.books.update(own_id, Seen.of(:waiting), change))
+      approve_all(outsider, id)
+    }
   })
 }
 
@@ -99,7 +111,7 @@ test "only its reader can tell what a book that was sent back is" with scenarios
     for outsider in outsiders {
       _ = outsider.post_call(Server.approvals.approve(guess))
       _ = outsider.post_call(Server.approvals.send_back(guess, "No"))
-      _ = outsider.post_call(Server.books.update(book_id, Edit.of(emma, emma)))
+      _ = outsider.post_call(Server.books.update(book_id, Seen.of(:waiting), Edit.of(emma, emma)))
       _ = outsider.post_call(Server.books.log(id, emma))
     }
   })
@@ -205,7 +217,7 @@ fn set_up_users(name: Str) -> Customer {
   admin.send(Server.prompts.move(challenge_id, classic, sea))
   book = entry("The {name}", [sea])
   book_id = user.send(Server.books.log(challenge_id, book))
-  _ = user.send(Server.books.update(book_id, Edit.of(book, book)))
+  _ = user.send(Server.books.update(book_id, Seen.of(:waiting), Edit.of(book, book)))
   Customer {
     people: [user],
     staff: [copy admin, copy clerk],  // They may see every user's data.

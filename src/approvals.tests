@@ -40,7 +40,7 @@ test "every edit needs fresh approval, but for one to the note" {
   play(() => {
     ((bo, id), ann) = (opened(), joined("ann"))
     book_id = log_approved(ann, bo, id, emma)
-    _ = ann.send(Server.books.update(book_id, Edit.of(emma, edited)))
+    _ = ann.send(Server.books.update(book_id, Seen.of(:approved("Admin")), Edit.of(emma, edited)))
     expect own_book(ann, id, edited.title).progress
       == if stays_approved { :approved("Admin") } else { :waiting }
   })
@@ -52,7 +52,11 @@ test "a tick that's slipped in after the approver looked isn't approved" {
     book_id = ann.send(Server.books.log(id, entry("Emma", [classic])))
     seen = Seen.of(next_review(bo, id))
     _ = ann.send(
-      Server.books.update(book_id, Edit.of(entry("Emma", [classic]), entry("Emma", [classic, sea])))
+      Server.books.update(
+        book_id,
+        Seen.of(:waiting),
+        Edit.of(entry("Emma", [classic]), entry("Emma", [classic, sea])),
+      )
     )
     for call in [Server.approvals.approve(seen), Server.approvals.send_back(seen, "No")] {
       expect bo.send(call) fails e and e.code == "changed_elsewhere"
@@ -69,7 +73,8 @@ test "a book that's sent back can't be approved until its reader asks again" {
     expect own_book(ann, id, "Emma").progress == :sent_back("bo", "It's all on land.")
     expect bo.send(Server.approvals.approve(seen)) fails e and e.kind is :not_found
 
-    _ = ann.send(Server.books.update(book_id, Edit.of(emma, emma)))
+    progress = Seen.of(own_book(ann, id, "Emma").progress)
+    _ = ann.send(Server.books.update(book_id, progress, Edit.of(emma, emma)))
     approve_all(bo, id)
     expect own_book(ann, id, "Emma").progress == :approved("bo")
   })
@@ -147,7 +152,11 @@ test "an edit that races an approval always ends up waiting" (seed: u32) {
     ((bo, id), ann) = (opened(), joined("ann"))
     book_id = ann.send(Server.books.log(id, entry("Emma", [classic])))
     approval = Server.approvals.approve(Seen.of(next_review(bo, id)))
-    change = Server.books.update(book_id, Edit.of(entry("Emma", [classic]), entry("Emma", [sea])))
+    change = Server.books.update(
+      book_id,
+      Seen.of(:waiting),
+      Edit.of(entry("Emma", [classic]), entry("Emma", [sea])),
+    )
     replies = race(seed, [bo.new_call(approval), ann.new_call(change)])
     expect replies[0].status() == 200 or replies[0].text_at("code") == "changed_elsewhere"
     expect replies[1].status() == 200

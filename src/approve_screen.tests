@@ -1,4 +1,4 @@
-import calls { Edit }
+import calls { Edit, Seen }
 import test_tabs { css }
 import server/scenarios { becomes_true, wait }
 import ./account { joined }
@@ -54,7 +54,11 @@ test "Approve stops once if the ticks have changed under the approver's eyes" wi
     book_id = ann.send(Server.books.log(id, entry("Emma", [classic])))
     tab = bo.open_tab("/challenges/{id}/approve")
     _ = ann.send(
-      Server.books.update(book_id, Edit.of(entry("Emma", [classic]), entry("Emma", [sea])))
+      Server.books.update(
+        book_id,
+        Seen.of(:waiting),
+        Edit.of(entry("Emma", [classic]), entry("Emma", [sea])),
+      )
     )
     expect becomes_true(15s, () => tab.is_visible("Set at sea"))
     tab.click("Approve ann's Emma")

@@ -73,10 +73,17 @@ export mutation update(
   edit db: State,
   edit tx: Tx,
   id: Text,
+  progress: Seen<Progress>,
   change: Edit<Entry>,
 ) -> Entry {
   saved = access.book_to_edit(db, user, id)
   entry = change.over(Entry(saved))
+
+  // Saving erases the reason, so the reader has to have seen it.
+  if saved.status is :sent_back {
+    progress.check_unchanged(shown(db, user, id, saved).progress)
+  }
+
   reading = checked_reading(entry, access.challenge(db, user, saved.challenge_id), tx.now)
   var book = Book { ..saved, reading, note: entry.note }
   if book.reading != saved.reading or saved.status is :sent_back { book.status = :waiting }

@@ -30,8 +30,9 @@ test "a reader can't have the same book twice, however it's spelled" {
 
     namesake = Entry { ..again, author: "Another Writer" }
     other_id = ann.send(Server.books.log(id, namesake))
-    expect ann.send(Server.books.update(other_id, Edit.of(namesake, again))) fails e
-      and e.message.contains("already logged")
+    expect ann.send(
+      Server.books.update(other_id, Seen.of(:waiting), Edit.of(namesake, again))
+    ) fails e and e.message.contains("already logged")
   })
 }
 
@@ -88,7 +89,8 @@ test "not even a librarian can edit or remove someone else's book" {
     _ = ann.send(Server.books.log(id, entry("Emma", [classic])))
     emma = own_book(ann, id, "Emma")
     change = Edit.of(emma.entry, entry("Emma", [sea]))
-    expect librarian.send(Server.books.update(emma.id, change)) fails e and e.kind is :forbidden
+    expect librarian.send(Server.books.update(emma.id, Seen.of(emma.progress), change)) fails e
+      and e.kind is :forbidden
     expect librarian.send(Server.books.remove(Seen.of(emma))) fails e and e.kind is :forbidden
   })
 }
@@ -103,8 +105,9 @@ test "books can't change in a draft or a closed challenge" {
     (emma, other) = (own_book(librarian, id, "Emma"), entry("Kim", [classic]))
     librarian.send(Server.manage.close(id, fresh_look(librarian, id)))
     expect librarian.send(Server.books.log(id, other)) fails e and e.message.contains("has closed")
-    expect librarian.send(Server.books.update(emma.id, Edit.of(emma.entry, other))) fails e
-      and e.message.contains("has closed")
+    expect librarian.send(
+      Server.books.update(emma.id, Seen.of(emma.progress), Edit.of(emma.entry, other))
+    ) fails e and e.message.contains("has closed")
     expect librarian.send(Server.books.remove(Seen.of(emma))) fails e
       and e.message.contains("has closed")
   })

@@ -40,7 +40,11 @@ test "a book counts only while its present ticks are approved" {
     approve_all(bo, id)
     expect titles(ann, id) == "Jaws - - - / "
     _ = ann.send(
-      Server.books.update(book_id, Edit.of(entry("Jaws", [sea]), entry("Jaws", [short])))
+      Server.books.update(
+        book_id,
+        Seen.of(:approved("Admin")),
+        Edit.of(entry("Jaws", [sea]), entry("Jaws", [short])),
+      )
     )
     expect titles(ann, id) == "- - - - / "
     approve_all(bo, id)

@@ -145,3 +145,19 @@ test "Save stops once if the book was sent back while it was being edited" with 
     expect emma.progress is :waiting and emma.entry.note == "Lovely"
   })
 }
+
+test "so it does if it was approved, and the reader may have missed the warning" with test_tabs {
+  play(() => {
+    ((bo, id), ann) = (opened(), joined("ann"))
+    book_id = ann.send(Server.books.log(id, entry("Emma", [sea])))
+    tab = ann.open_tab("/challenges/{id}/books/{book_id}")
+    tab.click("A classic")
+    bo.send(Server.approvals.approve(Seen.of(next_review(bo, id))))
+    wait(2s)
+    tab.click("Save")
+    expect own_book(ann, id, "Emma").progress is :approved(_)
+
+    tab.click("Save")
+    expect own_book(ann, id, "Emma").entry.ticks == [sea, classic]
+  })
+}

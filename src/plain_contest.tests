@@ -64,6 +64,7 @@ pub fn Contest.after(self, step: Step, new_id: Str) -> Contest? {
       at = try @logged.find_where(it => it.reader == who and it.book.id == seen.id)
       edit book = next.logged[at].book
       try only_if(book.entry == seen.entry)
+      try only_if(book.progress == seen.progress or book.progress is not :sent_back(_, _))
       entry = try @tidied(typed, who, seen.id)
       if Entry { ..entry, note: book.entry.note } != book.entry
           or book.progress is :sent_back(_, _) {

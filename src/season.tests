@@ -35,8 +35,9 @@ pub fn Season.call_for(self, step: Step) -> Call {
   client = @clients[Int(step.who)]
   match step.action {
     :log(typed) => client.new_call(Server.books.log(@id, typed))
-    :update(seen, typed) =>
-      client.new_call(Server.books.update(seen.id, Edit.of(seen.entry, typed)))
+    :update(seen, typed) => client.new_call(
+      Server.books.update(seen.id, Seen.of(seen.progress), Edit.of(seen.entry, typed))
+    )
     :remove(seen) => client.new_call(Server.books.remove(Seen.of(seen)))
     :approve(seen) => client.new_call(Server.approvals.approve(Seen.of(seen)))
     :send_back(seen) => client.new_call(Server.approvals.send_back(Seen.of(seen), reason))

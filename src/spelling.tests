@@ -1,5 +1,5 @@
 // Texts that differ only in their spacing, or in what can't be seen, are the same to a reader.
-import calls { Edit }
+import calls { Edit, Seen }
 import random { Rng }
 import unicode
 import server/scenarios
@@ -45,8 +45,9 @@ test "no respelling makes a second book, but another word does" (seed: u32) with
     _ = reader.send(Server.books.log(id, Entry { ..again, title: "{again.title} 2" }))
     sequel = copy reader.send(Server.books.mine(id))[0]
     expect reader.send(Server.books.log(id, again)) fails e and e.message.contains("already logged")
-    expect reader.send(Server.books.update(sequel.id, Edit.of(sequel.entry, again))) fails e
-      and e.message.contains("already logged")
+    expect reader.send(
+      Server.books.update(sequel.id, Seen.of(sequel.progress), Edit.of(sequel.entry, again))
+    ) fails e and e.message.contains("already logged")
   })
 }
 

@@ -1,4 +1,5 @@
 // The screens where a reader logs a book or edits one.
+import calls
 import editing { Draft }
 import router
 import widgets/toasts
@@ -50,13 +51,14 @@ view EditScreen(id: Text, book_id: Text) at "/challenges/{id}/books/{book_id}" i
 
 view EditForm(id: Text, book: OwnBook, card: Card) {
   var draft = Draft.of(book.entry)
+  live decision = calls.deciding_on(book.progress)
 
   <form
     class="book-form"
     edits={edit @draft}
     key={book.id}
     on.submit={
-      await Server.books.update(book.id, form)
+      await Server.books.update(book.id, @decision.seen, form)
       router.push("/challenges/{id}/books")
     }
   >
