@@ -29,12 +29,13 @@ Of each card and each table of standings that the server sends (src/card_spec.st
 - A member is never refused either of them, unless the challenge is a draft or doesn't exist.
 - Approving a book never lowers a card's score, and never pushes an earlier book off it (src/no_harm.stet).
 
-The order of approval is that of the ids that the store gives out. That a later id sorts later is the store's promise, which is only tested here.
+The order of approval is that of the approvals' ids, and `approve` is proved to take a new one from the store. That a later id sorts later is the store's promise, which is only tested here.
 
 Of every change that the server can save (src/state.stet):
 - No account approves its own book, or approves in another's name.
 - A book isn't approved when it's logged, nor after its ticks, title, author or day have changed, until it's approved afresh.
 - Only its reader logs, edits or removes a book, and only they or a librarian can undo its approval.
+- Only its reader changes a book that was sent back, so it can't be approved until they ask again.
 - Books change only while their challenge is open.
 - Only librarians change a challenge, and a closed one can only be reopened.
 - A ticked prompt stays on the card, in the same words, and no two prompts share an id.
@@ -42,6 +43,7 @@ Of every change that the server can save (src/state.stet):
 
 Of the call that approves a book (src/approvals.stet):
 - It approves only a waiting book, whose ticks, title, author and day are those in the review that the approver sends. It changes no other book.
+- The prompts that a review lists for the approver to read are just those that the book is ticked for.
 - It accepts any other member's up-to-date review of a waiting book, while the challenge is open.
 
 Of the calls that open, close and delete a challenge (src/manage.stet):
@@ -54,7 +56,7 @@ Of secrets (src/privacy.stet, src/access.stet), for these queries and lookups al
 
 ## What's checked on every save
 - Nobody logs a book that they already have in a challenge, or edits one to match another. Which titles count as the same is only tested. A repeat that an earlier release let in stays, until it's removed or sent back.
-- A book has a reason just while it's sent back.
+- A book has a reason just while it's sent back, and only its reader can erase that.
 - Only a librarian sets someone else's name.
 
 ## What's only tested

@@ -2,6 +2,7 @@
 import calls { Seen }
 import server/backend { Tx, User }
 import server/private_rows { Private }
+import server/saved_state
 import ./access
 import ./account
 import ./saved/book { Approval, Book, Note, Objection, Reading, Reason }
@@ -13,6 +14,19 @@ import ./state { State }
 pub data Review { id: Text, reading: Reading, prompts: List<Prompt>, note: Note, is_approved: Bool }
 
 pub fn Review.new(id: Str, book: Book, challenge: Challenge) -> Review {
+  claim result.id == id and result.reading == book.reading
+
+  // An approver reads `prompts`, and not the ids, so those have to be just the ticked ones.
+  claim every prompt in result.prompts {
+    challenge.prompts.has(prompt) and book.reading.ticks.has(prompt.id)
+  }
+
+  claim every prompt in challenge.prompts {
+    if book.reading.ticks.has(prompt.id) {
+      any listed in result.prompts { listed.id == prompt.id }
+    }
+  }
+
   Review {
     id,
     reading: book.reading,
@@ -48,6 +62,11 @@ export mutation approve(user: User, edit db: State, edit tx: Tx, seen: Seen<Revi
       and db.books.row(seen.value.id) is some(saved)
       and saved.status is :approved(_)
       and saved.reading == seen.value.reading
+  }
+
+  // Cards go by the approval's id, so with any but a new one this book could push another off.
+  claim if succeeds and db.books.row(seen.value.id)?.status is some(:approved(given)) {
+    last saved_state.Tx.new_id returned newest and given.id == newest
   }
 
   claim db.books.differs_only_at((old db).books, seen.value.id)

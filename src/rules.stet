@@ -41,6 +41,11 @@ pub fn approval_stands(was: Book?, now: Book?, user_id: Str) -> Bool {
     or now?.status == previous.status
 }
 
+pub fn objection_stands(was: Book?, now: Book?, user_id: Str) -> Bool {
+  previous = was else return true
+  previous.status is not :sent_back or previous.reader_id == user_id or now == previous
+}
+
 pub fn belongs_in(challenge: Challenge, book: Book) -> Bool {
   challenge.details.first_day <= book.reading.finished_on <= challenge.details.last_day
     and book.reading.ticks.all(id => challenge.prompts.any(prompt => prompt.id == id))

@@ -44,7 +44,7 @@ pub State is saved_state.Stored {
   // This runs after every change, whichever mutation, job or sign-up made it. If a rule is broken,
   // nothing is saved.
   fn rules(before: State, after: State, edit tx: saved_state.Tx) {
-    State { names, challenges, books, objections: _ } = after
+    State { names, challenges, books, objections } = after
     user_id = copy tx.user_id
     is_librarian = tx.role >= Role.librarian.rank()
 
@@ -90,6 +90,14 @@ pub State is saved_state.Stored {
       stands or is_librarian,
     )
     proved require kept_approvals
+
+    stays_back =
+      books.all_changes(before.books, (_, was, now) => rules.objection_stands(was, now, user_id))
+    kept_back = tx.keeps_rule("only its reader can change a book that was sent back", stays_back)
+    proved require kept_back
+
+    own_reasons = objections.all_old_rows(before.objections, row => row.owner == user_id)
+    tx.guard_rule("only its reader can erase why a book was sent back", own_reasons)
 
     // A unique index would stop a release from starting if it saw two saved titles as the same,
     // where an earlier one hadn't.

@@ -38,6 +38,7 @@ fn is_allowed(
   })
 
   if stage != :draft { before.books.insert("moby", moby_dick(status)) }
+  if status is :sent_back { before.send_back("ann") }
   if is_logged_twice { before.books.insert("again", moby_dick()) }
 
   role = if user_id == "lib" { Role.librarian } else { Role.member }
@@ -158,4 +159,17 @@ test "a reader has an objection just while their book is sent back" {
   owner = each("ann", "bo")
   expect is_allowed("bo", db => db.send_back(owner)) == (owner == "ann")
   expect not is_allowed("bo", db => db.edit_book(it => it.status = :sent_back))
+}
+
+test "only its reader can change a book that was sent back, or erase why it was" {
+  user = each("ann", "bo", "lib")
+  asks_again = is_allowed(user, status: :sent_back, db => {
+    db.edit_book(it => it.status = :waiting)
+    db.objections.remove("moby")
+  })
+
+  expect asks_again == (user == "ann")
+
+  another = Private("ann", Objection { member_id: "cy", reason: "Unread" })
+  expect not is_allowed("cy", status: :sent_back, db => db.objections.put("moby", another))
 }
