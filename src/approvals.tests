@@ -2,6 +2,7 @@ import calls { Edit }
 import server/scenarios
 import ./account { joined }
 import ./books { Entry, Progress }
+import ./cards
 import ./challenges
 import ./fixtures {
   approve_all, classic, day, entry, fresh_look, log_approved, next_review, opened, own_book, race,
@@ -23,6 +24,21 @@ test "not even a librarian can approve their own book, or send it back" {
       expect librarian.send(call) fails e
         and e.message == "Another member has to decide on your own book."
     }
+  })
+}
+
+test "a reader can't approve her own book from a second account" {
+  play(() => {
+    ((_, id), ann, twin) = (opened(), joined("ann"), joined("ann+2"))
+    _ = twin.send(Server.account.rename(Edit.of("ann+2", "Admin")))
+    _ = ann.send(Server.books.log(id, entry("Moby-Dick", [sea])))
+    seen = Seen.of(next_review(twin, id))
+    for call in [Server.approvals.approve(seen), Server.approvals.send_back(seen, "No")] {
+      expect twin.send(call) fails e and e.kind is :forbidden
+    }
+
+    expect own_book(ann, id, "Moby-Dick").progress is :waiting
+    expect ann.send(Server.cards.get(id)).score == 0
   })
 }
 
