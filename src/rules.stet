@@ -28,6 +28,11 @@ pub fn approved_by_another(was: Book?, now: Book?, user_id: Str) -> Bool {
   was?.status == book.status or (approval.approver_id == user_id and user_id != book.reader_id)
 }
 
+// Whether this change approves the book or sends it back.
+pub fn is_verdict(was: Book?, now: Book?) -> Bool {
+  now is some(book) and book.status is not :waiting and was?.status != book.status
+}
+
 // A book that's approved after a change has the same title, author, day and ticks as before it.
 pub fn approval_is_fresh(was: Book?, now: Book?) -> Bool {
   book = now else return true

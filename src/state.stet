@@ -20,6 +20,9 @@ pub type State {
 
   // By book id. Each is private to the book's reader.
   pub objections: store.Table<Text, Private<Objection>> = store.Table(),
+
+  // The ids of the members whom a librarian has confirmed.
+  pub confirmed: store.Table<Text, ()> = store.Table(),
 }
 
 pub State is store.Tables
@@ -44,7 +47,7 @@ pub State is saved_state.Stored {
   // This runs after every change, whichever mutation, job or sign-up made it. If a rule is broken,
   // nothing is saved.
   fn rules(before: State, after: State, edit tx: saved_state.Tx) {
-    State { names, challenges, books, objections } = after
+    State { names, challenges, books, objections, confirmed } = after
     user_id = copy tx.user_id
     is_librarian = tx.role >= Role.librarian.rank()
 
@@ -78,6 +81,21 @@ pub State is saved_state.Stored {
     kept_by_another =
       tx.keeps_rule("nobody approves their own book, or in another's name", by_another)
     proved require kept_by_another
+
+    may_judge = is_librarian or before.confirmed.has(user_id)
+    by_judge = books.all_changes(
+      before.books,
+      (_, was, now) => not rules.is_verdict(was, now) or (may_judge and now?.reader_id != user_id),
+    )
+    kept_judges = tx.keeps_rule(
+      "only a librarian or a confirmed member decides on a book, and never their own",
+      by_judge,
+    )
+    proved require kept_judges
+
+    by_librarian = confirmed.all_changes(before.confirmed, (_, _, _) => is_librarian)
+    kept_confirmed = tx.keeps_rule("only a librarian confirms a member, or undoes it", by_librarian)
+    proved require kept_confirmed
 
     is_fresh = books.all_changes(before.books, (_, was, now) => rules.approval_is_fresh(was, now))
     kept_fresh = tx.keeps_rule("changing a book's ticks needs fresh approval", is_fresh)

@@ -20,7 +20,7 @@ fn approved_by(approver_id: Str) -> Status {
 }
 
 // Returns whether `user_id` may make this edit, in a State that has one challenge and Ann's book.
-// The user "lib" is a librarian.
+// The user "lib" is a librarian, and "ann", "bo" and "cy" are confirmed.
 fn is_allowed(
   user_id: Str,
   stage: Stage = :open,
@@ -37,6 +37,7 @@ fn is_allowed(
     last_prompt_id: 2,
   })
 
+  for member_id in ["ann", "bo", "cy"] { before.confirmed.insert(member_id, ()) }
   if stage != :draft { before.books.insert("moby", moby_dick(status)) }
   if status is :sent_back { before.send_back("ann") }
   if is_logged_twice { before.books.insert("again", moby_dick()) }
@@ -100,6 +101,19 @@ test "nobody approves their own book, or in another's name" {
   (user, named) = (each("ann", "bo"), each("ann", "bo"))
   expect is_allowed(user, db => db.edit_book(it => it.status = approved_by(named)))
     == (user == "bo" and named == "bo")
+}
+
+test "only a librarian or a confirmed member decides on a book, and never their own" {
+  user = each("ann", "bo", "lib", "stranger")
+  may_decide = user == "bo" or user == "lib"
+  expect is_allowed(user, db => db.edit_book(it => it.status = approved_by(user))) == may_decide
+  expect is_allowed(user, db => db.send_back("ann")) == may_decide
+}
+
+test "only a librarian confirms a member, or undoes it" {
+  user = each("bo", "lib", "stranger")
+  expect is_allowed(user, db => db.confirmed.put("stranger", ())) == (user == "lib")
+  expect is_allowed(user, db => db.confirmed.remove("bo")) == (user == "lib")
 }
 
 test "changing a book's ticks needs fresh approval" {
