@@ -1,20 +1,20 @@
 # Notes
 
 ## Open questions
-The brief is silent on these. Each has the answer that the app gives today. Both let someone win unfairly, so settle them before a release.
-- **Who may join, and so approve?** Anyone with an email address, so a reader can approve their own books from a second account. One mailbox is enough, as with ann+2@example.com. A card shows only the approver's name, which they can change to anyone's, even a librarian's, so the cheat may not show. Going by invitation only (share/joining.stet) would stop that, for everyone but librarians.
+Each has the answer that the app gives today.
 - **May a librarian compete?** Yes, and they can send back a rival's approved books and then close the challenge. Only the rival is told who did it. Librarians could be left out of the standings instead.
 
 ## Rules that always hold
 Who may see and do what:
 - A visitor sees nothing but the forms to sign in, join and reset a password.
-- A member sees each open or closed challenge, its standings, everyone's approved books, and the books that wait for approval. They log, edit and remove only their own books, and approve or send back only other people's.
-- A librarian is a member who also writes, opens and closes challenges, may send back someone else's approved book, clears junk, and invites and disables members. An admin is a librarian who also gives out roles.
+- A member sees each open or closed challenge, its standings, everyone's approved books, and the books that wait for approval. They log, edit and remove only their own books.
+- A librarian is a member who also writes, opens and closes challenges, may send back someone else's approved book, clears junk, and invites, confirms and disables members. An admin is a librarian who also gives out roles.
 - Only librarians see a draft challenge, or anyone's email address.
 - Only its reader sees a book that was sent back, and why it was.
 
 Approval:
-- Nobody approves their own book, not even a librarian.
+- Only a librarian or a confirmed member approves a book or sends one back, and never their own.
+- Only a librarian confirms a member, or undoes that.
 - An approval is in the name of the person who gave it, and is for the book and the ticks that they saw.
 - Changing a book's ticks needs fresh approval. So does changing its title, its author or the day it was finished.
 - Only approved books count.
@@ -24,7 +24,7 @@ The card:
 - The score is the most prompts that the reader's approved books could fill in any arrangement.
 - Another approved book never lowers a score, and never pushes an earlier book off the card.
 - Nobody logs the same book twice in one challenge.
-- Clearing junk never changes a score, nor a closed challenge's places.
+- Confirming, undoing that and clearing junk never change a score, nor a closed challenge's places.
 
 The challenge:
 - A prompt that a book is ticked for can't be reworded or removed.
@@ -47,5 +47,8 @@ The challenge:
 - A book that was sent back still holds its prompts and its challenge's dates in place, until it's removed. So a librarian's refusals may hint at its ticks and its day, but not at its title, author, note or reason.
 - Clearing junk removes all of an open challenge's waiting and sent-back books whose readers are disabled at that moment, along with their reasons. Approved books stay. It asks first, and neither lists nor counts what goes.
 - There's no way to log a book in secret, since other members have to approve it.
+- Someone who's invited starts confirmed. Every other account starts unconfirmed, including any that's older than this rule. Neither a change of role nor a second invitation alters the mark, and any librarian can set or undo it on any account.
+- Undoing a confirmation takes effect at once. Approvals that were already given stand.
+- An unconfirmed member sees the queue under "Waiting", with no count. In place of the buttons, they're told to ask a librarian.
 - Members can change their own name, and two may have the same one.
 - The standings list everyone who has an approved book, even if their account has since been disabled. Equal scores share a place, as in 1, 1, 3.

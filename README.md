@@ -1,6 +1,6 @@
 # Reading Challenge Card
 
-A reading contest for a library. A librarian posts prompts, such as "A book set at sea". Readers log what they finish and tick every prompt that it fits, and another member approves the ticks. Each book can fill only one prompt, so the app moves a reader's books around to fill as many as it can.
+A reading contest for a library. A librarian posts prompts, such as "A book set at sea". Readers log what they finish and tick every prompt that it fits, and a librarian or a confirmed member approves the ticks. Each book can fill only one prompt, so the app moves a reader's books around to fill as many as it can.
 
 Readers see their card, their spare books and the standings. The card shows which books moved and where another would still score, and suggests what others read for each prompt. NOTES.md has the rules.
 
@@ -10,7 +10,10 @@ It's written in Stet, and needs Node 22.15 or later. Some tests need Chromium.
     ADMIN_EMAIL=you@example.com ADMIN_PASSWORD=… stet run --watch    # serves http://127.0.0.1:8081
     stet prove --thorough && stet test --thorough --scripts          # checks everything
 
-Sign in as the admin, make a challenge, add prompts and open it. Anyone can join with a mailed code, which `stet run` prints. To go by invitation only, see share/joining.stet. On the People screen, librarians invite and disable members, and admins give roles. Any admin can demote or disable another.
+Sign in as the admin, make a challenge, add prompts and open it. Anyone can join with a mailed code, which `stet run` prints. To go by invitation only, see share/joining.stet. On the People screen, librarians invite, confirm and disable members, and admins give roles. Any admin can demote or disable another.
+
+## What rests on people
+- The app can't tell that two accounts are one person. That rests on the librarian: someone whose second account is confirmed or invited can approve their own books from it.
 
 ## What's proved
 Of the matching (share/matching.stet), for any books and ticks:
@@ -32,7 +35,8 @@ Of each card and each table of standings that the server sends (src/card_spec.st
 The order of approval is that of the approvals' ids, and `approve` is proved to take a new one from the store. That a later id sorts later is the store's promise, which is only tested here.
 
 Of every change that the server can save (src/state.stet):
-- No account approves its own book, or approves in another's name.
+- Only a librarian or a confirmed member approves a book or sends one back, and never that account's own. Nobody approves in another's name.
+- Only a librarian confirms a member, or undoes that.
 - A book isn't approved when it's logged, nor after its ticks, title, author or day have changed, until it's approved afresh.
 - Only its reader logs, edits or removes a book, and only they or a librarian can undo its approval.
 - Only its reader changes a book that was sent back, so it can't be approved until they ask again.
@@ -44,7 +48,7 @@ Of every change that the server can save (src/state.stet):
 Of the call that approves a book (src/approvals.stet):
 - It approves only a waiting book, whose ticks, title, author and day are those in the review that the approver sends. It changes no other book.
 - The prompts that a review lists for the approver to read are just those that the book is ticked for.
-- It accepts any other member's up-to-date review of a waiting book, while the challenge is open.
+- It accepts a librarian's or a confirmed member's up-to-date review of another's waiting book, while the challenge is open.
 
 Of the calls that open, close and delete a challenge (src/manage.stet):
 - They succeed only if its details, stage and prompts are those that the librarian sends as seen.

@@ -223,6 +223,13 @@ pub fn count_to_approve(db: State, user: User, challenge_id: Str) -> Int {
 
 pub type Verdict = approve | send_back
 
+// Anyone can make a second account, so being someone other than the reader isn't enough.
+pub fn may_judge(db: State, user: User) -> Bool { is_librarian(user) or db.confirmed.has(user.id) }
+
+pub spec fn is_trusted(db: State, user: User) -> Bool {
+  user.role >= Role.librarian.rank() or db.confirmed.row(user.id) is not none
+}
+
 // The first row that matches wins.
 table refusal(verdict: Verdict, is_own: Bool, is_approved: Bool, by_librarian: Bool) -> Str? {
   _          | true | _     | _    => "Another member has to decide on your own book."
@@ -231,10 +238,13 @@ table refusal(verdict: Verdict, is_own: Bool, is_approved: Bool, by_librarian: B
   _          | _    | true  | _    => "Someone has already approved that book."
 }
 
-pub fn verdict_refusal(user: User, book: Book, verdict: Verdict) -> Str? {
+pub fn verdict_refusal(db: State, user: User, book: Book, verdict: Verdict) -> Str? {
   // The rules about saved books would all hold if nobody could ever approve one.
-  claim if book.status is :waiting { (result is none) == (book.reader_id != user.id) }
+  claim if book.status is :waiting {
+    (result is none) == (book.reader_id != user.id and is_trusted(db, user))
+  }
 
+  if not may_judge(db, user) { return "Ask a librarian to confirm you first." }
   refusal(verdict, book.reader_id == user.id, book.status is :approved(_), is_librarian(user))
 }
 
@@ -243,7 +253,7 @@ const gone = "That book has been sent back or removed."
 pub fn book_to_judge(db: State, user: User, id: Str, verdict: Verdict) -> Book {
   book = db.books.get(id) else fail calls.not_found(gone)
   if book.status is :sent_back { fail calls.not_found(gone) }
-  if verdict_refusal(user, book, verdict) is some(reason) { fail calls.forbidden(reason) }
+  if verdict_refusal(db, user, book, verdict) is some(reason) { fail calls.forbidden(reason) }
   _ = open_challenge(db, user, book.challenge_id)
   book
 }

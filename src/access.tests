@@ -11,7 +11,7 @@ import ./fixtures {
 }
 import ./main { play }
 import ./manage { Managed }
-import ./people { invited }
+import ./people { confirmed, id_of, invited }
 import ./prompts { Wording }
 import ./reset
 import ./saved/book { Reading }
@@ -59,7 +59,7 @@ test "only librarians can tell what a member's email address is" with scenarios 
 test "only its reader can tell why a book was sent back" with scenarios {
   set_time_limit(5m)
   two_worlds.run(play, worlds => {
-    ((admin, id), ann, bo, cy) = (opened(), joined("ann"), joined("bo"), joined("cy"))
+    ((admin, id), ann, bo, cy) = (opened(), joined("ann"), confirmed("bo"), confirmed("cy"))
     emma = entry("Emma", [sea])
     book_id = ann.send(Server.books.log(id, emma))
     seen = Seen.of(next_review(bo, id))
@@ -86,7 +86,7 @@ test "only its reader can tell why a book was sent back" with scenarios {
 test "only its reader can tell what a book that was sent back is" with scenarios {
   set_time_limit(5m)
   two_worlds.run(play, worlds => {
-    ((admin, id), ann, bo, cy) = (opened(), joined("ann"), joined("bo"), joined("cy"))
+    ((admin, id), ann, bo, cy) = (opened(), joined("ann"), confirmed("bo"), confirmed("cy"))
     (emma, outsiders) = (entry("Emma", [sea]), [admin, cy, anonymous()])
     omoo = Entry { ..emma, title: "Omoo", author: "H. Melville", note: "Damp" }
     logged = worlds.secretly_either(
@@ -178,6 +178,10 @@ fn pry(outsiders: [TestClient], challenge_id: Text) {
     _ = outsider.post_call(Server.manage.close(challenge_id, look_or_guess(outsider, challenge_id)))
     _ = outsider.post_call(Server.manage.open(challenge_id, look_or_guess(outsider, challenge_id)))
 
+    if outsider.post_call(Server.people.invite("Di", "di@example.com", :member)).status() == 200 {
+      outsider.send(Server.people.withdraw(id_of(outsider, "di")))
+    }
+
     // They try a wrong code, and then one for a second account of their own.
     name = "spare-{number}"
     _ = joined(name)
@@ -203,7 +207,7 @@ fn look_or_guess(outsider: TestClient, challenge_id: Text) -> Seen<Managed> {
 // List what a lower role may use after `except`, so that a route that's added later is refused too.
 const only_for_admins = """
   /_calls/people/* except /_calls/people/list /_calls/people/invite /_calls/people/withdraw
-  /_calls/people/set_disabled
+  /_calls/people/set_disabled /_calls/people/set_confirmed
   """
 
 // This is called for each of two users, on one server. If the test can't make an export work, it

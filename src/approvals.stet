@@ -71,11 +71,13 @@ export mutation approve(user: User, edit db: State, edit tx: Tx, seen: Seen<Revi
 
   claim db.books.differs_only_at((old db).books, seen.value.id)
 
-  // Any other member can approve a waiting book that hasn't changed, while its challenge is open.
+  // Any librarian or confirmed member can approve another's waiting book that hasn't changed, while
+  // its challenge is open.
   claim if (old db).books.row(seen.value.id) is some(waiting)
       and (old db).challenges.row(waiting.challenge_id) is some(challenge)
       and waiting.status is :waiting
       and waiting.reader_id != user.id
+      and access.is_trusted(old db, user)
       and challenge.stage is :open
       and Review(seen.value.id, waiting, challenge) returns current
       and current == seen.value {

@@ -10,6 +10,7 @@ import ./fixtures {
 }
 import ./main { play }
 import ./manage
+import ./people { confirmed }
 
 with scenarios
 
@@ -82,7 +83,7 @@ test "a tick that's slipped in after the approver looked isn't approved" {
 
 test "a book that's sent back can't be approved until its reader asks again" {
   play(() => {
-    ((ann, id), bo, emma) = (opened(), joined("bo"), entry("Emma", [sea]))
+    ((ann, id), bo, emma) = (opened(), confirmed("bo"), entry("Emma", [sea]))
     book_id = ann.send(Server.books.log(id, emma))
     seen = Seen.of(next_review(bo, id))
     bo.send(Server.approvals.send_back(seen, "It's all on land."))
@@ -98,7 +99,7 @@ test "a book that's sent back can't be approved until its reader asks again" {
 
 test "only a librarian can send back an approved book" {
   play(() => {
-    ((librarian, id), ann, bo) = (opened(), joined("ann"), joined("bo"))
+    ((librarian, id), ann, bo) = (opened(), joined("ann"), confirmed("bo"))
     _ = ann.send(Server.books.log(id, entry("Emma", [sea])))
     undo =
       Server.approvals.send_back(Seen.of(Review { ..next_review(bo, id), is_approved: true }), "No")
@@ -143,7 +144,7 @@ test "of three people who decide at once, exactly one succeeds" (seed: u32) {
   set_time_limit(2m)
   play(() => {
     (ann, id) = opened()
-    (bo, cy, di) = (joined("bo"), joined("cy"), joined("di"))
+    (bo, cy, di) = (confirmed("bo"), confirmed("cy"), confirmed("di"))
     _ = ann.send(Server.books.log(id, entry("Emma", [classic])))
     seen = Seen.of(next_review(bo, id))
     replies = race(seed, [

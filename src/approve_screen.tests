@@ -5,12 +5,13 @@ import ./account { joined }
 import ./books
 import ./fixtures { classic, entry, opened, own_book, sea }
 import ./main { play }
+import ./people { confirmed }
 
 with scenarios
 
 test "a member reads the ticks and approves, and the reader's screen follows" with test_tabs {
   play(() => {
-    ((_, id), ann) = (opened(), joined("ann"))
+    ((_, id), ann) = (opened(), confirmed("ann"))
     _ = ann.send(Server.books.log(id, books.Entry {
       ..entry("Typee", [classic, sea]),
       note: "From 1846",
@@ -19,7 +20,7 @@ test "a member reads the ticks and approves, and the reader's screen follows" wi
     expect ann.open_tab("/challenges/{id}/approve").is_visible("Nothing to approve")
 
     (hers, his) =
-      (ann.open_tab("/challenges/{id}/books"), joined("bo").open_tab("/challenges/{id}/approve"))
+      (ann.open_tab("/challenges/{id}/books"), confirmed("bo").open_tab("/challenges/{id}/approve"))
     expect his.texts(css(".sections .badge")) == ["1"]
     expect his.texts(css(".claimed li, blockquote")) == ["Set at sea", "A classic", "From 1846"]
     expect his.is_visible("ann finished it on Feb 10, 2027")
@@ -33,7 +34,7 @@ test "a reader sees why a book was sent back, and asks again" with test_tabs {
   play(() => {
     ((_, id), ann) = (opened(), joined("ann"))
     _ = ann.send(Server.books.log(id, entry("Emma", [classic, sea])))
-    his = joined("bo").open_tab("/challenges/{id}/approve")
+    his = confirmed("bo").open_tab("/challenges/{id}/approve")
     his.click("Send back ann's Emma")
     his.type("Reason", "It's all on land.")
     his.click("Send it back")
@@ -74,7 +75,7 @@ test "the slower of two approvers is told what happened" with test_tabs {
     (reader, id) = opened()
     _ = reader.send(Server.books.log(id, entry("Emma", [classic])))
     address: Text = "/challenges/{id}/approve"
-    (slow, quick) = (joined("bo").open_tab(address), joined("cy").open_tab(address))
+    (slow, quick) = (confirmed("bo").open_tab(address), confirmed("cy").open_tab(address))
     slow.set_network(:late_request(2s))
     slow.click("Approve Admin's Emma")
     quick.click("Approve Admin's Emma")

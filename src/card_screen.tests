@@ -10,6 +10,7 @@ import ./fixtures {
 }
 import ./main { play }
 import ./manage
+import ./people { confirmed }
 import ./prompts
 import ./standings
 
@@ -128,7 +129,7 @@ test "a square suggests other people's approved books, the most read first" with
 
 test "a librarian sends a book back from a card, where a member can only look" with test_tabs {
   play(() => {
-    ((librarian, id), ann, bo) = (opened(), joined("ann"), joined("bo"))
+    ((librarian, id), ann, bo) = (opened(), joined("ann"), confirmed("bo"))
     for title in ["Emma", "Jaws"] { log_approved(ann, bo, id, entry(title, [sea])) }
     ann_id = copy bo.send(Server.standings.list(id))[0].reader_id
     address: Text = "/challenges/{id}/standings/{ann_id}"

@@ -77,7 +77,7 @@ fn shown(db: State, user: User, challenge: Challenge, approved: Approved) -> Car
     approver: account.name_of(db, approved.approval.approver_id),
     approved_at: approved.approval.at,
     may_send_back: challenge.stage is :open
-      and access.verdict_refusal(user, approved.book, :send_back) is none,
+      and access.verdict_refusal(db, user, approved.book, :send_back) is none,
   }
 }
 

@@ -6,6 +6,7 @@ import ./fixtures {
   approve_all, classic, entry, log_approved, opened, own_book, sea, short, translation,
 }
 import ./main { play }
+import ./people { confirmed }
 
 with scenarios
 
@@ -79,7 +80,7 @@ test "a later approval comes later, even after a restart with the clock set back
 
 test "a card has no books from another reader or another challenge" {
   play(() => {
-    ((bo, id), (_, other_id), ann) = (opened(), opened(), joined("ann"))
+    ((bo, id), (_, other_id), ann) = (opened(), opened(), confirmed("ann"))
     log_approved(bo, ann, id, entry("Jaws", [sea]))
     log_approved(ann, bo, other_id, entry("Jaws", [sea]))
     expect titles(ann, id) == "- - - - / "

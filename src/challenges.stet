@@ -25,6 +25,7 @@ pub data Overview {
   stage: Stage,
   prompts: List<Prompt>,
   to_approve: Int,
+  may_judge: Bool,
   may_manage: Bool,
 }
 
@@ -35,6 +36,7 @@ export query overview(user: User, db: State, id: Text) -> Overview {
     stage: saved.stage,
     prompts: saved.prompts,
     to_approve: access.count_to_approve(db, user, id),
+    may_judge: access.may_judge(db, user),
     may_manage: access.is_librarian(user),
   }
 }

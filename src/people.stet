@@ -1,9 +1,10 @@
 // What librarians and admins do to other people's accounts. Each can change those of a lower rank,
 // and admins can also demote or disable each other. Nobody can change their own, so an admin is
-// always left.
+// always left. Confirming is apart from that, and any librarian can do it to any account.
 //
 // Nothing here sets a password or an address, since whoever can do that can sign in as anyone, and
 // read what's private to them. People choose their own passwords, by a link that's mailed to them.
+import calls
 import fields
 import server/backend { After, Staff, Tx }
 import server/members
@@ -34,6 +35,7 @@ pub data Person {
   role: Role,
   is_invited: Bool,
   is_disabled: Bool,
+  is_confirmed: Bool,
   may_change: Bool,
 }
 
@@ -47,6 +49,7 @@ export query list(staff: Staff) -> List<Person> {
     role: roles.with_rank(member.role),
     is_invited: member.invited,
     is_disabled: member.disabled,
+    is_confirmed: database.state().confirmed.has(member.id),
     may_change: member.role < staff.role
       or (member.role == staff.role and staff.role >= Role.admin.rank() and member.id != staff.id),
   })
@@ -67,6 +70,9 @@ Invitation is backend.Change {
     if @role is not :member { roles.check_at_least(staff.role, :admin) }
     member = password_reset.invite(edit tx, @email, members.as_staff(staff), database)
     members.set_role(edit tx, member.id, @role.rank(), members.as_staff(staff), database)
+
+    // A new link for the same person doesn't bring back a confirmation that has been undone.
+    if not db.names.has(member.id) { db.confirmed.put(member.id, ()) }
     db.names.put(member.id, @name)
   }
 }
@@ -75,6 +81,16 @@ Invitation is backend.Change {
 export mutation withdraw(staff: Staff, edit db: State, edit tx: Tx, id: Text) {
   members.withdraw_invitation(edit tx, id, members.as_staff(staff), database)
   db.names.remove(id)
+  db.confirmed.remove(id)
+}
+
+// A confirmed member may approve other people's books, and send them back.
+export mutation set_confirmed(_: Staff, edit db: State, edit tx: Tx, id: Text, is_confirmed: Bool) {
+  claim if succeeds { (db.confirmed.row(id) is not none) == is_confirmed }
+  claim db.confirmed.differs_only_at((old db).confirmed, id)
+
+  if tx.members.get(id) is none { fail calls.not_found("There's no such account.") }
+  if is_confirmed { db.confirmed.put(id, ()) } else { db.confirmed.remove(id) }
 }
 
 export mutation set_role(staff: Staff, edit _db: State, edit tx: Tx, id: Text, role: Role) {

@@ -28,6 +28,7 @@ pub type Action =
   | remove_prompt(Prompt)
   | close(Managed)
   | reopen(Managed)
+  | set_confirmed(Person, Bool)
 
 pub data Step { who: Person, action: Action }
 
@@ -35,12 +36,17 @@ pub const reason = "It doesn't fit."
 
 pub data Logged { reader: Person, book: OwnBook, approval_number: Int = 0 }
 
+pub data Account { is_confirmed: Bool }
+
 pub data Contest {
   prompts: List<Prompt>,
   prompts_added: Int,
   is_open: Bool = true,
   logged: List<Logged> = [],
   approvals_given: Int = 0,
+
+  // For each Person. Every challenge on a server has the same ones.
+  accounts: List<Account>,
 }
 
 // ## Changes
@@ -48,7 +54,11 @@ pub data Contest {
 // Returns none if the step is refused. `new_id` is for the book, if the step logs one.
 pub fn Contest.after(self, step: Step, new_id: Str) -> Contest? {
   Step { who, action } = step
-  try only_if(@is_open or action is :close(_) | :reopen(_))
+  account = @accounts[Int(who)]
+  try only_if(@is_open or action is :close(_) | :reopen(_) | :set_confirmed(_, _))
+  try only_if(
+    who is :librarian or account.is_confirmed or action is not :approve(_) | :send_back(_)
+  )
   try only_if(
     who is :librarian
       or action is :log(_) | :update(_, _) | :remove(_) | :approve(_) | :send_back(_)
@@ -117,6 +127,7 @@ pub fn Contest.after(self, step: Step, new_id: Str) -> Contest? {
       try only_if(seen == @managed())
       next.is_open = action is :reopen(_)
     }
+    :set_confirmed(whom, to) => next.accounts[Int(whom)].is_confirmed = to
   }
 
   try only_if(Set.of(next.prompts.map(it => it.text)).size == next.prompts.size)

@@ -4,7 +4,7 @@ import calls { Edit, Seen }
 import json
 import random { Rng }
 import server/scenarios { Call, Reply, TestClient }
-import ./account { joined, signed_in }
+import ./account { signed_in }
 import ./approvals { Review }
 import ./books { Entry }
 import ./cards { Card }
@@ -12,21 +12,31 @@ import ./challenges
 import ./fixtures { drafted, entry, fresh_look }
 import ./main { play }
 import ./manage
-import ./plain_contest { Action, Contest, Logged, OwnScreens, Person, reason, Row, Screens, Step }
+import ./people { confirmed }
+import ./plain_contest {
+  Account, Action, Contest, Logged, OwnScreens, Person, reason, Row, Screens, Step,
+}
 import ./prompts { Wording }
 import ./standings
 
 // An open challenge on the server, and the model of it.
-pub data Season { id: Text, clients: List<TestClient>, model: Contest }
+pub data Season { id: Text, clients: List<TestClient>, user_ids: List<Text>, model: Contest }
 
 // A client for each Person.
-pub fn everyone() -> List<TestClient> { [signed_in("admin"), joined("ann"), joined("bo")] }
+pub fn everyone() -> List<TestClient> { [signed_in("admin"), confirmed("ann"), confirmed("bo")] }
 
 pub fn Season.new(clients: List<TestClient>) -> Season {
   id = drafted(clients[0])
   clients[0].send(Server.manage.open(id, fresh_look(clients[0], id)))
   prompts = clients[0].send(Server.manage.get(id)).prompts
-  Season { id, clients, model: Contest { prompts, prompts_added: prompts.size } }
+  user_ids = clients[0].send(Server.people.list()).map(person => person.id)
+  accounts = Person.all.map(who => Account { is_confirmed: who != :librarian })
+  Season {
+    id,
+    clients,
+    user_ids,
+    model: Contest { prompts, prompts_added: prompts.size, accounts },
+  }
 }
 
 // ## Sending a step
@@ -50,6 +60,8 @@ pub fn Season.call_for(self, step: Step) -> Call {
     :remove_prompt(seen) => client.new_call(Server.prompts.remove(@id, Seen.of(seen)))
     :close(seen) => client.new_call(Server.manage.close(@id, Seen.of(seen)))
     :reopen(seen) => client.new_call(Server.manage.open(@id, Seen.of(seen)))
+    :set_confirmed(whom, to) =>
+      client.new_call(Server.people.set_confirmed(@user_ids[Int(whom)], to))
   }
 }
 
@@ -163,6 +175,8 @@ pub fn any_step(edit dice: Rng, model: Contest) -> Step {
     Step { who: :librarian, action: :reopen(model.managed()) }
   } else if dice.below(5) == 0 {
     Step { who: :librarian, action: any_managing(edit dice, model) }
+  } else if dice.below(8) == 0 {
+    Step { who: :librarian, action: any_account_change(edit dice) }
   } else {
     any_step_with_books(edit dice, model)
   }
@@ -181,6 +195,10 @@ fn any_managing(edit dice: Rng, model: Contest) -> Action {
     5 => :remove_prompt(prompt)
     else => :close(model.managed())
   }
+}
+
+fn any_account_change(edit dice: Rng) -> Action {
+  :set_confirmed(pick(edit dice, Person.all), dice.below(3) > 0)
 }
 
 fn any_step_with_books(edit dice: Rng, model: Contest) -> Step {
@@ -258,6 +276,9 @@ fn play_seasons(seed: Int, step_count: Int) -> ignorable Set<Text> {
 
     came_up.add("{kind_of(step.action)} {outcome}")
     if screens.own.any(it => not it.spares.is_empty()) { came_up.add("spare") }
+
+    accounts = copy season.model.accounts
+    seasons[1 - which].model.accounts = accounts
   }
 
   for season in seasons { expect season.screens() == season.model.screens() }
@@ -272,14 +293,15 @@ fn is_outdated(seen: Review, model: Contest) -> Bool {
 }
 
 table kind_of(action: Action) -> Str {
-  :log(_)       => "log"
-  :update(_, _) => "update"
-  :remove(_)    => "remove"
-  :approve(_)   => "approve"
-  :send_back(_) => "send back"
-  :close(_)     => "close"
-  :reopen(_)    => "reopen"
-  else          => "prompts"
+  :log(_)              => "log"
+  :update(_, _)        => "update"
+  :remove(_)           => "remove"
+  :approve(_)          => "approve"
+  :send_back(_)        => "send back"
+  :close(_)            => "close"
+  :reopen(_)           => "reopen"
+  :set_confirmed(_, _) => "confirm"
+  else                 => "prompts"
 }
 
 test "a season goes just as the plain model says" (seed: u32) with scenarios {
@@ -295,7 +317,7 @@ test "so does a long one, in which each kind of step comes up" with scenarios {
     expect came_up.has("outdated review")
       and came_up.has("spare")
       and came_up.has("reopen accepted")
-    for kind in ["log", "update", "remove", "approve", "send back", "close", "prompts"] {
+    for kind in ["log", "update", "remove", "approve", "send back", "close", "prompts", "confirm"] {
       expect came_up.has("{kind} accepted") and came_up.has("{kind} refused")
     }
   })

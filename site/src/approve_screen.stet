@@ -17,15 +17,19 @@ view ApproveScreen(id: Text, after: Text? = none) at "/challenges/{id}/approve" 
   if @overview.stage != :open {
     <Empty title="This challenge isn't open">"Books can only be approved while it is."</Empty>
   } else if @overview.to_approve == 0 {
-    <Empty title="Nothing to approve">
-      "When someone else logs a book, you can check its ticks here."
+    <Empty title={if @overview.may_judge { "Nothing to approve" } else { "Nothing is waiting" }}>
+      "When someone else logs a book, you can see its ticks here."
     </Empty>
   } else {
-    <p class="muted">
-      "Approve a book if it fits every prompt that's ticked. If it doesn't, send it back and say why."
-    </p>
+    if @overview.may_judge {
+      <p class="muted">
+        "Approve a book if it fits every prompt that's ticked. If it doesn't, send it back and say why."
+      </p>
+    }
     <ul class="requests">
-      for request in @queue.requests key request.review.id { <RequestCard request={request}/> }
+      for request in @queue.requests key request.review.id {
+        <RequestCard request={request} may_judge={@overview.may_judge}/>
+      }
     </ul>
     <nav class="row" aria-label="Pages">
       if after is not none { <a href="/challenges/{id}/approve">"Earliest books"</a> }
@@ -36,7 +40,7 @@ view ApproveScreen(id: Text, after: Text? = none) at "/challenges/{id}/approve" 
   }
 }
 
-view RequestCard(request: Request) {
+view RequestCard(request: Request, may_judge: Bool) {
   live review = request.review
   live reading = @review.reading
   live decision = calls.deciding_on(@review)
@@ -54,20 +58,24 @@ view RequestCard(request: Request) {
       }
     </ul>
     if not @review.note.is_blank() { <blockquote>{@review.note}</blockquote> }
-    <div class="row verdicts">
-      <button
-        class="approve"
-        aria-label="Approve {request.reader}'s {@reading.title}"
-        on.click={
-          thanks: Text = "You approved {request.reader}'s book."
-          await Server.approvals.approve(@decision.seen)
-          toasts.show(thanks, kind: :success)
-        }
-      >
-        <Icon name={icons.stamp}/>
-        "Approve"
-      </button>
-      <SendBackButton reader={request.reader} review={@review}/>
-    </div>
+    if may_judge {
+      <div class="row verdicts">
+        <button
+          class="approve"
+          aria-label="Approve {request.reader}'s {@reading.title}"
+          on.click={
+            thanks: Text = "You approved {request.reader}'s book."
+            await Server.approvals.approve(@decision.seen)
+            toasts.show(thanks, kind: :success)
+          }
+        >
+          <Icon name={icons.stamp}/>
+          "Approve"
+        </button>
+        <SendBackButton reader={request.reader} review={@review}/>
+      </div>
+    } else {
+      <p class="muted verdicts">"To approve books, ask a librarian to confirm you."</p>
+    }
   </li>
 }

@@ -25,8 +25,10 @@ pub view ChallengeLayout(id: Text, children: view()) at "/challenges/{id}" in Sh
     <SectionLink section="books" href="/challenges/{id}/books">"My books"</SectionLink>
     if @overview.stage is :open {
       <SectionLink section="approve" href="/challenges/{id}/approve">
-        "Approve"
-        if @overview.to_approve > 0 { <span class="badge primary">"{@overview.to_approve}"</span> }
+        if @overview.may_judge { "Approve" } else { "Waiting" }
+        if @overview.may_judge and @overview.to_approve > 0 {
+          <span class="badge primary">"{@overview.to_approve}"</span>
+        }
       </SectionLink>
     }
     <SectionLink section="standings" href="/challenges/{id}/standings">"Standings"</SectionLink>

@@ -12,12 +12,18 @@ view PeopleScreen() at "/people" in Shell {
   live columns = [
     data_table.column("name", "Name", cell_class: "wrap", also_shows: ["email"]),
     data_table.column("role", "Role"),
+    data_table.column("is_confirmed", "Confirmed"),
     data_table.column("changes", "Change", has_data: false),
   ]
   live table = data_table.table(@everyone, person => person.id, @columns, default_sort: "name")
 
   <title>"People"</title>
-  <h1>"People"</h1>
+  <hgroup>
+    <h1>"People"</h1>
+    <p>
+      "Only librarians and confirmed members can approve books. Confirm someone once you know who they are, and that this is their only account."
+    </p>
+  </hgroup>
   <div class="with-sidebar">
     <div class="stack">
       <data_table.Search table={@table}/>
@@ -66,8 +72,25 @@ view PersonCell(person: Person, field: Str, is_admin: Bool) {
       if person.is_invited { ", invited" }
       if person.is_disabled { ", disabled" }
     }
+    "is_confirmed" => <Confirmation person={person}/>
     else => if person.may_change { <Changes person={person} is_admin={is_admin}/> }
   }
+}
+
+view Confirmation(person: Person) {
+  <div class="row">
+    <span class="status" class.success={person.is_confirmed}>
+      if person.is_confirmed { "Yes" } else { "No" }
+    </span>
+    verb = if person.is_confirmed { "Unconfirm" } else { "Confirm" }
+    <button
+      class="small"
+      aria-label="{verb} {person.email}"
+      on.click={await Server.people.set_confirmed(person.id, not person.is_confirmed)}
+    >
+      {verb}
+    </button>
+  </div>
 }
 
 view Changes(person: Person, is_admin: Bool) {
