@@ -1,11 +1,15 @@
+import calls { Seen }
 import test_tabs { css }
 import server/scenarios { becomes_true }
 import ./account { joined }
+import ./approvals
 import ./books
 import ./card_screen { squares }
+import ./cards
 import ./fixtures { classic, entry, fresh_look, log_approved, opened, sea, short }
 import ./main { play }
 import ./manage
+import ./people { confirmed }
 
 with scenarios
 
@@ -36,6 +40,19 @@ test "readers are ranked by prompts filled, and not by books read" with test_tab
 
     tab.visit("/")
     expect tab.is_visible("You filled 1 of 4") and tab.count(css(".shelf .filled")) == 1
+  })
+}
+
+test "a librarian can't take the lead by sending back a rival's books" with test_tabs {
+  play(() => {
+    ((admin, id), ann, bo) = (opened(), joined("ann"), confirmed("bo"))
+    for title in ["Jaws", "Omoo"] { log_approved(ann, bo, id, entry(title, [sea, classic])) }
+    log_approved(admin, bo, id, entry("Silk", [short]))
+    for book in ann.send(Server.cards.get(id)).books {
+      admin.send(Server.approvals.send_back(Seen.of(book.review), "No"))
+    }
+
+    expect not admin.open_tab("/challenges/{id}/standings").is_visible("Admin leads with 1 of 4")
   })
 }
 
