@@ -8,7 +8,7 @@ import ./prompts { Wording }
 import ./saved/book { Reading }
 import ./saved/challenge { Prompt }
 
-// They're in the order of their names. Only the first is a librarian.
+// They're in the order of their names. The first is the admin, and the others begin as members.
 pub table Person | shown_as: Str {
   librarian      | "Admin"
   ann            | "ann"
@@ -29,6 +29,11 @@ pub type Action =
   | close(Managed)
   | reopen(Managed)
   | set_confirmed(Person, Bool)
+  | set_librarian(Person, Bool)
+
+pub fn Action.is_about_accounts(self) -> Bool {
+  self is :set_confirmed(_, _) | :set_librarian(_, _)
+}
 
 pub data Step { who: Person, action: Action }
 
@@ -36,7 +41,7 @@ pub const reason = "It doesn't fit."
 
 pub data Logged { reader: Person, book: OwnBook, approval_number: Int = 0 }
 
-pub data Account { is_confirmed: Bool }
+pub data Account { is_confirmed: Bool, is_librarian: Bool }
 
 pub data Contest {
   prompts: List<Prompt>,
@@ -44,6 +49,7 @@ pub data Contest {
   is_open: Bool = true,
   logged: List<Logged> = [],
   approvals_given: Int = 0,
+  accounts_at_close: List<Account> = [],
 
   // For each Person. Every challenge on a server has the same ones.
   accounts: List<Account>,
@@ -54,15 +60,8 @@ pub data Contest {
 // Returns none if the step is refused. `new_id` is for the book, if the step logs one.
 pub fn Contest.after(self, step: Step, new_id: Str) -> Contest? {
   Step { who, action } = step
-  account = @accounts[Int(who)]
-  try only_if(@is_open or action is :close(_) | :reopen(_) | :set_confirmed(_, _))
-  try only_if(
-    who is :librarian or account.is_confirmed or action is not :approve(_) | :send_back(_)
-  )
-  try only_if(
-    who is :librarian
-      or action is :log(_) | :update(_, _) | :remove(_) | :approve(_) | :send_back(_)
-  )
+  try only_if(@may_try(who, action))
+  try only_if(@is_open or action is :close(_) | :reopen(_) or action.is_about_accounts())
 
   var next = copy self
   match action {
@@ -94,7 +93,7 @@ pub fn Contest.after(self, step: Step, new_id: Str) -> Contest? {
     }
     :send_back(seen) => {
       at = try @logged.find_where(it => it.reader != who and @review(it.book) == seen)
-      try only_if(@logged[at].book.progress is :waiting or (seen.is_approved and who is :librarian))
+      try only_if(@logged[at].book.progress is :waiting or (seen.is_approved and @accounts[Int(who)].is_librarian))
       next.logged[at].book.progress = :sent_back(who.shown_as, reason)
     }
     :add_prompt(wording) => {
@@ -125,13 +124,25 @@ pub fn Contest.after(self, step: Step, new_id: Str) -> Contest? {
     }
     :close(seen) | :reopen(seen) => {
       try only_if(seen == @managed())
+      if @is_open { next.accounts_at_close = @accounts }
       next.is_open = action is :reopen(_)
     }
     :set_confirmed(whom, to) => next.accounts[Int(whom)].is_confirmed = to
+    :set_librarian(whom, to) => next.accounts[Int(whom)].is_librarian = to
   }
 
   try only_if(Set.of(next.prompts.map(it => it.text)).size == next.prompts.size)
   next
+}
+
+fn Contest.may_try(self, who: Person, action: Action) -> Bool {
+  account = @accounts[Int(who)]
+  match action {
+    :log(_) | :update(_, _) | :remove(_) => true
+    :approve(_) | :send_back(_) => account.is_librarian or account.is_confirmed
+    :set_librarian(whom, _) => who is :librarian and whom != who
+    else => account.is_librarian
+  }
 }
 
 fn only_if(is_allowed: Bool) -> ()? {
@@ -173,7 +184,7 @@ pub fn Contest.managed(self) -> Managed {
 
 // ## What people see
 
-pub data Row { place: Int, name: Text, score: Int, spares: Int }
+pub data Row { place: Int?, name: Text, score: Int, spares: Int }
 
 pub data OwnScreens {
   books: List<OwnBook>,
@@ -193,16 +204,19 @@ pub data Screens {
 pub fn Contest.screens(self) -> Screens {
   own = Person.all.map(who => @own_screens(who))
   var standings = List<Row>()
-  for score in reverse 0..=@prompts.size {
-    place = standings.size + 1
-    for i, screens in own {
-      if screens.score != score or screens.approved.is_empty() { continue }
-      standings.push(Row {
-        place,
-        name: Person.all[i].shown_as,
-        score,
-        spares: screens.spares.size,
-      })
+  accounts = if @is_open { @accounts } else { @accounts_at_close }
+  for is_librarian in [false, true] {
+    for score in reverse 1..=@prompts.size {
+      place: Int? = if is_librarian { none } else { standings.size + 1 }
+      for i, screens in own {
+        if screens.score != score or accounts[i].is_librarian != is_librarian { continue }
+        standings.push(Row {
+          place,
+          name: Person.all[i].shown_as,
+          score,
+          spares: screens.spares.size,
+        })
+      }
     }
   }
 

@@ -30,7 +30,11 @@ pub fn Season.new(clients: List<TestClient>) -> Season {
   clients[0].send(Server.manage.open(id, fresh_look(clients[0], id)))
   prompts = clients[0].send(Server.manage.get(id)).prompts
   user_ids = clients[0].send(Server.people.list()).map(person => person.id)
-  accounts = Person.all.map(who => Account { is_confirmed: who != :librarian })
+  accounts = Person.all.map(who => Account {
+    is_confirmed: who != :librarian,
+    is_librarian: who is :librarian,
+  })
+
   Season {
     id,
     clients,
@@ -62,6 +66,9 @@ pub fn Season.call_for(self, step: Step) -> Call {
     :reopen(seen) => client.new_call(Server.manage.open(@id, Seen.of(seen)))
     :set_confirmed(whom, to) =>
       client.new_call(Server.people.set_confirmed(@user_ids[Int(whom)], to))
+    :set_librarian(whom, to) => client.new_call(
+      Server.people.set_role(@user_ids[Int(whom)], if to { :librarian } else { :member })
+    )
   }
 }
 
@@ -198,7 +205,11 @@ fn any_managing(edit dice: Rng, model: Contest) -> Action {
 }
 
 fn any_account_change(edit dice: Rng) -> Action {
-  :set_confirmed(pick(edit dice, Person.all), dice.below(3) > 0)
+  whom = pick(edit dice, Person.all)
+  match dice.below(2) {
+    0 => :set_confirmed(whom, dice.below(3) > 0)
+    else => :set_librarian(whom, dice.below(3) == 0)
+  }
 }
 
 fn any_step_with_books(edit dice: Rng, model: Contest) -> Step {
@@ -253,6 +264,12 @@ fn check_no_reason_is_lost(before: Screens, after: Screens, step: Step) {
   }
 }
 
+// A step that's about accounts changes no score, and no place in a closed challenge.
+fn check_results_stand(before: Screens, after: Screens) {
+  expect after.own.map(it => it.score) == before.own.map(it => it.score)
+  expect before.is_open or after.standings == before.standings
+}
+
 // Returns what came up, such as "approve accepted".
 fn play_seasons(seed: Int, step_count: Int) -> ignorable Set<Text> {
   clients = everyone()
@@ -269,6 +286,7 @@ fn play_seasons(seed: Int, step_count: Int) -> ignorable Set<Text> {
     expect screens == season.model.screens()
     earlier = history[0].screens()
     check_no_reason_is_lost(earlier, screens, step)
+    if step.action.is_about_accounts() { check_results_stand(earlier, screens) }
     if step.action is :approve(seen) {
       check_no_harm(earlier, screens)
       if is_outdated(seen, history[0]) { came_up.add("outdated review") }
@@ -301,6 +319,7 @@ table kind_of(action: Action) -> Str {
   :close(_)            => "close"
   :reopen(_)           => "reopen"
   :set_confirmed(_, _) => "confirm"
+  :set_librarian(_, _) => "role"
   else                 => "prompts"
 }
 
@@ -317,7 +336,9 @@ test "so does a long one, in which each kind of step comes up" with scenarios {
     expect came_up.has("outdated review")
       and came_up.has("spare")
       and came_up.has("reopen accepted")
-    for kind in ["log", "update", "remove", "approve", "send back", "close", "prompts", "confirm"] {
+    for kind in [
+      "log", "update", "remove", "approve", "send back", "close", "prompts", "confirm", "role",
+    ] {
       expect came_up.has("{kind} accepted") and came_up.has("{kind} refused")
     }
   })
