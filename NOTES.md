@@ -2,7 +2,8 @@
 
 ## Open questions
 Each has the answer that the app gives today.
-- **May a librarian compete?** Yes, and they can send back a rival's approved books and then close the challenge. Only the rival is told who did it. Librarians could be left out of the standings instead.
+- **Should it count that someone was a librarian earlier in a challenge?** It doesn't, since only the roles at closing do. So a librarian can send back a rival's books, and then win if an admin makes them a member. An admin can also take a rival's place away by making them a librarian. Anyone who has been a librarian while it was open could be left unplaced instead, which would stop the first of those.
+- **May a librarian invite or confirm their own second account?** Nothing stops it, and that account takes a place. Confirming could need two librarians.
 
 ## Rules that always hold
 Who may see and do what:
@@ -24,12 +25,13 @@ The card:
 - The score is the most prompts that the reader's approved books could fill in any arrangement.
 - Another approved book never lowers a score, and never pushes an earlier book off the card.
 - Nobody logs the same book twice in one challenge.
-- Confirming, undoing that and clearing junk never change a score, nor a closed challenge's places.
+- Confirming, undoing that, changing a role and clearing junk never change a score, nor a closed challenge's places.
 
 The challenge:
+- Librarians, admins included, keep their cards and scores, but take no place, and don't count towards anyone else's. An open challenge goes by today's roles.
 - A prompt that a book is ticked for can't be reworded or removed.
 - Every book was finished within its challenge's dates, so the dates can't be changed to leave one out.
-- Books change only while their challenge is open. A closed challenge's cards and scores stay as they are, unless a librarian reopens it.
+- Books change only while their challenge is open. A closed challenge's cards, scores, places and marks stay as they are, whatever roles change, unless a librarian reopens it.
 
 ## Other rules
 - A challenge has up to 50 prompts, which all differ, and needs at least one while it's open. Prompts can be added and reordered, and their hints edited, until it closes.
@@ -52,3 +54,4 @@ The challenge:
 - An unconfirmed member sees the queue under "Waiting", with no count. In place of the buttons, they're told to ask a librarian.
 - Members can change their own name, and two may have the same one.
 - The standings list everyone who has an approved book, even if their account has since been disabled. Equal scores share a place, as in 1, 1, 3.
+- Librarians come last in the standings, highest score first, marked "Librarian". If only they have scored, nobody is said to lead. In a challenge that was closed before this rule, they keep their places, with no mark, until it's reopened.

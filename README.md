@@ -28,7 +28,8 @@ Of each card and each table of standings that the server sends (src/card_spec.st
 - They count all of a reader's approved books in that challenge, once each, and no others. A card lists them in the order of approval.
 - The score is the most prompts that those books could fill, and is the number of filled squares.
 - Each book on a card is either on one square, which it's ticked for, or is a spare. The spares are the books that added no point to those before them.
-- The standings have one row for each reader who has an approved book, with the highest score first. A place is one more than the number of readers who scored higher.
+- The standings have one row for each reader who has an approved book, with the highest score first, except that librarians come last.
+- A librarian has no place. Anyone else's is one more than the number of readers, not counting librarians, who scored higher. Here the librarians are those on the app's own list, or for a closed challenge, those that it recorded. That the list misses no librarian is only tested.
 - A member is never refused either of them, unless the challenge is a draft or doesn't exist.
 - Approving a book never lowers a card's score, and never pushes an earlier book off it (src/no_harm.stet).
 
@@ -41,7 +42,7 @@ Of every change that the server can save (src/state.stet):
 - Only its reader logs, edits or removes a book, and only they or a librarian can undo its approval.
 - Only its reader changes a book that was sent back, so it can't be approved until they ask again.
 - Books change only while their challenge is open.
-- Only librarians change a challenge, and a closed one can only be reopened.
+- Only librarians change a challenge, and a closed one can only be reopened. Closing it records the list of librarians.
 - A ticked prompt stays on the card, in the same words, and no two prompts share an id.
 - Every book is within its challenge's dates.
 
@@ -62,6 +63,7 @@ Of secrets (src/privacy.stet, src/access.stet), for these queries and lookups al
 - Nobody logs a book that they already have in a challenge, or edits one to match another. Which titles count as the same is only tested. A repeat that an earlier release let in stays, until it's removed or sent back.
 - A book has a reason just while it's sent back, and only its reader can erase that.
 - Only a librarian sets someone else's name.
+- Someone joins or leaves the list of librarians only if their account's role agrees.
 
 ## What's only tested
 - That every other valid request is accepted, and does what was asked. Random seasons on the real server, with three people, two challenges and screens that are out of date, are compared with a plain model (src/plain_contest.tests).

@@ -75,7 +75,9 @@ export mutation close(librarian: Staff, edit db: State, id: Text, seen: Seen<Man
   saved = access.challenge_to_manage(db, librarian, id)
   if saved.stage is :draft { fail calls.invalid("This challenge hasn't been opened yet.") }
   seen.check_unchanged(shown(db, id, saved))
-  db.challenges.put(id, Challenge { ..saved, stage: :closed })
+  if saved.stage is :closed { return }
+  librarians_at_close = db.librarians.all().keys()
+  db.challenges.put(id, Challenge { ..saved, stage: :closed, librarians_at_close })
 }
 
 export mutation delete(librarian: Staff, edit db: State, id: Text, seen: Seen<Managed>) {

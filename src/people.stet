@@ -9,6 +9,7 @@ import fields
 import server/backend { After, Staff, Tx }
 import server/members
 import server/password_reset
+import server/rules
 import ./account
 import ./account { UserName }
 import ./account_mail
@@ -26,6 +27,13 @@ pub fn add_first_admin() {
     Role.admin.rank(),
     (draft, admin) => { draft.state.names.insert(admin.id, "Admin") },
   )
+}
+
+// Roles that an earlier release gave, and the first admin's, aren't in `State.librarians` yet.
+pub fn note_all_roles() {
+  database.change(rules.no_caller(), (db, tx) => {
+    for member in tx.members.list().items { db.note_role(member.id, member.role) }
+  })
 }
 
 pub data Person {
@@ -82,6 +90,7 @@ export mutation withdraw(staff: Staff, edit db: State, edit tx: Tx, id: Text) {
   members.withdraw_invitation(edit tx, id, members.as_staff(staff), database)
   db.names.remove(id)
   db.confirmed.remove(id)
+  db.librarians.remove(id)
 }
 
 // A confirmed member may approve other people's books, and send them back.

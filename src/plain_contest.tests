@@ -93,7 +93,10 @@ pub fn Contest.after(self, step: Step, new_id: Str) -> Contest? {
     }
     :send_back(seen) => {
       at = try @logged.find_where(it => it.reader != who and @review(it.book) == seen)
-      try only_if(@logged[at].book.progress is :waiting or (seen.is_approved and @accounts[Int(who)].is_librarian))
+      try only_if(
+        @logged[at].book.progress is :waiting
+          or (seen.is_approved and @accounts[Int(who)].is_librarian)
+      )
       next.logged[at].book.progress = :sent_back(who.shown_as, reason)
     }
     :add_prompt(wording) => {

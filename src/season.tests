@@ -182,8 +182,11 @@ pub fn any_step(edit dice: Rng, model: Contest) -> Step {
     Step { who: :librarian, action: :reopen(model.managed()) }
   } else if dice.below(5) == 0 {
     Step { who: :librarian, action: any_managing(edit dice, model) }
-  } else if dice.below(8) == 0 {
-    Step { who: :librarian, action: any_account_change(edit dice) }
+  } else if dice.below(6) == 0 {
+    Step {
+      who: pick(edit dice, [Person.librarian, :librarian, :bo]),
+      action: any_account_change(edit dice),
+    }
   } else {
     any_step_with_books(edit dice, model)
   }

@@ -1,6 +1,6 @@
 import calls { Seen }
-import test_tabs { css }
-import server/scenarios { becomes_true }
+import test_tabs { BrowserTab, css }
+import server/scenarios { becomes_true, kill, start, TestClient }
 import ./account { joined }
 import ./approvals
 import ./books
@@ -9,7 +9,7 @@ import ./cards
 import ./fixtures { classic, entry, fresh_look, log_approved, opened, sea, short }
 import ./main { play }
 import ./manage
-import ./people { confirmed }
+import ./people { confirmed, id_of, invited }
 
 with scenarios
 
@@ -52,7 +52,69 @@ test "a librarian can't take the lead by sending back a rival's books" with test
       admin.send(Server.approvals.send_back(Seen.of(book.review), "No"))
     }
 
-    expect not admin.open_tab("/challenges/{id}/standings").is_visible("Admin leads with 1 of 4")
+    tab = admin.open_tab("/challenges/{id}/standings")
+    expect not tab.is_visible("Admin leads with 1 of 4") and tab.count(css(".leaders")) == 0
+    expect table_text(tab) == "Admin Librarian You 1"
+  })
+}
+
+// Each row's place, name, marks and score.
+fn table_text(tab: BrowserTab) -> Text {
+  cells = tab.texts(css("tbody :is(tr > :first-child .figure, a, .badge, .points)"))
+  cells.filter(text => not text.is_empty()).join(" ")
+}
+
+fn score_points(reader: TestClient, approver: TestClient, id: Text, points: Int) {
+  for number in 0..points {
+    log_approved(reader, approver, id, entry("Book {number}", [sea, classic, short]))
+  }
+}
+
+test "a librarian takes no place, and a closed challenge keeps the roles that it had"
+    with test_tabs {
+  play(() => {
+    ((admin, id), (lee, lee_id)) = (opened(), invited("lee", :librarian))
+    for (reader, points) in [
+      (copy lee, 3),
+      (joined("ann"), 2),
+      (confirmed("bo"), 2),
+      (joined("cy"), 1),
+    ] {
+      score_points(reader, admin, id, points)
+    }
+
+    tab = admin.open_tab("/challenges/{id}/standings")
+    at_first = "1 ann 2 1 bo 2 3 cy 1 lee Librarian 3"
+    expect table_text(tab) == at_first and tab.is_visible("ann and bo share the lead with 2 of 4")
+
+    lee.send(Server.manage.close(id, fresh_look(lee, id)))
+    admin.send(Server.people.set_role(id_of(admin, "ann"), :librarian))
+    admin.send(Server.people.set_role(lee_id, :member))
+    tab.reload()
+    expect table_text(tab) == at_first
+
+    // Closing it a second time changes nothing either.
+    admin.send(Server.manage.close(id, fresh_look(admin, id)))
+    kill()
+    start([])
+    tab.reload()
+    expect table_text(tab) == at_first and tab.is_visible("ann and bo shared the win with 2 of 4")
+
+    admin.send(Server.manage.open(id, fresh_look(admin, id)))
+    expect becomes_true(15s, () => table_text(tab) == "1 lee 3 2 bo 2 3 cy 1 ann Librarian 2")
+  })
+}
+
+test "librarians are listed by score, and an open screen follows a change of role" with test_tabs {
+  play(() => {
+    ((admin, id), ann, bo, cy) = (opened(), joined("ann"), confirmed("bo"), joined("cy"))
+    score_points(admin, bo, id, 2)
+    for (reader, points) in [(ann, 1), (bo, 1), (cy, 3)] { score_points(reader, admin, id, points) }
+    tab = admin.open_tab("/challenges/{id}/standings")
+    admin.send(Server.people.set_role(id_of(admin, "ann"), :librarian))
+    admin.send(Server.people.set_role(id_of(admin, "cy"), :admin))
+    in_order = "1 bo 1 cy Librarian 3 Admin Librarian You 2 ann Librarian 1"
+    expect becomes_true(1s, () => table_text(tab) == in_order)
   })
 }
 
@@ -61,10 +123,18 @@ fn places(scores: List<Int>) -> Text {
   var rows = List<Standing>()
   for i, score in reverse scores {
     name = ["a", "B", "c", "D", "e"][i]
-    rows.push(Standing { reader_id: name, name, is_me: false, score, spares: 0, squares: [] })
+    rows.push(Standing {
+      reader_id: name,
+      name,
+      is_me: false,
+      is_librarian: false,
+      score,
+      spares: 0,
+      squares: [],
+    })
   }
 
-  ranked(rows).map(row => "{row.place}{row.name}").join(" ")
+  ranked(rows).map(row => "{row.place else 0}{row.name}").join(" ")
 }
 
 expect places([]) == ""

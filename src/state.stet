@@ -23,6 +23,10 @@ pub type State {
 
   // The ids of the members whom a librarian has confirmed.
   pub confirmed: store.Table<Text, ()> = store.Table(),
+
+  // The ids of the librarians and admins. This follows the accounts, because a query that read
+  // those would run every two seconds for each viewer, and not just after a save.
+  pub librarians: store.Table<Text, ()> = store.Table(),
 }
 
 pub State is store.Tables
@@ -44,10 +48,14 @@ pub State is saved_state.Stored {
   keeps_jobs = true
   staff_role = Role.librarian.rank()  // The lowest rank for an export that takes `Staff`.
 
+  fn add_to_change(_before: State, edit after: State, edit tx: saved_state.Tx) {
+    for given in tx.members.new_roles() { after.note_role(given.id, given.role) }
+  }
+
   // This runs after every change, whichever mutation, job or sign-up made it. If a rule is broken,
   // nothing is saved.
   fn rules(before: State, after: State, edit tx: saved_state.Tx) {
-    State { names, challenges, books, objections, confirmed } = after
+    State { names, challenges, books, objections, confirmed, librarians } = after
     user_id = copy tx.user_id
     is_librarian = tx.role >= Role.librarian.rank()
 
@@ -63,6 +71,22 @@ pub State is saved_state.Stored {
     kept_stages =
       tx.keeps_rule("a challenge is never a draft again, nor changed while it's closed", in_order)
     proved require kept_stages
+
+    follows_roles = librarians.all_changes(before.librarians, (id, _, now) => {
+      (now is not none)
+        == (tx.members.get(id) is some(member) and member.role >= Role.librarian.rank())
+    })
+
+    tx.guard_rule("the list of librarians follows their accounts", follows_roles)
+
+    are_recorded = challenges.all_changes(before.challenges, (_, was, now) => {
+      was?.stage == :closed
+        or now?.stage != :closed
+        or now?.librarians_at_close == before.librarians.all().keys()
+    })
+
+    kept_record = tx.keeps_rule("closing a challenge records who the librarians are", are_recorded)
+    proved require kept_record
 
     while_open = books.all_changes(
       before.books,
@@ -202,6 +226,14 @@ fn State.objection_matches(self, book_id: Str) -> Bool {
     @objections.get(book_id)?.owner == book.reader_id
   } else {
     not @objections.has(book_id)
+  }
+}
+
+pub fn State.note_role(edit self, user_id: Str, rank: Int) {
+  if rank >= Role.librarian.rank() {
+    @librarians.put(user_id, ())
+  } else {
+    @librarians.remove(user_id)
   }
 }
 

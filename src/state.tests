@@ -38,6 +38,7 @@ fn is_allowed(
   })
 
   for member_id in ["ann", "bo", "cy"] { before.confirmed.insert(member_id, ()) }
+  before.librarians.insert("lib", ())
   if stage != :draft { before.books.insert("moby", moby_dick(status)) }
   if status is :sent_back { before.send_back("ann") }
   if is_logged_twice { before.books.insert("again", moby_dick()) }
@@ -74,6 +75,26 @@ test "a challenge is never a draft again, nor changed while it's closed" {
   )
   expect not is_allowed("lib", stage: :closed, db => db.edit_spring(it => it.prompts.reverse()))
   expect is_allowed("lib", stage: :closed, db => db.edit_spring(it => it.stage = :open))
+}
+
+test "the list of librarians follows their accounts" {
+  expect not is_allowed("lib", db => db.librarians.put("ann", ()))
+}
+
+test "closing a challenge records who the librarians are" {
+  lists: List<List<Text>> = [[], ["lib"], ["ann", "lib"]]
+  recorded = each(lists)
+  closes = is_allowed("lib", db => db.edit_spring(it => {
+    it.stage = :closed
+    it.librarians_at_close = recorded
+  }))
+
+  expect closes == (recorded == ["lib"])
+  expect not is_allowed(
+    "lib",
+    stage: :closed,
+    db => db.edit_spring(it => it.librarians_at_close.push("lib")),
+  )
 }
 
 test "books change only while their challenge is open" {

@@ -17,12 +17,14 @@ view StandingsScreen(id: Text) at "/challenges/{id}/standings" in ChallengeLayou
   live leaders = @rows.filter(row => row.place == 1).map(row => row.name)
 
   if @rows.first() is some(best) {
-    <div class="leaders">
-      <Icon name={icons.trophy}/>
-      <h2>
-        "{headline(@leaders, @overview.stage is :closed)} with {best.score} of {best.squares.size}"
-      </h2>
-    </div>
+    if not @leaders.is_empty() {
+      <div class="leaders">
+        <Icon name={icons.trophy}/>
+        <h2>
+          "{headline(@leaders, @overview.stage is :closed)} with {best.score} of {best.squares.size}"
+        </h2>
+      </div>
+    }
     <StandingsTable id={id} rows={@rows}/>
   } else {
     <Empty title="Nobody has scored yet">
@@ -62,6 +64,7 @@ view StandingsTable(id: Text, rows: List<Standing>) {
           <span class="reader">
             <Avatar name={row.name} aria-hidden="true"/>
             <a class="row-link" href="/challenges/{id}/standings/{row.reader_id}">{row.name}</a>
+            if row.is_librarian { <span class="badge">"Librarian"</span> }
             if row.is_me { <span class="badge primary me">"You"</span> }
           </span>
         }

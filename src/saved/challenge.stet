@@ -24,6 +24,10 @@ pub data Challenge {
   stage: Stage = :draft,
   prompts: List<Prompt> = [],  // in the card's order
   last_prompt_id: Int = 0,     // so that a removed prompt's id is never used again
+
+  // Their user ids, as of its last closing. It's empty if an earlier release closed it, and so
+  // everyone there keeps their place.
+  librarians_at_close: List<Text> = [],
 } where details.first_day <= details.last_day and prompts.size <= max_prompts
 
 pub fn Challenge.prompt(self, id: Int) -> Prompt? {
