@@ -1,0 +1,26 @@
+// Commit fda67a1 saved old-data/, before members were confirmed and while librarians took places. It
+// has one closed challenge and one open one. In each, Lee, a librarian, came first with 2 and Ann
+// second with 1, and Bo approved every book.
+import assert from "node:assert/strict";
+import { signedIn, withServer } from "./server.mjs";
+
+await withServer(async () => {
+  const lee = await signedIn("lee");
+  const challenges = await lee("challenges/list", {});
+  const [closed, open] = ["closed", "open"].map(stage => challenges.find(it => it.stage === stage).id);
+  const decide = async (verb, id) => lee(`manage/${verb}`, { id, seen: await lee("manage/get", { id }) });
+  const standings = async id =>
+    (await lee("standings/list", { challenge_id: id })).map(it => [it.name, it.score, it.place, it.is_librarian]);
+
+  const asItWas = [["lee", 2, 1, false], ["ann", 1, 2, false]];
+  const byRole = [["ann", 1, 1, false], ["lee", 2, undefined, true]];
+  assert.deepEqual(await standings(closed), asItWas);
+  assert.deepEqual(await standings(open), byRole);
+  assert.deepEqual((await lee("people/list", {})).map(it => it.is_confirmed), [false, false, false, false]);
+
+  await decide("close", closed);
+  assert.deepEqual(await standings(closed), asItWas);
+  await decide("open", closed);
+  await decide("close", closed);
+  assert.deepEqual(await standings(closed), byRole);
+}, `${import.meta.dirname}/old-data`);
