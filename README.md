@@ -14,6 +14,7 @@ Sign in as the admin, make a challenge, add prompts and open it. Anyone can join
 
 ## What rests on people
 - The app can't tell that two accounts are one person. That rests on the librarian: someone whose second account is confirmed or invited can approve their own books from it.
+- A repeat under another title, such as "Moby-Dick; or, The Whale" after "Moby-Dick", is left to the approver. The queue shows them the reader's other books.
 
 ## What's proved
 Of the matching (share/matching.stet), for any books and ticks:

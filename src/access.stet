@@ -216,6 +216,26 @@ pub fn books_to_approve(
   })
 }
 
+// Any member may see the books that a reader has had approved, or that wait.
+pub fn books_in_play(db: State, _: User, challenge_id: Str, reader_id: Str) -> List<(Text, Book)> {
+  claim every (id, book) in result {
+    db.books.row(id) == book and is_in_play(book, challenge_id, reader_id)
+  }
+
+  claim every id: Text {
+    if db.books.row(id) is some(book) and is_in_play(book, challenge_id, reader_id) {
+      result.has((id, book))
+    }
+  }
+
+  logged = db.books.all_with_key(it => it.reader, (challenge_id, reader_id)).to_list()
+  logged.filter(((_, book)) => book.status is not :sent_back)
+}
+
+pub spec fn is_in_play(book: Book, challenge_id: Str, reader_id: Str) -> Bool {
+  book.challenge_id == challenge_id and book.reader_id == reader_id and book.status is :waiting | :approved(_)
+}
+
 pub fn count_to_approve(db: State, user: User, challenge_id: Str) -> Int {
   own = own_books(db, user, challenge_id).count(((_, book)) => book.status is :waiting)
   db.count_waiting(challenge_id) - own

@@ -7,6 +7,7 @@ import ./access
 import ./account
 import ./saved/book { Approval, Book, Note, Objection, Reading, Reason }
 import ./saved/challenge { Challenge, Prompt }
+import ./spelling
 import ./state { State }
 
 // All that a decision rests on. The page sends back the one that it showed, and the decision is
@@ -36,7 +37,11 @@ pub fn Review.new(id: Str, book: Book, challenge: Challenge) -> Review {
   }
 }
 
-pub data Request { reader: Text, review: Review }
+pub data OtherBook { title: Text, author: Text, has_same_author: Bool }
+
+// `others` are for spotting a repeat. They're outside the review, so they can change without making
+// a decision out of date.
+pub data Request { reader: Text, review: Review, others: List<OtherBook> }
 
 // `next` is what to pass as `after` for the following page, if there is one.
 pub data Queue { requests: List<Request>, next: Text? }
@@ -50,9 +55,21 @@ export query queue(user: User, db: State, challenge_id: Text, after: Text?) -> Q
   requests = page.items.map(((id, book)) => Request {
     reader: account.name_of(db, book.reader_id),
     review: Review(id, book, challenge),
+    others: other_books(db, user, id, book),
   })
 
   Queue { requests, next: page.next }
+}
+
+fn other_books(db: State, user: User, id: Str, book: Book) -> List<OtherBook> {
+  author_key = spelling.loose_key_of(book.reading.author)
+  access.books_in_play(db, user, book.challenge_id, book.reader_id)
+    .filter(((other_id, _)) => other_id != id)
+    .map(((_, other)) => OtherBook {
+      title: other.reading.title,
+      author: other.reading.author,
+      has_same_author: spelling.loose_key_of(other.reading.author) == author_key,
+    })
 }
 
 export mutation approve(user: User, edit db: State, edit tx: Tx, seen: Seen<Review>) {

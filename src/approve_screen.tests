@@ -2,8 +2,9 @@ import calls { Edit, Seen }
 import test_tabs { css }
 import server/scenarios { becomes_true, wait }
 import ./account { joined }
+import ./approvals
 import ./books
-import ./fixtures { classic, entry, opened, own_book, sea }
+import ./fixtures { classic, entry, log_approved, next_review, opened, own_book, sea }
 import ./main { play }
 import ./people { confirmed }
 
@@ -82,5 +83,37 @@ test "the slower of two approvers is told what happened" with test_tabs {
     wait(3s)
     expect slow.is_visible("Someone has already approved that book.")
     expect own_book(reader, id, "Emma").progress == :approved("cy")
+  })
+}
+
+fn written_by(author: Str, title: Str) -> books.Entry {
+  books.Entry { ..entry(title, [sea]), author }
+}
+
+test "an approver sees the reader's other books, and those by the same author at once"
+    with test_tabs {
+  play(() => {
+    ((admin, id), (_, other_id), ann, bo) = (opened(), opened(), joined("ann"), confirmed("bo"))
+    log_approved(admin, bo, id, written_by("Herman Melville", "Omoo"))
+    log_approved(ann, bo, other_id, written_by("Herman Melville", "Mardi"))
+    log_approved(ann, bo, id, written_by("Herman Melville", "Moby-Dick"))
+    _ = ann.send(Server.books.log(id, written_by("Herman Melville", "Typee")))
+    admin.send(Server.approvals.send_back(Seen.of(next_review(admin, id)), "No"))
+    _ = ann.send(Server.books.log(id, written_by("Jane Austen", "Emma")))
+    whale = "Moby-Dick; or, The Whale"
+    _ = ann.send(Server.books.log(id, written_by("herman melville", whale)))
+
+    tab = bo.open_tab("/challenges/{id}/approve")
+    expect tab.texts(css(".same-author li")) == ["Moby-Dick by Herman Melville"]
+    expect not tab.is_visible(css(".requests > li:last-child details li"))
+    tab.click("ann's books by other authors (1)")
+    expect tab.texts(css("details[open] li")) == ["Emma by Jane Austen"]
+    expect not bo.post_call(Server.approvals.queue(id, none)).contains("Typee")
+
+    _ = ann.send(Server.books.log(id, written_by("Peter Benchley", "Jaws")))
+    expect becomes_true(15s, () => tab.count(css("details[open] li")) == 2)
+    wait(1s)
+    tab.click("Approve ann's {whale}")
+    expect own_book(ann, id, whale).progress == :approved("bo")
   })
 }

@@ -1,6 +1,6 @@
 // A plain model of one challenge, written from NOTES.md. It uses the types that the page is sent,
 // but none of the server's code.
-import ./approvals { Review }
+import ./approvals { OtherBook, Request, Review }
 import ./books { Entry, OwnBook }
 import ./fixtures { spring }
 import ./manage { Managed }
@@ -156,9 +156,12 @@ fn only_if(is_allowed: Bool) -> ()? {
 fn Contest.tidied(self, entry: Entry, reader: Person, id: Str) -> Entry? {
   try only_if(entry.ticks.all(tick => @prompts.any(it => it.id == tick)))
   others = @logged.filter(it => it.reader == reader and it.book.id != id)
-  try only_if(others.all(it => it.book.entry.title != entry.title))
+  try only_if(others.all(it => it.book.entry.title != entry.title or not share_author(it.book.entry, entry)))
   Entry { ..entry, ticks: Set.of(entry.ticks).into_list().sorted() }
 }
+
+// The seasons' spellings of one author differ only in case.
+fn share_author(one: Entry, other: Entry) -> Bool { one.author.equals_no_case_ascii(other.author) }
 
 fn Contest.is_ticked(self, id: Int) -> Bool { @logged.any(it => it.book.entry.ticks.has(id)) }
 
@@ -191,7 +194,7 @@ pub data Row { place: Int?, name: Text, score: Int, spares: Int }
 
 pub data OwnScreens {
   books: List<OwnBook>,
-  to_approve: List<Review>,
+  to_approve: List<Request>,
   approved: List<Review>,  // in the order that they went on the card
   score: Int,
   spares: List<Size>,
@@ -238,11 +241,24 @@ fn Contest.own_screens(self, who: Person) -> OwnScreens {
 
   OwnScreens {
     books: own.map(it => it.book).reversed(),
-    to_approve: @waiting().filter(it => it.reader != who).map(it => @review(it.book)),
+    to_approve: @waiting().filter(it => it.reader != who).map(it => @request(it)),
     approved: approved.map(it => @review(it.book)),
     score,
     spares,
   }
+}
+
+fn Contest.request(self, waiting: Logged) -> Request {
+  var others = List<OtherBook>()
+  for other in @logged {
+    if other.reader != waiting.reader or other == waiting { continue }
+    if other.book.progress is :sent_back(_, _) { continue }
+    Entry { title, author, .. } = other.book.entry
+    has_same_author = share_author(other.book.entry, waiting.book.entry)
+    others.push(OtherBook { title, author, has_same_author })
+  }
+
+  Request { reader: waiting.reader.shown_as, review: @review(waiting.book), others }
 }
 
 // Tries every book on each prompt in turn.

@@ -112,7 +112,7 @@ pub fn Season.screens(self) -> Screens {
 
     OwnScreens {
       books: client.send(Server.books.mine(@id)),
-      to_approve: client.send(Server.approvals.queue(@id, none)).requests.map(it => it.review),
+      to_approve: client.send(Server.approvals.queue(@id, none)).requests,
       approved: card.books.map(book => book.review),
       score: card.score,
       spares: card.spares,
@@ -151,7 +151,8 @@ fn pick<T: Copy>(edit dice: Rng, choices: [T]) -> T { choices[dice.below(choices
 // There are few titles and wordings, so that some are repeated, and a queue fits on one page.
 fn any_entry(edit dice: Rng, model: Contest) -> Entry {
   ticks: List<Int> = [pick(edit dice, model.prompts).id, pick(edit dice, model.prompts).id]
-  entry("Book {dice.below(10)}", ticks)
+  number = dice.below(10)
+  Entry { ..entry("Book {number}", ticks), author: ["Eliot", "ELIOT", "Woolf"][number % 3] }
 }
 
 fn any_wording(edit dice: Rng) -> Wording { Wording { text: "Prompt {dice.below(3)}" } }

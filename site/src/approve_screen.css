@@ -9,3 +9,5 @@
 .requests > li > .verdicts { margin-top: auto }
 .approve { background: #2f6247; color: white }
 .approve:hover { background: #264f39 }
+.same-author p { margin: 0; white-space: normal }
+.titles { margin-block: 0.4rem 0; padding-inline-start: 1.2rem }

@@ -3,7 +3,7 @@ import calls
 import icons { Icon }
 import locale
 import widgets/toasts
-import ../../src/approvals { Request }
+import ../../src/approvals { OtherBook, Request }
 import ../../src/challenges
 import ./book_parts { BookLine }
 import ./challenge_layout { ChallengeLayout }
@@ -23,7 +23,7 @@ view ApproveScreen(id: Text, after: Text? = none) at "/challenges/{id}/approve" 
   } else {
     if @overview.may_judge {
       <p class="muted">
-        "Approve a book if it fits every prompt that's ticked. If it doesn't, send it back and say why."
+        "Approve a book if it fits every prompt that's ticked, and isn't a repeat. Otherwise, send it back and say why."
       </p>
     }
     <ul class="requests">
@@ -58,6 +58,7 @@ view RequestCard(request: Request, may_judge: Bool) {
       }
     </ul>
     if not @review.note.is_blank() { <blockquote>{@review.note}</blockquote> }
+    <OtherBooks reader={request.reader} books={request.others}/>
     if may_judge {
       <div class="row verdicts">
         <button
@@ -78,4 +79,30 @@ view RequestCard(request: Request, may_judge: Bool) {
       <p class="muted verdicts">"To approve books, ask a librarian to confirm you."</p>
     }
   </li>
+}
+
+view OtherBooks(reader: Str, books: List<OtherBook>) {
+  live alike = books.filter(book => book.has_same_author)
+  live rest = books.filter(book => not book.has_same_author)
+
+  if not @alike.is_empty() {
+    <div class="same-author">
+      <p class="status warning">"{reader} also has, by this author:"</p>
+      <TitleList books={@alike}/>
+    </div>
+  }
+  if not @rest.is_empty() {
+    <details>
+      <summary>"{reader}'s books by other authors ({@rest.size})"</summary>
+      <TitleList books={@rest}/>
+    </details>
+  }
+}
+
+view TitleList(books: List<OtherBook>) {
+  <ul class="titles">
+    for i, book in books key i {
+      <li><cite>{book.title}</cite><span class="muted">" by {book.author}"</span></li>
+    }
+  </ul>
 }
