@@ -42,6 +42,7 @@ Of every change that the server can save (src/state.stet):
 - A book isn't approved when it's logged, nor after its ticks, title, author or day have changed, until it's approved afresh.
 - Only its reader logs, edits or removes a book, and only they or a librarian can undo its approval.
 - Only its reader changes a book that was sent back, so it can't be approved until they ask again.
+- The one exception to those two is junk: a librarian can remove a disabled reader's book that isn't approved.
 - Books change only while their challenge is open.
 - Only librarians change a challenge, and a closed one can only be reopened. Closing it records the list of librarians.
 - A ticked prompt stays on the card, in the same words, and no two prompts share an id.
@@ -55,6 +56,9 @@ Of the call that approves a book (src/approvals.stet):
 Of the calls that open, close and delete a challenge (src/manage.stet):
 - They succeed only if its details, stage and prompts are those that the librarian sends as seen.
 
+Of the call that clears junk (src/manage.stet):
+- It succeeds just if the challenge is open. It removes all of that challenge's waiting and sent-back books whose readers are disabled, with their reasons, and changes no other book.
+
 Of secrets (src/privacy.stet, src/access.stet), for these queries and lookups alone, and leaving out how long a reply takes:
 - A member who asks for a draft's overview, card, standings or queue is told just what they would be if it didn't exist. The lookup that lists their challenges finds no draft.
 - Only one function can read why a book was sent back, and only for its reader. Nobody's list of books depends on the reason for someone else's.
@@ -62,7 +66,7 @@ Of secrets (src/privacy.stet, src/access.stet), for these queries and lookups al
 
 ## What's checked on every save
 - Nobody logs a book that they already have in a challenge, or edits one to match another. Which titles count as the same is only tested. A repeat that an earlier release let in stays, until it's removed or sent back.
-- A book has a reason just while it's sent back, and only its reader can erase that.
+- A book has a reason just while it's sent back, and only its reader can erase that while the book stays.
 - Only a librarian sets someone else's name.
 - Someone joins or leaves the list of librarians only if their account's role agrees.
 

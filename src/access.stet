@@ -3,6 +3,7 @@
 import calls
 import time
 import server/backend { Staff, User }
+import server/members { Members }
 import server/private_rows
 import server/store
 import ./roles { Role }
@@ -187,6 +188,23 @@ pub fn finishing_days(db: State, _: Staff, challenge_id: Str) -> List<time.Date>
     .map(book => book.reading.finished_on)
 }
 
+// The ids of a challenge's waiting and sent-back books whose readers are disabled.
+pub fn junk_ids(db: State, _: Staff, accounts: Members, challenge_id: Str) -> List<Text> {
+  claim every id: Text { result.has(id) == is_junk(db, accounts, challenge_id, id) }
+
+  db.books.all_with_key(it => it.challenge, challenge_id).keys().filter(id => {
+    book = db.books.get(id) else return false
+    book.status is not :approved(_) and accounts.get(book.reader_id)?.disabled == true
+  })
+}
+
+pub spec fn is_junk(db: State, accounts: Members, challenge_id: Str, book_id: Text) -> Bool {
+  db.books.row(book_id) is some(book)
+    and book.challenge_id == challenge_id
+    and book.status is :waiting | :sent_back
+    and accounts.get(book.reader_id)?.disabled == true
+}
+
 // Why one of the user's own books was sent back.
 pub fn objection(db: State, user: User, book_id: Str) -> Objection? {
   claim if result is not none { db.objections.row(book_id)?.owner == user.id }
@@ -233,7 +251,9 @@ pub fn books_in_play(db: State, _: User, challenge_id: Str, reader_id: Str) -> L
 }
 
 pub spec fn is_in_play(book: Book, challenge_id: Str, reader_id: Str) -> Bool {
-  book.challenge_id == challenge_id and book.reader_id == reader_id and book.status is :waiting | :approved(_)
+  book.challenge_id == challenge_id
+    and book.reader_id == reader_id
+    and book.status is :waiting | :approved(_)
 }
 
 pub fn count_to_approve(db: State, user: User, challenge_id: Str) -> Int {

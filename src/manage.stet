@@ -1,7 +1,7 @@
 // What librarians do to a challenge. An export that takes `Staff` refuses everyone else.
 import calls { Edit, Seen }
 import time
-import server/backend { Staff, Tx }
+import server/backend { Staff, Tx, User }
 import ./access
 import ./saved/challenge { Challenge, Details, Prompt, Stage }
 import ./state { State }
@@ -90,6 +90,28 @@ export mutation delete(librarian: Staff, edit db: State, id: Text, seen: Seen<Ma
   }
 
   db.challenges.remove(id)
+}
+
+// This takes no `Seen`, since the librarian isn't shown which books will go.
+export mutation clear_junk(librarian: Staff, edit db: State, edit tx: Tx, id: Text) {
+  claim succeeds == ((old db).challenges.row(id)?.stage == :open)
+
+  // All of the junk goes, and no other book changes.
+  claim if succeeds {
+    every book_id: Text {
+      if access.is_junk(old db, (old tx).members, id, book_id) {
+        db.books.row(book_id) is none and db.objections.row(book_id) is none
+      } else {
+        db.books.row(book_id) == (old db).books.row(book_id)
+      }
+    }
+  }
+
+  _ = access.open_challenge(db, User.of_staff(librarian), id)
+  for book_id in access.junk_ids(db, librarian, tx.members, id) {
+    db.books.remove(book_id)
+    db.objections.remove(book_id)
+  }
 }
 
 fn check_days(details: Details) {

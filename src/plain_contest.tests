@@ -28,11 +28,13 @@ pub type Action =
   | remove_prompt(Prompt)
   | close(Managed)
   | reopen(Managed)
+  | clear_junk
+  | set_bo_disabled(Bool)
   | set_confirmed(Person, Bool)
   | set_librarian(Person, Bool)
 
 pub fn Action.is_about_accounts(self) -> Bool {
-  self is :set_confirmed(_, _) | :set_librarian(_, _)
+  self is :set_bo_disabled(_) | :set_confirmed(_, _) | :set_librarian(_, _)
 }
 
 pub data Step { who: Person, action: Action }
@@ -41,7 +43,10 @@ pub const reason = "It doesn't fit."
 
 pub data Logged { reader: Person, book: OwnBook, approval_number: Int = 0 }
 
-pub data Account { is_confirmed: Bool, is_librarian: Bool }
+// Someone who has been enabled again is signed out until they next sign in.
+pub type Presence = signed_in | signed_out | disabled
+
+pub data Account { is_confirmed: Bool, is_librarian: Bool, presence: Presence = :signed_in }
 
 pub data Contest {
   prompts: List<Prompt>,
@@ -60,7 +65,7 @@ pub data Contest {
 // Returns none if the step is refused. `new_id` is for the book, if the step logs one.
 pub fn Contest.after(self, step: Step, new_id: Str) -> Contest? {
   Step { who, action } = step
-  try only_if(@may_try(who, action))
+  try only_if(@is_signed_in(who) and @may_try(who, action))
   try only_if(@is_open or action is :close(_) | :reopen(_) or action.is_about_accounts())
 
   var next = copy self
@@ -130,6 +135,17 @@ pub fn Contest.after(self, step: Step, new_id: Str) -> Contest? {
       if @is_open { next.accounts_at_close = @accounts }
       next.is_open = action is :reopen(_)
     }
+    :clear_junk => next.logged.retain(
+      it => it.book.progress is :approved(_) or @accounts[Int(it.reader)].presence != :disabled
+    )
+    :set_bo_disabled(is_disabled) => {
+      edit bo = next.accounts[Int(Person.bo)]
+      if is_disabled {
+        bo.presence = :disabled
+      } else if bo.presence is :disabled {
+        bo.presence = :signed_out
+      }
+    }
     :set_confirmed(whom, to) => next.accounts[Int(whom)].is_confirmed = to
     :set_librarian(whom, to) => next.accounts[Int(whom)].is_librarian = to
   }
@@ -138,12 +154,17 @@ pub fn Contest.after(self, step: Step, new_id: Str) -> Contest? {
   next
 }
 
+pub fn Contest.is_signed_in(self, who: Person) -> Bool {
+  @accounts[Int(who)].presence is :signed_in
+}
+
 fn Contest.may_try(self, who: Person, action: Action) -> Bool {
   account = @accounts[Int(who)]
   match action {
     :log(_) | :update(_, _) | :remove(_) => true
     :approve(_) | :send_back(_) => account.is_librarian or account.is_confirmed
     :set_librarian(whom, _) => who is :librarian and whom != who
+    :set_bo_disabled(_) if @accounts[Int(Person.bo)].is_librarian => who is :librarian
     else => account.is_librarian
   }
 }
@@ -156,7 +177,9 @@ fn only_if(is_allowed: Bool) -> ()? {
 fn Contest.tidied(self, entry: Entry, reader: Person, id: Str) -> Entry? {
   try only_if(entry.ticks.all(tick => @prompts.any(it => it.id == tick)))
   others = @logged.filter(it => it.reader == reader and it.book.id != id)
-  try only_if(others.all(it => it.book.entry.title != entry.title or not share_author(it.book.entry, entry)))
+  try only_if(
+    others.all(it => it.book.entry.title != entry.title or not share_author(it.book.entry, entry))
+  )
   Entry { ..entry, ticks: Set.of(entry.ticks).into_list().sorted() }
 }
 
@@ -193,6 +216,7 @@ pub fn Contest.managed(self) -> Managed {
 pub data Row { place: Int?, name: Text, score: Int, spares: Int }
 
 pub data OwnScreens {
+  is_signed_in: Bool,  // If not, the next two are empty.
   books: List<OwnBook>,
   to_approve: List<Request>,
   approved: List<Review>,  // in the order that they went on the card
@@ -240,8 +264,11 @@ fn Contest.own_screens(self, who: Person) -> OwnScreens {
   }
 
   OwnScreens {
-    books: own.map(it => it.book).reversed(),
-    to_approve: @waiting().filter(it => it.reader != who).map(it => @request(it)),
+    is_signed_in: @is_signed_in(who),
+    books: if @is_signed_in(who) { own.map(it => it.book).reversed() } else { [] },
+    to_approve: @waiting()
+      .filter(it => @is_signed_in(who) and it.reader != who)
+      .map(it => @request(it)),
     approved: approved.map(it => @review(it.book)),
     score,
     spares,

@@ -4,9 +4,9 @@ import random
 import server/scenarios { Reply }
 import ./fixtures { classic, entry, race, sea, short }
 import ./main { play }
-import ./plain_contest { Contest, Screens, Step }
+import ./plain_contest { Action, Contest, Screens, Step }
 import ./prompts { Wording }
-import ./season { any_step, everyone, is_accepted, new_id, Season }
+import ./season { any_step, everyone, is_right_reply, new_id, Season }
 
 with scenarios
 
@@ -19,20 +19,33 @@ fn explained(model: Contest, sent: List<(Step, Reply)>, screens: Screens) -> Con
   for first in 0..sent.size {
     var rest = copy sent
     (step, reply) = rest.remove(first)
+    if not is_right_reply(model, step, reply) { continue }
     next = model.after(step, new_id(reply))
-    if is_accepted(reply) != (next is not none) { continue }
     if explained(next else model, rest, screens) is some(last) { return last }
   }
 
   none
 }
 
+// The store refuses any write whose sender is demoted while it's under way.
+fn is_cut_off(step: Step, reply: Reply, sent: [(Step, Reply)]) -> Bool {
+  demotion = Action.set_librarian(step.who, false)
+  reply.status() == 403
+    and reply.contains("right_ended")
+    and sent.any(((other, answer)) => other.action == demotion and answer.status() == 200)
+}
+
 fn send_together(edit season: Season, steps: [Step], seed: Int) {
   replies = race(seed, steps.map(step => season.call_for(step)))
   sent = List.filled_by(steps.size, i => (steps[i], replies[i]))
-  model = explained(season.model, sent, season.screens())
+  model = explained(
+    season.model,
+    sent.filter(((step, reply)) => not is_cut_off(step, reply, sent)),
+    season.screens(),
+  )
   expect model is not none
   season.model = model else return
+  season.welcome_back()
 }
 
 // approvals.tests has two more: an approval against an edit, and against other verdicts.
@@ -43,6 +56,7 @@ type Clash =
   | one_book_logged_twice
   | closing
   | tick_and_its_prompt
+  | unconfirming
 
 // Ann's two books wait for approval, and both are ticked as classics.
 fn Clash.steps(self, model: Contest) -> List<Step> {
@@ -64,6 +78,7 @@ fn Clash.steps(self, model: Contest) -> List<Step> {
       Step { who: :ann, action: :update(kim, entry("Silk", [sea])) },
     ]
     :closing => [Step { who: :librarian, action: :close(model.managed()) }, approval, logging]
+    :unconfirming => [Step { who: :librarian, action: :set_confirmed(:bo, false) }, approval]
     :tick_and_its_prompt => [
       logging,
       Step { who: :librarian, action: :remove_prompt(last_prompt) },
@@ -88,6 +103,26 @@ test "steps that clash take effect one at a time" (seed: u32) {
     var season = with_two_books()
     steps = clash.steps(season.model)
     send_together(edit season, steps, seed)
+  })
+}
+
+test "so do clearing junk and closing, as a reader's account changes" (seed: u32) {
+  set_time_limit(5m)
+  play(() => {
+    var season = with_two_books()
+    season.send(Step {
+      who: :bo,
+      action: :approve(season.model.review(season.model.logged[0].book)),
+    })
+
+    season.send(Step { who: :bo, action: :log(entry("Junk", [short])) })
+    season.send(Step { who: :librarian, action: :set_bo_disabled(true) })
+    actions: List<Action> = [
+      :clear_junk, :set_bo_disabled(false), :close(season.model.managed()),
+      :set_librarian(:ann, true),
+    ]
+    send_together(edit season, actions.map(action => Step { who: :librarian, action }), seed)
+    expect season.screens() == season.model.screens()
   })
 }
 

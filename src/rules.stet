@@ -1,5 +1,6 @@
 // The tests behind `State.rules`. A row `was` none before it's added, and is `now` none after it's
 // removed.
+import server/members { Members }
 import ./saved/book { Book }
 import ./saved/challenge { Challenge }
 
@@ -49,6 +50,11 @@ pub fn approval_stands(was: Book?, now: Book?, user_id: Str) -> Bool {
 pub fn objection_stands(was: Book?, now: Book?, user_id: Str) -> Bool {
   previous = was else return true
   previous.status is not :sent_back or previous.reader_id == user_id or now == previous
+}
+
+pub fn clears_junk(was: Book?, now: Book?, accounts: Members) -> Bool {
+  book = was else return false
+  now is none and book.status is not :approved(_) and accounts.get(book.reader_id)?.disabled == true
 }
 
 pub fn belongs_in(challenge: Challenge, book: Book) -> Bool {

@@ -64,6 +64,9 @@ pub fn Season.call_for(self, step: Step) -> Call {
     :remove_prompt(seen) => client.new_call(Server.prompts.remove(@id, Seen.of(seen)))
     :close(seen) => client.new_call(Server.manage.close(@id, Seen.of(seen)))
     :reopen(seen) => client.new_call(Server.manage.open(@id, Seen.of(seen)))
+    :clear_junk => client.new_call(Server.manage.clear_junk(@id))
+    :set_bo_disabled(to) =>
+      client.new_call(Server.people.set_disabled(@user_ids[Int(Person.bo)], to))
     :set_confirmed(whom, to) =>
       client.new_call(Server.people.set_confirmed(@user_ids[Int(whom)], to))
     :set_librarian(whom, to) => client.new_call(
@@ -73,9 +76,13 @@ pub fn Season.call_for(self, step: Step) -> Call {
 }
 
 // A refusal has to be the route's own, and not the 500 of a broken rule.
-pub fn is_accepted(reply: Reply) -> Bool {
-  expect reply.status() is 200 | 400 | 403 | 404
-  reply.status() == 200
+pub fn is_right_reply(model: Contest, step: Step, reply: Reply) -> Bool {
+  if model.after(step, new_id(reply)) is not none { return reply.status() == 200 }
+  if model.is_signed_in(step.who) {
+    reply.status() is 400 | 403 | 404
+  } else {
+    reply.status() == 401
+  }
 }
 
 // The id of the book that was logged, if one was.
@@ -84,10 +91,17 @@ pub fn new_id(reply: Reply) -> Text { json.try_decode<Text>(reply.body) else "" 
 // Returns whether the step was accepted.
 pub fn Season.send(edit self, step: Step) -> ignorable Bool {
   reply = @call_for(step).send()
-  next = @model.after(step, new_id(reply))
-  expect is_accepted(reply) == (next is not none)
-  @model = next else return false
+  expect is_right_reply(@model, step, reply)
+  @model = @model.after(step, new_id(reply)) else return false
+  @welcome_back()
   true
+}
+
+pub fn Season.welcome_back(edit self) {
+  bo = Int(Person.bo)
+  if @model.accounts[bo].presence != :signed_out { return }
+  @clients[bo] = signed_in("bo")
+  @model.accounts[bo].presence = :signed_in
 }
 
 // ## Reading the screens
@@ -97,25 +111,34 @@ pub fn Season.screens(self) -> Screens {
   overview = member.send(Server.challenges.overview(@id))
   rows = member.send(Server.standings.list(@id))
   own = Person.all.map(who => {
-    client = @clients[Int(who)]
-    card = client.send(Server.cards.get(@id))
+    card = member.send(Server.cards.get(@id, @user_ids[Int(who)]))
     check_squares(card)
     expect card.squares.map(square => square.prompt) == overview.prompts
 
     // The first screen and the standings each draw the card again.
     filled: List<Bool> = card.squares.map(square => square.book is not none)
-    expect client.send(Server.challenges.list()).first_where(it => it.id == @id)?.squares == filled
     if rows.first_where(it => it.name == who.shown_as) is some(row) {
       expect row.squares == filled and row.is_me == (who is :ann)
-      expect member.send(Server.cards.get(@id, row.reader_id)).squares == card.squares
+      expect row.reader_id == @user_ids[Int(who)]
     }
 
-    OwnScreens {
-      books: client.send(Server.books.mine(@id)),
-      to_approve: client.send(Server.approvals.queue(@id, none)).requests,
+    client = @clients[Int(who)]
+    public = OwnScreens {
+      is_signed_in: client.post_call(Server.account.my_name()).status() == 200,
+      books: [],
+      to_approve: [],
       approved: card.books.map(book => book.review),
       score: card.score,
       spares: card.spares,
+    }
+
+    if not public.is_signed_in { return public }
+    expect client.send(Server.cards.get(@id)).squares == card.squares
+    expect client.send(Server.challenges.list()).first_where(it => it.id == @id)?.squares == filled
+    OwnScreens {
+      ..public,
+      books: client.send(Server.books.mine(@id)),
+      to_approve: client.send(Server.approvals.queue(@id, none)).requests,
     }
   })
 
@@ -177,17 +200,17 @@ fn anyone_but(edit dice: Rng, reader: Person) -> Person {
   pick(edit dice, Person.all.filter(who => who != reader))
 }
 
+// Bo is sometimes a librarian, and is otherwise refused.
+fn any_manager(edit dice: Rng) -> Person { pick(edit dice, [Person.librarian, :librarian, :bo]) }
+
 // Usually this is by the right person, and now and then by anyone.
 pub fn any_step(edit dice: Rng, model: Contest) -> Step {
   step = if not model.is_open and dice.below(3) == 0 {
     Step { who: :librarian, action: :reopen(model.managed()) }
   } else if dice.below(5) == 0 {
-    Step { who: :librarian, action: any_managing(edit dice, model) }
+    Step { who: any_manager(edit dice), action: any_managing(edit dice, model) }
   } else if dice.below(6) == 0 {
-    Step {
-      who: pick(edit dice, [Person.librarian, :librarian, :bo]),
-      action: any_account_change(edit dice),
-    }
+    Step { who: any_manager(edit dice), action: any_account_change(edit dice) }
   } else {
     any_step_with_books(edit dice, model)
   }
@@ -197,21 +220,23 @@ pub fn any_step(edit dice: Rng, model: Contest) -> Step {
 
 fn any_managing(edit dice: Rng, model: Contest) -> Action {
   prompt = pick(edit dice, model.prompts)
-  match dice.below(7) {
+  match dice.below(11) {
     0 => :add_prompt(any_wording(edit dice))
     1 => :update_prompt(prompt, any_wording(edit dice))
     2 => :update_prompt(prompt, Wording { text: prompt.text, hint: "Hint {dice.below(99)}" })
     3 => :move_prompt(prompt.id, pick(edit dice, model.prompts).id)
     4 => :move_prompt(prompt.id, none)
     5 => :remove_prompt(prompt)
+    6..=8 => :clear_junk
     else => :close(model.managed())
   }
 }
 
 fn any_account_change(edit dice: Rng) -> Action {
   whom = pick(edit dice, Person.all)
-  match dice.below(2) {
+  match dice.below(3) {
     0 => :set_confirmed(whom, dice.below(3) > 0)
+    1 => :set_bo_disabled(dice.below(2) == 0)
     else => :set_librarian(whom, dice.below(3) == 0)
   }
 }
@@ -257,8 +282,10 @@ fn check_no_harm(before: Screens, after: Screens) {
 }
 
 // Whatever the step, a book stays sent back, with its reason, unless its reader has seen that.
+// A disabled reader has no screen, so theirs are compared with the model once they're back.
 fn check_no_reason_is_lost(before: Screens, after: Screens, step: Step) {
   for i, was in before.own {
+    if Person.all[i] is :bo and step.action == :set_bo_disabled(true) { continue }
     for book in was.books.filter(it => it.progress is :sent_back(_, _)) {
       if after.own[i].books.has(book) { continue }
       expect step.who == Person.all[i]
@@ -268,7 +295,7 @@ fn check_no_reason_is_lost(before: Screens, after: Screens, step: Step) {
   }
 }
 
-// A step that's about accounts changes no score, and no place in a closed challenge.
+// Clearing junk or changing an account alters no score, and no place in a closed challenge.
 fn check_results_stand(before: Screens, after: Screens) {
   expect after.own.map(it => it.score) == before.own.map(it => it.score)
   expect before.is_open or after.standings == before.standings
@@ -290,7 +317,11 @@ fn play_seasons(seed: Int, step_count: Int) -> ignorable Set<Text> {
     expect screens == season.model.screens()
     earlier = history[0].screens()
     check_no_reason_is_lost(earlier, screens, step)
-    if step.action.is_about_accounts() { check_results_stand(earlier, screens) }
+    if step.action is :clear_junk or step.action.is_about_accounts() {
+      check_results_stand(earlier, screens)
+    }
+
+    if step.action is :clear_junk and season.model != history[0] { came_up.add("junk") }
     if step.action is :approve(seen) {
       check_no_harm(earlier, screens)
       if is_outdated(seen, history[0]) { came_up.add("outdated review") }
@@ -299,8 +330,9 @@ fn play_seasons(seed: Int, step_count: Int) -> ignorable Set<Text> {
     came_up.add("{kind_of(step.action)} {outcome}")
     if screens.own.any(it => not it.spares.is_empty()) { came_up.add("spare") }
 
-    accounts = copy season.model.accounts
+    (accounts, sessions) = (copy season.model.accounts, copy season.clients)
     seasons[1 - which].model.accounts = accounts
+    seasons[1 - which].clients = sessions
   }
 
   for season in seasons { expect season.screens() == season.model.screens() }
@@ -324,6 +356,8 @@ table kind_of(action: Action) -> Str {
   :reopen(_)           => "reopen"
   :set_confirmed(_, _) => "confirm"
   :set_librarian(_, _) => "role"
+  :set_bo_disabled(_)  => "disable"
+  :clear_junk          => "clear"
   else                 => "prompts"
 }
 
@@ -339,9 +373,11 @@ test "so does a long one, in which each kind of step comes up" with scenarios {
     came_up = play_seasons(seed, 600)
     expect came_up.has("outdated review")
       and came_up.has("spare")
+      and came_up.has("junk")
       and came_up.has("reopen accepted")
     for kind in [
       "log", "update", "remove", "approve", "send back", "close", "prompts", "confirm", "role",
+      "disable", "clear",
     ] {
       expect came_up.has("{kind} accepted") and came_up.has("{kind} refused")
     }

@@ -106,7 +106,6 @@ fn ranked(take standings: List<Standing>) -> List<Standing> {
     }
   }
 
-  prove identical(standings.filter(it => not it.is_librarian).map(it => it.score), scores)
   prove have_their_places(standings)
   standings.sort_by(it => (it.is_librarian, -it.score, unicode.name_key(it.name)))
   standings

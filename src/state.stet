@@ -95,9 +95,13 @@ pub State is saved_state.Stored {
     kept_open = tx.keeps_rule("books change only while their challenge is open", while_open)
     proved require kept_open
 
-    own_books =
-      books.all_changes(before.books, (_, was, now) => rules.only_reader_edits(was, now, user_id))
-    kept_own_books = tx.keeps_rule("only its reader can log, edit or remove a book", own_books)
+    own_books = books.all_changes(before.books, (_, was, now) => {
+      rules.only_reader_edits(was, now, user_id)
+        or (is_librarian and rules.clears_junk(was, now, tx.members))
+    })
+
+    kept_own_books =
+      tx.keeps_rule("only its reader can log, edit or remove a book, apart from junk", own_books)
     proved require kept_own_books
 
     by_another =
@@ -133,13 +137,22 @@ pub State is saved_state.Stored {
     )
     proved require kept_approvals
 
-    stays_back =
-      books.all_changes(before.books, (_, was, now) => rules.objection_stands(was, now, user_id))
-    kept_back = tx.keeps_rule("only its reader can change a book that was sent back", stays_back)
+    stays_back = books.all_changes(before.books, (_, was, now) => {
+      rules.objection_stands(was, now, user_id)
+        or (is_librarian and rules.clears_junk(was, now, tx.members))
+    })
+
+    kept_back = tx.keeps_rule(
+      "only its reader can change a book that was sent back, apart from junk",
+      stays_back,
+    )
     proved require kept_back
 
-    own_reasons = objections.all_old_rows(before.objections, row => row.owner == user_id)
-    tx.guard_rule("only its reader can erase why a book was sent back", own_reasons)
+    own_reasons = objections.all_changes(
+      before.objections,
+      (id, was, _) => was is none or was?.owner == user_id or not books.has(id),
+    )
+    tx.guard_rule("while a book stays, only its reader can erase why it was sent back", own_reasons)
 
     // A unique index would stop a release from starting if it saw two saved titles as the same,
     // where an earlier one hadn't.

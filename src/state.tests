@@ -19,8 +19,18 @@ fn approved_by(approver_id: Str) -> Status {
   :approved(Approval { id: "1", approver_id, at: Moment.epoch() })
 }
 
-// Returns whether `user_id` may make this edit, in a State that has one challenge and Ann's book.
 // The user "lib" is a librarian, and "ann", "bo" and "cy" are confirmed.
+fn with_spring(stage: Stage) -> State {
+  var db = State {}
+  prompts: List<Prompt> = [Prompt { id: 1, text: "Set at sea" }, Prompt { id: 2, text: "Short" }]
+  db.challenges.insert("spring", Challenge { details: spring(), stage, prompts, last_prompt_id: 2 })
+
+  for member_id in ["ann", "bo", "cy"] { db.confirmed.insert(member_id, ()) }
+  db.librarians.insert("lib", ())
+  db
+}
+
+// Returns whether `user_id` may make this edit, in a State that has one challenge and Ann's book.
 fn is_allowed(
   user_id: Str,
   stage: Stage = :open,
@@ -28,17 +38,7 @@ fn is_allowed(
   is_logged_twice: Bool = false,
   make_edit: fn(edit State),
 ) -> Bool {
-  var before = State {}
-  prompts: List<Prompt> = [Prompt { id: 1, text: "Set at sea" }, Prompt { id: 2, text: "Short" }]
-  before.challenges.insert("spring", Challenge {
-    details: spring(),
-    stage,
-    prompts,
-    last_prompt_id: 2,
-  })
-
-  for member_id in ["ann", "bo", "cy"] { before.confirmed.insert(member_id, ()) }
-  before.librarians.insert("lib", ())
+  var before = with_spring(stage)
   if stage != :draft { before.books.insert("moby", moby_dick(status)) }
   if status is :sent_back { before.send_back("ann") }
   if is_logged_twice { before.books.insert("again", moby_dick()) }
@@ -207,4 +207,21 @@ test "only its reader can change a book that was sent back, or erase why it was"
 
   another = Private("ann", Objection { member_id: "cy", reason: "Unread" })
   expect not is_allowed("cy", status: :sent_back, db => db.objections.put("moby", another))
+}
+
+test "a librarian may remove a disabled reader's book, unless it's approved" {
+  (role, is_disabled) = (each(Role.member, :librarian), each(false, true))
+  status = each(Status.waiting, :sent_back, approved_by("bo"))
+  var tx = saved_state.fake_tx("lib", Moment.epoch(), role.rank())
+  reader_id = copy members.add_account(edit tx, "cy", members.no_password(), database).id
+  if is_disabled {
+    members.disable(edit tx, reader_id, members.allowed_by_app(), database)
+  }
+
+  var before = with_spring(:open)
+  before.books.insert("moby", Book { ..moby_dick(status), reader_id })
+  if status is :sent_back { before.send_back(reader_id) }
+  saved_state.run_rules(before, with_spring(:open), edit tx)
+  expect (tx.broken_rule is none)
+    == (role is :librarian and is_disabled and status is not :approved(_))
 }

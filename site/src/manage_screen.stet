@@ -22,6 +22,7 @@ view ManageScreen(id: Text) at "/challenges/{id}/manage" in ChallengeLayout {
     <aside class="stack">
       <StageCard id={id} managed={@managed}/>
       if @managed.stage != :closed { <DetailsForm id={id} details={@managed.details}/> }
+      if @managed.stage is :open { <JunkCard id={id}/> }
     </aside>
   </div>
 }
@@ -76,6 +77,27 @@ view StageCard(id: Text, managed: Managed) {
     if managed.may_delete {
       <button class="ghost" on.click={delete()}>"Delete challenge"</button>
     }
+  </div>
+}
+
+view JunkCard(id: Text) {
+  action clear() {
+    skip if running
+
+    if await dialog.confirm(
+      "Clear the junk from this challenge?",
+      detail: "Every waiting or sent-back book whose reader is disabled will be removed for good. Approved books stay.",
+      accept: "Clear it",
+      is_destructive: true,
+    ) {
+      await Server.manage.clear_junk(id)
+      toasts.show("Any junk has been cleared.", kind: :success)
+    }
+  }
+
+  <div class="card stack">
+    <p>"A disabled reader's waiting and sent-back books hold their prompts and dates in place."</p>
+    <button on.click={clear()}>"Clear junk"</button>
   </div>
 }
 
