@@ -32,9 +32,9 @@ Of each card and each table of standings that the server sends (src/card_spec.st
 - The standings have one row for each reader who has an approved book, with the highest score first, except that librarians come last.
 - A librarian has no place. Anyone else's is one more than the number of readers, not counting librarians, who scored higher. Here the librarians are those on the app's own list, or for a closed challenge, those that it recorded. That the list misses no librarian is only tested.
 - A member is never refused either of them, unless the challenge is a draft or doesn't exist.
-- Approving a book never lowers a card's score, and never pushes an earlier book off it (src/no_harm.stet).
+- Approving a book never lowers a card's score, and never pushes an earlier book off it. A change that leaves the approved books alone changes no card's score (src/no_harm.stet).
 
-The order of approval is that of the approvals' ids, and `approve` is proved to take a new one from the store. That a later id sorts later is the store's promise, which is only tested here.
+The order of approval is that of the approvals' ids, and `approve` is proved to take a new one from the store. That ids differ, and a later one sorts later, is the store's promise, which is only tested here.
 
 Of every change that the server can save (src/state.stet):
 - Only a librarian or a confirmed member approves a book or sends one back, and never that account's own. Nobody approves in another's name.
@@ -57,7 +57,10 @@ Of the calls that open, close and delete a challenge (src/manage.stet):
 - They succeed only if its details, stage and prompts are those that the librarian sends as seen.
 
 Of the call that clears junk (src/manage.stet):
-- It succeeds just if the challenge is open. It removes all of that challenge's waiting and sent-back books whose readers are disabled, with their reasons, and changes no other book.
+- It succeeds just if the challenge is open. It removes all of that challenge's waiting and sent-back books whose readers are disabled, with their reasons, and changes no other book and no challenge.
+
+Of the calls that confirm a member, undo that or change a role (src/people.stet):
+- They change no book and no challenge, which are all that scores and a closed challenge's places go by.
 
 Of secrets (src/privacy.stet, src/access.stet), for these queries and lookups alone, and leaving out how long a reply takes:
 - A member who asks for a draft's overview, card, standings or queue is told just what they would be if it didn't exist. The lookup that lists their challenges finds no draft.
@@ -73,6 +76,8 @@ Of secrets (src/privacy.stet, src/access.stet), for these queries and lookups al
 ## What's only tested
 - That every other valid request is accepted, and does what was asked. Random seasons on the real server, with three people, two challenges and screens that are out of date, are compared with a plain model (src/plain_contest.tests).
 - The names on cards and standings, the order of tied readers, and that the standings and the first screen fill the same squares as the card.
+- That the queue lists each of a reader's other books, and marks those by the same author.
+- Who starts confirmed, and that data from the last release opens with its scores and its closed challenges' places (test/upgrade.mjs).
 - That the matching moves as few books as it can, and reports its moves truly.
 - What happens in a race, after a lost reply and after a restart. `--thorough` runs each race about 200 times, with varied timing and order.
 - The rest of who may see what. Each route is tried for leaks of an email address, a draft, its prompts, a book that was sent back, and the reason. NOTES.md says what a librarian can still work out.
@@ -80,7 +85,7 @@ Of secrets (src/privacy.stet, src/access.stet), for these queries and lookups al
 
 ## The code
 - share/ has the matching, which the server and the page both run.
-- src/ is the server. Start at saved/ for the data, state.stet and rules.stet for how it may change, and access.stet for who may see and do what. Cards and scores are worked out on each request, and never saved.
+- src/ is the server. Start at saved/ for the data, state.stet and rules.stet for how it may change, and access.stet for who may see and do what. Cards, scores and places are worked out on each request, and never saved.
 - site/ is the page, which starts in site/src/app.stet. Its scenes are among the tests in src/.
 
 The page uses Stet's look, data table, sortable list, dialogs, toasts, avatars and icons. It leaves out widgets/tabs, since a challenge's sections are links with addresses of their own, and MultiSelect, since a reader should see every prompt while ticking. It has too few buttons to need widgets/menus, and a legend stands in for tooltips so that it works on a phone.

@@ -82,6 +82,9 @@ export mutation close(librarian: Staff, edit db: State, id: Text, seen: Seen<Man
 
 export mutation delete(librarian: Staff, edit db: State, id: Text, seen: Seen<Managed>) {
   claim if succeeds { seen.value.is_current(old db, id) }
+  claim if succeeds {
+    every prompt_id: Int { not db.is_ticked(id, prompt_id) }
+  }
 
   saved = access.challenge_to_edit(db, librarian, id)
   seen.check_unchanged(shown(db, id, saved))
@@ -95,6 +98,7 @@ export mutation delete(librarian: Staff, edit db: State, id: Text, seen: Seen<Ma
 // This takes no `Seen`, since the librarian isn't shown which books will go.
 export mutation clear_junk(librarian: Staff, edit db: State, edit tx: Tx, id: Text) {
   claim succeeds == ((old db).challenges.row(id)?.stage == :open)
+  claim identical(db.challenges, (old db).challenges)
 
   // All of the junk goes, and no other book changes.
   claim if succeeds {

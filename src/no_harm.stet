@@ -1,5 +1,5 @@
-// Proves that approving a book does no harm to anyone's card, as the server sends it. Nothing calls
-// this code.
+// Proves that approving a book does no harm to anyone's card, as the server sends it, and that
+// only approved books decide a score. Nothing calls this code.
 import server/backend { User }
 import ../share/matching
 import ./access { are_all_approved }
@@ -37,6 +37,72 @@ pub proof fn an_approval_harms_no_card(
       matching.best_score_never_falls(ticks_of(earlier), ticks_of(later), was.score, now.score)
     }
   }
+}
+
+// So confirming a member, changing a role and clearing junk change no score.
+pub proof fn only_approved_books_decide_a_score(
+  before: State,
+  after: State,
+  viewer: User,
+  challenge_id: Text,
+  whose: Text,
+) {
+  require keeps_the_approvals(before, after)
+  claim if cards.get(viewer, before, challenge_id, whose) returns was
+      and cards.get(viewer, after, challenge_id, whose) returns now {
+    now.score == was.score
+  }
+
+  if cards.get(viewer, before, challenge_id, whose) returns was
+      and cards.get(viewer, after, challenge_id, whose) returns now {
+    prove every earlier: List<Approved> {
+      every later: List<Approved> {
+        if was.is_right(before, challenge_id, whose, earlier)
+            and now.is_right(after, challenge_id, whose, later) {
+          now.score == was.score
+        }
+      }
+    } by {
+      the_same_books_count(before, after, challenge_id, whose, earlier, later)
+      matching.best_score_never_falls(ticks_of(earlier), ticks_of(later), was.score, now.score)
+      matching.best_score_never_falls(ticks_of(later), ticks_of(earlier), now.score, was.score)
+    }
+  }
+}
+
+// No approved book differs, and no two approvals share an id.
+spec fn keeps_the_approvals(before: State, after: State) -> Bool {
+  (every id: Text {
+    if approval_id(before, id) is not none or approval_id(after, id) is not none {
+      after.books.row(id) == before.books.row(id)
+    }
+  })
+    and every id: Text {
+      if approval_id(before, id) is some(given) {
+        every other_id: Text { other_id == id or approval_id(before, other_id) != given }
+      }
+    }
+}
+
+proof fn the_same_books_count(
+  before: State,
+  after: State,
+  challenge_id: Text,
+  reader_id: Text,
+  earlier: [Approved],
+  later: [Approved],
+) {
+  require keeps_the_approvals(before, after)
+  require are_all_approved(earlier, before, challenge_id, reader_id)
+  require are_all_approved(later, after, challenge_id, reader_id)
+  claim later == earlier
+
+  prove every book in earlier { after.books.row(book.id) == book.book }
+  prove every book in later { before.books.row(book.id) == book.book }
+  prove every book in later { earlier.has(book) }
+
+  sorted_lists_begin_alike(earlier, later, earlier.size)
+  prove later.size == earlier.size or earlier.has(later[earlier.size])
 }
 
 // The score is no lower, and each earlier book is still there, and is a spare only if it was one.

@@ -97,12 +97,15 @@ export mutation withdraw(staff: Staff, edit db: State, edit tx: Tx, id: Text) {
 export mutation set_confirmed(_: Staff, edit db: State, edit tx: Tx, id: Text, is_confirmed: Bool) {
   claim if succeeds { (db.confirmed.row(id) is not none) == is_confirmed }
   claim db.confirmed.differs_only_at((old db).confirmed, id)
+  claim db.has_the_contests_of(old db)
 
   if tx.members.get(id) is none { fail calls.not_found("There's no such account.") }
   if is_confirmed { db.confirmed.put(id, ()) } else { db.confirmed.remove(id) }
 }
 
-export mutation set_role(staff: Staff, edit _db: State, edit tx: Tx, id: Text, role: Role) {
+export mutation set_role(staff: Staff, edit db: State, edit tx: Tx, id: Text, role: Role) {
+  claim db.has_the_contests_of(old db)
+
   roles.check_at_least(staff.role, :admin)
   members.set_role(edit tx, id, role.rank(), members.as_staff(staff), database)
 }

@@ -49,6 +49,8 @@ pub State is saved_state.Stored {
   staff_role = Role.librarian.rank()  // The lowest rank for an export that takes `Staff`.
 
   fn add_to_change(_before: State, edit after: State, edit tx: saved_state.Tx) {
+    claim after.has_the_contests_of(old after)
+
     for given in tx.members.new_roles() { after.note_role(given.id, given.role) }
   }
 
@@ -225,6 +227,11 @@ pub spec fn State.is_valid(self) -> Bool {
         @challenges.row(book.challenge_id) is some(challenge) and rules.belongs_in(challenge, book)
       }
     }
+}
+
+// No book and no challenge differs, and those alone decide scores and a closed challenge's places.
+pub spec fn State.has_the_contests_of(self, other: State) -> Bool {
+  identical(@books, other.books) and identical(@challenges, other.challenges)
 }
 
 pub proof fn new_state_is_valid() { claim State {}.is_valid() }
