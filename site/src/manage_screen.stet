@@ -21,8 +21,8 @@ view ManageScreen(id: Text) at "/challenges/{id}/manage" in ChallengeLayout {
     </div>
     <aside class="stack">
       <StageCard id={id} managed={@managed}/>
-      if @managed.stage != :closed { <DetailsForm id={id} details={@managed.details}/> }
       if @managed.stage is :open { <JunkCard id={id}/> }
+      if @managed.stage != :closed { <DetailsForm id={id} details={@managed.details}/> }
     </aside>
   </div>
 }

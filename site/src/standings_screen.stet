@@ -63,9 +63,11 @@ view StandingsTable(id: Text, rows: List<Standing>) {
         "name" => {
           <span class="reader">
             <Avatar name={row.name} aria-hidden="true"/>
-            <a class="row-link" href="/challenges/{id}/standings/{row.reader_id}">{row.name}</a>
-            if row.is_librarian { <span class="badge">"Librarian"</span> }
-            if row.is_me { <span class="badge primary me">"You"</span> }
+            <span class="who">
+              <a class="row-link" href="/challenges/{id}/standings/{row.reader_id}">{row.name}</a>
+              if row.is_librarian { <span class="badge">"Librarian"</span> }
+              if row.is_me { <span class="badge primary me">"You"</span> }
+            </span>
           </span>
         }
         "shelf" => <Shelf squares={row.squares}/>
