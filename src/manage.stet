@@ -82,6 +82,8 @@ export mutation close(librarian: Staff, edit db: State, id: Text, seen: Seen<Man
 
 export mutation delete(librarian: Staff, edit db: State, id: Text, seen: Seen<Managed>) {
   claim if succeeds { seen.value.is_current(old db, id) }
+
+  // The proof that a ticked prompt keeps its wording uses this.
   claim if succeeds {
     every prompt_id: Int { not db.is_ticked(id, prompt_id) }
   }

@@ -2,7 +2,7 @@
 // removed.
 import server/members { Members }
 import ./saved/book { Book }
-import ./saved/challenge { Challenge }
+import ./saved/challenge { Challenge, Prompt }
 
 pub fn stages_in_order(was: Challenge?, now: Challenge?) -> Bool {
   previous = was else return true
@@ -11,6 +11,11 @@ pub fn stages_in_order(was: Challenge?, now: Challenge?) -> Bool {
     :open => now?.stage != :draft
     :closed => now == previous or now == Challenge { ..previous, stage: :open }
   }
+}
+
+pub fn has_wording(now: Challenge?, prompt: Prompt) -> Bool {
+  now is some(challenge)
+    and challenge.prompts.any(it => it.id == prompt.id and it.text == prompt.text)
 }
 
 // All that anyone else can change about a book is its status.

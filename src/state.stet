@@ -168,7 +168,7 @@ pub State is saved_state.Stored {
     same_wording = challenges.all_changes(before.challenges, (id, was, now) => {
       previous = was else return true
       previous.prompts.all(
-        prompt => not after.is_ticked(id, prompt.id) or now?.prompt(prompt.id)?.text == prompt.text
+        prompt => not after.is_ticked(id, prompt.id) or rules.has_wording(now, prompt)
       )
     })
 
