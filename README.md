@@ -14,6 +14,8 @@ Sign in as the admin, make a challenge, add prompts and open it. Anyone can join
 
 ## What rests on people
 - The app can't tell that two accounts are one person. That rests on the librarian: someone whose second account is confirmed or invited can approve their own books from it.
+- Nothing stops a librarian confirming their own second account, which takes a place. That rests on the library's staff.
+- Only the roles at closing count. So a librarian could send back a rival's books and then be made a member, and an admin could take a rival's place away by promoting them. That rests on the library's staff too.
 - A repeat under another title, such as "Moby-Dick; or, The Whale" after "Moby-Dick", is left to the approver. The queue shows them the reader's other books.
 
 ## What's proved
