@@ -45,7 +45,7 @@ test "undoing a confirmation takes effect at once, and an invitation confirms" w
     (ann, bo) = (joined("ann"), joined("bo"))
     office = lee.open_tab("/people")
     office.click("Confirm bo@example.com")
-    expect office.texts(css("tbody .status")) == ["No", "No", "Yes", "Yes"]
+    expect office.texts(css("tbody .status")) == ["Not needed", "No", "Yes", "Yes"]
 
     _ = ann.send(Server.books.log(id, entry("Moby-Dick", [sea])))
     _ = ann.send(Server.books.log(id, entry("Emma", [classic])))
@@ -67,13 +67,15 @@ test "undoing a confirmation takes effect at once, and an invitation confirms" w
   })
 }
 
-test "a change of role leaves the mark alone, and a librarian doesn't need it" {
+test "a change of role leaves the mark alone, and a librarian doesn't need it" with test_tabs {
   is_confirmed = each(false, true)
   play(() => {
     ((admin, id), bo) = (opened(), if is_confirmed { confirmed("bo") } else { joined("bo") })
     for title in ["Jaws", "Omoo"] { _ = admin.send(Server.books.log(id, entry(title, [sea]))) }
     admin.send(Server.people.set_role(id_of(admin, "bo"), :librarian))
     expect confirmed_names(admin).has("bo") == is_confirmed
+    expect admin.open_tab("/people").texts(css("tbody .status"))
+      == ["Not needed", if is_confirmed { "Yes" } else { "Not needed" }]
     bo.send(Server.approvals.approve(Seen.of(next_review(bo, id))))
 
     admin.send(Server.people.set_role(id_of(admin, "bo"), :member))

@@ -80,7 +80,7 @@ view PersonCell(person: Person, field: Str, is_admin: Bool) {
 view Confirmation(person: Person) {
   <div class="row">
     <span class="status" class.success={person.is_confirmed}>
-      if person.is_confirmed { "Yes" } else { "No" }
+      if person.is_confirmed { "Yes" } else if person.role is :member { "No" } else { "Not needed" }
     </span>
     verb = if person.is_confirmed { "Unconfirm" } else { "Confirm" }
     <button
