@@ -4,10 +4,10 @@ import calls
 import time
 import server/backend { Staff, User }
 import server/members { Members }
-import server/private_rows
+import server/private_rows { Private }
 import server/store
 import ./roles { Role }
-import ./saved/book { Book, Objection }
+import ./saved/book { Book }
 import ./saved/challenge { Challenge }
 import ./scoring { Approved }
 import ./state { State }
@@ -205,12 +205,12 @@ pub spec fn is_junk(db: State, accounts: Members, challenge_id: Str, book_id: Te
     and accounts.get(book.reader_id)?.disabled == true
 }
 
-// Why one of the user's own books was sent back.
-pub fn objection(db: State, user: User, book_id: Str) -> Objection? {
-  claim if result is not none { db.objections.row(book_id)?.owner == user.id }
+// What an approver said of a book, or none if that's someone else's.
+pub fn own<T: Copy>(user: User, stored: Private<T>?) -> T? {
+  claim if result is not none { stored?.owner == user.id }
 
-  stored = try db.objections.get(book_id)
-  copy try stored.read(private_rows.read_as(user.id))
+  row = try stored
+  copy try row.read(private_rows.read_as(user.id))
 }
 
 // ## Approving

@@ -5,7 +5,7 @@ import server/scenarios { Reply, TestClient, anonymous, checkpoint }
 import server/two_worlds
 import ./account { joined, mailed_code, signed_in }
 import ./approvals { Review }
-import ./books { Entry, Progress }
+import ./books { Entry, OwnBook, Progress, Struck }
 import ./fixtures {
   approve_all, classic, drafted, entry, fresh_look, next_review, opened, sea, short, spring,
 }
@@ -16,6 +16,7 @@ import ./prompts { Wording }
 import ./reset
 import ./saved/book { Reading }
 import ./saved/challenge { Details, Prompt }
+import ./cards
 
 // This fails if a user can see or change what's another's, or use what's only for staff. It finds
 // each export by itself. If the app is meant to share
@@ -81,6 +82,43 @@ test "only its reader can tell why a book was sent back" with scenarios {
       approve_all(outsider, id)
     }
   })
+}
+
+test "only its reader can tell why ticks were struck" with scenarios {
+  set_time_limit(5m)
+  two_worlds.run(play, worlds => {
+    ((admin, id), ann, bo, cy) = (opened(), joined("ann"), confirmed("bo"), confirmed("cy"))
+    book_id = ann.send(Server.books.log(id, entry("Emma", [sea, classic])))
+    seen = Seen.of(next_review(bo, id))
+    outsiders = [admin, cy, anonymous()]
+    _ = worlds.secretly_either(
+      owner: ann,
+      outsiders: outsiders,
+      () => bo.post_call(Server.approvals.approve(seen, [sea], "No sea")),
+      () => bo.post_call(Server.approvals.approve(seen, [sea], "Inland")),
+    )
+    pry(outsiders, id)
+    pry_at_book(outsiders, ann.send(Server.cards.get(id)).books[0].review, OwnBook {
+      id: book_id,
+      entry: entry("Emma", [classic]),
+      progress: :approved("bo"),
+      struck: Struck { member: "bo", prompts: ["Set at sea"], reason: "No sea" },
+    })
+  })
+}
+
+// `guess` is what the reader sees of an approved book, in one world only.
+fn pry_at_book(outsiders: [TestClient], on_card: Review, guess: OwnBook) {
+  for outsider in outsiders {
+    _ = outsider.post_call(
+      Server.books.update(guess.id, Seen.of(guess.progress), Edit.of(guess.entry, guess.entry))
+    )
+    _ = outsider.post_call(Server.books.remove(Seen.of(guess)))
+  }
+
+  for outsider in reverse outsiders {
+    _ = outsider.post_call(Server.approvals.send_back(Seen.of(on_card), "No"))
+  }
 }
 
 test "only its reader can tell what a book that was sent back is" with scenarios {

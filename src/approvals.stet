@@ -5,7 +5,7 @@ import server/private_rows { Private }
 import server/saved_state
 import ./access
 import ./account
-import ./saved/book { Approval, Book, Note, Objection, Reading, Reason }
+import ./saved/book { Approval, Book, Note, Objection, Reading, Reason, Strike }
 import ./saved/challenge { Challenge, Prompt }
 import ./spelling
 import ./state { State }
@@ -72,13 +72,21 @@ fn other_books(db: State, user: User, id: Str, book: Book) -> List<OtherBook> {
     })
 }
 
-export mutation approve(user: User, edit db: State, edit tx: Tx, seen: Seen<Review>) {
-  // The book was waiting, and is approved with just the ticks that the approver saw.
+// `struck` has the ids of any ticks to leave out, and `reason` says why.
+export mutation approve(
+  user: User,
+  edit db: State,
+  edit tx: Tx,
+  seen: Seen<Review>,
+  struck: List<Int> = [],
+  reason: Reason? = none,
+) {
+  // The book was waiting, and is approved with just the ticks that the approver saw and kept.
   claim if succeeds {
     (old db).books.row(seen.value.id)?.status == :waiting
       and db.books.row(seen.value.id) is some(saved)
       and saved.status is :approved(_)
-      and saved.reading == seen.value.reading
+      and saved.reading == seen.value.reading.without(struck)
   }
 
   // Cards go by the approval's id, so with any but a new one this book could push another off.
@@ -97,15 +105,40 @@ export mutation approve(user: User, edit db: State, edit tx: Tx, seen: Seen<Revi
       and access.is_trusted(old db, user)
       and challenge.stage is :open
       and Review(seen.value.id, waiting, challenge) returns current
-      and current == seen.value {
+      and current == seen.value
+      and struck.is_empty() {
     succeeds
   }
 
   id = seen.value.id
   book = access.book_to_judge(db, user, id, :approve)
   seen.check_unchanged(Review(id, book, access.challenge(db, user, book.challenge_id)))
+  if not struck.is_empty() {
+    db.strikes.put(id, Private(book.reader_id, checked_strike(user, seen.value, struck, reason)))
+  }
+
   approval = Approval { id: tx.new_id(), approver_id: user.id, at: tx.now }
-  db.books.put(id, Book { ..book, status: :approved(approval) })
+  db.books.put(id, Book {
+    ..book,
+    reading: book.reading.without(struck),
+    status: :approved(approval),
+  })
+}
+
+fn checked_strike(user: User, review: Review, struck: [Int], reason: Reason?) -> Strike {
+  if not struck.all(id => review.reading.ticks.has(id)) {
+    fail calls.invalid("Only a tick that waits for approval can be struck.")
+  }
+
+  if review.reading.without(struck).ticks.is_empty() {
+    fail calls.invalid("At least one tick has to remain. If none fits, send it back.")
+  }
+
+  Strike {
+    member_id: user.id,
+    prompts: review.prompts.filter(prompt => struck.has(prompt.id)).map(prompt => prompt.text),
+    reason: reason else fail calls.invalid("Say why, in up to 500 characters.", field: "reason"),
+  }
 }
 
 export mutation send_back(user: User, edit db: State, seen: Seen<Review>, reason: Reason) {

@@ -7,7 +7,7 @@ import server/backend { Tx, User }
 import ./access
 import ./account
 import ./saved/book { Author, Book, BookTitle, max_books, Note, Reading }
-import ./saved/challenge { Challenge, Details }
+import ./saved/challenge { Challenge, Details, PromptText }
 import ./state { State }
 
 pub type Ticks = List<Int> where not it.is_empty(), "Tick at least one prompt."
@@ -23,7 +23,9 @@ pub data Entry {
 
 pub type Progress = waiting | approved(approver: Text) | sent_back(member: Text, reason: Text)
 
-pub data OwnBook { key id: Text, entry: Entry, progress: Progress }
+pub data Struck { member: Text, prompts: List<PromptText>, reason: Text }
+
+pub data OwnBook { key id: Text, entry: Entry, progress: Progress, struck: Struck? = none }
 
 fn Entry.new(book: Book) -> Entry {
   Reading { title, author, finished_on, ticks } = book.reading
@@ -35,12 +37,19 @@ fn shown(db: State, user: User, id: Str, book: Book) -> OwnBook {
     :waiting => :waiting
     :approved(approval) => :approved(account.name_of(db, approval.approver_id))
     :sent_back => {
-      objection = access.objection(db, user, id) else panic("an invariant says that it has one")
+      objection =
+        access.own(user, db.objections.get(id)) else panic("an invariant says that it has one")
       :sent_back(account.name_of(db, objection.member_id), objection.reason)
     }
   }
 
-  OwnBook { id, entry: Entry(book), progress }
+  struck = access.own(user, db.strikes.get(id)).map(strike => Struck {
+    member: account.name_of(db, strike.member_id),
+    prompts: strike.prompts,
+    reason: strike.reason,
+  })
+
+  OwnBook { id, entry: Entry(book), progress, struck }
 }
 
 // Gives the book that was logged last first.
@@ -89,7 +98,7 @@ export mutation update(
   if book.reading != saved.reading or saved.status is :sent_back { book.status = :waiting }
   check_is_new(db, id, book)
   db.books.put(id, book)
-  db.objections.remove(id)
+  db.forget_reasons(id)
   Entry(book)
 }
 
@@ -97,7 +106,7 @@ export mutation remove(user: User, edit db: State, seen: Seen<OwnBook>) {
   id = seen.value.id
   seen.check_unchanged(shown(db, user, id, access.book_to_edit(db, user, id)))
   db.books.remove(id)
-  db.objections.remove(id)
+  db.forget_reasons(id)
 }
 
 fn checked_reading(entry: Entry, challenge: Challenge, now: Moment) -> Reading {

@@ -1,5 +1,5 @@
 // What the tests share. A scene starts on 2027-03-01.
-import calls { Seen }
+import calls { Edit, Seen }
 import random
 import sim
 import tasks
@@ -53,6 +53,21 @@ pub fn entry(title: Str, ticks: List<Int>) -> Entry {
 pub fn own_book(reader: TestClient, challenge_id: Text, title: Str) -> OwnBook {
   mine = reader.send(Server.books.mine(challenge_id))
   copy (mine.first_where(book => book.entry.title == title) else panic("not logged"))
+}
+
+// Saves `edited` over the book that the reader's list now shows under `title`.
+pub fn edit_book(reader: TestClient, challenge_id: Text, title: Str, edited: Entry) {
+  book = own_book(reader, challenge_id, title)
+  _ = reader.send(Server.books.update(book.id, Seen.of(book.progress), Edit.of(book.entry, edited)))
+}
+
+// Returns false if a tick holds the prompt in place.
+pub fn removes_prompt(librarian: TestClient, challenge_id: Text, prompt_id: Int) -> Bool {
+  prompts = librarian.send(Server.manage.get(challenge_id)).prompts
+  prompt = prompts.first_where(it => it.id == prompt_id) else panic("not on the card")
+  reply = librarian.post_call(Server.prompts.remove(challenge_id, Seen.of(prompt)))
+  expect reply.status() == 200 or reply.contains("has to stay")
+  reply.status() == 200
 }
 
 pub fn next_review(member: TestClient, challenge_id: Text) -> Review {

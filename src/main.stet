@@ -19,8 +19,8 @@ import ./privacy
 import ./routes
 import ./state { database }
 
-// Only access.objection can read why a book was sent back.
-claim never uses private_rows.read_as except [access.objection]
+// Only access.own can read why a book was sent back, or its ticks were struck.
+claim never uses private_rows.read_as except [access.own]
 
 fn main() {
   system.private_file_modes()  // so that this machine's other users can't read what it saves

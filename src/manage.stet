@@ -116,7 +116,7 @@ export mutation clear_junk(librarian: Staff, edit db: State, edit tx: Tx, id: Te
   _ = access.open_challenge(db, User.of_staff(librarian), id)
   for book_id in access.junk_ids(db, librarian, tx.members, id) {
     db.books.remove(book_id)
-    db.objections.remove(book_id)
+    db.forget_reasons(book_id)
   }
 }
 

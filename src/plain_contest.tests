@@ -1,7 +1,7 @@
 // A plain model of one challenge, written from NOTES.md. It uses the types that the page is sent,
 // but none of the server's code.
 import ./approvals { OtherBook, Request, Review }
-import ./books { Entry, OwnBook }
+import ./books { Entry, OwnBook, Struck }
 import ./fixtures { spring }
 import ./manage { Managed }
 import ./prompts { Wording }
@@ -20,7 +20,7 @@ pub type Action =
   | log(Entry)
   | update(OwnBook, Entry)
   | remove(OwnBook)
-  | approve(Review)
+  | approve(Review, struck: List<Int>)
   | send_back(Review)
   | add_prompt(Wording)
   | update_prompt(Prompt, Wording)
@@ -86,12 +86,22 @@ pub fn Contest.after(self, step: Step, new_id: Str) -> Contest? {
       }
 
       book.entry = entry
+      book.struck = none
     }
     :remove(seen) =>
       _ = next.logged.remove(try @logged.find_where(it => it.reader == who and it.book == seen))
-    :approve(seen) => {
+    :approve(seen, struck) => {
       at = try @logged.find_where(it => it.reader != who and @review(it.book) == seen)
       try only_if(not seen.is_approved and @logged[at].book.progress is :waiting)
+      try only_if(struck.all(id => seen.reading.ticks.has(id)))
+      kept = seen.reading.ticks.filter(id => not struck.has(id))
+      try only_if(not kept.is_empty())
+      next.logged[at].book.entry.ticks = kept
+      if not struck.is_empty() {
+        prompts = seen.prompts.filter(it => not kept.has(it.id)).map(it => it.text)
+        next.logged[at].book.struck = Struck { member: who.shown_as, prompts, reason }
+      }
+
       next.approvals_given += 1
       next.logged[at].approval_number = next.approvals_given
       next.logged[at].book.progress = :approved(who.shown_as)
@@ -162,7 +172,7 @@ fn Contest.may_try(self, who: Person, action: Action) -> Bool {
   account = @accounts[Int(who)]
   match action {
     :log(_) | :update(_, _) | :remove(_) => true
-    :approve(_) | :send_back(_) => account.is_librarian or account.is_confirmed
+    :approve(_, _) | :send_back(_) => account.is_librarian or account.is_confirmed
     :set_librarian(whom, _) => who is :librarian and whom != who
     :set_bo_disabled(_) if @accounts[Int(Person.bo)].is_librarian => who is :librarian
     else => account.is_librarian

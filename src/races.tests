@@ -61,7 +61,7 @@ type Clash =
 // Ann's two books wait for approval, and both are ticked as classics.
 fn Clash.steps(self, model: Contest) -> List<Step> {
   (emma, kim) = (model.logged[0].book, model.logged[1].book)
-  approval = Step { who: :bo, action: :approve(model.review(emma)) }
+  approval = Step { who: :bo, action: :approve(model.review(emma), []) }
   new_ticks = Step { who: :ann, action: :update(emma, entry("Emma", [sea])) }
   logging = Step { who: :ann, action: :log(entry("Silk", [short])) }
   last_prompt = model.prompts[3]
@@ -70,7 +70,7 @@ fn Clash.steps(self, model: Contest) -> List<Step> {
     :two_edits => [new_ticks, Step { who: :ann, action: :update(emma, entry("Emma", [short])) }]
     :two_approvals_for_one_prompt => [
       approval,
-      Step { who: :librarian, action: :approve(model.review(kim)) },
+      Step { who: :librarian, action: :approve(model.review(kim), []) },
     ]
     :one_book_logged_twice => [
       logging,
@@ -112,7 +112,7 @@ test "so do clearing junk and closing, as a reader's account changes" (seed: u32
     var season = with_two_books()
     season.send(Step {
       who: :bo,
-      action: :approve(season.model.review(season.model.logged[0].book)),
+      action: :approve(season.model.review(season.model.logged[0].book), []),
     })
 
     season.send(Step { who: :bo, action: :log(entry("Junk", [short])) })

@@ -1,7 +1,7 @@
 // The tests behind `State.rules`. A row `was` none before it's added, and is `now` none after it's
 // removed.
 import server/members { Members }
-import ./saved/book { Book }
+import ./saved/book { Book, Reading }
 import ./saved/challenge { Challenge, Prompt }
 
 pub fn stages_in_order(was: Challenge?, now: Challenge?) -> Bool {
@@ -18,14 +18,26 @@ pub fn has_wording(now: Challenge?, prompt: Prompt) -> Bool {
     and challenge.prompts.any(it => it.id == prompt.id and it.text == prompt.text)
 }
 
-// All that anyone else can change about a book is its status.
+// `book` is approved as its reader had asked, less any ticks that may be struck.
+fn grants_request(previous: Book, book: Book) -> Bool {
+  asked = previous.reading
+  ticks = book.reading.ticks
+  previous.status is :waiting
+    and book.status is :approved(_)
+    and book.reading == Reading { ..asked, ticks }
+    and ticks.all(id => asked.ticks.has(id))
+    and ticks.is_empty() == asked.ticks.is_empty()
+}
+
+// Anyone else can only decide on a book.
 pub fn only_reader_edits(was: Book?, now: Book?, user_id: Str) -> Bool {
   previous = was else return now is none or now?.reader_id == user_id
   book = now else return previous.reader_id == user_id
   book.reader_id == previous.reader_id
     and book.challenge_id == previous.challenge_id
     and (book.reader_id == user_id
-      or (book.reading == previous.reading and book.note == previous.note))
+      or (book.note == previous.note
+        and (book.reading == previous.reading or grants_request(previous, book))))
 }
 
 pub fn approved_by_another(was: Book?, now: Book?, user_id: Str) -> Bool {
@@ -39,10 +51,13 @@ pub fn is_verdict(was: Book?, now: Book?) -> Bool {
   now is some(book) and book.status is not :waiting and was?.status != book.status
 }
 
-// A book that's approved after a change has the same title, author, day and ticks as before it.
+// A book that's approved after a save has the title, author, day and ticks that it had before it,
+// or those that waited for approval.
 pub fn approval_is_fresh(was: Book?, now: Book?) -> Bool {
   book = now else return true
-  book.status is not :approved(_) or was?.reading == book.reading
+  book.status is not :approved(_)
+    or was?.reading == book.reading
+    or (was is some(previous) and grants_request(previous, book))
 }
 
 pub fn approval_stands(was: Book?, now: Book?, user_id: Str) -> Bool {

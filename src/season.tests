@@ -53,7 +53,8 @@ pub fn Season.call_for(self, step: Step) -> Call {
       Server.books.update(seen.id, Seen.of(seen.progress), Edit.of(seen.entry, typed))
     )
     :remove(seen) => client.new_call(Server.books.remove(Seen.of(seen)))
-    :approve(seen) => client.new_call(Server.approvals.approve(Seen.of(seen)))
+    :approve(seen, struck) =>
+      client.new_call(Server.approvals.approve(Seen.of(seen), struck, reason))
     :send_back(seen) => client.new_call(Server.approvals.send_back(Seen.of(seen), reason))
     :add_prompt(typed) => client.new_call(Server.prompts.add(@id, typed))
     :update_prompt(seen, typed) => {
@@ -187,7 +188,7 @@ fn any_step_after(edit dice: Rng, history: [Contest]) -> Step {
     for logged in previous.waiting() {
       seen = previous.review(logged.book)
       if is_outdated(seen, history[0]) {
-        return Step { who: anyone_but(edit dice, logged.reader), action: :approve(seen) }
+        return Step { who: anyone_but(edit dice, logged.reader), action: :approve(seen, []) }
       }
     }
   }
@@ -255,7 +256,11 @@ fn any_step_with_books(edit dice: Rng, model: Contest) -> Step {
   Logged { reader, book, .. } = pick(edit dice, books)
   other = anyone_but(edit dice, reader)
   match roll {
-    0..=5 => Step { who: other, action: :approve(model.review(book)) }
+    0..=3 => Step { who: other, action: :approve(model.review(book), []) }
+    4 | 5 => {
+      struck = pick(edit dice, book.entry.ticks + [model.prompts[0].id])
+      Step { who: other, action: :approve(model.review(book), [struck]) }
+    }
     6 | 7 => Step { who: other, action: :send_back(model.review(book)) }
     8 => Step { who: reader, action: :remove(book) }
     else => Step { who: reader, action: :update(book, any_edit(edit dice, model, book.entry)) }
@@ -322,7 +327,7 @@ fn play_seasons(seed: Int, step_count: Int) -> ignorable Set<Text> {
     }
 
     if step.action is :clear_junk and season.model != history[0] { came_up.add("junk") }
-    if step.action is :approve(seen) {
+    if step.action is :approve(seen, _) {
       check_no_harm(earlier, screens)
       if is_outdated(seen, history[0]) { came_up.add("outdated review") }
     }
@@ -350,7 +355,8 @@ table kind_of(action: Action) -> Str {
   :log(_)              => "log"
   :update(_, _)        => "update"
   :remove(_)           => "remove"
-  :approve(_)          => "approve"
+  :approve(_, [])      => "approve"
+  :approve(_, _)       => "strike"
   :send_back(_)        => "send back"
   :close(_)            => "close"
   :reopen(_)           => "reopen"
@@ -377,7 +383,7 @@ test "so does a long one, in which each kind of step comes up" with scenarios {
       and came_up.has("reopen accepted")
     for kind in [
       "log", "update", "remove", "approve", "send back", "close", "prompts", "confirm", "role",
-      "disable", "clear",
+      "disable", "clear", "strike",
     ] {
       expect came_up.has("{kind} accepted") and came_up.has("{kind} refused")
     }

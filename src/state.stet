@@ -6,7 +6,7 @@ import server/saved_state
 import server/store
 import ./roles { Role }
 import ./rules
-import ./saved/book { Book, BookIndexes, Objection }
+import ./saved/book { Book, BookIndexes, Objection, Strike }
 import ./saved/challenge { Challenge }
 
 pub type UserName = Text
@@ -20,6 +20,7 @@ pub type State {
 
   // By book id. Each is private to the book's reader.
   pub objections: store.Table<Text, Private<Objection>> = store.Table(),
+  pub strikes: store.Table<Text, Private<Strike>> = store.Table(),
 
   // The ids of the members whom a librarian has confirmed.
   pub confirmed: store.Table<Text, ()> = store.Table(),
@@ -57,7 +58,7 @@ pub State is saved_state.Stored {
   // This runs after every change, whichever mutation, job or sign-up made it. If a rule is broken,
   // nothing is saved.
   fn rules(before: State, after: State, edit tx: saved_state.Tx) {
-    State { names, challenges, books, objections, confirmed, librarians } = after
+    State { names, challenges, books, objections, strikes, confirmed, librarians } = after
     user_id = copy tx.user_id
     is_librarian = tx.role >= Role.librarian.rank()
 
@@ -156,6 +157,12 @@ pub State is saved_state.Stored {
     )
     tx.guard_rule("while a book stays, only its reader can erase why it was sent back", own_reasons)
 
+    own_strikes = strikes.all_changes(
+      before.strikes,
+      (id, was, _) => was is none or was?.owner == user_id or not books.has(id),
+    )
+    tx.guard_rule("while a book stays, only its reader can erase its strike", own_strikes)
+
     // A unique index would stop a release from starting if it saw two saved titles as the same,
     // where an earlier one hadn't.
     logged_once = books.all_new_values(
@@ -183,7 +190,7 @@ pub State is saved_state.Stored {
 
   // These are true of all the rows, so a new release tests them as it starts too.
   fn invariants(before: State, after: State, edit checks: saved_state.Checks) {
-    State { challenges, books, objections, .. } = after
+    State { challenges, books, objections, strikes, .. } = after
 
     // Two prompts with one id would both show the same book.
     ids_differ = challenges.all_changes(before.challenges, (_, _, now) => {
@@ -211,6 +218,13 @@ pub State is saved_state.Stored {
     checks.guard_rule(
       "a reader has an objection just while their book is sent back",
       objections_match,
+    )
+
+    strikes_match = books.all_changes(before.books, (id, _, _) => after.strike_matches(id))
+      and strikes.all_changes(before.strikes, (id, _, _) => after.strike_matches(id))
+    checks.guard_rule(
+      "a strike belongs to its book's reader, and goes with the book",
+      strikes_match,
     )
 
     proved require if before.is_valid() and checks.have_passed() { after.is_valid() }
@@ -247,6 +261,17 @@ fn State.objection_matches(self, book_id: Str) -> Bool {
   } else {
     not @objections.has(book_id)
   }
+}
+
+fn State.strike_matches(self, book_id: Str) -> Bool {
+  strike = @strikes.get(book_id) else return true
+  @books.get(book_id)?.reader_id == strike.owner
+}
+
+// Erases all that approvers have told a book's reader.
+pub fn State.forget_reasons(edit self, book_id: Str) {
+  @objections.remove(book_id)
+  @strikes.remove(book_id)
 }
 
 pub fn State.note_role(edit self, user_id: Str, rank: Int) {

@@ -42,11 +42,14 @@ fn is_allowed(
   if stage != :draft { before.books.insert("moby", moby_dick(status)) }
   if status is :sent_back { before.send_back("ann") }
   if is_logged_twice { before.books.insert("again", moby_dick()) }
+  before.allows(user_id, make_edit)
+}
 
+fn State.allows(self, user_id: Str, make_edit: fn(edit State)) -> Bool {
   role = if user_id == "lib" { Role.librarian } else { Role.member }
-  var after = copy before, tx = saved_state.fake_tx(user_id, Moment.epoch(), role.rank())
+  var after = copy self, tx = saved_state.fake_tx(user_id, Moment.epoch(), role.rank())
   make_edit(edit after)
-  saved_state.run_rules(before, after, edit tx)
+  saved_state.run_rules(self, after, edit tx)
   tx.broken_rule is none
 }
 
@@ -224,4 +227,34 @@ test "a librarian may remove a disabled reader's book, unless it's approved" {
   saved_state.run_rules(before, with_spring(:open), edit tx)
   expect (tx.broken_rule is none)
     == (role is :librarian and is_disabled and status is not :approved(_))
+}
+
+fn with_book(book: Book) -> State {
+  var db = with_spring(:open)
+  db.books.insert("moby", book)
+  db
+}
+
+test "an approver may leave out ticks, but not all of them, and changes nothing else" {
+  lists: List<List<Int>> = [[], [1], [2], [1, 2]]
+  (asked, kept, title) = (each(lists[1..]), each(lists), each("Moby-Dick", "Omoo"))
+  var book = moby_dick()
+  book.reading.ticks = asked
+  approves = with_book(book).allows("bo", db => db.edit_book(it => {
+    it.status = approved_by("bo")
+    it.reading = Reading { ..it.reading, title, ticks: kept }
+  }))
+
+  expect approves
+    == (title == "Moby-Dick" and (kept == asked or (asked.size == 2 and kept.size == 1)))
+}
+
+test "a strike is its reader's, only they erase it, and it goes with the book" {
+  (user, strike) =
+    (each("ann", "bo", "lib"), Strike { member_id: "bo", prompts: ["Short"], reason: "No" })
+  var before = with_book(moby_dick(approved_by("bo")))
+  expect before.allows("bo", db => db.strikes.put("moby", Private(user, strike))) == (user == "ann")
+  before.strikes.put("moby", Private("ann", strike))
+  expect before.allows(user, db => db.strikes.remove("moby")) == (user == "ann")
+  expect not before.allows("ann", db => db.books.remove("moby"))
 }

@@ -2,6 +2,7 @@
 import time
 import server/store
 import ../spelling
+import ./challenge { PromptText }
 
 pub const max_books = 200  // for each reader, in each challenge
 
@@ -34,6 +35,14 @@ pub type Reason = Text
 
 // Who sent a book back, and why.
 pub data Objection { member_id: Text, reason: Reason }
+
+// Who struck out some of a book's ticks, and why. The prompts may be reworded or removed
+// afterwards, so this has their words and not their ids.
+pub data Strike { member_id: Text, prompts: List<PromptText>, reason: Reason }
+
+pub fn Reading.without(self, struck: [Int]) -> Reading {
+  Reading { ..self, ticks: @ticks.filter(id => not struck.has(id)) }
+}
 
 // This is the same for "Moby-Dick" by "H. Melville" and "moby dick" by "h melville".
 pub fn Reading.identity(self) -> Text {
