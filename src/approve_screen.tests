@@ -4,7 +4,9 @@ import server/scenarios { becomes_true, wait }
 import ./account { joined }
 import ./approvals
 import ./books
-import ./fixtures { classic, entry, log_approved, next_review, opened, own_book, sea }
+import ./fixtures {
+  classic, edit_book, entry, log_approved, next_review, opened, own_book, sea, short,
+}
 import ./main { play }
 import ./people { confirmed }
 
@@ -23,7 +25,8 @@ test "a member reads the ticks and approves, and the reader's screen follows" wi
     (hers, his) =
       (ann.open_tab("/challenges/{id}/books"), confirmed("bo").open_tab("/challenges/{id}/approve"))
     expect his.texts(css(".sections .badge")) == ["1"]
-    expect his.texts(css(".claimed li, blockquote")) == ["Set at sea", "A classic", "From 1846"]
+    expect his.texts(css(".claimed .wording, blockquote"))
+      == ["Set at sea", "A classic", "From 1846"]
     expect his.is_visible("ann finished it on Feb 10, 2027")
     his.click("Approve ann's Typee")
     expect his.is_visible("Nothing to approve") and his.is_visible("You approved ann's book.")
@@ -46,7 +49,59 @@ test "a reader sees why a book was sent back, and asks again" with test_tabs {
     hers.click("Edit Emma")
     hers.click("Set at sea")
     hers.click("Ask again")
-    expect becomes_true(15s, () => his.texts(css(".claimed li")) == ["A classic"])
+    expect becomes_true(15s, () => his.texts(css(".claimed .wording")) == ["A classic"])
+  })
+}
+
+test "an approver strikes ticks, and the reader sees which and why" with test_tabs {
+  play(() => {
+    ((_, id), ann) = (opened(), joined("ann"))
+    _ = ann.send(Server.books.log(id, entry("Emma", [sea, classic, short])))
+    his = confirmed("bo").open_tab("/challenges/{id}/approve")
+    for prompt in ["Set at sea", "A classic", "Short"] {
+      his.click("Strike “{prompt}” on ann's Emma")
+    }
+
+    his.type("Reason for striking", "Long, and on land.")
+    his.click("Approve ann's Emma")
+    expect his.is_visible("At least one tick has to remain. If none fits, send it back.")
+
+    his.click("Keep “A classic” on ann's Emma")
+    expect his.texts(css(".struck .wording")) == ["Set at sea", "Short"]
+    for reason in [" ", "x".repeat(501)] {
+      his.type("Reason for striking", reason)
+      his.click("Approve ann's Emma")
+      expect own_book(ann, id, "Emma").progress is :waiting
+    }
+
+    his.type("Reason for striking", "Long, and on land.")
+    his.click("Approve ann's Emma")
+    expect his.is_visible("Nothing to approve")
+
+    hers = ann.open_tab("/challenges/{id}/books")
+    notice = "bo struck out “Set at sea”, “Short”: Long, and on land."
+    expect hers.texts(css(".ticks li, .strike")) == ["A classic", notice]
+    hers.click("Edit Emma")
+    expect hers.is_visible(notice) and not hers.is_checked("Short")
+    hers.click("Save")
+    expect hers.is_visible("Approved by bo") and not hers.is_visible(notice)
+  })
+}
+
+test "a strike is forgotten if the reader unticks that prompt first" with test_tabs {
+  play(() => {
+    ((bo, id), ann) = (opened(), joined("ann"))
+    _ = ann.send(Server.books.log(id, entry("Emma", [sea, classic])))
+    tab = bo.open_tab("/challenges/{id}/approve")
+    tab.click("Strike “Set at sea” on ann's Emma")
+    tab.type("Reason for striking", "No sea")
+    edit_book(ann, id, "Emma", entry("Emma", [classic]))
+    expect becomes_true(15s, () => not tab.is_visible("Reason for striking"))
+    tab.click("Approve ann's Emma")
+    expect tab.screen().contains("has changed since")
+    tab.click("Approve ann's Emma")
+    emma = own_book(ann, id, "Emma")
+    expect emma.progress is :approved(_) and emma.struck is none
   })
 }
 

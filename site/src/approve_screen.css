@@ -3,9 +3,12 @@
 .requests > li { display: flex; flex-direction: column; gap: 1rem; margin: 0 }
 .requests > li > * { margin-block: 0 }
 .claimed { gap: 0.4rem }
-.claimed li { display: flex; gap: 0.5rem; margin: 0 }
+.claimed li { display: flex; align-items: start; gap: 0.5rem; margin: 0 }
 .claimed :global(svg) { flex: none; margin-top: 0.2em; color: var(--primary-text) }
 .claimed small { display: block }
+.claimed button { flex: none; margin-block: -0.2rem; margin-inline-start: auto }
+.struck .wording { text-decoration: line-through; color: var(--muted-foreground) }
+.requests form:not(:has(*)) { display: none }
 .requests > li > .verdicts { margin-top: auto }
 .approve { background: #2f6247; color: white }
 .approve:hover { background: #264f39 }

@@ -5,6 +5,8 @@ import locale
 import widgets/toasts
 import ../../src/approvals { OtherBook, Request }
 import ../../src/challenges
+import ../../src/saved/book { Reason }
+import ../../src/saved/challenge { Prompt }
 import ./book_parts { BookLine }
 import ./challenge_layout { ChallengeLayout }
 import ./layout { Empty }
@@ -23,7 +25,7 @@ view ApproveScreen(id: Text, after: Text? = none) at "/challenges/{id}/approve" 
   } else {
     if @overview.may_judge {
       <p class="muted">
-        "Approve a book if it fits every prompt that's ticked, and isn't a repeat. Otherwise, send it back and say why."
+        "Strike out any tick that doesn't fit, and approve the rest. If none fits, or the book is a repeat, send it back and say why."
       </p>
     }
     <ul class="requests">
@@ -44,6 +46,16 @@ view RequestCard(request: Request, may_judge: Bool) {
   live review = request.review
   live reading = @review.reading
   live decision = calls.deciding_on(@review)
+  var marked: List<Int> = []
+
+  // The reader may untick a prompt after it's marked here.
+  live struck = @marked.filter(id => @reading.ticks.has(id))
+
+  fn approve(reason: Reason?) {
+    thanks: Text = "You approved {request.reader}'s book."
+    await Server.approvals.approve(@decision.seen, @struck, reason)
+    toasts.show(thanks, kind: :success)
+  }
 
   <li class="card">
     <BookLine title={@reading.title} author={@reading.author}>
@@ -51,32 +63,49 @@ view RequestCard(request: Request, may_judge: Bool) {
     </BookLine>
     <ul class="claimed" aria-label="Ticked prompts">
       for prompt in @review.prompts {
-        <li>
-          <Icon name={icons.square_check}/>
-          <span>{prompt.text}<small class="muted">{prompt.hint}</small></span>
-        </li>
+        <Tick prompt={prompt} book="{request.reader}'s {@reading.title}" may_strike={may_judge and (@review.prompts.size > 1 or @struck.has(prompt.id))} marked={edit @marked}/>
       }
     </ul>
     if not @review.note.is_blank() { <blockquote>{@review.note}</blockquote> }
     <OtherBooks reader={request.reader} books={request.others}/>
     if may_judge {
+      <form id="approve-{@review.id}" on.submit={await approve(form)}>
+        if not @struck.is_empty() {
+          <label>
+            "Reason for striking"
+            <textarea name="reason" required></textarea>
+          </label>
+          <small class="muted">"Only {request.reader} will see what you struck, and why."</small>
+        }
+      </form>
       <div class="row verdicts">
-        <button
-          class="approve"
-          aria-label="Approve {request.reader}'s {@reading.title}"
-          on.click={
-            thanks: Text = "You approved {request.reader}'s book."
-            await Server.approvals.approve(@decision.seen)
-            toasts.show(thanks, kind: :success)
-          }
-        >
+        <button class="approve" form="approve-{@review.id}" aria-label="Approve {request.reader}'s {@reading.title}">
           <Icon name={icons.stamp}/>
-          "Approve"
+          if @struck.is_empty() { "Approve" } else { "Approve the rest" }
         </button>
         <SendBackButton reader={request.reader} review={@review}/>
       </div>
     } else {
       <p class="muted verdicts">"To approve books, ask a librarian to confirm you."</p>
+    }
+  </li>
+}
+
+view Tick(prompt: Prompt, book: Str, may_strike: Bool, edit marked: List<Int>) {
+  live is_struck = may_strike and @marked.has(prompt.id)
+
+  <li class.struck={@is_struck}>
+    <Icon name={if @is_struck { icons.square_x } else { icons.square_check }}/>
+    <span class="wording">{prompt.text}<small class="muted">{prompt.hint}</small></span>
+    if may_strike {
+      verb = if @is_struck { "Keep" } else { "Strike" }
+      <button
+        class="ghost small"
+        aria-label="{verb} “{prompt.text}” on {book}"
+        on.click={if @is_struck { @marked.retain(id => id != prompt.id) } else { @marked.push(prompt.id) }}
+      >
+        {verb}
+      </button>
     }
   </li>
 }

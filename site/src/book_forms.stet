@@ -6,6 +6,7 @@ import widgets/toasts
 import ../../src/books { Entry, OwnBook }
 import ../../src/cards { Card }
 import ../../src/challenges
+import ./book_parts { StrikeNotice }
 import ./challenge_layout { ChallengeLayout }
 import ./dates { today }
 import ./layout { Empty, Field }
@@ -71,6 +72,7 @@ view EditForm(id: Text, book: OwnBook, card: Card) {
     if book.progress is :sent_back(member, reason) {
       <p class="alert danger">"{member} sent this back: {reason}"</p>
     }
+    if book.struck is some(struck) { <StrikeNotice struck={struck}/> }
     <EntryFields entry={edit @draft} card={card} is_approved={book.progress is :approved(_)}/>
     <Buttons id={id} label={if book.progress is :sent_back(_, _) { "Ask again" } else { "Save" }}/>
   </form>

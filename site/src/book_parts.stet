@@ -1,4 +1,5 @@
 // How a book looks in a list.
+import ../../src/books { Struck }
 import ../../src/saved/challenge { Prompt }
 
 // A title always gets the same one of the cloths in style.css, so a book is easy to follow when it
@@ -23,4 +24,10 @@ pub view TickList(ticks: List<Int>, prompts: List<Prompt>, filling: Int? = none)
       <li class.filling={prompt.id == filling}>{prompt.text}</li>
     }
   </ul>
+}
+
+pub view StrikeNotice(struck: Struck) {
+  live prompts = struck.prompts.map(text => "“{text}”").join(", ")
+
+  <p class="alert warning strike">"{struck.member} struck out {@prompts}: {struck.reason}"</p>
 }

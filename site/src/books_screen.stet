@@ -6,7 +6,7 @@ import widgets/dialog
 import ../../src/books { OwnBook }
 import ../../src/cards { Card }
 import ../../src/challenges { Overview }
-import ./book_parts { BookLine, TickList }
+import ./book_parts { BookLine, StrikeNotice, TickList }
 import ./challenge_layout { ChallengeLayout }
 import ./layout { Empty }
 
@@ -65,6 +65,7 @@ view BookRow(id: Text, book: OwnBook, card: Card, overview: Overview) {
         <span class="muted">"Finished {locale.date(@entry.finished_on)}"</span>
       </p>
       if book.progress is :sent_back(_, reason) { <blockquote>{reason}</blockquote> }
+      if book.struck is some(struck) { <StrikeNotice struck={struck}/> }
     </BookLine>
     if overview.stage is :open {
       <span class="row">
