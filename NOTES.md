@@ -48,7 +48,7 @@ The challenge:
 - A tick in a form that hasn't been sent follows its prompt if that's reworded. The approver sees the new wording.
 - A book can't be finished in the future. A day counts as begun once it has begun anywhere on Earth.
 - Books go on a card in the order that they were approved, and each moves as few earlier ones as it can. One that can't add a point is a spare. Approving a change keeps the book's place in that order, so it can make a later book a spare.
-- A strike has one reason, of up to 500 characters. Struck ticks leave the book and free their prompts, and may be ticked again. The reader sees them as they were worded then, until they next save the book, even if a librarian sends it back meanwhile.
+- A strike has one reason, of up to 500 characters. Struck ticks leave the book and free their prompts, and may be ticked again. The reader sees them as they were worded then, until they next save the book, even if a librarian sends it back meanwhile. Saving is refused until their screen has shown the strike.
 - A note changes at once. Any other edit of an approved book asks for a change. A further edit starts from the change and replaces it. The reader can withdraw it, and editing back to the approved version does the same.
 - A waiting change counts as one wherever waiting books are counted. If the challenge closes first, the approved version stands.
 - The queue is in the order that books were logged, and a change takes its book's turn. It marks added and dropped ticks, and gives an altered title, author or day as old and new. A decision on a change is out of date when one on a waiting book would be, or if the approved version is no longer the one that was shown.

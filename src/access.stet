@@ -162,9 +162,9 @@ pub fn approved_for_prompt(
   challenge_id: Str,
   prompt_id: Int,
 ) -> List<Approved> {
-  scoring.approved_in_order(
-    db.books.all_with_key(it => it.tick, (challenge_id, prompt_id)).to_list()
-  )
+  // The index also finds the books whose change alone has this tick.
+  ticked = db.books.all_with_key(it => it.tick, (challenge_id, prompt_id)).to_list()
+  scoring.approved_in_order(ticked.filter(((_, book)) => book.reading.ticks.has(prompt_id)))
 }
 
 pub fn book_to_edit(db: State, user: User, id: Str) -> Book {
@@ -178,14 +178,14 @@ pub fn book_to_edit(db: State, user: User, id: Str) -> Book {
 pub fn finishing_days(db: State, _: Staff, challenge_id: Str) -> List<time.Date> {
   claim every id: Text {
     if db.books.row(id) is some(book) and book.challenge_id == challenge_id {
-      result.has(book.reading.finished_on)
+      result.has(book.reading.finished_on) and result.has(book.latest().finished_on)
     }
   }
 
   db.books
     .all_with_key(it => it.challenge, challenge_id)
     .values()
-    .map(book => book.reading.finished_on)
+    .flat_map(book => [book.reading.finished_on, book.latest().finished_on])
 }
 
 // The ids of a challenge's waiting and sent-back books whose readers are disabled.
@@ -223,7 +223,7 @@ pub fn books_to_approve(
   limit: Int,
 ) -> store.Page<(Text, Book)> {
   claim if succeeds {
-    every (_, book) in result.items { book.status is :waiting }
+    every (_, book) in result.items { book.is_in_queue() }
   }
 
   waiting = db.books.all_with_key(it => it.waiting, challenge_id)
@@ -257,7 +257,7 @@ pub spec fn is_in_play(book: Book, challenge_id: Str, reader_id: Str) -> Bool {
 }
 
 pub fn count_to_approve(db: State, user: User, challenge_id: Str) -> Int {
-  own = own_books(db, user, challenge_id).count(((_, book)) => book.status is :waiting)
+  own = own_books(db, user, challenge_id).count(((_, book)) => book.is_in_queue())
   db.count_waiting(challenge_id) - own
 }
 
@@ -278,22 +278,41 @@ table refusal(verdict: Verdict, is_own: Bool, is_approved: Bool, by_librarian: B
   _          | _    | true  | _    => "Someone has already approved that book."
 }
 
-pub fn verdict_refusal(db: State, user: User, book: Book, verdict: Verdict) -> Str? {
+// With `of_change`, the verdict is on the book's change and not on the book itself.
+pub fn verdict_refusal(
+  db: State,
+  user: User,
+  book: Book,
+  verdict: Verdict,
+  of_change: Bool = false,
+) -> Str? {
   // The rules about saved books would all hold if nobody could ever approve one.
-  claim if book.status is :waiting {
+  claim if book.status is :waiting or of_change {
     (result is none) == (book.reader_id != user.id and is_trusted(db, user))
   }
 
   if not may_judge(db, user) { return "Ask a librarian to confirm you first." }
-  refusal(verdict, book.reader_id == user.id, book.status is :approved(_), is_librarian(user))
+  refusal(
+    verdict,
+    book.reader_id == user.id,
+    book.status is :approved(_) and not of_change,
+    is_librarian(user),
+  )
 }
 
 const gone = "That book has been sent back or removed."
 
-pub fn book_to_judge(db: State, user: User, id: Str, verdict: Verdict) -> Book {
+pub fn book_to_judge(db: State, user: User, id: Str, verdict: Verdict, of_change: Bool) -> Book {
   book = db.books.get(id) else fail calls.not_found(gone)
   if book.status is :sent_back { fail calls.not_found(gone) }
-  if verdict_refusal(db, user, book, verdict) is some(reason) { fail calls.forbidden(reason) }
+  if of_change and not book.has_waiting_change() {
+    fail calls.not_found("That change has been decided on or withdrawn.")
+  }
+
+  if verdict_refusal(db, user, book, verdict, of_change) is some(reason) {
+    fail calls.forbidden(reason)
+  }
+
   _ = open_challenge(db, user, book.challenge_id)
   book
 }

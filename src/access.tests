@@ -5,9 +5,10 @@ import server/scenarios { Reply, TestClient, anonymous, checkpoint }
 import server/two_worlds
 import ./account { joined, mailed_code, signed_in }
 import ./approvals { Review }
-import ./books { Entry, OwnBook, Progress, Struck }
+import ./books { ApprovedVersion, Entry, OwnBook, Progress, Struck }
 import ./fixtures {
-  approve_all, classic, drafted, entry, fresh_look, next_review, opened, sea, short, spring,
+  approve_all, classic, drafted, edit_book, entry, fresh_look, log_approved, next_review, opened,
+  own_book, sea, seen_as, short, spring, verdicts_on,
 }
 import ./main { play }
 import ./manage { Managed }
@@ -74,11 +75,11 @@ test "only its reader can tell why a book was sent back" with scenarios {
     pry(outsiders, id)
 
     // This guess is right in one world only. Those who can also edit and approve other books.
-    (guess, change) = (Seen.of(Progress.sent_back("bo", "No sea")), Edit.of(emma, emma))
+    (guess, change) = (seen_as(:sent_back("bo", "No sea")), Edit.of(emma, emma))
     for outsider in outsiders {
       _ = outsider.post_call(Server.books.update(book_id, guess, change))
       own_id = outsider.send(Server.books.log(id, emma)) catch _ { continue }
-      _ = outsider.post_call(Server.books.update(own_id, Seen.of(:waiting), change))
+      _ = outsider.post_call(Server.books.update(own_id, seen_as(:waiting), change))
       approve_all(outsider, id)
     }
   })
@@ -107,12 +108,59 @@ test "only its reader can tell why ticks were struck" with scenarios {
   })
 }
 
+test "only its reader can tell what a change that was sent back is, or why it was" with scenarios {
+  set_time_limit(5m)
+  two_worlds.run(play, worlds => {
+    ((admin, id), ann, bo, cy) = (opened(), joined("ann"), confirmed("bo"), confirmed("cy"))
+    book_id = log_approved(ann, bo, id, entry("Emma", [sea]))
+    outsiders = [admin, cy, anonymous()]
+    _ = worlds.secretly_either(
+      owner: ann,
+      outsiders: outsiders,
+      () => retitle_sent_back(ann, bo, id, "Omoo"),
+      () => retitle_sent_back(ann, bo, id, "Jaws"),
+    )
+    pry(outsiders, id)
+    on_card = copy ann.send(Server.cards.get(id)).books[0].review
+    guess = Review {
+      ..on_card,
+      reading: Reading { ..on_card.reading, title: "Omoo" },
+      is_approved: false,
+      replaces: on_card.reading,
+    }
+
+    for outsider in outsiders {
+      _ = outsider.post_call(Server.approvals.approve(Seen.of(guess)))
+      _ = outsider.post_call(Server.approvals.send_back(Seen.of(guess), "No"))
+    }
+
+    pry_at_book(outsiders, on_card, OwnBook {
+      id: book_id,
+      entry: entry("Omoo", [sea]),
+      progress: :sent_back("bo", "It isn't Omoo"),
+      replaces: ApprovedVersion { reading: on_card.reading, approver: "bo" },
+    })
+  })
+}
+
+fn retitle_sent_back(
+  reader: TestClient,
+  member: TestClient,
+  challenge_id: Text,
+  title: Str,
+) -> Reply {
+  edit_book(reader, challenge_id, "Emma", entry(title, [sea]))
+  seen = Seen.of(next_review(member, challenge_id))
+  member.post_call(Server.approvals.send_back(seen, "It isn't {title}"))
+}
+
 // `guess` is what the reader sees of an approved book, in one world only.
 fn pry_at_book(outsiders: [TestClient], on_card: Review, guess: OwnBook) {
   for outsider in outsiders {
     _ = outsider.post_call(
-      Server.books.update(guess.id, Seen.of(guess.progress), Edit.of(guess.entry, guess.entry))
+      Server.books.update(guess.id, verdicts_on(guess), Edit.of(guess.entry, guess.entry))
     )
+    _ = outsider.post_call(Server.books.withdraw_change(Seen.of(guess)))
     _ = outsider.post_call(Server.books.remove(Seen.of(guess)))
   }
 
@@ -149,7 +197,7 @@ test "only its reader can tell what a book that was sent back is" with scenarios
     for outsider in outsiders {
       _ = outsider.post_call(Server.approvals.approve(guess))
       _ = outsider.post_call(Server.approvals.send_back(guess, "No"))
-      _ = outsider.post_call(Server.books.update(book_id, Seen.of(:waiting), Edit.of(emma, emma)))
+      _ = outsider.post_call(Server.books.update(book_id, seen_as(:waiting), Edit.of(emma, emma)))
       _ = outsider.post_call(Server.books.log(id, emma))
     }
   })
@@ -258,8 +306,13 @@ fn set_up_users(name: Str) -> Customer {
   (_, challenge_id) = opened()
   admin.send(Server.prompts.move(challenge_id, classic, sea))
   book = entry("The {name}", [sea])
+  changed = entry("A {name}", [short])
+  log_approved(user, admin, challenge_id, Entry { ..changed, ticks: [sea] })
+  edit_book(user, challenge_id, changed.title, changed)
+  user.send(Server.books.withdraw_change(Seen.of(own_book(user, challenge_id, changed.title))))
+  edit_book(user, challenge_id, changed.title, changed)
   book_id = user.send(Server.books.log(challenge_id, book))
-  _ = user.send(Server.books.update(book_id, Seen.of(:waiting), Edit.of(book, book)))
+  _ = user.send(Server.books.update(book_id, seen_as(:waiting), Edit.of(book, book)))
   Customer {
     people: [user],
     staff: [copy admin, copy clerk],  // They may see every user's data.

@@ -3,30 +3,28 @@ import calls { Seen }
 import server/backend { Tx, User }
 import server/private_rows { Private }
 import server/saved_state
-import ./access
+import ./access { Verdict }
 import ./account
-import ./saved/book { Approval, Book, Note, Objection, Reading, Reason, Strike }
+import ./saved/book { Approval, Book, Change, Note, Objection, Reading, Reason, Strike }
 import ./saved/challenge { Challenge, Prompt }
 import ./spelling
 import ./state { State }
 
 // All that a decision rests on. The page sends back the one that it showed, and the decision is
 // refused if any of it has changed since.
-pub data Review { id: Text, reading: Reading, prompts: List<Prompt>, note: Note, is_approved: Bool }
+pub data Review {
+  id: Text,
+  reading: Reading,
+  prompts: List<Prompt>,
+  note: Note,
+  is_approved: Bool,
+  replaces: Reading? = none,  // the approved version, if `reading` is a change
+}
 
+// The book itself, with nothing of any change.
 pub fn Review.new(id: Str, book: Book, challenge: Challenge) -> Review {
-  claim result.id == id and result.reading == book.reading
-
-  // An approver reads `prompts`, and not the ids, so those have to be just the ticked ones.
-  claim every prompt in result.prompts {
-    challenge.prompts.has(prompt) and book.reading.ticks.has(prompt.id)
-  }
-
-  claim every prompt in challenge.prompts {
-    if book.reading.ticks.has(prompt.id) {
-      any listed in result.prompts { listed.id == prompt.id }
-    }
-  }
+  claim result.id == id and result.reading == book.reading and result.replaces is none
+  claim result.lists_its_ticks(challenge)
 
   Review {
     id,
@@ -35,6 +33,27 @@ pub fn Review.new(id: Str, book: Book, challenge: Challenge) -> Review {
     note: book.note,
     is_approved: book.status is :approved(_),
   }
+}
+
+// What the queue shows for a book, which is its change if one waits.
+fn Review.queued(id: Str, book: Book, challenge: Challenge) -> Review {
+  claim result.lists_its_ticks(challenge)
+
+  if not book.has_waiting_change() { return Review(id, book, challenge) }
+  changed = Book { ..book, reading: book.latest(), status: :waiting, change: none }
+  Review { ..Review(id, changed, challenge), replaces: book.reading }
+}
+
+// An approver reads `prompts`, and not the ids, so those have to be just the ticked ones.
+spec fn Review.lists_its_ticks(self, challenge: Challenge) -> Bool {
+  (every prompt in @prompts {
+    challenge.prompts.has(prompt) and @reading.ticks.has(prompt.id)
+  })
+    and every prompt in challenge.prompts {
+      if @reading.ticks.has(prompt.id) {
+        any listed in @prompts { listed.id == prompt.id }
+      }
+    }
 }
 
 pub data OtherBook { title: Text, author: Text, has_same_author: Bool }
@@ -54,7 +73,7 @@ export query queue(user: User, db: State, challenge_id: Text, after: Text?) -> Q
   page = access.books_to_approve(db, user, challenge_id, after else "", page_size)
   requests = page.items.map(((id, book)) => Request {
     reader: account.name_of(db, book.reader_id),
-    review: Review(id, book, challenge),
+    review: Review.queued(id, book, challenge),
     others: other_books(db, user, id, book),
   })
 
@@ -62,7 +81,7 @@ export query queue(user: User, db: State, challenge_id: Text, after: Text?) -> Q
 }
 
 fn other_books(db: State, user: User, id: Str, book: Book) -> List<OtherBook> {
-  author_key = spelling.loose_key_of(book.reading.author)
+  author_key = spelling.loose_key_of(book.latest().author)
   access.books_in_play(db, user, book.challenge_id, book.reader_id)
     .filter(((other_id, _)) => other_id != id)
     .map(((_, other)) => OtherBook {
@@ -81,52 +100,72 @@ export mutation approve(
   struck: List<Int> = [],
   reason: Reason? = none,
 ) {
-  // The book was waiting, and is approved with just the ticks that the approver saw and kept.
+  // The book or its change was waiting, and is approved with just the ticks that the approver saw
+  // and kept.
   claim if succeeds {
-    (old db).books.row(seen.value.id)?.status == :waiting
+    (old db).books.row(seen.value.id) is some(waiting)
+      and waiting.is_in_queue()
       and db.books.row(seen.value.id) is some(saved)
-      and saved.status is :approved(_)
+      and saved.status is :approved(given)
+      and given.approver_id == user.id
       and saved.reading == seen.value.reading.without(struck)
+      and saved.change is none
   }
 
-  // Cards go by the approval's id, so with any but a new one this book could push another off.
+  // Cards go by the approval's id, so with any but a new one a new book could push another off.
   claim if succeeds and db.books.row(seen.value.id)?.status is some(:approved(given)) {
-    last saved_state.Tx.new_id returned newest and given.id == newest
+    if (old db).books.row(seen.value.id)?.status is some(:approved(first)) {
+      given.id == first.id
+    } else {
+      last saved_state.Tx.new_id returned newest and given.id == newest
+    }
   }
 
   claim db.books.differs_only_at((old db).books, seen.value.id)
 
-  // Any librarian or confirmed member can approve another's waiting book that hasn't changed, while
-  // its challenge is open.
+  // Any librarian or confirmed member can approve another's waiting book or change, if it's as they
+  // saw it, while its challenge is open.
   claim if (old db).books.row(seen.value.id) is some(waiting)
       and (old db).challenges.row(waiting.challenge_id) is some(challenge)
-      and waiting.status is :waiting
+      and waiting.is_in_queue()
       and waiting.reader_id != user.id
       and access.is_trusted(old db, user)
       and challenge.stage is :open
-      and Review(seen.value.id, waiting, challenge) returns current
+      and Review.queued(seen.value.id, waiting, challenge) returns current
       and current == seen.value
       and struck.is_empty() {
     succeeds
   }
 
   id = seen.value.id
-  book = access.book_to_judge(db, user, id, :approve)
-  seen.check_unchanged(Review(id, book, access.challenge(db, user, book.challenge_id)))
+  book = reviewed_book(db, user, seen, :approve)
   if not struck.is_empty() {
     db.strikes.put(id, Private(book.reader_id, checked_strike(user, seen.value, struck, reason)))
   }
 
-  approval = Approval { id: tx.new_id(), approver_id: user.id, at: tx.now }
+  place = if book.status is :approved(first) { copy first.id } else { tx.new_id() }
   db.books.put(id, Book {
     ..book,
-    reading: book.reading.without(struck),
-    status: :approved(approval),
+    reading: book.latest().without(struck),
+    status: :approved(Approval { id: place, approver_id: user.id, at: tx.now }),
+    change: none,
   })
 }
 
+// Fails unless the user may give this verdict, and what they saw is up to date.
+fn reviewed_book(db: State, user: User, seen: Seen<Review>, verdict: Verdict) -> Book {
+  id = seen.value.id
+  of_change = seen.value.replaces is not none
+  book = access.book_to_judge(db, user, id, verdict, of_change)
+  challenge = access.challenge(db, user, book.challenge_id)
+  seen.check_unchanged(
+    if of_change { Review.queued(id, book, challenge) } else { Review(id, book, challenge) }
+  )
+  book
+}
+
 fn checked_strike(user: User, review: Review, struck: [Int], reason: Reason?) -> Strike {
-  if not struck.all(id => review.reading.ticks.has(id)) {
+  if not struck.all(id => review.reading.ticks.has(id) and review.replaces?.ticks.has(id) != true) {
     fail calls.invalid("Only a tick that waits for approval can be struck.")
   }
 
@@ -143,8 +182,13 @@ fn checked_strike(user: User, review: Review, struck: [Int], reason: Reason?) ->
 
 export mutation send_back(user: User, edit db: State, seen: Seen<Review>, reason: Reason) {
   id = seen.value.id
-  book = access.book_to_judge(db, user, id, :send_back)
-  seen.check_unchanged(Review(id, book, access.challenge(db, user, book.challenge_id)))
-  db.objections.put(id, Private(book.reader_id, Objection { member_id: user.id, reason }))
-  db.books.put(id, Book { ..book, status: :sent_back })
+  book = reviewed_book(db, user, seen, :send_back)
+  objection = Private(book.reader_id, Objection { member_id: user.id, reason })
+  if seen.value.replaces is none {
+    db.objections.put(id, objection)
+    db.books.put(id, Book { ..book, reading: book.latest(), status: :sent_back, change: none })
+  } else {
+    db.change_objections.put(id, objection)
+    db.books.put(id, Book { ..book, change: Change { reading: book.latest(), is_sent_back: true } })
+  }
 }

@@ -6,7 +6,7 @@ import ./cards
 import ./challenges
 import ./fixtures {
   approve_all, classic, day, entry, fresh_look, log_approved, next_review, opened, own_book, race,
-  sea,
+  sea, seen_as, verdicts_on,
 }
 import ./main { play }
 import ./manage
@@ -57,7 +57,7 @@ test "every edit needs fresh approval, but for one to the note" {
   play(() => {
     ((bo, id), ann) = (opened(), joined("ann"))
     book_id = log_approved(ann, bo, id, emma)
-    _ = ann.send(Server.books.update(book_id, Seen.of(:approved("Admin")), Edit.of(emma, edited)))
+    _ = ann.send(Server.books.update(book_id, seen_as(:approved("Admin")), Edit.of(emma, edited)))
     expect own_book(ann, id, edited.title).progress
       == if stays_approved { :approved("Admin") } else { :waiting }
   })
@@ -71,7 +71,7 @@ test "a tick that's slipped in after the approver looked isn't approved" {
     _ = ann.send(
       Server.books.update(
         book_id,
-        Seen.of(:waiting),
+        seen_as(:waiting),
         Edit.of(entry("Emma", [classic]), entry("Emma", [classic, sea])),
       )
     )
@@ -90,7 +90,7 @@ test "a book that's sent back can't be approved until its reader asks again" {
     expect own_book(ann, id, "Emma").progress == :sent_back("bo", "It's all on land.")
     expect bo.send(Server.approvals.approve(seen)) fails e and e.kind is :not_found
 
-    progress = Seen.of(own_book(ann, id, "Emma").progress)
+    progress = verdicts_on(own_book(ann, id, "Emma"))
     _ = ann.send(Server.books.update(book_id, progress, Edit.of(emma, emma)))
     approve_all(bo, id)
     expect own_book(ann, id, "Emma").progress == :approved("bo")
@@ -171,7 +171,7 @@ test "an edit that races an approval always ends up waiting" (seed: u32) {
     approval = Server.approvals.approve(Seen.of(next_review(bo, id)))
     change = Server.books.update(
       book_id,
-      Seen.of(:waiting),
+      seen_as(:waiting),
       Edit.of(entry("Emma", [classic]), entry("Emma", [sea])),
     )
     replies = race(seed, [bo.new_call(approval), ann.new_call(change)])

@@ -5,7 +5,7 @@ import ./account { joined }
 import ./approvals
 import ./books
 import ./fixtures {
-  classic, edit_book, entry, log_approved, next_review, opened, own_book, sea, short,
+  classic, edit_book, entry, log_approved, next_review, opened, own_book, sea, seen_as, short,
 }
 import ./main { play }
 import ./people { confirmed }
@@ -113,7 +113,7 @@ test "Approve stops once if the ticks have changed under the approver's eyes" wi
     _ = ann.send(
       Server.books.update(
         book_id,
-        Seen.of(:waiting),
+        seen_as(:waiting),
         Edit.of(entry("Emma", [classic]), entry("Emma", [sea])),
       )
     )

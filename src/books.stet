@@ -4,9 +4,10 @@ import time
 import unicode
 import zone
 import server/backend { Tx, User }
+import server/private_rows { Private }
 import ./access
 import ./account
-import ./saved/book { Author, Book, BookTitle, max_books, Note, Reading }
+import ./saved/book { Author, Book, BookTitle, Change, max_books, Note, Objection, Reading }
 import ./saved/challenge { Challenge, Details, PromptText }
 import ./state { State }
 
@@ -23,24 +24,52 @@ pub data Entry {
 
 pub type Progress = waiting | approved(approver: Text) | sent_back(member: Text, reason: Text)
 
+pub data Remark { member: Text, reason: Text }
+
 pub data Struck { member: Text, prompts: List<PromptText>, reason: Text }
 
-pub data OwnBook { key id: Text, entry: Entry, progress: Progress, struck: Struck? = none }
+pub data ApprovedVersion { reading: Reading, approver: Text }
+
+// If the book has a change, `entry` and `progress` are the change's, and `replaces` is what counts
+// meanwhile.
+pub data OwnBook {
+  key id: Text,
+  entry: Entry,
+  progress: Progress,
+  replaces: ApprovedVersion? = none,
+  struck: Struck? = none,
+
+  // Why its change had been sent back, if a librarian has since sent back the book itself.
+  change_remark: Remark? = none,
+}
+
+// All that approvers have told the reader about a book.
+pub data Verdicts { progress: Progress, struck: Struck? = none, change_remark: Remark? = none }
 
 fn Entry.new(book: Book) -> Entry {
-  Reading { title, author, finished_on, ticks } = book.reading
+  Reading { title, author, finished_on, ticks } = book.latest()
   Entry { title, author, finished_on, ticks, note: book.note }
 }
 
 fn shown(db: State, user: User, id: Str, book: Book) -> OwnBook {
   progress: Progress = match book.status {
     :waiting => :waiting
+    :approved(_) if book.has_waiting_change() => :waiting
+    :approved(_) if book.change is not none => sent_back(db, user, db.change_objections.get(id))
     :approved(approval) => :approved(account.name_of(db, approval.approver_id))
-    :sent_back => {
-      objection =
-        access.own(user, db.objections.get(id)) else panic("an invariant says that it has one")
-      :sent_back(account.name_of(db, objection.member_id), objection.reason)
-    }
+    :sent_back => sent_back(db, user, db.objections.get(id))
+  }
+
+  change_remark = if book.status is :sent_back {
+    remark(db, user, db.change_objections.get(id))
+  } else {
+    none
+  }
+
+  replaces: ApprovedVersion? = if book.change is not none and book.status is :approved(approval) {
+    ApprovedVersion { reading: book.reading, approver: account.name_of(db, approval.approver_id) }
+  } else {
+    none
   }
 
   struck = access.own(user, db.strikes.get(id)).map(strike => Struck {
@@ -49,7 +78,18 @@ fn shown(db: State, user: User, id: Str, book: Book) -> OwnBook {
     reason: strike.reason,
   })
 
-  OwnBook { id, entry: Entry(book), progress, struck }
+  OwnBook { id, entry: Entry(book), progress, replaces, struck, change_remark }
+}
+
+fn remark(db: State, user: User, stored: Private<Objection>?) -> Remark? {
+  objection = try access.own(user, stored)
+  Remark { member: account.name_of(db, objection.member_id), reason: objection.reason }
+}
+
+fn sent_back(db: State, user: User, stored: Private<Objection>?) -> Progress {
+  Remark { member, reason } =
+    remark(db, user, stored) else panic("an invariant says that it has one")
+  :sent_back(member, reason)
 }
 
 // Gives the book that was logged last first.
@@ -82,24 +122,38 @@ export mutation update(
   edit db: State,
   edit tx: Tx,
   id: Text,
-  progress: Seen<Progress>,
+  seen: Seen<Verdicts>,
   change: Edit<Entry>,
 ) -> Entry {
   saved = access.book_to_edit(db, user, id)
   entry = change.over(Entry(saved))
 
-  // Saving erases the reason, so the reader has to have seen it.
-  if saved.status is :sent_back {
-    progress.check_unchanged(shown(db, user, id, saved).progress)
+  // Saving erases every reason, so the reader has to have seen them.
+  OwnBook { progress, struck, change_remark, .. } = shown(db, user, id, saved)
+  if progress is :sent_back(_, _) or struck is not none {
+    seen.check_unchanged(Verdicts { progress, struck, change_remark })
   }
 
   reading = checked_reading(entry, access.challenge(db, user, saved.challenge_id), tx.now)
-  var book = Book { ..saved, reading, note: entry.note }
-  if book.reading != saved.reading or saved.status is :sent_back { book.status = :waiting }
+  book = edited(saved, reading, entry.note)
   check_is_new(db, id, book)
   db.books.put(id, book)
   db.forget_reasons(id)
   Entry(book)
+}
+
+fn edited(saved: Book, reading: Reading, note: Note) -> Book {
+  if saved.status is not :approved(_) { return Book { ..saved, reading, note, status: :waiting } }
+  Book { ..saved, note, change: if reading == saved.reading { none } else { Change { reading } } }
+}
+
+export mutation withdraw_change(user: User, edit db: State, seen: Seen<OwnBook>) {
+  id = seen.value.id
+  saved = access.book_to_edit(db, user, id)
+  seen.check_unchanged(shown(db, user, id, saved))
+  if saved.change is none { fail calls.invalid("That book has no change to withdraw.") }
+  db.books.put(id, Book { ..saved, change: none })
+  db.forget_reasons(id)
 }
 
 export mutation remove(user: User, edit db: State, seen: Seen<OwnBook>) {
@@ -146,7 +200,8 @@ fn check_day(day: time.Date, details: Details, now: Moment) {
 fn spelled(day: time.Date) -> Text { zone.format("%b %-d, %Y", day.start_of_day()) }
 
 fn check_is_new(db: State, id: Str, book: Book) {
-  if db.books.all_with_key(it => it.identity, book.identity()).keys().any(other => other != id) {
+  identity = (book.challenge_id, book.reader_id, book.latest().identity())
+  if db.books.all_with_key(it => it.identity, identity).keys().any(other => other != id) {
     fail calls.invalid(
       "You've already logged that book. Edit it to tick more prompts.",
       field: "title",

@@ -1,6 +1,8 @@
 import server/scenarios
 import ./account { joined }
-import ./fixtures { classic, day, drafted, entry, fresh_look, opened, own_book, sea, spring }
+import ./fixtures {
+  classic, day, drafted, entry, fresh_look, opened, own_book, sea, seen_as, spring, verdicts_on,
+}
 import ./main { play }
 import ./manage
 import ./prompts { Wording }
@@ -31,7 +33,7 @@ test "a reader can't have the same book twice, however it's spelled" {
     namesake = Entry { ..again, author: "Another Writer" }
     other_id = ann.send(Server.books.log(id, namesake))
     expect ann.send(
-      Server.books.update(other_id, Seen.of(:waiting), Edit.of(namesake, again))
+      Server.books.update(other_id, seen_as(:waiting), Edit.of(namesake, again))
     ) fails e and e.message.contains("already logged")
   })
 }
@@ -89,7 +91,7 @@ test "not even a librarian can edit or remove someone else's book" {
     _ = ann.send(Server.books.log(id, entry("Emma", [classic])))
     emma = own_book(ann, id, "Emma")
     change = Edit.of(emma.entry, entry("Emma", [sea]))
-    expect librarian.send(Server.books.update(emma.id, Seen.of(emma.progress), change)) fails e
+    expect librarian.send(Server.books.update(emma.id, verdicts_on(emma), change)) fails e
       and e.kind is :forbidden
     expect librarian.send(Server.books.remove(Seen.of(emma))) fails e and e.kind is :forbidden
   })
@@ -106,7 +108,7 @@ test "books can't change in a draft or a closed challenge" {
     librarian.send(Server.manage.close(id, fresh_look(librarian, id)))
     expect librarian.send(Server.books.log(id, other)) fails e and e.message.contains("has closed")
     expect librarian.send(
-      Server.books.update(emma.id, Seen.of(emma.progress), Edit.of(emma.entry, other))
+      Server.books.update(emma.id, verdicts_on(emma), Edit.of(emma.entry, other))
     ) fails e and e.message.contains("has closed")
     expect librarian.send(Server.books.remove(Seen.of(emma))) fails e
       and e.message.contains("has closed")

@@ -88,7 +88,8 @@ const ideas_shown = 5
 // Gives the books that were approved most often for a prompt, apart from any that the user has
 // logged.
 export query ideas(user: User, db: State, challenge_id: Text, prompt_id: Int) -> List<Idea> {
-  own = Set.of(access.own_books(db, user, challenge_id).map(((_, book)) => book.reading.identity()))
+  logged = access.own_books(db, user, challenge_id).flat_map(((_, book)) => book.identities())
+  own = Set.of(logged.map(((_, _, identity)) => identity))
   var found = Map<Text, Idea>()
   for approved in access.approved_for_prompt(db, user, challenge_id, prompt_id) {
     reading = approved.book.reading

@@ -3,7 +3,7 @@ import server/scenarios { TestClient, kill, move_clock, start }
 import ./account { joined }
 import ./books
 import ./fixtures {
-  approve_all, classic, entry, log_approved, opened, own_book, sea, short, translation,
+  approve_all, classic, entry, log_approved, opened, own_book, sea, seen_as, short, translation,
 }
 import ./main { play }
 import ./people { confirmed }
@@ -11,7 +11,7 @@ import ./people { confirmed }
 with scenarios
 
 // The title on each square, and then the spares.
-fn titles(reader: TestClient, id: Text) -> Text {
+pub fn titles(reader: TestClient, id: Text) -> Text {
   card = reader.send(Server.cards.get(id))
   expect card.score == card.squares.count(square => square.book is not none)
   all = card.books.map(book => book.review.reading.title)
@@ -33,7 +33,7 @@ test "earlier books move to make room, and a spare steps in when one leaves" {
   })
 }
 
-test "a book counts only while its present ticks are approved" {
+test "a book counts only with the ticks that were last approved" {
   play(() => {
     ((bo, id), ann) = (opened(), joined("ann"))
     book_id = ann.send(Server.books.log(id, entry("Jaws", [sea])))
@@ -43,11 +43,11 @@ test "a book counts only while its present ticks are approved" {
     _ = ann.send(
       Server.books.update(
         book_id,
-        Seen.of(:approved("Admin")),
+        seen_as(:approved("Admin")),
         Edit.of(entry("Jaws", [sea]), entry("Jaws", [short])),
       )
     )
-    expect titles(ann, id) == "- - - - / "
+    expect titles(ann, id) == "Jaws - - - / "
     approve_all(bo, id)
     expect titles(ann, id) == "- - - Jaws / "
   })

@@ -19,7 +19,7 @@ import ./privacy
 import ./routes
 import ./state { database }
 
-// Only access.own can read why a book was sent back, or its ticks were struck.
+// Only access.own can read why a book or a change was sent back, or ticks were struck.
 claim never uses private_rows.read_as except [access.own]
 
 fn main() {

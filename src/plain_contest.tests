@@ -1,7 +1,7 @@
 // A plain model of one challenge, written from NOTES.md. It uses the types that the page is sent,
 // but none of the server's code.
 import ./approvals { OtherBook, Request, Review }
-import ./books { Entry, OwnBook, Struck }
+import ./books { ApprovedVersion, Entry, OwnBook, Remark, Struck }
 import ./fixtures { spring }
 import ./manage { Managed }
 import ./prompts { Wording }
@@ -19,6 +19,7 @@ pub table Person | shown_as: Str {
 pub type Action =
   | log(Entry)
   | update(OwnBook, Entry)
+  | withdraw(OwnBook)
   | remove(OwnBook)
   | approve(Review, struck: List<Int>)
   | send_back(Review)
@@ -78,15 +79,27 @@ pub fn Contest.after(self, step: Step, new_id: Str) -> Contest? {
       at = try @logged.find_where(it => it.reader == who and it.book.id == seen.id)
       edit book = next.logged[at].book
       try only_if(book.entry == seen.entry)
-      try only_if(book.progress == seen.progress or book.progress is not :sent_back(_, _))
+      if book.progress is :sent_back(_, _) or book.struck is not none {
+        try only_if(shows_the_reasons(seen, book))
+      }
+
       entry = try @tidied(typed, who, seen.id)
-      if Entry { ..entry, note: book.entry.note } != book.entry
-          or book.progress is :sent_back(_, _) {
+      if approved_version(book) is some(approved) {
+        is_change = reading_of(entry) != approved.reading
+        book.progress = if is_change { :waiting } else { :approved(approved.approver) }
+        book.replaces = if is_change { approved } else { none }
+      } else {
         book.progress = :waiting
       }
 
       book.entry = entry
       book.struck = none
+      book.change_remark = none
+    }
+    :withdraw(seen) => {
+      try only_if(seen.replaces is not none)
+      at = try @logged.find_where(it => it.reader == who and it.book == seen)
+      next.logged[at].book = without_change(seen)
     }
     :remove(seen) =>
       _ = next.logged.remove(try @logged.find_where(it => it.reader == who and it.book == seen))
@@ -94,6 +107,10 @@ pub fn Contest.after(self, step: Step, new_id: Str) -> Contest? {
       at = try @logged.find_where(it => it.reader != who and @review(it.book) == seen)
       try only_if(not seen.is_approved and @logged[at].book.progress is :waiting)
       try only_if(struck.all(id => seen.reading.ticks.has(id)))
+      if seen.replaces is some(approved) {
+        try only_if(not struck.any(id => approved.ticks.has(id)))
+      }
+
       kept = seen.reading.ticks.filter(id => not struck.has(id))
       try only_if(not kept.is_empty())
       next.logged[at].book.entry.ticks = kept
@@ -103,15 +120,25 @@ pub fn Contest.after(self, step: Step, new_id: Str) -> Contest? {
       }
 
       next.approvals_given += 1
-      next.logged[at].approval_number = next.approvals_given
+      if seen.replaces is none { next.logged[at].approval_number = next.approvals_given }
+      next.logged[at].book.replaces = none
       next.logged[at].book.progress = :approved(who.shown_as)
+    }
+    :send_back(seen) if seen.is_approved => {
+      at = try @logged.find_where(
+        it => it.reader != who and @review(without_change(it.book)) == seen
+      )
+      try only_if(@accounts[Int(who)].is_librarian)
+      if @logged[at].book.progress is :sent_back(member, _) {
+        next.logged[at].book.change_remark = Remark { member, reason }
+      }
+
+      next.logged[at].book.replaces = none
+      next.logged[at].book.progress = :sent_back(who.shown_as, reason)
     }
     :send_back(seen) => {
       at = try @logged.find_where(it => it.reader != who and @review(it.book) == seen)
-      try only_if(
-        @logged[at].book.progress is :waiting
-          or (seen.is_approved and @accounts[Int(who)].is_librarian)
-      )
+      try only_if(@logged[at].book.progress is :waiting)
       next.logged[at].book.progress = :sent_back(who.shown_as, reason)
     }
     :add_prompt(wording) => {
@@ -146,7 +173,7 @@ pub fn Contest.after(self, step: Step, new_id: Str) -> Contest? {
       next.is_open = action is :reopen(_)
     }
     :clear_junk => next.logged.retain(
-      it => it.book.progress is :approved(_) or @accounts[Int(it.reader)].presence != :disabled
+      it => approved_version(it.book) is not none or @accounts[Int(it.reader)].presence != :disabled
     )
     :set_bo_disabled(is_disabled) => {
       edit bo = next.accounts[Int(Person.bo)]
@@ -171,7 +198,7 @@ pub fn Contest.is_signed_in(self, who: Person) -> Bool {
 fn Contest.may_try(self, who: Person, action: Action) -> Bool {
   account = @accounts[Int(who)]
   match action {
-    :log(_) | :update(_, _) | :remove(_) => true
+    :log(_) | :update(_, _) | :withdraw(_) | :remove(_) => true
     :approve(_, _) | :send_back(_) => account.is_librarian or account.is_confirmed
     :set_librarian(whom, _) => who is :librarian and whom != who
     :set_bo_disabled(_) if @accounts[Int(Person.bo)].is_librarian => who is :librarian
@@ -186,28 +213,52 @@ fn only_if(is_allowed: Bool) -> ()? {
 // The entry as it's saved, or none if a tick isn't on the card or the reader has that book already.
 fn Contest.tidied(self, entry: Entry, reader: Person, id: Str) -> Entry? {
   try only_if(entry.ticks.all(tick => @prompts.any(it => it.id == tick)))
-  others = @logged.filter(it => it.reader == reader and it.book.id != id)
-  try only_if(
-    others.all(it => it.book.entry.title != entry.title or not share_author(it.book.entry, entry))
-  )
+  others =
+    @logged.filter(it => it.reader == reader and it.book.id != id).flat_map(it => versions(it.book))
+  try only_if(others.all(it => it.title != entry.title or not share_author(it, entry)))
   Entry { ..entry, ticks: Set.of(entry.ticks).into_list().sorted() }
 }
 
 // The seasons' spellings of one author differ only in case.
 fn share_author(one: Entry, other: Entry) -> Bool { one.author.equals_no_case_ascii(other.author) }
 
-fn Contest.is_ticked(self, id: Int) -> Bool { @logged.any(it => it.book.entry.ticks.has(id)) }
+fn Contest.is_ticked(self, id: Int) -> Bool {
+  @logged.flat_map(it => versions(it.book)).any(it => it.ticks.has(id))
+}
+
+pub fn shows_the_reasons(seen: OwnBook, book: OwnBook) -> Bool {
+  OwnBook { ..seen, replaces: book.replaces } == book
+}
+
+fn reading_of(entry: Entry) -> Reading {
+  Entry { title, author, finished_on, ticks, .. } = entry
+  Reading { title, author, finished_on, ticks }
+}
+
+fn approved_version(book: OwnBook) -> ApprovedVersion? {
+  :approved(approver) = book.progress else return book.replaces
+  ApprovedVersion { reading: reading_of(book.entry), approver }
+}
+
+pub fn without_change(book: OwnBook) -> OwnBook {
+  approved = book.replaces else return book
+  Reading { title, author, finished_on, ticks } = approved.reading
+  entry = Entry { title, author, finished_on, ticks, note: book.entry.note }
+  OwnBook { ..book, entry, progress: :approved(approved.approver), replaces: none }
+}
+
+fn versions(book: OwnBook) -> List<Entry> { [without_change(book).entry, book.entry] }
 
 pub fn Contest.waiting(self) -> List<Logged> { @logged.filter(it => it.book.progress is :waiting) }
 
 pub fn Contest.review(self, book: OwnBook) -> Review {
-  Entry { title, author, finished_on, ticks, note } = book.entry
   Review {
     id: book.id,
-    reading: Reading { title, author, finished_on, ticks },
-    prompts: @prompts.filter(it => ticks.has(it.id)).sorted_by(it => it.id),
-    note,
+    reading: reading_of(book.entry),
+    prompts: @prompts.filter(it => book.entry.ticks.has(it.id)).sorted_by(it => it.id),
+    note: book.entry.note,
     is_approved: book.progress is :approved(_),
+    replaces: book.replaces?.reading,
   }
 }
 
@@ -265,7 +316,8 @@ pub fn Contest.screens(self) -> Screens {
 
 fn Contest.own_screens(self, who: Person) -> OwnScreens {
   own = @logged.filter(it => it.reader == who)
-  approved = own.filter(it => it.book.progress is :approved(_)).sorted_by(it => it.approval_number)
+  approved =
+    own.filter(it => approved_version(it.book) is not none).sorted_by(it => it.approval_number)
   var score = 0, spares = List<Size>()
   for number, _ in approved {
     best = best_score(approved[..number + 1], @prompts)
@@ -279,7 +331,7 @@ fn Contest.own_screens(self, who: Person) -> OwnScreens {
     to_approve: @waiting()
       .filter(it => @is_signed_in(who) and it.reader != who)
       .map(it => @request(it)),
-    approved: approved.map(it => @review(it.book)),
+    approved: approved.map(it => @review(without_change(it.book))),
     score,
     spares,
   }
@@ -289,9 +341,10 @@ fn Contest.request(self, waiting: Logged) -> Request {
   var others = List<OtherBook>()
   for other in @logged {
     if other.reader != waiting.reader or other == waiting { continue }
-    if other.book.progress is :sent_back(_, _) { continue }
-    Entry { title, author, .. } = other.book.entry
-    has_same_author = share_author(other.book.entry, waiting.book.entry)
+    if without_change(other.book).progress is :sent_back(_, _) { continue }
+    entry = without_change(other.book).entry
+    Entry { title, author, .. } = entry
+    has_same_author = share_author(entry, waiting.book.entry)
     others.push(OtherBook { title, author, has_same_author })
   }
 
@@ -303,7 +356,7 @@ fn best_score(books: [Logged], prompts: [Prompt], used: List<Size> = []) -> Int 
   prompt = prompts.first() else return 0
   var best = best_score(books, prompts[1..], used)
   for number, logged in books {
-    if logged.book.entry.ticks.has(prompt.id) and not used.has(number) {
+    if without_change(logged.book).entry.ticks.has(prompt.id) and not used.has(number) {
       best = max(best, 1 + best_score(books, prompts[1..], used + [number]))
     }
   }

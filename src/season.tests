@@ -6,15 +6,16 @@ import random { Rng }
 import server/scenarios { Call, Reply, TestClient }
 import ./account { signed_in }
 import ./approvals { Review }
-import ./books { Entry }
+import ./books { Entry, Remark }
 import ./cards { Card }
 import ./challenges
-import ./fixtures { drafted, entry, fresh_look }
+import ./fixtures { drafted, entry, fresh_look, verdicts_on }
 import ./main { play }
 import ./manage
 import ./people { confirmed }
 import ./plain_contest {
-  Account, Action, Contest, Logged, OwnScreens, Person, reason, Row, Screens, Step,
+  Account, Action, Contest, Logged, OwnScreens, Person, reason, Row, Screens, shows_the_reasons,
+  Step, without_change,
 }
 import ./prompts { Wording }
 import ./standings
@@ -49,9 +50,9 @@ pub fn Season.call_for(self, step: Step) -> Call {
   client = @clients[Int(step.who)]
   match step.action {
     :log(typed) => client.new_call(Server.books.log(@id, typed))
-    :update(seen, typed) => client.new_call(
-      Server.books.update(seen.id, Seen.of(seen.progress), Edit.of(seen.entry, typed))
-    )
+    :update(seen, typed) =>
+      client.new_call(Server.books.update(seen.id, verdicts_on(seen), Edit.of(seen.entry, typed)))
+    :withdraw(seen) => client.new_call(Server.books.withdraw_change(Seen.of(seen)))
     :remove(seen) => client.new_call(Server.books.remove(Seen.of(seen)))
     :approve(seen, struck) =>
       client.new_call(Server.approvals.approve(Seen.of(seen), struck, reason))
@@ -208,6 +209,8 @@ fn any_manager(edit dice: Rng) -> Person { pick(edit dice, [Person.librarian, :l
 pub fn any_step(edit dice: Rng, model: Contest) -> Step {
   step = if not model.is_open and dice.below(3) == 0 {
     Step { who: :librarian, action: :reopen(model.managed()) }
+  } else if has_junk(model) and dice.below(3) == 0 {
+    Step { who: :librarian, action: :clear_junk }
   } else if dice.below(5) == 0 {
     Step { who: any_manager(edit dice), action: any_managing(edit dice, model) }
   } else if dice.below(6) == 0 {
@@ -217,6 +220,10 @@ pub fn any_step(edit dice: Rng, model: Contest) -> Step {
   }
 
   if dice.below(8) == 0 { Step { ..step, who: pick(edit dice, Person.all) } } else { step }
+}
+
+fn has_junk(model: Contest) -> Bool {
+  model.logged.any(it => not model.is_signed_in(it.reader) and it.book.progress is not :approved(_))
 }
 
 fn any_managing(edit dice: Rng, model: Contest) -> Action {
@@ -243,9 +250,15 @@ fn any_account_change(edit dice: Rng) -> Action {
 }
 
 fn any_step_with_books(edit dice: Rng, model: Contest) -> Step {
-  roll = dice.below(16)
-  books = if roll is 0..=6 | 11 { model.waiting() } else { model.logged }
-  if roll >= 12 or books.is_empty() {
+  roll = dice.below(22)
+  books = match roll {
+    0..=6 | 11 => model.waiting()
+    12 | 13 | 16 | 17 => model.logged.filter(it => it.book.replaces is not none)
+    14 | 15 => model.logged.filter(it => it.book.progress is :approved(_))
+    else => model.logged
+  }
+
+  if roll >= 18 or books.is_empty() {
     // Ann reads the most, so that her books get in each other's way.
     return Step {
       who: pick(edit dice, [Person.librarian, :ann, :ann, :bo]),
@@ -257,13 +270,22 @@ fn any_step_with_books(edit dice: Rng, model: Contest) -> Step {
   other = anyone_but(edit dice, reader)
   match roll {
     0..=3 => Step { who: other, action: :approve(model.review(book), []) }
+    17 => {
+      added = book.entry.ticks.filter(id => not without_change(book).entry.ticks.has(id))
+      Step { who: other, action: :approve(model.review(book), added[..min(added.size, 1)]) }
+    }
     4 | 5 => {
       struck = pick(edit dice, book.entry.ticks + [model.prompts[0].id])
       Step { who: other, action: :approve(model.review(book), [struck]) }
     }
-    6 | 7 => Step { who: other, action: :send_back(model.review(book)) }
+    6 | 16 => Step { who: other, action: :send_back(model.review(book)) }
+    7 => Step { who: other, action: :send_back(model.review(without_change(book))) }
     8 => Step { who: reader, action: :remove(book) }
-    else => Step { who: reader, action: :update(book, any_edit(edit dice, model, book.entry)) }
+    12 => Step { who: reader, action: :withdraw(book) }
+    else => {
+      start = pick(edit dice, [book.entry, without_change(book).entry])
+      Step { who: reader, action: :update(book, any_edit(edit dice, model, start)) }
+    }
   }
 }
 
@@ -286,6 +308,22 @@ fn check_no_harm(before: Screens, after: Screens) {
   }
 }
 
+fn check_changes_are_safe(before: Screens, after: Screens, action: Action) {
+  for i, was in before.own {
+    now = after.own[i]
+    if action is :update(_, _) | :withdraw(_)
+        or (action is :send_back(seen) and not seen.is_approved) {
+      expect (now.score, now.spares) == (was.score, was.spares)
+      expect now.approved.map(it => it.reading) == was.approved.map(it => it.reading)
+    }
+
+    if action is :approve(seen, _)
+        and seen.replaces?.ticks.all(id => seen.reading.ticks.has(id)) == true {
+      expect now.score >= was.score
+    }
+  }
+}
+
 // Whatever the step, a book stays sent back, with its reason, unless its reader has seen that.
 // A disabled reader has no screen, so theirs are compared with the model once they're back.
 fn check_no_reason_is_lost(before: Screens, after: Screens, step: Step) {
@@ -293,9 +331,19 @@ fn check_no_reason_is_lost(before: Screens, after: Screens, step: Step) {
     if Person.all[i] is :bo and step.action == :set_bo_disabled(true) { continue }
     for book in was.books.filter(it => it.progress is :sent_back(_, _)) {
       if after.own[i].books.has(book) { continue }
+
+      // A change's reason moves here if a librarian sends back the book itself.
+      if book.progress is :sent_back(member, given)
+          and book.replaces is not none
+          and after.own[i].books.any(
+            it => it.id == book.id and it.change_remark == Remark { member, reason: given }
+          ) {
+        continue
+      }
+
       expect step.who == Person.all[i]
-        and step.action is :update(seen, _) | :remove(seen)
-        and seen == book
+        and step.action is :update(seen, _) | :withdraw(seen) | :remove(seen)
+        and shows_the_reasons(seen, book)
     }
   }
 }
@@ -322,17 +370,19 @@ fn play_seasons(seed: Int, step_count: Int) -> ignorable Set<Text> {
     expect screens == season.model.screens()
     earlier = history[0].screens()
     check_no_reason_is_lost(earlier, screens, step)
+    check_changes_are_safe(earlier, screens, step.action)
     if step.action is :clear_junk or step.action.is_about_accounts() {
       check_results_stand(earlier, screens)
     }
 
     if step.action is :clear_junk and season.model != history[0] { came_up.add("junk") }
     if step.action is :approve(seen, _) {
-      check_no_harm(earlier, screens)
+      if seen.replaces is none { check_no_harm(earlier, screens) }
       if is_outdated(seen, history[0]) { came_up.add("outdated review") }
     }
 
-    came_up.add("{kind_of(step.action)} {outcome}")
+    is_of_change = step.action is :approve(seen, _) | :send_back(seen) and seen.replaces is not none
+    came_up.add("{kind_of(step.action)}{if is_of_change { " change" } else { "" }} {outcome}")
     if screens.own.any(it => not it.spares.is_empty()) { came_up.add("spare") }
 
     (accounts, sessions) = (copy season.model.accounts, copy season.clients)
@@ -355,6 +405,7 @@ table kind_of(action: Action) -> Str {
   :log(_)              => "log"
   :update(_, _)        => "update"
   :remove(_)           => "remove"
+  :withdraw(_)         => "withdraw"
   :approve(_, [])      => "approve"
   :approve(_, _)       => "strike"
   :send_back(_)        => "send back"
@@ -383,7 +434,8 @@ test "so does a long one, in which each kind of step comes up" with scenarios {
       and came_up.has("reopen accepted")
     for kind in [
       "log", "update", "remove", "approve", "send back", "close", "prompts", "confirm", "role",
-      "disable", "clear", "strike",
+      "disable", "clear", "strike", "withdraw", "approve change", "strike change",
+      "send back change",
     ] {
       expect came_up.has("{kind} accepted") and came_up.has("{kind} refused")
     }

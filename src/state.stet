@@ -20,6 +20,7 @@ pub type State {
 
   // By book id. Each is private to the book's reader.
   pub objections: store.Table<Text, Private<Objection>> = store.Table(),
+  pub change_objections: store.Table<Text, Private<Objection>> = store.Table(),
   pub strikes: store.Table<Text, Private<Strike>> = store.Table(),
 
   // The ids of the members whom a librarian has confirmed.
@@ -58,7 +59,17 @@ pub State is saved_state.Stored {
   // This runs after every change, whichever mutation, job or sign-up made it. If a rule is broken,
   // nothing is saved.
   fn rules(before: State, after: State, edit tx: saved_state.Tx) {
-    State { names, challenges, books, objections, strikes, confirmed, librarians } = after
+    State {
+      names,
+      challenges,
+      books,
+      objections,
+      change_objections,
+      strikes,
+      confirmed,
+      librarians,
+    } = after
+
     user_id = copy tx.user_id
     is_librarian = tx.role >= Role.librarian.rank()
 
@@ -128,7 +139,8 @@ pub State is saved_state.Stored {
     kept_confirmed = tx.keeps_rule("only a librarian confirms a member, or undoes it", by_librarian)
     proved require kept_confirmed
 
-    is_fresh = books.all_changes(before.books, (_, was, now) => rules.approval_is_fresh(was, now))
+    is_fresh =
+      books.all_changes(before.books, (_, was, now) => rules.approval_is_fresh(was, now, user_id))
     kept_fresh = tx.keeps_rule("changing a book's ticks needs fresh approval", is_fresh)
     proved require kept_fresh
 
@@ -146,7 +158,7 @@ pub State is saved_state.Stored {
     })
 
     kept_back = tx.keeps_rule(
-      "only its reader can change a book that was sent back, apart from junk",
+      "only its reader can alter a book or a change that was sent back, apart from junk",
       stays_back,
     )
     proved require kept_back
@@ -157,6 +169,15 @@ pub State is saved_state.Stored {
     )
     tx.guard_rule("while a book stays, only its reader can erase why it was sent back", own_reasons)
 
+    own_change_reasons = change_objections.all_changes(
+      before.change_objections,
+      (id, was, _) => was is none or was?.owner == user_id or not books.has(id),
+    )
+    tx.guard_rule(
+      "while a book stays, only its reader can erase why its change was sent back",
+      own_change_reasons,
+    )
+
     own_strikes = strikes.all_changes(
       before.strikes,
       (id, was, _) => was is none or was?.owner == user_id or not books.has(id),
@@ -165,11 +186,14 @@ pub State is saved_state.Stored {
 
     // A unique index would stop a release from starting if it saw two saved titles as the same,
     // where an earlier one hadn't.
-    logged_once = books.all_new_values(
-      before.books,
-      book => book.identity(),
-      identity => books.count_by(it => it.identity, identity) == 1,
-    )
+    logged_once = books.all_changes(before.books, (_, was, now) => {
+      book = now else return true
+      book.identities().all(
+        identity => books.count_by(it => it.identity, identity) == 1
+          or (was is some(previous) and previous.identities().has(identity))
+      )
+    })
+
     tx.guard_rule("nobody logs the same book twice in a challenge", logged_once)
 
     same_wording = challenges.all_changes(before.challenges, (id, was, now) => {
@@ -190,7 +214,7 @@ pub State is saved_state.Stored {
 
   // These are true of all the rows, so a new release tests them as it starts too.
   fn invariants(before: State, after: State, edit checks: saved_state.Checks) {
-    State { challenges, books, objections, strikes, .. } = after
+    State { challenges, books, objections, change_objections, strikes, .. } = after
 
     // Two prompts with one id would both show the same book.
     ids_differ = challenges.all_changes(before.challenges, (_, _, now) => {
@@ -218,6 +242,19 @@ pub State is saved_state.Stored {
     checks.guard_rule(
       "a reader has an objection just while their book is sent back",
       objections_match,
+    )
+
+    change_objections_match = books.all_changes(
+      before.books,
+      (id, _, _) => after.change_objection_matches(id),
+    )
+      and change_objections.all_changes(
+        before.change_objections,
+        (id, _, _) => after.change_objection_matches(id),
+      )
+    checks.guard_rule(
+      "a change that's sent back has a reason, which lasts only while it or its book is",
+      change_objections_match,
     )
 
     strikes_match = books.all_changes(before.books, (id, _, _) => after.strike_matches(id))
@@ -263,6 +300,15 @@ fn State.objection_matches(self, book_id: Str) -> Bool {
   }
 }
 
+// If a librarian then sends back the book itself, the change is made, and the reader still needs to
+// know what was wrong with it.
+fn State.change_objection_matches(self, book_id: Str) -> Bool {
+  book = @books.get(book_id)
+  is_sent_back = book?.change?.is_sent_back == true
+  objection = @change_objections.get(book_id) else return not is_sent_back
+  book?.reader_id == objection.owner and (is_sent_back or book?.status == :sent_back)
+}
+
 fn State.strike_matches(self, book_id: Str) -> Bool {
   strike = @strikes.get(book_id) else return true
   @books.get(book_id)?.reader_id == strike.owner
@@ -271,6 +317,7 @@ fn State.strike_matches(self, book_id: Str) -> Bool {
 // Erases all that approvers have told a book's reader.
 pub fn State.forget_reasons(edit self, book_id: Str) {
   @objections.remove(book_id)
+  @change_objections.remove(book_id)
   @strikes.remove(book_id)
 }
 

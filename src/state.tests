@@ -1,7 +1,7 @@
 // These tests break each rule on purpose. The mutations never do, so nothing else would notice if a
 // rule were weakened or removed.
 import ./fixtures { day, spring }
-import ./saved/book { Approval, Reading, Status }
+import ./saved/book { Approval, Change, Reading, Status }
 import ./saved/challenge { Prompt, Stage }
 
 fn moby_dick(status: Status = :waiting) -> Book {
@@ -257,4 +257,110 @@ test "a strike is its reader's, only they erase it, and it goes with the book" {
   before.strikes.put("moby", Private("ann", strike))
   expect before.allows(user, db => db.strikes.remove("moby")) == (user == "ann")
   expect not before.allows("ann", db => db.books.remove("moby"))
+}
+
+// Bo has approved it for the first prompt, and Ann wants to add the second.
+fn with_change() -> Book {
+  Book {
+    ..moby_dick(approved_by("bo")),
+    change: Change { reading: Reading { ..moby_dick().reading, ticks: [1, 2] } },
+  }
+}
+
+test "only its reader asks for a change, alters it or withdraws it" {
+  user = each("ann", "bo", "lib")
+  asks = is_allowed(user, status: approved_by("bo"), db => db.books.put("moby", with_change()))
+  before = with_book(with_change())
+  other = Change { reading: Reading { ..moby_dick().reading, ticks: [2] } }
+  alters = before.allows(user, db => db.edit_book(it => it.change = other))
+  expect asks == (user == "ann") and alters == (user == "ann")
+
+  swapping = with_book(Book { ..with_change(), change: other })
+  expect swapping.allows(user, db => db.edit_book(it => it.change = none)) == (user == "ann")
+
+  // From Bo, this is the same save as striking the added tick.
+  expect before.allows(user, db => db.edit_book(it => it.change = none)) == (user != "lib")
+}
+
+test "a change is approved by another, in their own name, and only its added ticks are struck" {
+  lists: List<List<Int>> = [[2], [1, 2]]
+  (user, named, kept) =
+    (each("ann", "bo", "cy", "stranger"), each("ann", "bo", "cy", "stranger"), each(lists))
+  approves = with_book(with_change()).allows(user, db => db.books.put("moby", Book {
+    ..moby_dick(approved_by(named)),
+    reading: Reading { ..moby_dick().reading, ticks: kept },
+  }))
+
+  expect approves == (user == named and (user == "bo" or user == "cy") and kept == [1, 2])
+}
+
+test "an approved change keeps the book's place" {
+  id = each("1", "2")
+  approval = Approval { id, approver_id: "cy", at: Moment.epoch() }
+  approves = with_book(with_change())
+    .allows("cy", db => db.books.put("moby", moby_dick(:approved(approval))))
+  expect approves == (id == "1")
+}
+
+test "a librarian sends back an approved book with its change made" {
+  (user, is_made) = (each("bo", "lib"), each(false, true))
+  sends_back = with_book(with_change()).allows(user, db => {
+    db.edit_book(it => it.change = none)
+    if is_made { db.edit_book(it => it.reading.ticks.push(2)) }
+    db.send_back("ann")
+  })
+
+  expect sends_back == (user == "lib" and is_made)
+}
+
+test "a change fits its challenge, holds its prompts, and repeats no other book" {
+  var typee = moby_dick(), before = with_book(with_change())
+  typee.reading.title = "Typee"
+  before.books.insert("typee", typee)
+  wanted = copy with_change().latest()
+  for reading in [
+    Reading { ..wanted, title: "Typee" },
+    Reading { ..wanted, ticks: [3] },
+    Reading { ..wanted, finished_on: day("2027-05-01") },
+  ] {
+    expect not before.allows("ann", db => db.edit_book(it => it.change = Change { reading }))
+  }
+
+  expect not before.allows("lib", db => db.edit_spring(it => it.prompts[1].text = "Long"))
+}
+
+fn State.send_change_back(edit self, owner: Str) {
+  @edit_book(it => it.change = Change { reading: it.latest(), is_sent_back: true })
+  @change_objections.put("moby", Private(owner, Objection { member_id: "bo", reason: "No" }))
+}
+
+test "a change is sent back by someone who may approve it, with a reason for its reader" {
+  (user, owner) = (each("ann", "bo", "lib", "stranger"), each("ann", "bo"))
+  before = with_book(with_change())
+  expect before.allows(user, db => db.send_change_back(owner))
+    == (owner == "ann" and (user == "bo" or user == "lib"))
+  expect not before.allows(user, db => {
+    db.send_change_back(owner)
+    db.change_objections.remove("moby")
+  })
+}
+
+test "only its reader asks again for a change that was sent back, or erases why it was" {
+  user = each("ann", "cy", "lib")
+  var before = with_book(with_change())
+  before.send_change_back("ann")
+  asks_again = before.allows(user, db => {
+    db.books.put("moby", with_change())
+    db.forget_reasons("moby")
+  })
+
+  expect asks_again == (user == "ann")
+  expect not before.allows(user, db => db.books.put("moby", with_change()))
+  another = Private("ann", Objection { member_id: "cy", reason: "Unread" })
+  expect not before.allows("cy", db => db.change_objections.put("moby", another))
+  expect not before.allows("lib", db => {
+    db.books.put("moby", Book { ..moby_dick(), reading: with_change().latest() })
+    db.forget_reasons("moby")
+    db.send_back("ann")
+  })
 }

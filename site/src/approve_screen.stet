@@ -63,7 +63,12 @@ view RequestCard(request: Request, may_judge: Bool) {
     </BookLine>
     <ul class="claimed" aria-label="Ticked prompts">
       for prompt in @review.prompts {
-        <Tick prompt={prompt} book="{request.reader}'s {@reading.title}" may_strike={may_judge and (@review.prompts.size > 1 or @struck.has(prompt.id))} marked={edit @marked}/>
+        <Tick
+          prompt={prompt}
+          book="{request.reader}'s {@reading.title}"
+          may_strike={may_judge and (@review.prompts.size > 1 or @struck.has(prompt.id))}
+          marked={edit @marked}
+        />
       }
     </ul>
     if not @review.note.is_blank() { <blockquote>{@review.note}</blockquote> }
@@ -79,7 +84,11 @@ view RequestCard(request: Request, may_judge: Bool) {
         }
       </form>
       <div class="row verdicts">
-        <button class="approve" form="approve-{@review.id}" aria-label="Approve {request.reader}'s {@reading.title}">
+        <button
+          class="approve"
+          form="approve-{@review.id}"
+          aria-label="Approve {request.reader}'s {@reading.title}"
+        >
           <Icon name={icons.stamp}/>
           if @struck.is_empty() { "Approve" } else { "Approve the rest" }
         </button>
@@ -102,7 +111,9 @@ view Tick(prompt: Prompt, book: Str, may_strike: Bool, edit marked: List<Int>) {
       <button
         class="ghost small"
         aria-label="{verb} “{prompt.text}” on {book}"
-        on.click={if @is_struck { @marked.retain(id => id != prompt.id) } else { @marked.push(prompt.id) }}
+        on.click={
+          if @is_struck { @marked.retain(id => id != prompt.id) } else { @marked.push(prompt.id) }
+        }
       >
         {verb}
       </button>

@@ -3,7 +3,7 @@ import calls
 import editing { Draft }
 import router
 import widgets/toasts
-import ../../src/books { Entry, OwnBook }
+import ../../src/books { Entry, OwnBook, Verdicts }
 import ../../src/cards { Card }
 import ../../src/challenges
 import ./book_parts { StrikeNotice }
@@ -52,7 +52,7 @@ view EditScreen(id: Text, book_id: Text) at "/challenges/{id}/books/{book_id}" i
 
 view EditForm(id: Text, book: OwnBook, card: Card) {
   var draft = Draft.of(book.entry)
-  live decision = calls.deciding_on(book.progress)
+  live decision = calls.deciding_on(Verdicts { progress: book.progress, struck: book.struck, change_remark: book.change_remark })
 
   <form
     class="book-form"

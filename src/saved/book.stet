@@ -17,10 +17,14 @@ pub type Note = Text where it.char_count() <= 500, "Keep the note to 500 charact
 // All that an approval vouches for. `ticks` has the ids of prompts, from the lowest up.
 pub data Reading { title: BookTitle, author: Author, finished_on: time.Date, ticks: List<Int> }
 
-// A later approval has a later `id`, even in the same millisecond.
+// A book that's approved later has a later `id`, even in the same millisecond. Approving a change
+// keeps the `id`, and so the book's place in the card's order.
 pub data Approval { id: Text, approver_id: Text, at: Moment }
 
 pub type Status = waiting | approved(Approval) | sent_back
+
+// What a reader wants an approved book to become. It counts for nothing until it's approved.
+pub data Change { reading: Reading, is_sent_back: Bool = false }
 
 pub data Book {
   challenge_id: Text,
@@ -28,12 +32,22 @@ pub data Book {
   reading: Reading,
   note: Note = "",
   status: Status = :waiting,
+  change: Change? = none,
+} where change is none or status is :approved(_)
+
+// The book as its reader wants it. A further edit starts from this, and an approver decides on it.
+pub fn Book.latest(self) -> read Reading {
+  if @change is some(change) { change.reading } else { @reading }
 }
+
+pub fn Book.has_waiting_change(self) -> Bool { @change?.is_sent_back == false }
+
+pub fn Book.is_in_queue(self) -> Bool { @status is :waiting or @has_waiting_change() }
 
 pub type Reason = Text
   where not it.is_blank() and it.char_count() <= 500, "Say why, in up to 500 characters."
 
-// Who sent a book back, and why.
+// Who sent a book or a change back, and why.
 pub data Objection { member_id: Text, reason: Reason }
 
 // Who struck out some of a book's ticks, and why. The prompts may be reworded or removed
@@ -49,12 +63,17 @@ pub fn Reading.identity(self) -> Text {
   "{spelling.loose_key_of(@title)} {spelling.loose_key_of(@author)}"
 }
 
-// Two rows that share this are one book that was logged twice, and could fill two prompts.
-pub fn Book.identity(self) -> (Text, Text, Text) {
-  (@challenge_id, @reader_id, @reading.identity())
+// Two rows that share any of these are one book that was logged twice, and could fill two prompts.
+pub fn Book.identities(self) -> List<(Text, Text, Text)> {
+  var keys: List<Text> = [@reading.identity()]
+  if @change is some(change) and not keys.has(change.reading.identity()) {
+    keys.push(change.reading.identity())
+  }
+
+  keys.map(key => (@challenge_id, @reader_id, key))
 }
 
-// Each key begins with a challenge's id.
+// Each key begins with a challenge's id. A book is found by its change's ticks and identity too.
 pub data BookIndexes {
   challenge: store.Index<Text>,
   waiting: store.Index<Text>,
@@ -72,7 +91,7 @@ pub BookIndexes is store.Indexes<Text, Book> {
 
     claim every id: Text {
       @waiting.has(id)
-        == ((old @waiting).has(id) or (id == book.challenge_id and book.status is :waiting))
+        == ((old @waiting).has(id) or (id == book.challenge_id and book.is_in_queue()))
     }
 
     claim every ids: (Text, Text) {
@@ -81,13 +100,19 @@ pub BookIndexes is store.Indexes<Text, Book> {
 
     claim every ids: (Text, Int) {
       @tick.has(ids)
-        == ((old @tick).has(ids) or (ids.0 == book.challenge_id and book.reading.ticks.has(ids.1)))
+        == ((old @tick).has(ids)
+          or (ids.0 == book.challenge_id
+            and (book.reading.ticks.has(ids.1) or book.latest().ticks.has(ids.1))))
     }
 
     @challenge.add(book.challenge_id)
-    if book.status is :waiting { @waiting.add(book.challenge_id) }
+    if book.is_in_queue() { @waiting.add(book.challenge_id) }
     @reader.add((book.challenge_id, book.reader_id))
     for prompt_id in book.reading.ticks { @tick.add((book.challenge_id, prompt_id)) }
-    @identity.add(book.identity())
+    if book.change is some(change) {
+      for prompt_id in change.reading.ticks { @tick.add((book.challenge_id, prompt_id)) }
+    }
+
+    for identity in book.identities() { @identity.add(identity) }
   }
 }
