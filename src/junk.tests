@@ -7,7 +7,8 @@ import ./approvals
 import ./books { Entry }
 import ./cards
 import ./fixtures {
-  classic, entry, fresh_look, log_approved, next_review, opened, own_book, sea, short,
+  classic, edit_book, entry, fresh_look, log_approved, next_review, opened, own_book,
+  removes_prompt, sea, short,
 }
 import ./main { play }
 import ./manage
@@ -54,6 +55,27 @@ test "a librarian clears a disabled reader's unapproved books, and no others" wi
     expect lee.send(Server.manage.clear_junk(other_id)) fails e and e.message.contains("has closed")
     expect next_review(bo, other_id).reading.title == "Kim"
     expect not lee.open_tab("/challenges/{other_id}/manage").is_visible("Clear junk")
+  })
+}
+
+test "clearing junk drops a disabled reader's change, and the approved version stays" {
+  is_sent_back = each(false, true)
+  play(() => {
+    ((lee, id), ann, (cy, cy_id)) = (opened(), joined("ann"), invited("cy"))
+    for reader in [copy cy, copy ann] { log_approved(reader, lee, id, entry("Jaws", [sea])) }
+    edit_book(ann, id, "Jaws", entry("Jaws", [sea, classic]))
+    edit_book(cy, id, "Jaws", entry("Jaws", [sea, short]))
+    if is_sent_back {
+      lee.send(Server.approvals.send_back(Seen.of(next_review(lee, id)), "Too long"))
+    }
+
+    card = lee.send(Server.cards.get(id, cy_id))
+
+    lee.send(Server.people.set_disabled(cy_id, true))
+    lee.send(Server.manage.clear_junk(id))
+    expect card.score == 1 and lee.send(Server.cards.get(id, cy_id)) == card
+    expect lee.send(Server.approvals.queue(id, none)).requests.map(it => it.reader) == ["ann"]
+    expect stored_rows("change_objections").is_empty() and removes_prompt(lee, id, short)
   })
 }
 

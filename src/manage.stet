@@ -3,6 +3,7 @@ import calls { Edit, Seen }
 import time
 import server/backend { Staff, Tx, User }
 import ./access
+import ./saved/book { Book }
 import ./saved/challenge { Challenge, Details, Prompt, Stage }
 import ./state { State }
 
@@ -102,11 +103,12 @@ export mutation clear_junk(librarian: Staff, edit db: State, edit tx: Tx, id: Te
   claim succeeds == ((old db).challenges.row(id)?.stage == :open)
   claim identical(db.challenges, (old db).challenges)
 
-  // All of the junk goes, and no other book changes.
+  // All of the junk goes, every approved version stays, and no other book changes.
   claim if succeeds {
     every book_id: Text {
       if access.is_junk(old db, (old tx).members, id, book_id) {
-        db.books.row(book_id) is none and db.objections.row(book_id) is none
+        db.books.row(book_id) == (old db).approved_version(book_id)
+          and db.objections.row(book_id) is none and db.change_objections.row(book_id) is none
       } else {
         db.books.row(book_id) == (old db).books.row(book_id)
       }
@@ -115,7 +117,12 @@ export mutation clear_junk(librarian: Staff, edit db: State, edit tx: Tx, id: Te
 
   _ = access.open_challenge(db, User.of_staff(librarian), id)
   for book_id in access.junk_ids(db, librarian, tx.members, id) {
-    db.books.remove(book_id)
+    if db.books.get(book_id) is some(book) and book.status is :approved(_) {
+      db.books.put(book_id, Book { ..book, change: none })
+    } else {
+      db.books.remove(book_id)
+    }
+
     db.forget_reasons(book_id)
   }
 }

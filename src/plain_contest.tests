@@ -172,9 +172,11 @@ pub fn Contest.after(self, step: Step, new_id: Str) -> Contest? {
       if @is_open { next.accounts_at_close = @accounts }
       next.is_open = action is :reopen(_)
     }
-    :clear_junk => next.logged.retain(
-      it => approved_version(it.book) is not none or @accounts[Int(it.reader)].presence != :disabled
-    )
+    :clear_junk => next.logged = @logged.filter_map(it => {
+      if @accounts[Int(it.reader)].presence != :disabled { return some(copy it) }
+      _ = try approved_version(it.book)
+      some(Logged { ..it, book: without_change(it.book) })
+    })
     :set_bo_disabled(is_disabled) => {
       edit bo = next.accounts[Int(Person.bo)]
       if is_disabled {

@@ -105,7 +105,8 @@ pub fn objection_stands(was: Book?, now: Book?, user_id: Str) -> Bool {
 
 pub fn clears_junk(was: Book?, now: Book?, accounts: Members) -> Bool {
   book = was else return false
-  now is none and book.status is not :approved(_) and accounts.get(book.reader_id)?.disabled == true
+  left: Book? = if book.status is :approved(_) { Book { ..book, change: none } } else { none }
+  now == left and accounts.get(book.reader_id)?.disabled == true
 }
 
 pub fn belongs_in(challenge: Challenge, book: Book) -> Bool {

@@ -171,7 +171,9 @@ pub State is saved_state.Stored {
 
     own_change_reasons = change_objections.all_changes(
       before.change_objections,
-      (id, was, _) => was is none or was?.owner == user_id or not books.has(id),
+      (id, was, _) => was is none
+        or was?.owner == user_id
+        or (is_librarian and rules.clears_junk(before.books.get(id), books.get(id), tx.members)),
     )
     tx.guard_rule(
       "while a book stays, only its reader can erase why its change was sent back",
@@ -283,6 +285,15 @@ pub spec fn State.is_valid(self) -> Bool {
 // No book and no challenge differs, and those alone decide scores and a closed challenge's places.
 pub spec fn State.has_the_contests_of(self, other: State) -> Bool {
   identical(@books, other.books) and identical(@challenges, other.challenges)
+}
+
+// The book as it counts, if it does.
+pub spec fn State.approved_version(self, book_id: Text) -> Book? {
+  if @books.row(book_id) is some(book) and book.status is :approved(_) {
+    Book { ..book, change: none }
+  } else {
+    none
+  }
 }
 
 pub proof fn new_state_is_valid() { claim State {}.is_valid() }

@@ -364,3 +364,21 @@ test "only its reader asks again for a change that was sent back, or erases why 
     db.send_back("ann")
   })
 }
+
+test "a librarian may drop a disabled reader's change, with its reason" {
+  (role, is_disabled) = (each(Role.member, :librarian), each(false, true))
+  var tx = saved_state.fake_tx("lib", Moment.epoch(), role.rank())
+  reader_id = copy members.add_account(edit tx, "cy", members.no_password(), database).id
+  if is_disabled {
+    members.disable(edit tx, reader_id, members.allowed_by_app(), database)
+  }
+
+  var before = with_book(Book { ..with_change(), reader_id })
+  if each(false, true) { before.send_change_back(reader_id) }
+  saved_state.run_rules(
+    before,
+    with_book(Book { ..moby_dick(approved_by("bo")), reader_id }),
+    edit tx,
+  )
+  expect (tx.broken_rule is none) == (role is :librarian and is_disabled)
+}

@@ -86,7 +86,7 @@ view JunkCard(id: Text) {
 
     if await dialog.confirm(
       "Clear the junk from this challenge?",
-      detail: "Every waiting or sent-back book whose reader is disabled will be removed for good. Approved books stay.",
+      detail: "Every waiting or sent-back book or change whose reader is disabled will be removed for good. Approved books stay.",
       accept: "Clear it",
       is_destructive: true,
     ) {
@@ -96,7 +96,7 @@ view JunkCard(id: Text) {
   }
 
   <div class="card stack">
-    <p>"A disabled reader's waiting and sent-back books hold their prompts and dates in place."</p>
+    <p>"A disabled reader's waiting and sent-back books and changes hold their prompts and dates in place."</p>
     <button on.click={clear()}>"Clear junk"</button>
   </div>
 }
