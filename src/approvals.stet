@@ -56,7 +56,7 @@ spec fn Review.lists_its_ticks(self, challenge: Challenge) -> Bool {
     }
 }
 
-pub data OtherBook { title: Text, author: Text, has_same_author: Bool }
+pub data OtherBook { title: Text, author: Text, has_same_author: Bool, is_change: Bool = false }
 
 // `others` are for spotting a repeat. They're outside the review, so they can change without making
 // a decision out of date.
@@ -67,7 +67,7 @@ pub data Queue { requests: List<Request>, next: Text? }
 
 const page_size = 20
 
-// Gives other people's books that wait for approval, in the order that they were logged.
+// Gives other people's books and changes that wait for approval, in the order that the books were logged.
 export query queue(user: User, db: State, challenge_id: Text, after: Text?) -> Queue {
   challenge = access.challenge(db, user, challenge_id)
   page = access.books_to_approve(db, user, challenge_id, after else "", page_size)
@@ -82,13 +82,22 @@ export query queue(user: User, db: State, challenge_id: Text, after: Text?) -> Q
 
 fn other_books(db: State, user: User, id: Str, book: Book) -> List<OtherBook> {
   author_key = spelling.loose_key_of(book.latest().author)
-  access.books_in_play(db, user, book.challenge_id, book.reader_id)
-    .filter(((other_id, _)) => other_id != id)
-    .map(((_, other)) => OtherBook {
-      title: other.reading.title,
-      author: other.reading.author,
-      has_same_author: spelling.loose_key_of(other.reading.author) == author_key,
-    })
+  var others = List<OtherBook>()
+  for (other_id, other) in access.books_in_play(db, user, book.challenge_id, book.reader_id) {
+    if other_id == id { continue }
+    others.push(OtherBook(other.reading, author_key, is_change: false))
+    latest = other.latest()
+    if other.has_waiting_change() and (latest.title != other.reading.title or latest.author != other.reading.author) {
+      others.push(OtherBook(latest, author_key, is_change: true))
+    }
+  }
+
+  others
+}
+
+fn OtherBook.new(reading: Reading, author_key: Str, is_change: Bool) -> OtherBook {
+  has_same_author = spelling.loose_key_of(reading.author) == author_key
+  OtherBook { title: reading.title, author: reading.author, has_same_author, is_change }
 }
 
 // `struck` has the ids of any ticks to leave out, and `reason` says why.

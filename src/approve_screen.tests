@@ -5,7 +5,8 @@ import ./account { joined }
 import ./approvals
 import ./books
 import ./fixtures {
-  classic, edit_book, entry, log_approved, next_review, opened, own_book, sea, seen_as, short,
+  classic, day, edit_book, entry, log_approved, next_review, opened, own_book, sea, seen_as, short,
+  translation,
 }
 import ./main { play }
 import ./people { confirmed }
@@ -170,5 +171,66 @@ test "an approver sees the reader's other books, and those by the same author at
     wait(1s)
     tab.click("Approve ann's {whale}")
     expect own_book(ann, id, whale).progress == :approved("bo")
+  })
+}
+
+test "the queue marks what a change alters, and offers to strike only its added ticks"
+    with test_tabs {
+  play(() => {
+    ((bo, id), ann) = (opened(), joined("ann"))
+    log_approved(ann, bo, id, entry("Ema", [sea, translation]))
+    edit_book(ann, id, "Ema", books.Entry {
+      ..entry("Emma", [sea, classic, short]),
+      author: "Jane Austen",
+      finished_on: day("2027-02-20"),
+    })
+
+    tab = bo.open_tab("/challenges/{id}/approve")
+    expect tab.texts(css(".sections .badge")) == ["1"]
+    expect tab.texts(css(".alterations p")) == [
+      "A change to an approved book",
+      "Title was Ema, now Emma",
+      "Author was A. Writer, now Jane Austen",
+      "Day was Feb 10, 2027, now Feb 20, 2027",
+    ]
+    expect tab.texts(css(".claimed :is(.wording, .badge, button)")) == [
+      "Set at sea", "A classic", "Added", "Strike", "Short", "Added", "Strike", "In translation",
+      "Dropped",
+    ]
+
+    office = bo.open_tab("/challenges/{id}/manage")
+    office.click("Close challenge")
+    expect office.is_visible("1 book or change still waits for approval, and won't count.")
+
+    tab.click("Strike “Short” on ann's Emma")
+    tab.type("Reason for striking", "It's long.")
+    tab.click("Approve ann's Emma")
+    expect tab.is_visible("You approved ann's change.")
+    expect own_book(ann, id, "Emma").entry.ticks == [sea, classic]
+  })
+}
+
+test "a reader's other books include a waiting change of title, but no other change"
+    with test_tabs {
+  play(() => {
+    ((bo, id), ann) = (opened(), joined("ann"))
+    for title in ["Moby-Dik", "Typee"] { log_approved(ann, bo, id, written_by("Melville", title)) }
+    edit_book(ann, id, "Moby-Dik", written_by("Melville", "Moby-Dick"))
+    edit_book(ann, id, "Typee", books.Entry { ..written_by("Melville", "Typee"), ticks: [short] })
+    _ = ann.send(Server.books.log(id, written_by("Melville", "Omoo")))
+    tab = bo.open_tab("/challenges/{id}/approve")
+    beside_omoo = css(".requests > li:last-child .same-author li")
+    expect tab.texts(beside_omoo) == [
+      "Moby-Dik by Melville",
+      "Moby-Dick by Melville (a change that waits)",
+      "Typee by Melville",
+    ]
+    expect tab.texts(css(".alterations :is(del, ins)")) == ["Moby-Dik", "Moby-Dick"]
+
+    tab.click("Send back ann's Moby-Dick")
+    expect tab.is_visible("Send back the change to “Moby-Dik”?")
+    tab.type("Reason", "Not on my copy.")
+    tab.click("Send it back")
+    expect tab.texts(beside_omoo) == ["Moby-Dik by Melville", "Typee by Melville"]
   })
 }

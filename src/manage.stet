@@ -108,7 +108,8 @@ export mutation clear_junk(librarian: Staff, edit db: State, edit tx: Tx, id: Te
     every book_id: Text {
       if access.is_junk(old db, (old tx).members, id, book_id) {
         db.books.row(book_id) == (old db).approved_version(book_id)
-          and db.objections.row(book_id) is none and db.change_objections.row(book_id) is none
+          and db.objections.row(book_id) is none
+          and db.change_objections.row(book_id) is none
       } else {
         db.books.row(book_id) == (old db).books.row(book_id)
       }

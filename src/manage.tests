@@ -135,7 +135,7 @@ test "closing warns of the books that still wait" with scenarios, test_tabs {
 
     tab = librarian.open_tab("/challenges/{id}/manage")
     tab.click("Close challenge")
-    expect tab.is_visible("2 books still wait for approval, and won't count.")
+    expect tab.is_visible("2 books or changes still wait for approval, and won't count.")
   })
 }
 

@@ -348,6 +348,10 @@ fn Contest.request(self, waiting: Logged) -> Request {
     Entry { title, author, .. } = entry
     has_same_author = share_author(entry, waiting.book.entry)
     others.push(OtherBook { title, author, has_same_author })
+    change = other.book.entry
+    if other.book.progress is :waiting and (change.title != title or change.author != author) {
+      others.push(OtherBook { title: change.title, author: change.author, has_same_author: share_author(change, waiting.book.entry), is_change: true })
+    }
   }
 
   Request { reader: waiting.reader.shown_as, review: @review(waiting.book), others }

@@ -250,15 +250,20 @@ fn any_account_change(edit dice: Rng) -> Action {
 }
 
 fn any_step_with_books(edit dice: Rng, model: Contest) -> Step {
-  roll = dice.below(22)
+  changed = model.logged.filter(it => it.book.replaces is not none)
+  if not changed.is_empty() and dice.below(4) == 0 {
+    logged = pick(edit dice, changed)
+    return any_step_with_change(edit dice, model, logged)
+  }
+
+  roll = dice.below(20)
   books = match roll {
     0..=6 | 11 => model.waiting()
-    12 | 13 | 16 | 17 => model.logged.filter(it => it.book.replaces is not none)
-    14 | 15 => model.logged.filter(it => it.book.progress is :approved(_))
+    12..=15 => model.logged.filter(it => it.book.progress is :approved(_))
     else => model.logged
   }
 
-  if roll >= 18 or books.is_empty() {
+  if roll >= 16 or books.is_empty() {
     // Ann reads the most, so that her books get in each other's way.
     return Step {
       who: pick(edit dice, [Person.librarian, :ann, :ann, :bo]),
@@ -270,30 +275,36 @@ fn any_step_with_books(edit dice: Rng, model: Contest) -> Step {
   other = anyone_but(edit dice, reader)
   match roll {
     0..=3 => Step { who: other, action: :approve(model.review(book), []) }
-    17 => {
-      added = book.entry.ticks.filter(id => not without_change(book).entry.ticks.has(id))
-      Step { who: other, action: :approve(model.review(book), added[..min(added.size, 1)]) }
-    }
     4 | 5 => {
       struck = pick(edit dice, book.entry.ticks + [model.prompts[0].id])
       Step { who: other, action: :approve(model.review(book), [struck]) }
     }
-    6 | 16 => Step { who: other, action: :send_back(model.review(book)) }
-    7 => Step { who: other, action: :send_back(model.review(without_change(book))) }
+    6 | 7 => Step { who: other, action: :send_back(model.review(book)) }
     8 => Step { who: reader, action: :remove(book) }
-    12 => Step { who: reader, action: :withdraw(book) }
-    else => {
-      start = pick(edit dice, [book.entry, without_change(book).entry])
-      Step { who: reader, action: :update(book, any_edit(edit dice, model, start)) }
-    }
+    else => Step { who: reader, action: :update(book, any_edit(edit dice, model, book.entry)) }
+  }
+}
+
+fn any_step_with_change(edit dice: Rng, model: Contest, logged: Logged) -> Step {
+  Logged { reader, book, .. } = logged
+  (other, approved) = (anyone_but(edit dice, reader), without_change(book))
+  added = book.entry.ticks.filter(id => not approved.entry.ticks.has(id))
+  match dice.below(10) {
+    0 | 1 => Step { who: other, action: :approve(model.review(book), added[..min(added.size, 1)]) }
+    2..=4 => Step { who: other, action: :send_back(model.review(book)) }
+    5 => Step { who: other, action: :send_back(model.review(approved)) }
+    6 | 7 => Step { who: pick(edit dice, [reader, reader, other]), action: :withdraw(book) }
+    8 => Step { who: pick(edit dice, [reader, other]), action: :remove(book) }
+    else => Step { who: reader, action: :update(book, any_edit(edit dice, model, approved.entry)) }
   }
 }
 
 fn any_edit(edit dice: Rng, model: Contest, was: Entry) -> Entry {
-  match dice.below(5) {
+  match dice.below(7) {
     0 => was
     1 => Entry { ..was, note: "Note {dice.below(99)}" }
     2 => Entry { ..was, title: any_entry(edit dice, model).title }
+    3 => Entry { ..was, author: any_entry(edit dice, model).author }
     else => Entry { ..was, ticks: any_entry(edit dice, model).ticks }
   }
 }
@@ -427,7 +438,7 @@ test "so does a long one, in which each kind of step comes up" with scenarios {
   set_time_limit(5m)
   seed = each(0..4)
   play(() => {
-    came_up = play_seasons(seed, 600)
+    came_up = play_seasons(seed, 800)
     expect came_up.has("outdated review")
       and came_up.has("spare")
       and came_up.has("junk")

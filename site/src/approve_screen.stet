@@ -1,11 +1,11 @@
-// Other people's books that wait for approval.
+// Other people's books and changes that wait for approval.
 import calls
 import icons { Icon }
 import locale
 import widgets/toasts
 import ../../src/approvals { OtherBook, Request }
 import ../../src/challenges
-import ../../src/saved/book { Reason }
+import ../../src/saved/book { Reading, Reason }
 import ../../src/saved/challenge { Prompt }
 import ./book_parts { BookLine }
 import ./challenge_layout { ChallengeLayout }
@@ -30,7 +30,7 @@ view ApproveScreen(id: Text, after: Text? = none) at "/challenges/{id}/approve" 
     }
     <ul class="requests">
       for request in @queue.requests key request.review.id {
-        <RequestCard request={request} may_judge={@overview.may_judge}/>
+        <RequestCard request={request} prompts={@overview.prompts} may_judge={@overview.may_judge}/>
       }
     </ul>
     <nav class="row" aria-label="Pages">
@@ -42,17 +42,20 @@ view ApproveScreen(id: Text, after: Text? = none) at "/challenges/{id}/approve" 
   }
 }
 
-view RequestCard(request: Request, may_judge: Bool) {
+view RequestCard(request: Request, prompts: List<Prompt>, may_judge: Bool) {
   live review = request.review
   live reading = @review.reading
   live decision = calls.deciding_on(@review)
+  live added = @reading.ticks.filter(id => @review.replaces?.ticks.has(id) != true)
+  live dropped = prompts.filter(it => @review.replaces?.ticks.has(it.id) == true and not @reading.ticks.has(it.id))
   var marked: List<Int> = []
 
   // The reader may untick a prompt after it's marked here.
-  live struck = @marked.filter(id => @reading.ticks.has(id))
+  live struck = @marked.filter(id => @added.has(id))
 
   fn approve(reason: Reason?) {
-    thanks: Text = "You approved {request.reader}'s book."
+    what = if @review.replaces is none { "book" } else { "change" }
+    thanks: Text = "You approved {request.reader}'s {what}."
     await Server.approvals.approve(@decision.seen, @struck, reason)
     toasts.show(thanks, kind: :success)
   }
@@ -61,14 +64,23 @@ view RequestCard(request: Request, may_judge: Bool) {
     <BookLine title={@reading.title} author={@reading.author}>
       <p class="muted">"{request.reader} finished it on {locale.date(@reading.finished_on)}"</p>
     </BookLine>
+    if @review.replaces is some(approved) { <Alterations was={approved} now={@reading}/> }
     <ul class="claimed" aria-label="Ticked prompts">
       for prompt in @review.prompts {
         <Tick
           prompt={prompt}
           book="{request.reader}'s {@reading.title}"
-          may_strike={may_judge and (@review.prompts.size > 1 or @struck.has(prompt.id))}
+          is_added={@review.replaces is not none and @added.has(prompt.id)}
+          may_strike={may_judge and @added.has(prompt.id) and (@review.prompts.size > 1 or @struck.has(prompt.id))}
           marked={edit @marked}
         />
+      }
+      for prompt in @dropped {
+        <li class="struck">
+          <Icon name={icons.square_minus}/>
+          <span class="wording">{prompt.text}</span>
+          <span class="badge warning">"Dropped"</span>
+        </li>
       }
     </ul>
     if not @review.note.is_blank() { <blockquote>{@review.note}</blockquote> }
@@ -100,12 +112,26 @@ view RequestCard(request: Request, may_judge: Bool) {
   </li>
 }
 
-view Tick(prompt: Prompt, book: Str, may_strike: Bool, edit marked: List<Int>) {
+view Alterations(was: Reading, now: Reading) {
+  <div class="alterations">
+    <p class="status primary">"A change to an approved book"</p>
+    <Alteration label="Title" was={was.title} now={now.title}/>
+    <Alteration label="Author" was={was.author} now={now.author}/>
+    <Alteration label="Day" was={locale.date(was.finished_on)} now={locale.date(now.finished_on)}/>
+  </div>
+}
+
+view Alteration(label: Str, was: Str, now: Str) {
+  if was != now { <p>"{label} was "<del>{was}</del>", now "<ins>{now}</ins></p> }
+}
+
+view Tick(prompt: Prompt, book: Str, is_added: Bool, may_strike: Bool, edit marked: List<Int>) {
   live is_struck = may_strike and @marked.has(prompt.id)
 
   <li class.struck={@is_struck}>
     <Icon name={if @is_struck { icons.square_x } else { icons.square_check }}/>
     <span class="wording">{prompt.text}<small class="muted">{prompt.hint}</small></span>
+    if is_added { <span class="badge success">"Added"</span> }
     if may_strike {
       verb = if @is_struck { "Keep" } else { "Strike" }
       <button
@@ -142,7 +168,7 @@ view OtherBooks(reader: Str, books: List<OtherBook>) {
 view TitleList(books: List<OtherBook>) {
   <ul class="titles">
     for i, book in books key i {
-      <li><cite>{book.title}</cite><span class="muted">" by {book.author}"</span></li>
+      <li><cite>{book.title}</cite><span class="muted">" by {book.author}" if book.is_change { " (a change that waits)" }</span></li>
     }
   </ul>
 }

@@ -35,8 +35,8 @@ view StageCard(id: Text, managed: Managed) {
 
     detail: Text = match managed.waiting_count {
       0 => "The standings will be final."
-      1 => "1 book still waits for approval, and won't count."
-      else => "{managed.waiting_count} books still wait for approval, and won't count."
+      1 => "1 book or change still waits for approval, and won't count."
+      else => "{managed.waiting_count} books or changes still wait for approval, and won't count."
     }
 
     if await dialog.confirm("Close this challenge?", detail: detail, accept: "Close it") {

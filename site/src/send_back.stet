@@ -1,4 +1,4 @@
-// The button that sends a book back to its reader, and the dialog that asks why.
+// The button that sends a book or a change back to its reader, and the dialog that asks why.
 import calls
 import widgets/dialog
 import ../../src/approvals { Review }
@@ -17,7 +17,12 @@ pub view SendBackButton(reader: Str, review: Review) {
   if @is_asking {
     <dialog.Dialog aria-label="Send a book back" on.close={@is_asking = false}>
       <form on.submit={await Server.approvals.send_back(@decision.seen, form)}>
-        <h2>"Send back “{review.reading.title}”?"</h2>
+        if review.replaces is some(approved) {
+          <h2>"Send back the change to “{approved.title}”?"</h2>
+          <p>"The book will still count as it was approved."</p>
+        } else {
+          <h2>"Send back “{review.reading.title}”?"</h2>
+        }
         <p class="muted">"Only {reader} will see your reason. They can then ask again."</p>
         <div><label>"Reason" <textarea name="reason" required autofocus></textarea></label></div>
         <footer>
