@@ -2,8 +2,12 @@ import calls { Seen }
 import test_tabs { css }
 import server/scenarios { becomes_true }
 import ./account { joined }
+import ./approvals
 import ./books
-import ./fixtures { classic, entry, fresh_look, log_approved, opened, sea }
+import ./cards
+import ./fixtures {
+  classic, edit_book, entry, fresh_look, log_approved, next_review, opened, sea, short,
+}
 import ./main { play }
 import ./manage
 import ./prompts
@@ -87,5 +91,78 @@ test "a prompt that's removed while it's ticked in a form doesn't block the form
     expect becomes_true(15s, () => not tab.is_visible("Set at sea"))
     tab.click("Ask for approval")
     expect tab.texts(css(".ticks li")) == ["A classic"]
+  })
+}
+
+test "a reader sees both versions, asks again for a change and withdraws it" with test_tabs {
+  play(() => {
+    ((bo, id), ann) = (opened(), joined("ann"))
+    log_approved(ann, bo, id, entry("Moby-Dik", [sea]))
+    tab = ann.open_tab("/challenges/{id}/books")
+    tab.click("Edit Moby-Dik")
+    tab.type("Title", "Moby-Dick")
+    tab.type("Finished on", "2027-02-20")
+    tab.click("Short")
+    tab.click("Save")
+    shown = css(".list :is(cite, .ticks li, .facts span, blockquote)")
+    approved: List<Text> = [
+      "Moby-Dik",
+      "Set at sea",
+      "Fills “Set at sea”",
+      "Approved by Admin",
+      "Finished Feb 10, 2027",
+    ]
+    both = approved + ["Moby-Dick", "Set at sea", "Short"]
+    expect tab.texts(shown) == both + ["Waiting for approval", "Finished Feb 20, 2027"]
+    tab.click("Card")
+    expect tab.texts(css(".score, .tally .status, .squares cite"))
+      == ["1 of 4 prompts filled", "1 book waiting for approval", "Moby-Dik"]
+
+    bo.send(Server.approvals.send_back(Seen.of(next_review(bo, id)), "It's 600 pages"))
+    expect becomes_true(15s, () => tab.texts(css(".tally .status")) == ["1 change sent back"])
+    tab.click("My books")
+    expect tab.texts(shown)
+      == both + ["Sent back by Admin", "Finished Feb 20, 2027", "It's 600 pages"]
+    tab.click("Edit Moby-Dik")
+    expect tab.is_visible("Admin sent this back: It's 600 pages")
+      and tab.count(css(".forecast")) == 0
+    expect tab.value("Title") == "Moby-Dick" and tab.is_checked("Short")
+    tab.click("Ask again")
+    expect tab.is_visible("Waiting for approval")
+
+    tab.click("Remove Moby-Dik")
+    expect tab.is_visible("Your score may go down.")
+    tab.click("Cancel")
+    tab.click("Withdraw the change to Moby-Dik")
+    expect tab.texts(shown) == approved
+    tab.click("Edit Moby-Dik")
+    expect tab.value("Title") == "Moby-Dik" and not tab.is_checked("Short")
+  })
+}
+
+test "a reader sees both reasons if a librarian sends back a book after its change was"
+    with test_tabs {
+  play(() => {
+    ((lee, id), ann) = (opened(), joined("ann"))
+    log_approved(ann, lee, id, entry("Jaws", [sea]))
+    edit_book(ann, id, "Jaws", entry("Jaws", [sea, short]))
+    lee.send(Server.approvals.send_back(Seen.of(next_review(lee, id)), "Too long"))
+    lee.send(
+      Server.approvals.send_back(Seen.of(ann.send(Server.cards.get(id)).books[0].review), "Unread")
+    )
+    expect ann.open_tab("/challenges/{id}/books")
+        .texts(css(".list :is(.ticks li, blockquote, .alert)"))
+      == ["Set at sea", "Short", "Unread", "Before that, Admin sent back your change: Too long"]
+  })
+}
+
+test "a change can be seen, but not withdrawn, once the challenge has closed" with test_tabs {
+  play(() => {
+    ((lee, id), ann) = (opened(), joined("ann"))
+    log_approved(ann, lee, id, entry("Jaws", [sea]))
+    edit_book(ann, id, "Jaws", entry("Jaws", [short]))
+    lee.send(Server.manage.close(id, fresh_look(lee, id)))
+    tab = ann.open_tab("/challenges/{id}/books")
+    expect tab.texts(css(".change .ticks li")) == ["Short"] and tab.count(css(".list button")) == 0
   })
 }

@@ -6,7 +6,7 @@
 .claimed li { display: flex; align-items: start; gap: 0.5rem; margin: 0 }
 .claimed :global(svg) { flex: none; margin-top: 0.2em; color: var(--primary-text) }
 .claimed small { display: block }
-.claimed button { flex: none; margin-block: -0.2rem; margin-inline-start: auto }
+.claimed button { flex: none; margin-inline-start: auto }
 .claimed .badge { flex: none }
 .alterations p { margin-block: 0 0.2rem }
 .alterations ins { font-weight: 600; text-decoration: none }

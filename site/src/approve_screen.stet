@@ -135,7 +135,7 @@ view Tick(prompt: Prompt, book: Str, is_added: Bool, may_strike: Bool, edit mark
     if may_strike {
       verb = if @is_struck { "Keep" } else { "Strike" }
       <button
-        class="ghost small"
+        class="small"
         aria-label="{verb} “{prompt.text}” on {book}"
         on.click={
           if @is_struck { @marked.retain(id => id != prompt.id) } else { @marked.push(prompt.id) }

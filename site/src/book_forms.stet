@@ -6,7 +6,7 @@ import widgets/toasts
 import ../../src/books { Entry, OwnBook, Verdicts }
 import ../../src/cards { Card }
 import ../../src/challenges
-import ./book_parts { StrikeNotice }
+import ./book_parts { Remarks }
 import ./challenge_layout { ChallengeLayout }
 import ./dates { today }
 import ./layout { Empty, Field }
@@ -65,15 +65,20 @@ view EditForm(id: Text, book: OwnBook, card: Card) {
   >
     <h2>"Edit a book"</h2>
     if book.progress is :approved(_) {
-      <p class="alert warning">
-        "This book is approved. If you change anything but the note, it leaves your card until someone approves it again."
+      <p class="alert">
+        "This book is approved. A change to anything but the note needs fresh approval, and until then the book counts as it does now."
+      </p>
+    }
+    if book.replaces is some(approved) {
+      <p class="alert">
+        "You're editing your change. “{approved.reading.title}” counts as it was last approved, until someone approves this."
       </p>
     }
     if book.progress is :sent_back(member, reason) {
       <p class="alert danger">"{member} sent this back: {reason}"</p>
     }
-    if book.struck is some(struck) { <StrikeNotice struck={struck}/> }
-    <EntryFields entry={edit @draft} card={card} is_approved={book.progress is :approved(_)}/>
+    <Remarks book={book}/>
+    <EntryFields entry={edit @draft} card={card} is_approved={book.progress is :approved(_) or book.replaces is not none}/>
     <Buttons id={id} label={if book.progress is :sent_back(_, _) { "Ask again" } else { "Save" }}/>
   </form>
 }

@@ -1,5 +1,5 @@
 // How a book looks in a list.
-import ../../src/books { Struck }
+import ../../src/books { OwnBook }
 import ../../src/saved/challenge { Prompt }
 
 // A title always gets the same one of the cloths in style.css, so a book is easy to follow when it
@@ -26,8 +26,13 @@ pub view TickList(ticks: List<Int>, prompts: List<Prompt>, filling: Int? = none)
   </ul>
 }
 
-pub view StrikeNotice(struck: Struck) {
-  live prompts = struck.prompts.map(text => "“{text}”").join(", ")
-
-  <p class="alert warning strike">"{struck.member} struck out {@prompts}: {struck.reason}"</p>
+// What approvers said earlier, which shows until the book is next saved.
+pub view Remarks(book: OwnBook) {
+  if book.struck is some(struck) {
+    prompts = struck.prompts.map(text => "“{text}”").join(", ")
+    <p class="alert warning strike">"{struck.member} struck out {prompts}: {struck.reason}"</p>
+  }
+  if book.change_remark is some(remark) {
+    <p class="alert warning">"Before that, {remark.member} sent back your change: {remark.reason}"</p>
+  }
 }

@@ -2,11 +2,13 @@
 import calls
 import icons { Icon }
 import locale
+import time
 import widgets/dialog
-import ../../src/books { OwnBook }
+import ../../src/books { OwnBook, Progress }
 import ../../src/cards { Card }
 import ../../src/challenges { Overview }
-import ./book_parts { BookLine, StrikeNotice, TickList }
+import ../../src/saved/challenge { Prompt }
+import ./book_parts { BookLine, Remarks, TickList }
 import ./challenge_layout { ChallengeLayout }
 import ./layout { Empty }
 
@@ -29,6 +31,7 @@ view BooksScreen(id: Text) at "/challenges/{id}/books" in ChallengeLayout {
 
 view BookRow(id: Text, book: OwnBook, card: Card, overview: Overview) {
   live entry = book.entry
+  live title = book.replaces?.reading.title else @entry.title
   live filling = card.squares.first_where(
     it => it.book is some(n) and card.books[n].review.id == book.id
   )?.prompt
@@ -37,9 +40,10 @@ view BookRow(id: Text, book: OwnBook, card: Card, overview: Overview) {
   action remove() {
     skip if running
 
-    detail = if book.progress is :approved(_) { "Your score may go down." } else { "" }
+    counts = book.progress is :approved(_) or book.replaces is not none
+    detail = if counts { "Your score may go down." } else { "" }
     if await dialog.confirm(
-      "Remove “{@entry.title}”?",
+      "Remove “{@title}”?",
       detail: detail,
       accept: "Remove it",
       is_destructive: true,
@@ -49,37 +53,57 @@ view BookRow(id: Text, book: OwnBook, card: Card, overview: Overview) {
   }
 
   <li>
-    <BookLine title={@entry.title} author={@entry.author}>
-      <TickList ticks={@entry.ticks} prompts={overview.prompts} filling={@filling?.id}/>
-      <p class="row facts">
-        match book.progress {
-          :waiting => <span class="status warning">"Waiting for approval"</span>
-          :approved(approver) => {
-            <span class="status success">
-              if @filling is some(prompt) { "Fills “{prompt.text}”" } else { "Spare" }
-            </span>
-            <span class="muted">"Approved by {approver}"</span>
+    <BookLine title={@title} author={book.replaces?.reading.author else @entry.author}>
+      if book.replaces is some(approved) {
+        <TickList ticks={approved.reading.ticks} prompts={overview.prompts} filling={@filling?.id}/>
+        <Facts progress={:approved(approved.approver)} finished_on={approved.reading.finished_on} filling={@filling}/>
+        <div class="change">
+          <p>"Your change: "<cite>{@entry.title}</cite><span class="muted">" by {@entry.author}"</span></p>
+          <TickList ticks={@entry.ticks} prompts={overview.prompts}/>
+          <Facts progress={book.progress} finished_on={@entry.finished_on}/>
+          if overview.stage is :open {
+            <button class="small" aria-label="Withdraw the change to {@title}" on.click={await Server.books.withdraw_change(@decision.seen)}>
+              "Withdraw the change"
+            </button>
           }
-          :sent_back(member, _) => <span class="status danger">"Sent back by {member}"</span>
-        }
-        <span class="muted">"Finished {locale.date(@entry.finished_on)}"</span>
-      </p>
-      if book.progress is :sent_back(_, reason) { <blockquote>{reason}</blockquote> }
-      if book.struck is some(struck) { <StrikeNotice struck={struck}/> }
+        </div>
+      } else {
+        <TickList ticks={@entry.ticks} prompts={overview.prompts} filling={@filling?.id}/>
+        <Facts progress={book.progress} finished_on={@entry.finished_on} filling={@filling}/>
+      }
+      <Remarks book={book}/>
     </BookLine>
     if overview.stage is :open {
       <span class="row">
         <a
           class="button small"
           href="/challenges/{id}/books/{book.id}"
-          aria-label="Edit {@entry.title}"
+          aria-label="Edit {@title}"
         >
           "Edit"
         </a>
-        <button class="ghost icon small" aria-label="Remove {@entry.title}" on.click={remove()}>
+        <button class="ghost icon small" aria-label="Remove {@title}" on.click={remove()}>
           <Icon name={icons.trash_2}/>
         </button>
       </span>
     }
   </li>
+}
+
+// Where one version of a book stands.
+view Facts(progress: Progress, finished_on: time.Date, filling: Prompt? = none) {
+  <p class="row facts">
+    match progress {
+      :waiting => <span class="status warning">"Waiting for approval"</span>
+      :approved(approver) => {
+        <span class="status success">
+          if filling is some(prompt) { "Fills “{prompt.text}”" } else { "Spare" }
+        </span>
+        <span class="muted">"Approved by {approver}"</span>
+      }
+      :sent_back(member, _) => <span class="status danger">"Sent back by {member}"</span>
+    }
+    <span class="muted">"Finished {locale.date(finished_on)}"</span>
+  </p>
+  if progress is :sent_back(_, reason) { <blockquote>{reason}</blockquote> }
 }

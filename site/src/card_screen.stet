@@ -10,7 +10,9 @@ view MyCard(id: Text) at "/challenges/{id}" in ChallengeLayout {
   live card = await Server.cards.get(id)
   live mine = await Server.books.mine(id)
   live waiting = @mine.count(book => book.progress is :waiting)
-  live sent_back = @mine.count(book => book.progress is :sent_back(_, _))
+  live returned = @mine.filter(book => book.progress is :sent_back(_, _))
+  live sent_back = @returned.count(book => book.replaces is none)
+  live changes_back = @returned.size - @sent_back
 
   <CardView id={id} card={@card} may_log={@overview.stage is :open} blurb={@overview.details.blurb}>
     if @overview.stage is :open and @waiting > 0 {
@@ -21,6 +23,11 @@ view MyCard(id: Text) at "/challenges/{id}" in ChallengeLayout {
     if @overview.stage is :open and @sent_back > 0 {
       <a class="status danger" href="/challenges/{id}/books">
         "{@sent_back.with_noun("book", "books")} sent back"
+      </a>
+    }
+    if @overview.stage is :open and @changes_back > 0 {
+      <a class="status danger" href="/challenges/{id}/books">
+        "{@changes_back.with_noun("change", "changes")} sent back"
       </a>
     }
   </CardView>
