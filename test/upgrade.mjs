@@ -24,3 +24,28 @@ await withServer(async () => {
   await decide("close", closed);
   assert.deepEqual(await standings(closed), byRole);
 }, `${import.meta.dirname}/old-data`);
+
+// Commit c572478 saved data-before-changes/. Ann's Moby-Dick is approved, her Jaws was sent back, and
+// her Emma waits because she edited it after its approval.
+await withServer(async () => {
+  const [admin, ann] = [await signedIn("admin"), await signedIn("ann")];
+  const [{ id: challenge_id }] = await ann("challenges/list", {});
+  const card = await ann("cards/get", { challenge_id });
+  assert.deepEqual(card.books.map(it => it.review.reading.title), ["Moby-Dick"]);
+  assert.deepEqual([card.score, card.squares.map(it => it.book)], [1, [0, undefined, undefined]]);
+  const mine = await ann("books/mine", { challenge_id });
+  assert.deepEqual(mine.map(it => [it.entry.title, it.progress, it.replaces]), [
+    ["Emma", "waiting", undefined],
+    ["Jaws", { sent_back: ["Admin", "Too new"] }, undefined],
+    ["Moby-Dick", { approved: "Admin" }, undefined],
+  ]);
+
+  const { id, entry, progress } = mine[2];
+  await ann("books/update", { id, seen: { progress }, change: { was: entry, now: { ...entry, ticks: [3] } } });
+  assert.deepEqual(await ann("cards/get", { challenge_id }), card);
+  const { requests } = await admin("approvals/queue", { challenge_id });
+  assert.deepEqual(requests.map(({ review }) => [review.reading.title, review.replaces?.ticks]), [
+    ["Moby-Dick", [1]],
+    ["Emma", undefined],
+  ]);
+}, `${import.meta.dirname}/data-before-changes`);
