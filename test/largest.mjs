@@ -1,5 +1,6 @@
 // One reader logs 200 books for 50 prompts, with every text at its longest. The 50th book moves all
 // 49 earlier ones, and the rest are spares that tick every prompt. Another leaves 200 books of junk.
+// The first then changes every book, and each change meets one of the ends that it can.
 import assert from "node:assert/strict";
 import { joined, signedIn, withServer } from "./server.mjs";
 
@@ -38,4 +39,34 @@ await withServer(async () => {
   await librarian("manage/clear_junk", { id });
   assert.deepEqual(await queued(), []);
   assert.deepEqual(await reader("standings/list", { challenge_id: id }), [standing]);
+
+  const mine = () => reader("books/mine", { challenge_id: id });
+  for (const [n, book] of (await mine()).entries()) {
+    const change = { was: book.entry, now: longEntry(`New ${n}`, prompts) };
+    await reader("books/update", { id: book.id, seen: { progress: book.progress }, change });
+  }
+  const layout = ({ score, squares, spares }) => ({ score, squares, spares });
+  assert.deepEqual(layout(await reader("cards/get", { challenge_id: id })), layout(card));
+  assert.equal((await librarian("manage/get", { id })).waiting_count, 200);
+  await assert.rejects(reader("books/log", { challenge_id: id, entry: longEntry(201, [1]) }), /up to 200/);
+
+  const queueStarted = performance.now();
+  const changes = await queued();
+  console.log(`The queue took ${Math.round(performance.now() - queueStarted)} ms.`);
+  assert.deepEqual(changes.map(request => request.others.length), Array(20).fill(398));
+  const reason = long("No", 500);
+  for (const { review } of changes) {
+    const struck = prompts.filter(n => !review.replaces.ticks.includes(n));
+    await librarian("approvals/approve", { seen: review, struck, reason });
+  }
+  for (const { review } of await queued()) await librarian("approvals/send_back", { seen: review, reason });
+  const books = await mine();
+  assert.deepEqual(books.flatMap(book => book.struck?.prompts.length ?? []), Array(20).fill(48));
+  await reader("books/withdraw_change", { seen: books[0] });
+
+  await librarian("people/set_disabled", { id: standing.reader_id, is_disabled: true });
+  await librarian("manage/clear_junk", { id });
+  assert.deepEqual(await queued(), []);
+  const cleared = await librarian("cards/get", { challenge_id: id, reader_id: standing.reader_id });
+  assert.deepEqual(layout(cleared), layout(card));
 });
