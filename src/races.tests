@@ -4,7 +4,7 @@ import random
 import server/scenarios { Reply }
 import ./fixtures { classic, entry, race, sea, short }
 import ./main { play }
-import ./plain_contest { Action, Contest, Screens, Step }
+import ./plain_contest { Action, Contest, Screens, Step, without_change }
 import ./prompts { Wording }
 import ./season { any_step, everyone, is_right_reply, new_id, Season }
 
@@ -123,6 +123,33 @@ test "so do clearing junk and closing, as a reader's account changes" (seed: u32
     ]
     send_together(edit season, actions.map(action => Step { who: :librarian, action }), seed)
     expect season.screens() == season.model.screens()
+  })
+}
+
+test "so do the ways that a change can end" (seed: u32) {
+  set_time_limit(5m)
+  play(() => {
+    var season = with_two_books()
+    season.send(Step {
+      who: :bo,
+      action: :approve(season.model.review(season.model.logged[0].book), []),
+    })
+
+    season.send(Step {
+      who: :ann,
+      action: :update(season.model.logged[0].book, entry("Emma", [sea, classic, short])),
+    })
+
+    emma = copy season.model.logged[0].book
+    (change, approved) = (season.model.review(emma), season.model.review(without_change(emma)))
+    steps: List<Step> = [
+      Step { who: :bo, action: :approve(change, [sea]) },
+      Step { who: :bo, action: :send_back(change) },
+      Step { who: :librarian, action: :send_back(approved) },
+      Step { who: :ann, action: :withdraw(emma) },
+      Step { who: :ann, action: :update(emma, entry("Emma", [short])) },
+    ]
+    send_together(edit season, steps, seed)
   })
 }
 
