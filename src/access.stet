@@ -188,13 +188,15 @@ pub fn finishing_days(db: State, _: Staff, challenge_id: Str) -> List<time.Date>
     .flat_map(book => [book.reading.finished_on, book.latest().finished_on])
 }
 
-// The ids of a challenge's books that aren't approved, or have a change, and whose readers are disabled.
+// The ids of a challenge's books that aren't approved, or have a change, and whose readers are
+// disabled.
 pub fn junk_ids(db: State, _: Staff, accounts: Members, challenge_id: Str) -> List<Text> {
   claim every id: Text { result.has(id) == is_junk(db, accounts, challenge_id, id) }
 
   db.books.all_with_key(it => it.challenge, challenge_id).keys().filter(id => {
     book = db.books.get(id) else return false
-    (book.status is not :approved(_) or book.change is not none) and accounts.get(book.reader_id)?.disabled == true
+    (book.status is not :approved(_) or book.change is not none)
+      and accounts.get(book.reader_id)?.disabled == true
   })
 }
 

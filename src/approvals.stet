@@ -67,7 +67,8 @@ pub data Queue { requests: List<Request>, next: Text? }
 
 const page_size = 20
 
-// Gives other people's books and changes that wait for approval, in the order that the books were logged.
+// Gives other people's books and changes that wait for approval, in the order that the books were
+// logged.
 export query queue(user: User, db: State, challenge_id: Text, after: Text?) -> Queue {
   challenge = access.challenge(db, user, challenge_id)
   page = access.books_to_approve(db, user, challenge_id, after else "", page_size)
@@ -87,7 +88,8 @@ fn other_books(db: State, user: User, id: Str, book: Book) -> List<OtherBook> {
     if other_id == id { continue }
     others.push(OtherBook(other.reading, author_key, is_change: false))
     latest = other.latest()
-    if other.has_waiting_change() and (latest.title != other.reading.title or latest.author != other.reading.author) {
+    if other.has_waiting_change()
+        and (latest.title != other.reading.title or latest.author != other.reading.author) {
       others.push(OtherBook(latest, author_key, is_change: true))
     }
   }

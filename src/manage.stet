@@ -117,7 +117,18 @@ export mutation clear_junk(librarian: Staff, edit db: State, edit tx: Tx, id: Te
   }
 
   _ = access.open_challenge(db, User.of_staff(librarian), id)
-  for book_id in access.junk_ids(db, librarian, tx.members, id) {
+  junk = access.junk_ids(db, librarian, tx.members, id)
+  for done, book_id in junk {
+    invariant every other_id: Text {
+      if junk[..done].has(other_id) {
+        db.books.row(other_id) == (old db).approved_version(other_id)
+          and db.objections.row(other_id) is none
+          and db.change_objections.row(other_id) is none
+      } else {
+        db.books.row(other_id) == (old db).books.row(other_id)
+      }
+    }
+
     if db.books.get(book_id) is some(book) and book.status is :approved(_) {
       db.books.put(book_id, Book { ..book, change: none })
     } else {

@@ -350,7 +350,12 @@ fn Contest.request(self, waiting: Logged) -> Request {
     others.push(OtherBook { title, author, has_same_author })
     change = other.book.entry
     if other.book.progress is :waiting and (change.title != title or change.author != author) {
-      others.push(OtherBook { title: change.title, author: change.author, has_same_author: share_author(change, waiting.book.entry), is_change: true })
+      others.push(OtherBook {
+        title: change.title,
+        author: change.author,
+        has_same_author: share_author(change, waiting.book.entry),
+        is_change: true,
+      })
     }
   }
 

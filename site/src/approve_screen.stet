@@ -47,7 +47,9 @@ view RequestCard(request: Request, prompts: List<Prompt>, may_judge: Bool) {
   live reading = @review.reading
   live decision = calls.deciding_on(@review)
   live added = @reading.ticks.filter(id => @review.replaces?.ticks.has(id) != true)
-  live dropped = prompts.filter(it => @review.replaces?.ticks.has(it.id) == true and not @reading.ticks.has(it.id))
+  live dropped = prompts.filter(
+    it => @review.replaces?.ticks.has(it.id) == true and not @reading.ticks.has(it.id)
+  )
   var marked: List<Int> = []
 
   // The reader may untick a prompt after it's marked here.
@@ -71,7 +73,11 @@ view RequestCard(request: Request, prompts: List<Prompt>, may_judge: Bool) {
           prompt={prompt}
           book="{request.reader}'s {@reading.title}"
           is_added={@review.replaces is not none and @added.has(prompt.id)}
-          may_strike={may_judge and @added.has(prompt.id) and (@review.prompts.size > 1 or @struck.has(prompt.id))}
+          may_strike={
+            may_judge
+              and @added.has(prompt.id)
+              and (@review.prompts.size > 1 or @struck.has(prompt.id))
+          }
           marked={edit @marked}
         />
       }
@@ -122,7 +128,9 @@ view Alterations(was: Reading, now: Reading) {
 }
 
 view Alteration(label: Str, was: Str, now: Str) {
-  if was != now { <p>"{label} was "<del>{was}</del>", now "<ins>{now}</ins></p> }
+  if was != now {
+    <p>"{label} was "<del>{was}</del>", now "<ins>{now}</ins></p>
+  }
 }
 
 view Tick(prompt: Prompt, book: Str, is_added: Bool, may_strike: Bool, edit marked: List<Int>) {
@@ -168,7 +176,12 @@ view OtherBooks(reader: Str, books: List<OtherBook>) {
 view TitleList(books: List<OtherBook>) {
   <ul class="titles">
     for i, book in books key i {
-      <li><cite>{book.title}</cite><span class="muted">" by {book.author}" if book.is_change { " (a change that waits)" }</span></li>
+      <li>
+        <cite>{book.title}</cite>
+        <span class="muted">
+          " by {book.author}" if book.is_change { " (a change that waits)" }
+        </span>
+      </li>
     }
   </ul>
 }

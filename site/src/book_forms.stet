@@ -52,7 +52,11 @@ view EditScreen(id: Text, book_id: Text) at "/challenges/{id}/books/{book_id}" i
 
 view EditForm(id: Text, book: OwnBook, card: Card) {
   var draft = Draft.of(book.entry)
-  live decision = calls.deciding_on(Verdicts { progress: book.progress, struck: book.struck, change_remark: book.change_remark })
+  live decision = calls.deciding_on(Verdicts {
+    progress: book.progress,
+    struck: book.struck,
+    change_remark: book.change_remark,
+  })
 
   <form
     class="book-form"
@@ -78,7 +82,11 @@ view EditForm(id: Text, book: OwnBook, card: Card) {
       <p class="alert danger">"{member} sent this back: {reason}"</p>
     }
     <Remarks book={book}/>
-    <EntryFields entry={edit @draft} card={card} is_approved={book.progress is :approved(_) or book.replaces is not none}/>
+    <EntryFields
+      entry={edit @draft}
+      card={card}
+      is_approved={book.progress is :approved(_) or book.replaces is not none}
+    />
     <Buttons id={id} label={if book.progress is :sent_back(_, _) { "Ask again" } else { "Save" }}/>
   </form>
 }

@@ -33,6 +33,8 @@ pub view Remarks(book: OwnBook) {
     <p class="alert warning strike">"{struck.member} struck out {prompts}: {struck.reason}"</p>
   }
   if book.change_remark is some(remark) {
-    <p class="alert warning">"Before that, {remark.member} sent back your change: {remark.reason}"</p>
+    <p class="alert warning">
+      "Before that, {remark.member} sent back your change: {remark.reason}"
+    </p>
   }
 }

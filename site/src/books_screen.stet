@@ -56,13 +56,25 @@ view BookRow(id: Text, book: OwnBook, card: Card, overview: Overview) {
     <BookLine title={@title} author={book.replaces?.reading.author else @entry.author}>
       if book.replaces is some(approved) {
         <TickList ticks={approved.reading.ticks} prompts={overview.prompts} filling={@filling?.id}/>
-        <Facts progress={:approved(approved.approver)} finished_on={approved.reading.finished_on} filling={@filling}/>
+        <Facts
+          progress={:approved(approved.approver)}
+          finished_on={approved.reading.finished_on}
+          filling={@filling}
+        />
         <div class="change">
-          <p>"Your change: "<cite>{@entry.title}</cite><span class="muted">" by {@entry.author}"</span></p>
+          <p>
+            "Your change: "
+            <cite>{@entry.title}</cite>
+            <span class="muted">" by {@entry.author}"</span>
+          </p>
           <TickList ticks={@entry.ticks} prompts={overview.prompts}/>
           <Facts progress={book.progress} finished_on={@entry.finished_on}/>
           if overview.stage is :open {
-            <button class="small" aria-label="Withdraw the change to {@title}" on.click={await Server.books.withdraw_change(@decision.seen)}>
+            <button
+              class="small"
+              aria-label="Withdraw the change to {@title}"
+              on.click={await Server.books.withdraw_change(@decision.seen)}
+            >
               "Withdraw the change"
             </button>
           }
@@ -75,11 +87,7 @@ view BookRow(id: Text, book: OwnBook, card: Card, overview: Overview) {
     </BookLine>
     if overview.stage is :open {
       <span class="row">
-        <a
-          class="button small"
-          href="/challenges/{id}/books/{book.id}"
-          aria-label="Edit {@title}"
-        >
+        <a class="button small" href="/challenges/{id}/books/{book.id}" aria-label="Edit {@title}">
           "Edit"
         </a>
         <button class="ghost icon small" aria-label="Remove {@title}" on.click={remove()}>

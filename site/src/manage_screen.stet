@@ -96,7 +96,9 @@ view JunkCard(id: Text) {
   }
 
   <div class="card stack">
-    <p>"A disabled reader's waiting and sent-back books and changes hold their prompts and dates in place."</p>
+    <p>
+      "A disabled reader's waiting and sent-back books and changes hold their prompts and dates in place."
+    </p>
     <button on.click={clear()}>"Clear junk"</button>
   </div>
 }

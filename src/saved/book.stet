@@ -108,11 +108,19 @@ pub BookIndexes is store.Indexes<Text, Book> {
     @challenge.add(book.challenge_id)
     if book.is_in_queue() { @waiting.add(book.challenge_id) }
     @reader.add((book.challenge_id, book.reader_id))
-    for prompt_id in book.reading.ticks { @tick.add((book.challenge_id, prompt_id)) }
+    add_ticks(edit @tick, book.challenge_id, book.reading.ticks)
     if book.change is some(change) {
-      for prompt_id in change.reading.ticks { @tick.add((book.challenge_id, prompt_id)) }
+      add_ticks(edit @tick, book.challenge_id, change.reading.without(book.reading.ticks).ticks)
     }
 
     for identity in book.identities() { @identity.add(identity) }
   }
+}
+
+fn add_ticks(edit index: store.Index<(Text, Int)>, challenge_id: Str, ticks: [Int]) {
+  claim every ids: (Text, Int) {
+    index.has(ids) == ((old index).has(ids) or (ids.0 == challenge_id and ticks.has(ids.1)))
+  }
+
+  for prompt_id in ticks { index.add((challenge_id, prompt_id)) }
 }
