@@ -172,6 +172,20 @@ pub proof fn best_score_never_falls(earlier: [List<Int>], later: [List<Int>], wa
   claim was <= now
 }
 
+pub proof fn more_ticks_never_lower_the_score(
+  earlier: [List<Int>],
+  later: [List<Int>],
+  was: Int,
+  now: Int,
+) {
+  require later.size == earlier.size and every book, prompts in earlier {
+    every prompt in prompts { later[book].has(prompt) }
+  }
+
+  require is_best_score(earlier, was) and is_best_score(later, now)
+  claim was <= now
+}
+
 pub proof fn later_books_change_no_point(earlier: [List<Int>], later: [List<Int>]) {
   require earlier.is_prefix_of(later)
   claim every book in 0..earlier.size { adds_a_point(earlier, book) == adds_a_point(later, book) }

@@ -225,7 +225,9 @@ pub fn books_to_approve(
   limit: Int,
 ) -> store.Page<(Text, Book)> {
   claim if succeeds {
-    every (_, book) in result.items { book.is_in_queue() }
+    every (_, book) in result.items {
+      book.status is :waiting or book.change?.is_sent_back == false
+    }
   }
 
   waiting = db.books.all_with_key(it => it.waiting, challenge_id)

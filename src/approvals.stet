@@ -115,7 +115,7 @@ export mutation approve(
   // and kept.
   claim if succeeds {
     (old db).books.row(seen.value.id) is some(waiting)
-      and waiting.is_in_queue()
+      and (waiting.status is :waiting or waiting.change?.is_sent_back == false)
       and db.books.row(seen.value.id) is some(saved)
       and saved.status is :approved(given)
       and given.approver_id == user.id
@@ -134,11 +134,24 @@ export mutation approve(
 
   claim db.books.differs_only_at((old db).books, seen.value.id)
 
+  claim if succeeds and not struck.is_empty() {
+    reason is not none
+      and db.strikes.row(seen.value.id)?.owner == db.books.row(seen.value.id)?.reader_id
+  }
+
+  // Whatever is struck, a change that drops no tick costs the book none.
+  claim if succeeds
+      and (old db).books.row(seen.value.id) is some(changed)
+      and changed.change is some(change)
+      and changed.reading.ticks.all(tick => change.reading.ticks.has(tick)) {
+    db.only_adds_ticks_to(old db, seen.value.id)
+  }
+
   // Any librarian or confirmed member can approve another's waiting book or change, if it's as they
   // saw it, while its challenge is open.
   claim if (old db).books.row(seen.value.id) is some(waiting)
       and (old db).challenges.row(waiting.challenge_id) is some(challenge)
-      and waiting.is_in_queue()
+      and (waiting.status is :waiting or waiting.change?.is_sent_back == false)
       and waiting.reader_id != user.id
       and access.is_trusted(old db, user)
       and challenge.stage is :open
@@ -192,6 +205,9 @@ fn checked_strike(user: User, review: Review, struck: [Int], reason: Reason?) ->
 }
 
 export mutation send_back(user: User, edit db: State, seen: Seen<Review>, reason: Reason) {
+  claim if not seen.value.is_approved { db.counts_the_books_of(old db) }
+  claim identical(db.challenges, (old db).challenges)
+
   id = seen.value.id
   book = reviewed_book(db, user, seen, :send_back)
   objection = Private(book.reader_id, Objection { member_id: user.id, reason })

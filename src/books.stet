@@ -7,6 +7,7 @@ import server/backend { Tx, User }
 import server/private_rows { Private }
 import ./access
 import ./account
+import ./rules
 import ./saved/book { Author, Book, BookTitle, Change, max_books, Note, Objection, Reading }
 import ./saved/challenge { Challenge, Details, PromptText }
 import ./state { State }
@@ -125,6 +126,8 @@ export mutation update(
   seen: Seen<Verdicts>,
   change: Edit<Entry>,
 ) -> Entry {
+  claim db.counts_the_books_of(old db) and identical(db.challenges, (old db).challenges)
+
   saved = access.book_to_edit(db, user, id)
   entry = change.over(Entry(saved))
 
@@ -148,6 +151,8 @@ fn edited(saved: Book, reading: Reading, note: Note) -> Book {
 }
 
 export mutation withdraw_change(user: User, edit db: State, seen: Seen<OwnBook>) {
+  claim db.counts_the_books_of(old db) and identical(db.challenges, (old db).challenges)
+
   id = seen.value.id
   saved = access.book_to_edit(db, user, id)
   seen.check_unchanged(shown(db, user, id, saved))
@@ -164,6 +169,8 @@ export mutation remove(user: User, edit db: State, seen: Seen<OwnBook>) {
 }
 
 fn checked_reading(entry: Entry, challenge: Challenge, now: Moment) -> Reading {
+  claim if succeeds { rules.fits(challenge, result) }
+
   check_day(entry.finished_on, challenge.details, now)
 
   // Each tick is saved once and in order, so that the same ticks always compare as equal.

@@ -17,6 +17,7 @@ pub spec fn Card.is_right(
 spec fn Card.is_true_to(self, prompts: [Prompt], books: [Approved]) -> Bool {
   @lists(prompts, books)
     and @places_fairly(books)
+    and @follows_the_matching(books)
     and is_best_score(scoring.ticks_of(books), @score)
     and @has_the_right_spares(books)
     and if scoring.fit_together(prompts, books) { @adds_up() }
@@ -41,6 +42,12 @@ spec fn Card.places_fairly(self, books: [Approved]) -> Bool {
         and every other in @squares { other.book != number or other.prompt.id == square.prompt.id }
     }
   }
+}
+
+// Where the books go depends on nothing but their ticks and their order.
+spec fn Card.follows_the_matching(self, books: [Approved]) -> Bool {
+  arranged = matching.arrange(scoring.ticks_of(books))
+  every square in @squares { square.book == arranged.filled.get(square.prompt.id) }
 }
 
 // The spares are the books that added no point to those that were approved before them, once each.

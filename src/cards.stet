@@ -41,6 +41,7 @@ export query get(user: User, db: State, challenge_id: Text, reader_id: Text? = n
 fn card_of(db: State, user: User, challenge: Challenge, whose: Str, books: [Approved]) -> Card {
   claim result.lists(challenge.prompts, books)
   claim result.places_fairly(books)
+  claim result.follows_the_matching(books)
   claim is_best_score(scoring.ticks_of(books), result.score)
   claim result.has_the_right_spares(books)
   claim if scoring.fit_together(challenge.prompts, books) { result.adds_up() }

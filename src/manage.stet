@@ -103,6 +103,8 @@ export mutation clear_junk(librarian: Staff, edit db: State, edit tx: Tx, id: Te
   claim succeeds == ((old db).challenges.row(id)?.stage == :open)
   claim identical(db.challenges, (old db).challenges)
 
+  claim if succeeds { db.counts_the_books_of(old db) }
+
   // All of the junk goes, every approved version stays, and no other book changes.
   claim if succeeds {
     every book_id: Text {

@@ -7,7 +7,7 @@ import ./books
 import ./cards
 import ./challenges
 import ./roles { Role }
-import ./saved/book { Objection }
+import ./saved/book { Objection, Strike }
 import ./standings
 import ./state { State }
 
@@ -62,6 +62,30 @@ pub fn a_reason_changes_no_other_list(
   if owner == user.id { return proof_only(true) }
   before = outcome(() => books.mine(user, db, challenge_id))
   db.objections.put(book_id, Private(owner, other))
+  after = outcome(() => books.mine(user, db, challenge_id))
+  proof_only(identical(before, after))
+}
+
+// Nor does changing why someone else's change was sent back, or what was struck from their book.
+pub fn nor_does_a_strike_or_a_reason_for_a_change(
+  edit db: State,
+  user: User,
+  challenge_id: Text,
+  book_id: Text,
+  objection: Objection,
+  strike: Strike,
+) -> ProofOnly<Bool> fails nothing {
+  claim result
+
+  before = outcome(() => books.mine(user, db, challenge_id))
+  if db.change_objections.get(book_id) is some(stored) and stored.owner != user.id {
+    db.change_objections.put(book_id, Private(stored.owner, objection))
+  }
+
+  if db.strikes.get(book_id) is some(stored) and stored.owner != user.id {
+    db.strikes.put(book_id, Private(stored.owner, strike))
+  }
+
   after = outcome(() => books.mine(user, db, challenge_id))
   proof_only(identical(before, after))
 }

@@ -113,7 +113,7 @@ pub fn belongs_in(challenge: Challenge, book: Book) -> Bool {
   fits(challenge, book.reading) and fits(challenge, book.latest())
 }
 
-fn fits(challenge: Challenge, reading: Reading) -> Bool {
+pub fn fits(challenge: Challenge, reading: Reading) -> Bool {
   challenge.details.first_day <= reading.finished_on <= challenge.details.last_day
     and reading.ticks.all(id => challenge.prompts.any(prompt => prompt.id == id))
 }

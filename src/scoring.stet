@@ -103,6 +103,7 @@ pub proof fn every_point_has_a_square(prompts: [Prompt], books: [Approved], fill
 // A book's number in the Matching is its position in `books`.
 pub fn arrange(books: [Approved]) -> Matching {
   claim result.ticks == ticks_of(books)
+  claim identical(result, matching.arrange(ticks_of(books)))
   claim matching.is_best_score(ticks_of(books), result.filled.size)
   claim every number in 0..books.size {
     matching.is_placed(result.filled, number) == matching.adds_a_point(ticks_of(books), number)

@@ -296,6 +296,26 @@ pub spec fn State.approved_version(self, book_id: Text) -> Book? {
   }
 }
 
+// The same books count, in the same versions. Only their notes and their changes may differ.
+pub spec fn State.counts_the_books_of(self, other: State) -> Bool {
+  every id: Text { @counted(id) == other.counted(id) }
+}
+
+spec fn State.counted(self, book_id: Text) -> Book? {
+  if @approved_version(book_id) is some(book) { Book { ..book, note: "" } } else { none }
+}
+
+// The only book that differs is still approved, in the same place, and has lost no tick.
+pub spec fn State.only_adds_ticks_to(self, before: State, book_id: Text) -> Bool {
+  @books.differs_only_at(before.books, book_id)
+    and before.books.row(book_id) is some(was)
+    and @books.row(book_id) is some(now)
+    and was.status is :approved(first)
+    and now.status is :approved(latest)
+    and (now.challenge_id, now.reader_id, latest.id) == (was.challenge_id, was.reader_id, first.id)
+    and every id in was.reading.ticks { now.reading.ticks.has(id) }
+}
+
 pub proof fn new_state_is_valid() { claim State {}.is_valid() }
 
 fn State.is_open_for(self, book: Book?) -> Bool {

@@ -37,6 +37,8 @@ pub data Book {
 
 // The book as its reader wants it. A further edit starts from this, and an approver decides on it.
 pub fn Book.latest(self) -> read Reading {
+  claim identical(result, @change?.reading else @reading)
+
   if @change is some(change) { change.reading } else { @reading }
 }
 
@@ -55,6 +57,11 @@ pub data Objection { member_id: Text, reason: Reason }
 pub data Strike { member_id: Text, prompts: List<PromptText>, reason: Reason }
 
 pub fn Reading.without(self, struck: [Int]) -> Reading {
+  claim result == Reading { ..self, ticks: result.ticks }
+  claim every id: Int {
+    result.ticks.has(id) == (@ticks.has(id) and not struck.has(id))
+  }
+
   Reading { ..self, ticks: @ticks.filter(id => not struck.has(id)) }
 }
 
