@@ -58,6 +58,7 @@ The challenge:
 - No send-back is final, not even a librarian's. Saving a book or a change that was sent back, even unchanged or with only a new note, asks for approval again, and is refused until the reader's screen has shown the reason.
 - A book or a change that was sent back still holds its prompts and its challenge's dates in place, until it's removed or withdrawn. So a librarian's refusals may hint at its ticks and its day, but not at its title, author, note or reason.
 - Clearing junk removes all of an open challenge's waiting and sent-back books and changes whose readers are disabled at that moment, along with their reasons. Approved versions stay, with any strike. It asks first, and neither lists nor counts what goes.
+- Someone who saw a book in the queue can work out from the card which ticks were struck, but not why.
 - There's no way to log a book in secret, since other members have to approve it.
 - Someone who's invited starts confirmed. Every other account starts unconfirmed, including any that's older than this rule. Neither a change of role nor a second invitation alters the mark, and any librarian can set or undo it on any account.
 - Nothing stops a librarian inviting or confirming their own second account, which takes a place.

@@ -2,6 +2,8 @@
 
 A reading contest for a library. A librarian posts prompts, such as "A book set at sea". Readers log what they finish and tick every prompt that it fits, and a librarian or a confirmed member approves the ticks. Each book can fill only one prompt, so the app moves a reader's books around to fill as many as it can.
 
+It's safe to tick freely. An approver can strike out a doubtful tick and approve the rest, and an approved book goes on counting while a change to it waits.
+
 Readers see their card, their spare books and the standings. The card shows which books moved and where another would still score, and suggests what others read for each prompt. NOTES.md has the rules.
 
 ## Starting it
@@ -24,65 +26,74 @@ Of the matching (share/matching.stet), for any books and ticks:
 - A book fills at most one prompt, and only one that it's ticked for.
 - No other arrangement of the same books fills more prompts.
 - With more books at the end of the list, the score is no lower, and each book that was on the card still is.
+- With more ticks on the same books, the score is no lower.
 
 The rest takes Stet's store and sign-in on trust, and says nothing of a request that panics.
 
 Of each card and each table of standings that the server sends (src/card_spec.stet, src/standings_spec.stet):
-- They count all of a reader's approved books in that challenge, once each, and no others. A card lists them in the order of approval.
+- They count all of a reader's approved books in that challenge, once each, as they were last approved, and no others. A card lists them in the order of approval.
 - The score is the most prompts that those books could fill, and is the number of filled squares.
 - Each book on a card is either on one square, which it's ticked for, or is a spare. The spares are the books that added no point to those before them.
 - The standings have one row for each reader who has an approved book, with the highest score first, except that librarians come last.
 - A librarian has no place. Anyone else's is one more than the number of readers, not counting librarians, who scored higher. Here the librarians are those on the app's own list, or for a closed challenge, those that it recorded. That the list misses no librarian is only tested.
 - A member is never refused either of them, unless the challenge is a draft or doesn't exist.
-- Approving a book never lowers a card's score, and never pushes an earlier book off it. A change that leaves the approved books alone changes no card's score (src/no_harm.stet).
 
-The order of approval is that of the approvals' ids, and `approve` is proved to take a new one from the store. That ids differ, and a later one sorts later, is the store's promise, which is only tested here.
+Of a card before and after a call (src/no_harm.stet):
+- Approving a waiting book never lowers its score, and never pushes an earlier book off it.
+- Approving a change that drops no tick never lowers its score, whatever is struck.
+- Editing a book, withdrawing a change, sending back a waiting book or change, and clearing junk never alter its squares, which books are spares, or its score.
 
-Of every change that the server can save (src/state.stet):
-- Only a librarian or a confirmed member approves a book or sends one back, and never that account's own. Nobody approves in another's name.
+The order of approval is that of the approvals' ids, and `approve` is proved to take a new one from the store, or for a change to keep the book's. That ids differ, and a later one sorts later, is the store's promise, which is only tested here.
+
+Of every save that the server can make (src/state.stet):
+- Only a librarian or a confirmed member approves a book or a change, or sends one back, and never that account's own. Nobody approves in another's name.
 - Only a librarian confirms a member, or undoes that.
-- A book isn't approved when it's logged, nor after its ticks, title, author or day have changed, until it's approved afresh.
-- Only its reader logs, edits or removes a book, and only they or a librarian can undo its approval.
-- Only its reader changes a book that was sent back, so it can't be approved until they ask again.
-- The one exception to those two is junk: a librarian can remove a disabled reader's book that isn't approved.
-- Books change only while their challenge is open.
+- A book isn't approved when it's logged. It comes to count with a title, author, day and ticks only when someone else approves those, as its reader asked for them.
+- An approver may leave out ticks, but not all of them, and of a change only the added ones. An approved change keeps the book's place in the order.
+- Apart from that, only its reader logs, edits or removes a book, or asks for or withdraws a change. Only they or a librarian can undo its approval, and a book that's sent back has its change made.
+- Only its reader alters a book or a change that was sent back, so it can't be approved until they ask again. A librarian can still send back such a change's book.
+- The one exception to those two is junk: a librarian can remove a disabled reader's change, or their book that isn't approved.
+- Books and their changes are touched only while their challenge is open.
 - Only librarians change a challenge, and a closed one can only be reopened. Closing it records the list of librarians.
-- A ticked prompt stays on the card, in the same words, and no two prompts share an id.
-- Every book is within its challenge's dates.
+- A prompt that's ticked on either version of a book stays on the card, in the same words, and no two prompts share an id.
+- Both versions of every book are within its challenge's dates.
 
-Of the call that approves a book (src/approvals.stet):
-- It approves only a waiting book, whose ticks, title, author and day are those in the review that the approver sends. It changes no other book.
-- The prompts that a review lists for the approver to read are just those that the book is ticked for.
-- It accepts a librarian's or a confirmed member's up-to-date review of another's waiting book, while the challenge is open.
+Of the call that approves a book or a change (src/approvals.stet):
+- It approves only one that waits. The book then has the title, author, day and ticks in the review that the approver sends, less just the ticks that they struck. It changes no other book.
+- It strikes nothing without a reason, and saves the strike as private to the reader.
+- The prompts that a review lists for the approver to read are just those that the book or the change is ticked for.
+- It accepts a librarian's or a confirmed member's up-to-date review of another's waiting book or change, with nothing struck, while the challenge is open.
 
 Of the calls that open, close and delete a challenge (src/manage.stet):
 - They succeed only if its details, stage and prompts are those that the librarian sends as seen.
 
 Of the call that clears junk (src/manage.stet):
-- It succeeds just if the challenge is open. It removes all of that challenge's waiting and sent-back books whose readers are disabled, with their reasons, and changes no other book and no challenge.
+- It succeeds just if the challenge is open. It removes all of that challenge's waiting and sent-back books and changes whose readers are disabled, with their reasons. It changes no approved version, no other book and no challenge.
 
 Of the calls that confirm a member, undo that or change a role (src/people.stet):
 - They change no book and no challenge, which are all that scores and a closed challenge's places go by.
 
 Of secrets (src/privacy.stet, src/access.stet), for these queries and lookups alone, and leaving out how long a reply takes:
 - A member who asks for a draft's overview, card, standings or queue is told just what they would be if it didn't exist. The lookup that lists their challenges finds no draft.
-- Only one function can read why a book was sent back, and only for its reader. Nobody's list of books depends on the reason for someone else's.
-- The lookups behind cards, standings, the queue and a reader's own list find no book of someone else's that was sent back.
+- Only one function can read a strike, or why a book or a change was sent back, and only for its reader. Nobody's list of books depends on what those say of someone else's.
+- The lookups behind cards, standings, the queue and a reader's own list find no book of someone else's that was sent back. Some do find an approved book along with its sent-back change, and that no reply then shows the change is only tested.
 
 ## What's checked on every save
-- Nobody logs a book that they already have in a challenge, or edits one to match another. Which titles count as the same is only tested. A repeat that an earlier release let in stays, until it's removed or sent back.
+- Nobody logs a book that they already have in a challenge, or edits one to match another, in either version. Which titles count as the same is only tested. A repeat that an earlier release let in stays, until it's removed or sent back.
 - A book has a reason just while it's sent back, and only its reader can erase that while the book stays.
+- A change that's sent back has a reason too. Only the reader can erase that or a strike, apart from junk, and both go with the book.
 - Only a librarian sets someone else's name.
 - Someone joins or leaves the list of librarians only if their account's role agrees.
 
 ## What's only tested
 - That every other valid request is accepted, and does what was asked. Random seasons on the real server, with three people, two challenges and screens that are out of date, are compared with a plain model (src/plain_contest.tests).
 - The names on cards and standings, the order of tied readers, and that the standings and the first screen fill the same squares as the card.
-- That the queue lists each of a reader's other books, and marks those by the same author.
-- Who starts confirmed, and that data from the last release opens with its scores and its closed challenges' places (test/upgrade.mjs).
+- That the queue lists each of a reader's other books, and marks those by the same author, and what a change alters.
+- That a strike names the right prompts, and shows until the book is next saved.
+- Who starts confirmed, and that data from the last two releases opens with its scores, its reasons and its closed challenges' places (test/upgrade.mjs).
 - That the matching moves as few books as it can, and reports its moves truly.
 - What happens in a race, after a lost reply and after a restart. `--thorough` runs each race about 200 times, with varied timing and order.
-- The rest of who may see what. Each route is tried for leaks of an email address, a draft, its prompts, a book that was sent back, and the reason. NOTES.md says what a librarian can still work out.
+- The rest of who may see what. Each route is tried for leaks of an email address, a draft, its prompts, a book or a change that was sent back, and the reason for that or for a strike. NOTES.md says what others can still work out.
 - Accounts, and everything on the page, including that it sends the review that it showed.
 
 ## The code
