@@ -78,6 +78,8 @@ test "only its reader can tell why a book was sent back" with scenarios {
     (guess, change) = (seen_as(:sent_back("bo", "No sea")), Edit.of(emma, emma))
     for outsider in outsiders {
       _ = outsider.post_call(Server.books.update(book_id, guess, change))
+      whole = OwnBook { id: book_id, entry: emma, progress: guess.value.progress }
+      _ = outsider.post_call(Server.books.withdraw_change(Seen.of(whole)))
       own_id = outsider.send(Server.books.log(id, emma)) catch _ { continue }
       _ = outsider.post_call(Server.books.update(own_id, seen_as(:waiting), change))
       approve_all(outsider, id)
