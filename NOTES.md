@@ -1,7 +1,7 @@
 # Notes
 
 ## Open questions
-None.
+- May a librarian be told whose sent-back book holds a prompt? The ticket asks for each book's reader, title and author, but only its reader may see a book or a change that was sent back. That rule is kept: such a book is counted, and the list says only how many it leaves out. So the librarian can't tell whom to ask about those. Naming just the reader would mend that, but would show whose book was sent back and what they had ticked.
 
 ## Rules that always hold
 Who may see and do what:
@@ -9,6 +9,7 @@ Who may see and do what:
 - A member sees each open or closed challenge, its standings, everyone's approved books, and the books and changes that wait for approval. They log, edit and remove only their own books.
 - A librarian is a member who also writes, opens and closes challenges, may send back someone else's approved book, clears junk, and invites, confirms and disables members. An admin is a librarian who also gives out roles.
 - Only librarians see a draft challenge, or anyone's email address.
+- Only librarians get the counts and lists of the books that hold each prompt.
 - Only its reader sees a book or a change that was sent back, and why it was.
 - Only its reader sees which of a book's ticks were struck, by whom and why.
 
@@ -35,10 +36,14 @@ The challenge:
 - A prompt that a book is ticked for can't be reworded or removed.
 - Every book was finished within its challenge's dates, so the dates can't be changed to leave one out.
 - Those two rules cover both versions of a book, even if its change was sent back.
+- A prompt says "Not ticked yet" only if no tick stands in the way of removing it.
 - Books and their changes can be touched only while their challenge is open. A closed challenge's cards, scores, places and marks stay as they are, whatever roles change, unless a librarian reopens it.
 
 ## Other rules
 - A challenge has up to 50 prompts, which all differ, and needs at least one while it's open. Prompts can be added and reordered, and their hints edited, until it closes.
+- On the Manage screen of an open or closed challenge, each prompt says how many books hold it in place, or "Not ticked yet". That counts every book that has the tick in either version, once, even if it's a spare, was sent back or is a disabled reader's. A different count doesn't make closing or reopening out of date.
+- Pressing the count lists those books in the order that they were logged, 20 to a page, with the reader, the title, the author and where each stands. A line gives the approved version if that has the tick, and otherwise the change, as "Change waiting".
+- If only a version that was sent back has the tick, the book gets no line, and the list says how many it leaves out. A librarian does see their own, as "Sent back" or "Change sent back".
 - A challenge doesn't close by itself. After its last day, readers can still log what they finished in time, and approve each other's books, until a librarian closes it.
 - Opening, closing, reopening or deleting a challenge is refused if it has changed since the librarian saw it, or if a different number of books now wait. They can look, and press again.
 - A challenge can be deleted only while it has no books and isn't closed.
@@ -56,7 +61,7 @@ The challenge:
 - Sending a change back leaves the approved version counting. The reader can withdraw it, or ask again as with a book.
 - If a librarian sends back an approved book, it leaves the card and the queue, and the reader gets it with their change made. That includes a change that had been sent back, and they then see both reasons.
 - No send-back is final, not even a librarian's. Saving a book or a change that was sent back, even unchanged or with only a new note, asks for approval again, and is refused until the reader's screen has shown the reason.
-- A book or a change that was sent back still holds its prompts and its challenge's dates in place, until it's removed or withdrawn. So a librarian's refusals may hint at its ticks and its day, but not at its title, author, note or reason.
+- A book or a change that was sent back still holds its prompts and its challenge's dates in place, until it's removed or withdrawn. So a librarian's refusals and the prompts' counts may hint at its ticks and its day, but not at its title, author, note or reason. Someone who saw it before it was sent back may work out which it is.
 - Clearing junk removes all of an open challenge's waiting and sent-back books and changes whose readers are disabled at that moment, along with their reasons. Approved versions stay, with any strike. It asks first, and neither lists nor counts what goes.
 - Someone who saw a book in the queue can work out from the card which ticks were struck, but not why.
 - There's no way to log a book in secret, since other members have to approve it.
