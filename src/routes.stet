@@ -7,6 +7,7 @@ import ./approvals
 import ./books
 import ./cards
 import ./challenges
+import ./holders
 import ./manage
 import ./people
 import ./prompts
@@ -27,6 +28,7 @@ pub fn add(edit router: backend.Router) {
   books.add_routes(edit router)
   cards.add_routes(edit router)
   challenges.add_routes(edit router)
+  holders.add_routes(edit router)
   manage.add_routes(edit router)
   people.add_routes(edit router)
   prompts.add_routes(edit router)

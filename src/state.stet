@@ -361,7 +361,11 @@ pub fn State.note_role(edit self, user_id: Str, rank: Int) {
 }
 
 pub fn State.is_ticked(self, challenge_id: Str, prompt_id: Int) -> Bool {
-  @books.count_by(it => it.tick, (challenge_id, prompt_id)) > 0
+  @count_ticked(challenge_id, prompt_id) > 0
+}
+
+pub fn State.count_ticked(self, challenge_id: Str, prompt_id: Int) -> Int {
+  @books.count_by(it => it.tick, (challenge_id, prompt_id))
 }
 
 pub fn State.has_books(self, challenge_id: Str) -> Bool {

@@ -4,6 +4,7 @@ import editing { Draft }
 import router
 import widgets/dialog
 import widgets/toasts
+import ../../src/holders
 import ../../src/manage { Managed }
 import ../../src/saved/challenge { Details }
 import ./challenge_layout { ChallengeLayout }
@@ -12,11 +13,12 @@ import ./prompt_editor { NewPrompt, PromptList }
 
 view ManageScreen(id: Text) at "/challenges/{id}/manage" in ChallengeLayout {
   live managed = await Server.manage.get(id)
+  live counts = await Server.holders.counts(id)
 
   <div class="with-sidebar">
     <div class="stack">
       <h2>"Prompts"</h2>
-      <PromptList id={id} managed={@managed}/>
+      <PromptList id={id} managed={@managed} counts={@counts}/>
       if @managed.stage != :closed { <NewPrompt id={id} existing={@managed.prompts}/> }
     </div>
     <aside class="stack">

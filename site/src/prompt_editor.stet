@@ -4,10 +4,12 @@ import editing { Draft }
 import icons { Icon }
 import extra/sortable { Sortable }
 import widgets/dialog
+import ../../src/holders { Count }
 import ../../src/manage { Managed }
 import ../../src/prompts { Wording }
 import ../../src/saved/challenge { Prompt, PromptText }
 import ./layout { Empty, Field }
+import ./prompt_holders { HolderCount }
 
 const ideas: List<PromptText> = [
   "A book in translation", "A book set at sea", "A debut novel", "A book over 100 years old",
@@ -16,7 +18,7 @@ const ideas: List<PromptText> = [
   "A prize winner", "A retold myth", "A book that a friend loves",
 ]
 
-pub view PromptList(id: Text, managed: Managed) {
+pub view PromptList(id: Text, managed: Managed, counts: List<Count>) {
   var editing_id: Int? = none
 
   // A prompt that has been dropped stays in its new place while that's being saved.
@@ -35,7 +37,9 @@ pub view PromptList(id: Text, managed: Managed) {
     <Empty title="No prompts yet">"Each prompt is a square on the readers' cards."</Empty>
   } else if managed.stage is :closed {
     <ul class="list">
-      for prompt in @shown { <li>{prompt.text}</li> }
+      for prompt in @shown {
+        <li><div>{prompt.text}</div><HolderCount prompt={prompt} counts={counts}/></li>
+      }
     </ul>
   } else {
     <Sortable
@@ -47,7 +51,9 @@ pub view PromptList(id: Text, managed: Managed) {
       on.move={Server.prompts.move(id, value.id, value.before)}
     >
       view row(prompt) {
-        <PromptRow id={id} prompt={prompt} on.choose={@editing_id = prompt.id}/>
+        <PromptRow id={id} prompt={prompt} on.choose={@editing_id = prompt.id}>
+          if managed.stage is :open { <HolderCount prompt={prompt} counts={counts}/> }
+        </PromptRow>
       }
     </Sortable>
   }
@@ -56,11 +62,12 @@ pub view PromptList(id: Text, managed: Managed) {
   }
 }
 
-view PromptRow(id: Text, prompt: Prompt, on.choose) {
+view PromptRow(id: Text, prompt: Prompt, children: view(), on.choose) {
   live decision = calls.deciding_on(prompt)
 
   <div class="prompt-row">
     <div><b>{prompt.text}</b><small class="muted">{prompt.hint}</small></div>
+    children()
     <button class="ghost icon" aria-label="Edit {prompt.text}" on.click={on.choose()}>
       <Icon name={icons.pencil}/>
     </button>

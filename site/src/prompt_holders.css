@@ -1,0 +1,1 @@
+.holder-count { flex: none; white-space: nowrap }
