@@ -167,6 +167,22 @@ pub fn approved_for_prompt(
   scoring.approved_in_order(ticked.filter(((_, book)) => book.reading.ticks.has(prompt_id)))
 }
 
+// The books that hold a prompt, in the order that they were logged. This leaves out anyone else's
+// whose tick is only on a version that was sent back.
+pub fn books_holding(
+  db: State,
+  librarian: Staff,
+  challenge_id: Str,
+  prompt_id: Int,
+) -> List<(Text, Book)> {
+  ticked = db.books.all_with_key(it => it.tick, (challenge_id, prompt_id)).to_list()
+  ticked.filter(
+    ((_, book)) => book.reader_id == librarian.id
+      or book.is_in_queue()
+      or (book.status is :approved(_) and book.reading.ticks.has(prompt_id))
+  )
+}
+
 pub fn book_to_edit(db: State, user: User, id: Str) -> Book {
   book = db.books.get(id) else fail calls.forbidden(not_yours)
   if book.reader_id != user.id { fail calls.forbidden(not_yours) }

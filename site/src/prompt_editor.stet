@@ -9,7 +9,7 @@ import ../../src/manage { Managed }
 import ../../src/prompts { Wording }
 import ../../src/saved/challenge { Prompt, PromptText }
 import ./layout { Empty, Field }
-import ./prompt_holders { HolderCount }
+import ./prompt_holders { HolderCount, HolderList }
 
 const ideas: List<PromptText> = [
   "A book in translation", "A book set at sea", "A debut novel", "A book over 100 years old",
@@ -20,6 +20,7 @@ const ideas: List<PromptText> = [
 
 pub view PromptList(id: Text, managed: Managed, counts: List<Count>) {
   var editing_id: Int? = none
+  var listing_id: Int? = none
 
   // A prompt that has been dropped stays in its new place while that's being saved.
   live shown = {
@@ -38,7 +39,10 @@ pub view PromptList(id: Text, managed: Managed, counts: List<Count>) {
   } else if managed.stage is :closed {
     <ul class="list">
       for prompt in @shown {
-        <li><div>{prompt.text}</div><HolderCount prompt={prompt} counts={counts}/></li>
+        <li>
+          <div>{prompt.text}</div>
+          <HolderCount prompt={prompt} counts={counts} on.choose={@listing_id = prompt.id}/>
+        </li>
       }
     </ul>
   } else {
@@ -52,13 +56,18 @@ pub view PromptList(id: Text, managed: Managed, counts: List<Count>) {
     >
       view row(prompt) {
         <PromptRow id={id} prompt={prompt} on.choose={@editing_id = prompt.id}>
-          if managed.stage is :open { <HolderCount prompt={prompt} counts={counts}/> }
+          if managed.stage is :open {
+            <HolderCount prompt={prompt} counts={counts} on.choose={@listing_id = prompt.id}/>
+          }
         </PromptRow>
       }
     </Sortable>
   }
   if managed.prompts.first_where(it => it.id == @editing_id) is some(prompt) {
     <EditPrompt id={id} prompt={prompt} on.close={@editing_id = none}/>
+  }
+  if managed.prompts.first_where(it => it.id == @listing_id) is some(prompt) {
+    <HolderList id={id} prompt={prompt} key={prompt.id} on.close={@listing_id = none}/>
   }
 }
 
