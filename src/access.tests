@@ -10,6 +10,7 @@ import ./fixtures {
   approve_all, classic, drafted, edit_book, entry, fresh_look, log_approved, next_review, opened,
   own_book, sea, seen_as, short, spring, verdicts_on,
 }
+import ./holders
 import ./main { play }
 import ./manage { Managed }
 import ./people { confirmed, id_of, invited }
@@ -126,7 +127,8 @@ test "only its reader can tell what a change that was sent back is, or why it wa
     on_card = copy ann.send(Server.cards.get(id)).books[0].review
     guess = Review {
       ..on_card,
-      reading: Reading { ..on_card.reading, title: "Omoo" },
+      reading: Reading { ..on_card.reading, title: "Omoo", ticks: [sea, classic] },
+      prompts: on_card.prompts + [Prompt { id: classic, text: "A classic" }],
       is_approved: false,
       replaces: on_card.reading,
     }
@@ -138,7 +140,7 @@ test "only its reader can tell what a change that was sent back is, or why it wa
 
     pry_at_book(outsiders, on_card, OwnBook {
       id: book_id,
-      entry: entry("Omoo", [sea]),
+      entry: entry("Omoo", [sea, classic]),
       progress: :sent_back("bo", "It isn't Omoo"),
       replaces: ApprovedVersion { reading: on_card.reading, approver: "bo" },
     })
@@ -151,7 +153,7 @@ fn retitle_sent_back(
   challenge_id: Text,
   title: Str,
 ) -> Reply {
-  edit_book(reader, challenge_id, "Emma", entry(title, [sea]))
+  edit_book(reader, challenge_id, "Emma", entry(title, [sea, classic]))
   seen = Seen.of(next_review(member, challenge_id))
   member.post_call(Server.approvals.send_back(seen, "It isn't {title}"))
 }
@@ -246,10 +248,14 @@ test "only librarians can tell what a draft's prompts are" with scenarios {
   })
 }
 
-// Sends the writes that two_worlds can't make up, since several of their arguments have to agree.
+// Sends the calls that two_worlds can't make up, since several of their arguments have to agree.
 fn pry(outsiders: [TestClient], challenge_id: Text) {
   (was, now) = (Wording { text: "Set at sea" }, Wording { text: "Set at sea", hint: "Or a lake" })
   for number, outsider in outsiders {
+    for prompt_id in [sea, classic] {
+      _ = outsider.post_call(Server.holders.list(challenge_id, prompt_id))
+    }
+
     _ = outsider.post_call(Server.prompts.update(challenge_id, sea, Edit.of(was, now)))
     _ = outsider.post_call(Server.prompts.update(challenge_id, sea, Edit.of(now, Wording {
       text: "In space",

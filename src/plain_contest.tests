@@ -1,8 +1,9 @@
 // A plain model of one challenge, written from NOTES.md. It uses the types that the page is sent,
 // but none of the server's code.
 import ./approvals { OtherBook, Request, Review }
-import ./books { ApprovedVersion, Entry, OwnBook, Remark, Struck }
+import ./books { ApprovedVersion, Entry, OwnBook, Progress, Remark, Struck }
 import ./fixtures { spring }
+import ./holders { Count, Holders, Line, Position }
 import ./manage { Managed }
 import ./prompts { Wording }
 import ./saved/book { Reading }
@@ -292,6 +293,9 @@ pub data Screens {
   prompts: List<Prompt>,
   standings: List<Row>,
   own: List<OwnScreens>,  // for each Person
+
+  // The admin's count and first page for each prompt.
+  holders: List<(Count, Holders)>,
 }
 
 pub fn Contest.screens(self) -> Screens {
@@ -313,7 +317,41 @@ pub fn Contest.screens(self) -> Screens {
     }
   }
 
-  Screens { is_open: @is_open, prompts: @prompts, standings, own }
+  holders = @prompts.map(it => @holders(it.id))
+  Screens { is_open: @is_open, prompts: @prompts, standings, own, holders }
+}
+
+fn Contest.holders(self, prompt_id: Int) -> (Count, Holders) {
+  var lines = List<Line>(), left_out = 0
+  for logged in @logged {
+    both: List<OwnBook> = [without_change(logged.book), logged.book]
+    version = both.first_where(it => it.entry.ticks.has(prompt_id)) else continue
+    if version.progress is :sent_back(_, _) and logged.reader != :librarian {
+      left_out += 1
+      continue
+    }
+
+    lines.push(Line {
+      book_id: version.id,
+      reader: logged.reader.shown_as,
+      title: version.entry.title,
+      author: version.entry.author,
+      position: position_of(version.progress, version.replaces is not none),
+    })
+  }
+
+  (
+    Count { prompt_id, books: lines.size + left_out },
+    Holders { lines: lines[..min(lines.size, 20)], total: lines.size, page_size: 20, left_out },
+  )
+}
+
+table position_of(progress: Progress, is_change: Bool) -> Position {
+  :approved(_)     | _     => :approved
+  :waiting         | false => :waiting
+  :waiting         | true  => :change_waiting
+  :sent_back(_, _) | false => :sent_back
+  :sent_back(_, _) | true  => :change_sent_back
 }
 
 fn Contest.own_screens(self, who: Person) -> OwnScreens {

@@ -13,7 +13,9 @@ with scenarios
 // Returns the model after these steps, taken in an order that gives these replies and screens.
 fn explained(model: Contest, sent: List<(Step, Reply)>, screens: Screens) -> Contest? {
   if sent.is_empty() {
-    return if model.screens() == screens { model } else { none }
+    // No screen may show yet which of two books was logged first, but their ids do.
+    ids: List<Text> = model.logged.map(it => it.book.id)
+    return if model.screens() == screens and ids == ids.sorted() { model } else { none }
   }
 
   for first in 0..sent.size {

@@ -10,6 +10,7 @@ import ./books { Entry, Remark }
 import ./cards { Card }
 import ./challenges
 import ./fixtures { drafted, entry, fresh_look, verdicts_on }
+import ./holders { Position }
 import ./main { play }
 import ./manage
 import ./people { confirmed }
@@ -145,6 +146,8 @@ pub fn Season.screens(self) -> Screens {
   })
 
   expect overview.to_approve == own[Int(Person.ann)].to_approve.size
+  admin = @clients[Int(Person.librarian)]
+  counts = admin.send(Server.holders.counts(@id))
   Screens {
     is_open: overview.stage is :open,
     prompts: overview.prompts,
@@ -155,6 +158,7 @@ pub fn Season.screens(self) -> Screens {
       spares: it.spares,
     }),
     own,
+    holders: counts.map(it => (it, admin.send(Server.holders.list(@id, it.prompt_id)))),
   }
 }
 
@@ -395,6 +399,10 @@ fn play_seasons(seed: Int, step_count: Int) -> ignorable Set<Text> {
     is_of_change = step.action is :approve(seen, _) | :send_back(seen) and seen.replaces is not none
     came_up.add("{kind_of(step.action)}{if is_of_change { " change" } else { "" }} {outcome}")
     if screens.own.any(it => not it.spares.is_empty()) { came_up.add("spare") }
+    for (_, found) in screens.holders {
+      for line in found.lines { came_up.add("{line.position.name} line") }
+      if found.left_out > 0 { came_up.add("left out") }
+    }
 
     (accounts, sessions) = (copy season.model.accounts, copy season.clients)
     seasons[1 - which].model.accounts = accounts
@@ -443,6 +451,11 @@ test "so does a long one, in which each kind of step comes up" with scenarios {
       and came_up.has("spare")
       and came_up.has("junk")
       and came_up.has("reopen accepted")
+      and came_up.has("left out")
+    for position in [Position.approved, :waiting, :change_waiting] {
+      expect came_up.has("{position.name} line")
+    }
+
     for kind in [
       "log", "update", "remove", "approve", "send back", "close", "prompts", "confirm", "role",
       "disable", "clear", "strike", "withdraw", "approve change", "strike change",
