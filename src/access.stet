@@ -175,6 +175,18 @@ pub fn books_holding(
   challenge_id: Str,
   prompt_id: Int,
 ) -> List<(Text, Book)> {
+  // Nothing else is left out.
+  claim every id: Text {
+    if db.books.row(id) is some(book) and book.challenge_id == challenge_id {
+      result.has((id, book))
+        == ((book.reading.ticks.has(prompt_id)
+            and (book.status is not :sent_back or book.reader_id == librarian.id))
+          or (book.change is some(change)
+            and change.reading.ticks.has(prompt_id)
+            and (not change.is_sent_back or book.reader_id == librarian.id)))
+    }
+  }
+
   ticked = db.books.all_with_key(it => it.tick, (challenge_id, prompt_id)).to_list()
   ticked.filter(
     ((_, book)) => book.reader_id == librarian.id
