@@ -34,6 +34,12 @@ await withServer(async () => {
   for (let n = 1; n <= 200; n++) await vandal("books/log", { challenge_id: id, entry: longEntry(n, prompts) });
   const queued = async () => (await librarian("approvals/queue", { challenge_id: id })).requests;
   assert.deepEqual((await queued()).map(request => request.others.length), Array(20).fill(199));
+  const counts = async () => (await librarian("holders/counts", { id })).map(count => count.books);
+  assert.deepEqual(await counts(), prompts.map(n => (n === 50 ? 351 : 352)));
+  const listStarted = performance.now();
+  const last = await librarian("holders/list", { id, prompt_id: 1, page: 18 });
+  console.log(`The list took ${Math.round(performance.now() - listStarted)} ms.`);
+  assert.deepEqual(last.lines.map(line => line.title), prompts.slice(0, 12).map(n => long(188 + n, 150)));
   const cy = (await librarian("people/list", {})).find(person => person.name === "cy");
   await librarian("people/set_disabled", { id: cy.id, is_disabled: true });
   await librarian("manage/clear_junk", { id });
@@ -60,6 +66,8 @@ await withServer(async () => {
     await librarian("approvals/approve", { seen: review, struck, reason });
   }
   for (const { review } of await queued()) await librarian("approvals/send_back", { seen: review, reason });
+  const held = await librarian("holders/list", { id, prompt_id: 50 });
+  assert.deepEqual([held.total, held.left_out, (await counts())[49]], [160, 20, 180]);
   const books = await mine();
   assert.deepEqual(books.flatMap(book => book.struck?.prompts.length ?? []), Array(20).fill(48));
   await reader("books/withdraw_change", { seen: books[0] });

@@ -40,6 +40,9 @@ await withServer(async () => {
     ["Moby-Dick", { approved: "Admin" }, undefined],
   ]);
 
+  const holders = await admin("holders/list", { id: challenge_id, prompt_id: mine[1].entry.ticks[0] });
+  assert.deepEqual([holders.lines.some(it => it.title === "Jaws"), holders.left_out], [false, 1]);
+
   const { id, entry, progress } = mine[2];
   await ann("books/update", { id, seen: { progress }, change: { was: entry, now: { ...entry, ticks: [3] } } });
   assert.deepEqual(await ann("cards/get", { challenge_id }), card);
