@@ -4,7 +4,7 @@ A reading contest for a library. A librarian posts prompts, such as "A book set 
 
 It's safe to tick freely. An approver can strike out a doubtful tick and approve the rest, and an approved book goes on counting while a change to it waits.
 
-Readers see their card, their spare books and the standings. The card shows which books moved and where another would still score, and suggests what others read for each prompt. NOTES.md has the rules.
+Readers see their card, their spare books and the standings. The card shows which books moved and where another would still score, and suggests what others read for each prompt. On the Manage screen, a librarian sees how many books hold each prompt in place, and can list them. NOTES.md has the rules.
 
 ## Starting it
 It's written in Stet, and needs Node 22.15 or later. Some tests need Chromium.
@@ -70,6 +70,11 @@ Of the calls that open, close and delete a challenge (src/manage.stet):
 Of the call that clears junk (src/manage.stet):
 - It succeeds just if the challenge is open. It removes all of that challenge's waiting and sent-back books and changes whose readers are disabled, with their reasons. It changes no approved version, no other book and no challenge.
 
+Of the counts and lists of the books that hold a prompt (src/holders.stet):
+- Each prompt gets a count, which is 0 just if no version of any book is ticked for it, even one that was sent back. While that's so, an up-to-date request to remove the prompt from an open challenge is accepted, unless it's the only one.
+- Each line gives the title, author and status of a version that has the tick, in that challenge. It gives a change only if the approved version lacks the tick.
+- No line gives a book or a change of someone else's that was sent back. The lookup behind the list leaves out nothing else.
+
 Of the calls that confirm a member, undo that or change a role (src/people.stet):
 - They change no book and no challenge, which are all that scores and a closed challenge's places go by.
 
@@ -89,19 +94,21 @@ Of secrets (src/privacy.stet, src/access.stet), for these queries and lookups al
 - That every other valid request is accepted, and does what was asked. Random seasons on the real server, with three people, two challenges and screens that are out of date, are compared with a plain model (src/plain_contest.tests).
 - The names on cards and standings, the order of tied readers, and that the standings and the first screen fill the same squares as the card.
 - That the queue lists each of a reader's other books, and marks those by the same author, and what a change alters.
+- That only librarians get a prompt's count and list, which rests on Stet's own check of their role.
+- The size of a count above 0, and a list's names, order, pages and number of books left out.
 - That a strike names the right prompts, and shows until the book is next saved.
 - Who starts confirmed, and that data from the last two releases opens with its scores, its reasons and its closed challenges' places (test/upgrade.mjs).
 - That the matching moves as few books as it can, and reports its moves truly.
 - What happens in a race, after a lost reply and after a restart. `--thorough` runs each race about 200 times, with varied timing and order.
 - The rest of who may see what. Each route is tried for leaks of an email address, a draft, its prompts, a book or a change that was sent back, and the reason for that or for a strike. NOTES.md says what others can still work out.
-- Accounts, and everything on the page, including that it sends the review that it showed.
+- Accounts, and everything on the page, including that it sends the review that it showed, and says "Not ticked yet" only for a count of 0.
 
 ## The code
 - share/ has the matching, which the server and the page both run.
 - src/ is the server. Start at saved/ for the data, state.stet and rules.stet for how it may change, and access.stet for who may see and do what. Cards, scores and places are worked out on each request, and never saved.
 - site/ is the page, which starts in site/src/app.stet. Its scenes are among the tests in src/.
 
-The page uses Stet's look, data table, sortable list, dialogs, toasts, avatars and icons. It leaves out widgets/tabs, since a challenge's sections are links with addresses of their own, and MultiSelect, since a reader should see every prompt while ticking. It has too few buttons to need widgets/menus, and a legend stands in for tooltips so that it works on a phone.
+The page uses Stet's look, data table, sortable list, dialogs, toasts, avatars and icons. It leaves out widgets/tabs, since a challenge's sections are links with addresses of their own, and MultiSelect, since a reader should see every prompt while ticking. It has too few buttons to need widgets/menus, and a legend stands in for tooltips so that it works on a phone. A prompt's list has the table's page buttons without its footer, which would offer other page sizes.
 
 After changing a saved type, run `stet accept` and commit what it writes.
 
