@@ -288,11 +288,14 @@ pub data OwnScreens {
   spares: List<Size>,
 }
 
+pub data Marks { is_confirmed: Bool, is_librarian: Bool, is_disabled: Bool }
+
 pub data Screens {
   is_open: Bool,
   prompts: List<Prompt>,
   standings: List<Row>,
   own: List<OwnScreens>,  // for each Person
+  people: List<Marks>,  // the same
 
   // The admin's count and first page for each prompt.
   holders: List<(Count, Holders)>,
@@ -317,8 +320,14 @@ pub fn Contest.screens(self) -> Screens {
     }
   }
 
+  people = @accounts.map(it => Marks {
+    is_confirmed: it.is_confirmed,
+    is_librarian: it.is_librarian,
+    is_disabled: it.presence is :disabled,
+  })
+
   holders = @prompts.map(it => @holders(it.id))
-  Screens { is_open: @is_open, prompts: @prompts, standings, own, holders }
+  Screens { is_open: @is_open, prompts: @prompts, standings, own, people, holders }
 }
 
 fn Contest.holders(self, prompt_id: Int) -> (Count, Holders) {

@@ -15,8 +15,8 @@ import ./main { play }
 import ./manage
 import ./people { confirmed }
 import ./plain_contest {
-  Account, Action, Contest, Logged, OwnScreens, Person, reason, Row, Screens, shows_the_reasons,
-  Step, without_change,
+  Account, Action, Contest, Logged, Marks, OwnScreens, Person, reason, Row, Screens,
+  shows_the_reasons, Step, without_change,
 }
 import ./prompts { Wording }
 import ./standings
@@ -158,6 +158,11 @@ pub fn Season.screens(self) -> Screens {
       spares: it.spares,
     }),
     own,
+    people: admin.send(Server.people.list()).map(it => Marks {
+      is_confirmed: it.is_confirmed,
+      is_librarian: it.role != :member,
+      is_disabled: it.is_disabled,
+    }),
     holders: counts.map(it => (it, admin.send(Server.holders.list(@id, it.prompt_id)))),
   }
 }
