@@ -2,7 +2,6 @@
 // challenge's.
 import calls { Seen }
 import fields
-import extra/data_table { Query }
 import server/backend { Staff }
 import ./access
 import ./account
@@ -84,7 +83,9 @@ export query list(librarian: Staff, db: State, id: Text, prompt_id: Int, page: I
 
   _ = access.challenge_to_manage(db, librarian, id)
   books = access.books_holding(db, librarian, id, prompt_id)
-  on_page = Query { page, page_size }.page_of(books).rows
+  last_page = max(books.size.ceil_div(page_size), 1)
+  start = (page.clamp(1, last_page) - 1) * page_size
+  on_page = books[start..min(start + page_size, books.size)]
   Holders {
     lines: on_page.map(((book_id, book)) => line(db, book_id, book, prompt_id)),
     total: books.size,
