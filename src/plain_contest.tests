@@ -295,7 +295,7 @@ pub data Screens {
   prompts: List<Prompt>,
   standings: List<Row>,
   own: List<OwnScreens>,  // for each Person
-  people: List<Marks>,  // the same
+  people: List<Marks>,    // the same
 
   // The admin's count and first page for each prompt.
   holders: List<(Count, Holders)>,
