@@ -28,64 +28,70 @@ Of the matching (share/matching.stet), for any books and ticks:
 - With more books at the end of the list, the score is no lower, and each book that was on the card still is.
 - With more ticks on the same books, the score is no lower.
 
-The rest takes Stet's store and sign-in on trust, and says nothing of a request that panics.
+The rest is about the server, and not the page. It has three limits:
+- It takes Stet's store and sign-in on trust. That includes the order of approval, which comes from the store's ids.
+- It says nothing of a request that panics.
+- Where it says that a request is accepted, one of the checks under "What's checked on every save" could still refuse it. That they don't is only tested.
 
 Of each card and each table of standings that the server sends (src/card_spec.stet, src/standings_spec.stet):
 - They count all of a reader's approved books in that challenge, once each, as they were last approved, and no others. A card lists them in the order of approval.
 - The score is the most prompts that those books could fill, and is the number of filled squares.
 - Each book on a card is either on one square, which it's ticked for, or is a spare. The spares are the books that added no point to those before them.
 - The standings have one row for each reader who has an approved book, with the highest score first, except that librarians come last.
-- A librarian has no place. Anyone else's is one more than the number of readers, not counting librarians, who scored higher. Here the librarians are those on the app's own list, or for a closed challenge, those that it recorded. That the list misses no librarian is only tested.
-- A member is never refused either of them, unless the challenge is a draft or doesn't exist.
+- A librarian has no place. Anyone else's is one more than the number of readers, not counting librarians, who scored higher.
+- The order and the places go by the app's own list of librarians, or for a closed challenge, by the list as it was at closing. That the list misses no librarian is only tested.
+- A member is never refused a card or the standings, unless the challenge is a draft or doesn't exist.
 
-Of a card before and after a call (src/no_harm.stet):
+Of what can happen to a card (src/no_harm.stet):
 - Approving a waiting book never lowers its score, and never pushes an earlier book off it.
 - Approving a change that drops no tick never lowers its score, whatever is struck.
 - Editing a book, withdrawing a change, sending back a waiting book or change, and clearing junk never alter its squares, which books are spares, or its score.
-
-The order of approval is that of the approvals' ids, and `approve` is proved to take a new one from the store, or for a change to keep the book's. That ids differ, and a later one sorts later, is the store's promise, which is only tested here.
 
 Of every save that the server can make (src/state.stet):
 - Only a librarian or a confirmed member approves a book or a change, or sends one back, and never that account's own. Nobody approves in another's name.
 - Only a librarian confirms a member, or undoes that.
 - A book isn't approved when it's logged. It comes to count with a title, author, day and ticks only when someone else approves those, as its reader asked for them.
-- An approver may leave out ticks, but not all of them, and of a change only the added ones. An approved change keeps the book's place in the order.
-- Apart from that, only its reader logs, edits or removes a book, or asks for or withdraws a change. Only they or a librarian can undo its approval, and a book that's sent back has its change made.
+- An approver may leave out ticks, but not all of them, and of a change only the added ones. An approved change keeps the book's place in the order of approval.
+- Apart from that, only its reader logs, edits or removes a book, or asks for or withdraws a change. Only they or a librarian can undo its approval. If a librarian sends back a book that has a change, the reader gets back the changed version.
 - Only its reader alters a book or a change that was sent back, so it can't be approved until they ask again. A librarian can still send back such a change's book.
-- The one exception to those two is junk: a librarian can remove a disabled reader's change, or their book that isn't approved.
+- The one exception to those two rules is junk: a librarian can remove a disabled reader's change, or their book that isn't approved.
 - Books and their changes are touched only while their challenge is open.
 - Only librarians change a challenge, and a closed one can only be reopened. Closing it records the list of librarians.
 - A prompt that's ticked on either version of a book stays on the card, in the same words, and no two prompts share an id.
 - Both versions of every book are within its challenge's dates.
 
-Of the call that approves a book or a change (src/approvals.stet):
-- It approves only one that waits. The book then has the title, author, day and ticks in the review that the approver sends, less just the ticks that they struck. It changes no other book.
-- It strikes nothing without a reason, and saves the strike as private to the reader.
-- The prompts that a review lists for the approver to read are just those that the book or the change is ticked for.
-- It accepts a librarian's or a confirmed member's up-to-date review of another's waiting book or change, with nothing struck, while the challenge is open.
+Of approving a book or a change (src/approvals.stet). The approver's page sends a "review", which is the book as it was shown:
+- Only one that waits can be approved. The book then has the review's title, author, day and ticks, less just the ticks that were struck. No other book changes.
+- Nothing is struck without a reason, and the strike is saved as private to the reader.
+- When the server makes a review, it lists just the prompts that are ticked. That the queue shows the right review for every book and change that waits is only tested.
+- While the challenge is open, a librarian's or a confirmed member's approval of another's waiting book or change is accepted, if their review is up to date and they strike nothing.
 
-Of the calls that open, close and delete a challenge (src/manage.stet):
-- They succeed only if its details, stage and prompts are those that the librarian sends as seen.
+Of opening, closing and deleting a challenge (src/manage.stet):
+- Each is refused if the challenge's details, stage or prompts have changed since the librarian's page showed them. That it's also refused if a different number of books now wait is only tested.
 
-Of the call that clears junk (src/manage.stet):
-- It succeeds just if the challenge is open. It removes all of that challenge's waiting and sent-back books and changes whose readers are disabled, with their reasons. It changes no approved version, no other book and no challenge.
+Of clearing junk (src/manage.stet):
+- It's accepted if the challenge is open, and otherwise refused.
+- It removes all of that challenge's waiting and sent-back books and changes whose readers are disabled, with their reasons. It changes no approved version, no other book and no challenge.
 
 Of the counts and lists of the books that hold a prompt (src/holders.stet):
-- Each prompt gets a count, which is 0 just if no version of any book is ticked for it, even one that was sent back. While that's so, an up-to-date request to remove the prompt from an open challenge is accepted, unless it's the only one.
+- Each prompt gets a count. It's 0 if no version of any book is ticked for the prompt, not even one that was sent back, and otherwise it isn't.
+- While the count is 0, an up-to-date request to remove the prompt from an open challenge is accepted, unless it's the only one.
 - Each line gives the title, author and status of a version that has the tick, in that challenge. It gives a change only if the approved version lacks the tick.
-- No line gives a book or a change of someone else's that was sent back. The lookup behind the list leaves out nothing else.
+- No line gives a book or a change of someone else's that was sent back. The server finds every other book that has the tick, but that each of them then appears on a page is only tested.
 
-Of the calls that confirm a member, undo that or change a role (src/people.stet):
-- They change no book and no challenge, which are all that scores and a closed challenge's places go by.
+Of confirming a member, undoing that and changing a role (src/people.stet):
+- They change no book and no challenge, so no score changes, and nor do a closed challenge's places.
 
-Of secrets (src/privacy.stet, src/access.stet), for these queries and lookups alone, and leaving out how long a reply takes:
-- A member who asks for a draft's overview, card, standings or queue is told just what they would be if it didn't exist. The lookup that lists their challenges finds no draft.
-- Only one function can read a strike, or why a book or a change was sent back, and only for its reader. Nobody's list of books depends on what those say of someone else's.
-- The lookups behind cards, standings, the queue and a reader's own list find no book of someone else's that was sent back. Some do find an approved book along with its sent-back change, and that no reply then shows the change is only tested.
+Of secrets (src/privacy.stet, src/access.stet), leaving out what the time of a reply may give away:
+- A member who asks for a draft's overview, card, standings or queue gets the same answer as if it didn't exist. The challenges that the server finds for their first screen include no draft.
+- A strike, or why a book or a change was sent back, can be read only for the reader whom it was saved for. What it says makes no difference to anyone else's list of books.
+- The books that the server finds for a card, the standings, the queue or a reader's own list include none of someone else's that was sent back. That those replies never show a change that was sent back is only tested.
+
+A book's note is no secret. Any member can get it while the book waits or is approved, even if it was written with a change that was then sent back.
 
 ## What's checked on every save
 - Nobody logs a book that they already have in a challenge, or edits one to match another, in either version. Which titles count as the same is only tested. A repeat that an earlier release let in stays, until it's removed or sent back.
-- A book has a reason just while it's sent back, and only its reader can erase that while the book stays.
+- A book has a reason while it's sent back, and at no other time. The reason is saved for its reader, and only they can erase it while the book stays.
 - A change that's sent back has a reason too. Only the reader can erase that or a strike, apart from junk, and both go with the book.
 - Only a librarian sets someone else's name.
 - Someone joins or leaves the list of librarians only if their account's role agrees.
