@@ -32,3 +32,30 @@ I tried each of these. They follow README.md or NOTES.md, but could hurt someone
 - **A repeat with the author spelled differently is easy to miss.** "Moby-Dick" by "H. Melville" is accepted after "Moby-Dick" by "Herman Melville". The queue folds the first away among the "books by other authors", though the titles are identical.
 - **Different books can be refused as repeats.** By one author, "Vol. 15" is refused after "Vol. 1.5", and "C in Depth" after "C# in Depth". The reader is told to edit the first, and not that another spelling would get through.
 - **A tick in an unsent form follows a rewording, with no warning.** Ann ticked "Set at sea", the librarian reworded it to "Poems", and Jaws was logged for "Poems".
+
+## 2027-01-08, a second look, of e33281d
+Two more small bugs, and again no lost data, panic or wrong score. The code is the same as above, so those three bugs still stand.
+
+### What I tried
+- Accounts: invitations across ranks and to disabled people, old links and expired codes, odd addresses and passwords, two admins demoting each other at once, and ADMIN_EMAIL set to an address that's taken.
+- Saved data: a log that was cut short, emptied, removed or had a bit flipped; a linked folder; two servers on one folder; and a mail relay that's down. Damage always stopped the server or was reported. Data from the first release (7dcb653) kept its cards and its closed challenge's places, and a form left open across that upgrade was saved once.
+- On the page: two people at one browser, a session that ends in mid-form, a librarian demoted while on Manage, lost replies when creating a challenge or setting a password, reordering while offline, double clicks and a held key on People, sorting and searching, and dark mode.
+- At size: 500 readers with 10,960 approved books, whose standings took 32 ms. In Chromium slowed four times, a card of 200 books opened in 2 s.
+
+### Bugs, worst first
+1. **The standings can stay filtered after their search box has gone.**
+   - Input: eleven readers each have one approved book. Lee types "reader3" in "Find a reader". Ann then removes her only book, which leaves ten.
+   - Right: he sees all ten, or still has the box to clear. NOTES.md says that the standings list everyone who has an approved book.
+   - Seen: the box goes, and the table lists only reader3, under "10 readers share the lead". Nothing says that it's filtered, and pressing "Standings" doesn't help. Going to another screen and back does. "Clear filters" is offered only if the search matches nobody.
+2. **A different count makes closing out of date, when it's of a challenge's first or last book.**
+   - Input: Lee looks at the Manage screen of an open challenge that has no books. Ann logs Jaws for Sea, and Bo approves it. Lee closes the challenge, from what he first saw.
+   - Right: it closes, as it does if the challenge already had another approved book. Its details, stage and prompts are the same, and no book waits, before or after. The ticket and NOTES.md both say that a different count doesn't make closing out of date.
+   - Seen: the server refuses with "this has changed since you saw it", and the page refuses too. The page also does if Ann removes the challenge's only approved book while he looks. Pressing again then closes it.
+
+### For the owner to decide
+I tried each of these. No rule forbids them, but they could hurt or mislead someone.
+- **A disabled admin can come back by an invitation that they sent earlier.** One invited a spare address as an admin, and was then disabled. The link still worked, and the new account disabled the first admin. People lists a pending invitation, but not who sent it.
+- **A member can pass for a librarian.** Bo, a confirmed member, renamed himself "Admin" and sent back Ann's book. She read "Sent back by Admin", just as she would if the admin had.
+- **Nobody can mend an offensive name.** Bo renamed himself after sharing the win in a closed challenge, and its headline took the new name. Disabling him left it there, and a librarian can't rename someone who has joined.
+- **Sending an invitation again can take away its role.** The only way to resend one is the form, whose role starts at "member". Inviting a pending admin again as a member demoted them, with no warning.
+- **"Latest on the card" isn't the latest after a change.** Jaws and then Typee were approved for Sea, and then Emma for Classic. A day later, a change added Short to Jaws, which moved it and brought Typee onto the card. The list still had Emma on top, with those moves before it.
