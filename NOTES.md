@@ -8,6 +8,7 @@ Who may see and do what:
 - A visitor sees nothing but the forms to sign in, join and reset a password.
 - A member sees each open or closed challenge, its standings, everyone's approved books, and the books and changes that wait for approval. They log, edit and remove only their own books.
 - A librarian is a member who also writes, opens and closes challenges, may send back someone else's approved book, clears junk, and invites, confirms and disables members. An admin is a librarian who also gives out roles.
+- Once someone is disabled or demoted, no invitation that they had last sent can be accepted, unless it was sent before senders were recorded.
 - Only librarians see a draft challenge, or anyone's email address.
 - Only librarians get the counts and lists of the books that hold each prompt.
 - Only its reader sees a book or a change that was sent back, and why it was.
@@ -66,6 +67,7 @@ The challenge:
 - Someone who saw a book in the queue can work out from the card which ticks were struck, but not why.
 - There's no way to log a book in secret, since other members have to approve it.
 - Someone who's invited starts confirmed. Every other account starts unconfirmed, including any that's older than this rule. Neither a change of role nor a second invitation alters the mark, and any librarian can set or undo it on any account.
+- Disabling someone, or lowering their role, even from admin to librarian, deletes each unaccepted invitation that they were the last to send, and frees its address. Enabling or promoting them brings none back. Inviting someone again makes you the last sender, and changing their role or name doesn't.
 - Nothing stops a librarian inviting or confirming their own second account, which takes a place.
 - On the People screen, a librarian or an admin who isn't confirmed reads "Not needed". They can still be confirmed, for when they're a member again.
 - Undoing a confirmation takes effect at once. Approvals that were already given stand.

@@ -14,6 +14,10 @@ It's written in Stet, and needs Node 22.15 or later. Some tests need Chromium.
 
 Sign in as the admin, make a challenge, add prompts and open it. Anyone can join with a mailed code, which `stet run` prints. To go by invitation only, see share/joining.stet. On the People screen, librarians invite, confirm and disable members, and admins give roles. Any admin can demote or disable another.
 
+Disabling someone, or lowering their role, withdraws the unaccepted invitations that they were the last to send. That has two limits, so look over the People screen when someone leaves:
+- An invitation that has been accepted stands.
+- So does one that was sent before the release that added this rule (January 2027), since its sender wasn't recorded. Delete it by hand.
+
 ## What rests on people
 - The app can't tell that two accounts are one person. That rests on the librarian: someone whose second account is confirmed or invited can approve their own books from it.
 - Nothing stops a librarian confirming their own second account, which takes a place. That rests on the library's staff.
@@ -94,6 +98,7 @@ A book's note is no secret. Any member can get it while the book waits or is app
 - A book has a reason while it's sent back, and at no other time. The reason is saved for its reader, and only they can erase it while the book stays.
 - A change that's sent back has a reason too. Only the reader can erase that or a strike, apart from junk, and both go with the book.
 - Only a librarian sets someone else's name.
+- An invitation's recorded sender is the librarian who sent it.
 - Someone joins or leaves the list of librarians only if their account's role agrees.
 
 ## What's only tested
@@ -103,6 +108,7 @@ A book's note is no secret. Any member can get it while the book waits or is app
 - That only librarians get a prompt's count and list, which rests on Stet's own check of their role.
 - The size of a count above 0, and a list's names, order, pages and number of books left out.
 - That a strike names the right prompts, and shows until the book is next saved.
+- That an invitation goes when its last sender is disabled or demoted, and that no other does. Random steps are compared with a plain model (src/invitations.tests).
 - Who starts confirmed, and that data from the last two releases opens with its scores, its reasons and its closed challenges' places (test/upgrade.mjs).
 - That the matching moves as few books as it can, and reports its moves truly.
 - What happens in a race, after a lost reply and after a restart. `--thorough` runs each race about 200 times, with varied timing and order.

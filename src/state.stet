@@ -29,6 +29,10 @@ pub type State {
   // The ids of the librarians and admins. This follows the accounts, because a query that read
   // those would run every two seconds for each viewer, and not just after a save.
   pub librarians: store.Table<Text, ()> = store.Table(),
+
+  // By an invitee's id, the id of whoever last invited them. A row stays once they've accepted, and
+  // there's none for an invitation that an earlier release sent.
+  pub inviters: store.Table<Text, Text> = store.Table(),
 }
 
 pub State is store.Tables
@@ -68,6 +72,7 @@ pub State is saved_state.Stored {
       strikes,
       confirmed,
       librarians,
+      inviters,
     } = after
 
     user_id = copy tx.user_id
@@ -75,6 +80,12 @@ pub State is saved_state.Stored {
 
     only_own_name = names.all_changes(before.names, (member_id, _, _) => member_id == tx.user_id)
     tx.guard_rule("only a librarian can set someone else's name", only_own_name or is_librarian)
+
+    own_invitations = inviters.all_changes(
+      before.inviters,
+      (_, _, now) => is_librarian and (now is none or now == user_id),
+    )
+    tx.guard_rule("only a librarian sends an invitation, and in their own name", own_invitations)
 
     only_librarians = challenges.all_changes(before.challenges, (_, _, _) => is_librarian)
     kept_librarians = tx.keeps_rule("only a librarian can change a challenge", only_librarians)

@@ -64,6 +64,11 @@ test "only a librarian can set someone else's name" {
   expect not is_allowed("bo", db => db.names.put("ann", "Ann"))
 }
 
+test "only a librarian sends an invitation, and in their own name" {
+  (user, named) = (each("ann", "lib"), each("ann", "lib"))
+  expect is_allowed(user, db => db.inviters.put("pat", named)) == (user == "lib" and named == "lib")
+}
+
 test "only a librarian can change a challenge" {
   expect is_allowed("lib", stage: :draft, db => db.challenges.remove("spring"))
   expect not is_allowed("ann", stage: :draft, db => db.challenges.remove("spring"))
