@@ -4,7 +4,7 @@ import random { Rng }
 import unicode
 import server/scenarios
 import ./books { Entry }
-import ./fixtures { entry, opened, sea, short, verdicts_on }
+import ./fixtures { edit_book, entry, opened, sea, short, verdicts_on }
 import ./main { play }
 import ./prompts { Wording }
 
@@ -63,5 +63,43 @@ test "nor does one make a second prompt" (seed: u32) with scenarios {
     expect librarian.send(Server.prompts.update(id, short, change)) fails e
       and e.message.contains("already on the card")
     librarian.send(Server.prompts.add(id, Wording { text: "{again.text}?" }))
+  })
+}
+
+test "a Turkish title isn't logged again in capitals, nor given to another book" with scenarios {
+  play(() => {
+    (ann, id) = opened()
+    first = Entry { ..entry("Benim Adım Kırmızı", [sea]), author: "Orhan Pamuk" }
+    again = Entry { ..first, title: "BENİM ADIM KIRMIZI", author: "ORHAN PAMUK", ticks: [short] }
+    _ = ann.send(Server.books.log(id, first))
+    expect ann.send(Server.books.log(id, again)) fails e and e.message.contains("already logged")
+    _ = ann.send(Server.books.log(id, entry("Emma", [short])))
+    expect edit_book(ann, id, "Emma", again) fails e and e.message.contains("already logged")
+  })
+}
+
+test "I, ı, İ and i are one letter, and other accents count" with scenarios {
+  (first, second, is_repeat) = each(
+    ("Işık", "IŞIK", true),
+    ("İnce Memed", "ince memed", true),
+    ("Kır", "Kir", true),
+    ("Işık", "Isik", false),
+    ("Résumé", "Resume", false),
+    ("Οδύσσεια", "ΟΔΥΣΣΕΙΑ", false),
+  )
+  play(() => {
+    (ann, id) = opened()
+    _ = ann.send(Server.books.log(id, entry(first, [sea])))
+    reply = ann.post_call(Server.books.log(id, entry(second, [short])))
+    expect if is_repeat { reply.contains("already logged") } else { reply.status() == 200 }
+  })
+}
+
+test "a Turkish prompt isn't added again in capitals" with scenarios {
+  play(() => {
+    (librarian, id) = opened()
+    librarian.send(Server.prompts.add(id, Wording { text: "Bir şiir kitabı" }))
+    expect librarian.send(Server.prompts.add(id, Wording { text: "BİR ŞİİR KİTABI" })) fails e
+      and e.message.contains("already on the card")
   })
 }
