@@ -10,6 +10,50 @@ import ./prompts { Wording }
 
 expect loose_key_of("Résumé") != loose_key_of("Resume")
 
+// Every character that has another case, in any alphabet.
+fn cased_letters() -> List<Text> {
+  var letters = List<Text>()
+  for code in 0..0x20000 {
+    letter: Text = "{Char.of(code) else continue}"
+    if unicode.upper(letter) != letter or unicode.lower(letter) != letter { letters.push(letter) }
+  }
+
+  letters
+}
+
+// In capitals and in small letters, as most languages write them and then as Turkish does.
+fn casings(text: Str) -> List<Text> {
+  [
+    unicode.upper(text),
+    unicode.lower(text),
+    unicode.upper(text.replace("i", "İ")),
+    unicode.lower(text.replace("İ", "i").replace("I", "ı")),
+  ]
+}
+
+// An acute, a dot above, a diaeresis, a dot below and a cedilla.
+const accents: List<Text> = ["\u{301}", "\u{307}", "\u{308}", "\u{323}", "\u{327}"]
+
+test "no letter differs from itself in another case, whatever accent it has" {
+  for letter in cased_letters() {
+    for text in [letter] + accents.map(accent => unicode.nfd(letter + accent)) {
+      for other in casings(text) {
+        expect key_of(other) == key_of(text) and loose_key_of(other) == loose_key_of(text)
+      }
+    }
+  }
+}
+
+test "every accent makes another letter, apart from a dot above an i" {
+  for letter in "abcdefghijklmnopqrstuvwxyzIıİαιие".chars {
+    for accent in accents {
+      is_same = "iIıİ".contains("{letter}") and accent == "\u{307}"
+      expect (key_of("i{letter}{accent}s") == key_of("i{letter}s")) == is_same
+      expect (loose_key_of("i{letter}{accent}s") == loose_key_of("i{letter}s")) == is_same
+    }
+  }
+}
+
 // Any of Unicode's spaces, control characters or invisible ones.
 fn any_gap(edit dice: Rng) -> Char {
   property = ["White_Space", "Cc", "Default_Ignorable_Code_Point"][dice.below(3)]
@@ -21,9 +65,12 @@ fn any_gap(edit dice: Rng) -> Char {
 // A gap may even come between a letter and its accent.
 fn respelled(edit dice: Rng, text: Str) -> Text {
   var spelling = ""
-  for c in unicode.nfd(text).chars {
-    spelling.push_char(if dice.below(2) == 0 { unicode.upper_char(c) } else { c })
-    if dice.below(4) == 0 { spelling.push_char(any_gap(edit dice)) }
+  for letter in text.chars {
+    choices = casings("{letter}")
+    for c in unicode.nfd(choices[dice.below(choices.size)]).chars {
+      spelling.push_char(c)
+      if dice.below(4) == 0 { spelling.push_char(any_gap(edit dice)) }
+    }
   }
 
   spelling
@@ -56,7 +103,7 @@ test "nor does one make a second prompt" (seed: u32) with scenarios {
   play(() => {
     (librarian, id) = opened()
     var dice = random.new(seed)
-    again = Wording { text: respelled(edit dice, "Set at sea") }
+    again = Wording { text: respelled(edit dice, "In translation") }
     expect librarian.send(Server.prompts.add(id, again)) fails e
       and e.message.contains("already on the card")
     change = Edit.of(Wording { text: "Short" }, again)
