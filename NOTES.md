@@ -29,7 +29,7 @@ The card:
 - Another approved book never lowers a score, and never pushes an earlier book off the card.
 - Asking for a change, withdrawing it or sending it back never alters a card's squares, spares or score.
 - Approving a change that drops no tick never lowers a score.
-- Nobody logs the same book twice in one challenge. Neither version of a book repeats either version of another.
+- Nobody logs the same book twice in one challenge, not even by changing its letters' case. Neither version of a book repeats either version of another.
 - Confirming, undoing that, changing a role and clearing junk never change a score, nor a closed challenge's places.
 
 The challenge:

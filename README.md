@@ -18,6 +18,13 @@ Disabling someone, or lowering their role, withdraws the unaccepted invitations 
 - An invitation that has been accepted stands.
 - So does one that was sent before the release that added this rule (January 2027), since its sender wasn't recorded. Delete it by hand.
 
+## What counts as a repeat
+Titles, authors and prompts are compared without regard to case. A text can't say which language it's in, which sets two limits:
+- I, ı, İ and i count as one letter. So "IŞIK" repeats "Işık", as it should, but "Kir" also repeats "Kır".
+- Other accents count, even where capitals leave them off, as Greek ones do. So "ΟΔΥΣΣΕΙΑ" is accepted after "Οδύσσεια", and is left to the approver.
+
+Books and prompts that were saved before they counted as repeats stay, with their scores.
+
 ## What rests on people
 - The app can't tell that two accounts are one person. That rests on the librarian: someone whose second account is confirmed or invited can approve their own books from it.
 - Nothing stops a librarian confirming their own second account, which takes a place. That rests on the library's staff.
