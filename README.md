@@ -116,7 +116,7 @@ A book's note is no secret. Any member can get it while the book waits or is app
 - The size of a count above 0, and a list's names, order, pages and number of books left out.
 - That a strike names the right prompts, and shows until the book is next saved.
 - That an invitation goes when its last sender is disabled or demoted, and that no other does. Random steps are compared with a plain model (src/invitations.tests).
-- Who starts confirmed, and that data from the last two releases opens with its scores, its reasons and its closed challenges' places (test/upgrade.mjs).
+- Who starts confirmed, and that data from three earlier releases opens with its scores, its reasons, its repeats, its invitations and its closed challenges' places (test/upgrade.mjs).
 - That the matching moves as few books as it can, and reports its moves truly.
 - What happens in a race, after a lost reply and after a restart. `--thorough` runs each race about 200 times, with varied timing and order.
 - The rest of who may see what. Each route is tried for leaks of an email address, a draft, its prompts, a book or a change that was sent back, and the reason for that or for a strike. NOTES.md says what others can still work out.

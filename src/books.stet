@@ -139,7 +139,10 @@ export mutation update(
 
   reading = checked_reading(entry, access.challenge(db, user, saved.challenge_id), tx.now)
   book = edited(saved, reading, entry.note)
-  check_is_new(db, id, book)
+
+  // A repeat that an earlier release let in can take a new note, but can't ask for anything more.
+  was_asked = saved.is_in_queue() and reading == saved.latest()
+  if book.is_in_queue() and not was_asked { check_is_new(db, id, book) }
   db.books.put(id, book)
   db.forget_reasons(id)
   Entry(book)

@@ -52,3 +52,32 @@ await withServer(async () => {
     ["Emma", undefined],
   ]);
 }, `${import.meta.dirname}/data-before-changes`);
+
+// Commit 35201f6 saved data-before-inviters/. Ann's Işık and IŞIK are both approved, two prompts also
+// differ only in their Turkish capitals, and Dee, an admin, has invited Pat.
+await withServer(async () => {
+  const [admin, ann] = [await signedIn("admin"), await signedIn("ann")];
+  const [{ id }] = await ann("challenges/list", {});
+  const score = async () => (await ann("cards/get", { challenge_id: id })).score;
+  const { prompts } = await ann("challenges/overview", { id });
+  assert.deepEqual(prompts.map(it => it.text), ["Sea", "Classic", "Short", "Bir şiir kitabı", "BİR ŞİİR KİTABI"]);
+  assert.equal(await score(), 2);
+
+  const [{ id: book_id, entry, progress }] = await ann("books/mine", { challenge_id: id });
+  const edit = now => ann("books/update", { id: book_id, seen: { progress }, change: { was: entry, now } });
+  const log = title => ann("books/log", { challenge_id: id, entry: { ...entry, title } });
+  await assert.rejects(log("işik"), /already logged/);
+  await assert.rejects(edit({ ...entry, ticks: [2, 3] }), /already logged/);
+  await edit({ ...entry, note: "As the cover prints it" });
+  await log("Emma");
+
+  const change = { was: { text: prompts[4].text }, now: { text: prompts[4].text, hint: "Poems" } };
+  await admin("prompts/update", { id, prompt_id: 5, change });
+  await admin("prompts/add", { id, wording: { text: "Long" } });
+  await admin("manage/close", { id, seen: await admin("manage/get", { id }) });
+  assert.equal(await score(), 2);
+
+  const person = async name => (await admin("people/list", {})).find(it => it.name === name);
+  await admin("people/set_disabled", { id: (await person("Dee")).id, is_disabled: true });
+  assert.equal((await person("Pat")).is_invited, true);
+}, `${import.meta.dirname}/data-before-inviters`);

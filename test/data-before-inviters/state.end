@@ -1,0 +1,2 @@
+
+587325437 13285 31 2 5359
