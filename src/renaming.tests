@@ -6,9 +6,10 @@ import ./books { Progress }
 import ./fixtures { classic, entry, fresh_look, log_approved, opened, own_book, sea }
 import ./main { play }
 import ./manage
-import ./people { confirmed, invited, Person }
+import ./people { confirmed, id_of, invited, Person }
+import ./roles { Role }
 import ./standings
-import ./account
+import ./account { signed_in }
 
 with scenarios
 
@@ -48,5 +49,28 @@ test "a librarian mends a disabled winner's name, and nothing else changes" with
     expect lee.send(Server.people.list())
       == before.map(it => if it.id == bo_id { Person { ..it, name: "Bo" } } else { it })
     expect before.any(it => it.id == bo_id and it.is_disabled)
+  })
+}
+
+test "whoever may disable someone can rename them, whatever state their account is in"
+    with test_tabs {
+  set_time_limit(2m)
+  (own_role, their_role) = (each(Role.librarian, :admin), each(Role.all))
+  (has_accepted, is_disabled) = (each(false, true), each(false, true))
+  play(() => {
+    (admin, (lee, _)) = (signed_in("admin"), invited("lee", own_role))
+    admin.send(Server.people.invite("cy", "cy@example.com", their_role))
+    if has_accepted { _ = invited("cy", their_role) }
+    cy_id = id_of(admin, "cy")
+    admin.send(Server.people.set_disabled(cy_id, is_disabled))
+    may_disable = lee.post_call(Server.people.set_disabled(cy_id, is_disabled)).status() == 200
+
+    (office, before) = (lee.open_tab("/people"), admin.send(Server.people.list()))
+    expect office.is_visible("Rename cy@example.com") == may_disable
+    expect not office.is_visible("Rename lee@example.com")
+    if not may_disable { return }
+    rename_by_form(office, "cy", "Cyrus")
+    expect admin.send(Server.people.list())
+      == before.map(it => if it.id == cy_id { Person { ..it, name: "Cyrus" } } else { it })
   })
 }
