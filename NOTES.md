@@ -7,7 +7,8 @@
 Who may see and do what:
 - A visitor sees nothing but the forms to sign in, join and reset a password.
 - A member sees each open or closed challenge, its standings, everyone's approved books, and the books and changes that wait for approval. They log, edit and remove only their own books.
-- A librarian is a member who also writes, opens and closes challenges, may send back someone else's approved book, clears junk, and invites, confirms and disables members. An admin is a librarian who also gives out roles.
+- A librarian is a member who also writes, opens and closes challenges, may send back someone else's approved book, clears junk, and invites, confirms, renames and disables members. An admin is a librarian who also gives out roles.
+- Only a librarian or an admin renames someone else, and only someone whom they may disable.
 - Once someone is disabled or demoted, no invitation that they had last sent can be accepted, unless it was sent before senders were recorded.
 - Only librarians see a draft challenge, or anyone's email address.
 - Only librarians get the counts and lists of the books that hold each prompt.
@@ -30,7 +31,7 @@ The card:
 - Asking for a change, withdrawing it or sending it back never alters a card's squares, spares or score.
 - Approving a change that drops no tick never lowers a score.
 - Nobody logs the same book twice in one challenge, not even by changing its letters' case. Neither version of a book repeats either version of another.
-- Confirming, undoing that, changing a role and clearing junk never change a score, nor a closed challenge's places.
+- Confirming, undoing that, changing a role, renaming and clearing junk never change a score, nor a closed challenge's places.
 
 The challenge:
 - Librarians, admins included, keep their cards and scores, but take no place, and don't count towards anyone else's. An open challenge goes by today's roles.
@@ -73,7 +74,8 @@ The challenge:
 - On the People screen, a librarian or an admin who isn't confirmed reads "Not needed". They can still be confirmed, for when they're a member again.
 - Undoing a confirmation takes effect at once. Approvals that were already given stand.
 - An unconfirmed member sees the queue under "Waiting", with no count. In place of the buttons, they're told to ask a librarian.
-- Members can change their own name, and two may have the same one.
+- A name has up to 100 characters, and two people may have the same one. Anyone who isn't disabled can change their own, even after a librarian has.
+- Someone who's disabled, or hasn't accepted their invitation, can be renamed too. The new name shows wherever the old one did, in closed challenges too, and they get no notice of it.
 - The standings list everyone who has an approved book, even if their account has since been disabled. Equal scores share a place, as in 1, 1, 3.
 - Only the roles at closing count. Someone who was a librarian earlier in a challenge takes a place if they're a member by then.
 - Librarians come last in the standings, highest score first, marked "Librarian". If only they have scored, nobody is said to lead. In a challenge that was closed before this rule, they keep their places, with no mark, until it's reopened.

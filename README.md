@@ -12,7 +12,7 @@ It's written in Stet, and needs Node 22.15 or later. Some tests need Chromium.
     ADMIN_EMAIL=you@example.com ADMIN_PASSWORD=… stet run --watch    # serves http://127.0.0.1:8081
     stet prove --thorough && stet test --thorough --scripts          # checks everything
 
-Sign in as the admin, make a challenge, add prompts and open it. Anyone can join with a mailed code, which `stet run` prints. To go by invitation only, see share/joining.stet. On the People screen, librarians invite, confirm and disable members, and admins give roles. Any admin can demote or disable another.
+Sign in as the admin, make a challenge, add prompts and open it. Anyone can join with a mailed code, which `stet run` prints. To go by invitation only, see share/joining.stet. On the People screen, librarians invite, confirm, rename and disable members, and admins give roles. Any admin can rename, demote or disable another.
 
 Disabling someone, or lowering their role, withdraws the unaccepted invitations that they were the last to send. That has two limits, so look over the People screen when someone leaves:
 - An invitation that has been accepted stands.

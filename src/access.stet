@@ -3,19 +3,33 @@
 import calls
 import time
 import server/backend { Staff, User }
-import server/members { Members }
+import server/members { Member, Members }
 import server/private_rows { Private }
 import server/store
 import ./roles { Role }
 import ./saved/book { Book }
 import ./saved/challenge { Challenge }
 import ./scoring { Approved }
-import ./state { State }
+import ./state { State, UserName }
 
 pub fn is_librarian(user: User) -> Bool { user.role >= Role.librarian.rank() }
 
 // This doesn't call `is_librarian`, or a slip there would change the claims along with the code.
 pub spec fn is_plain_member(user: User) -> Bool { user.role == Role.member.rank() }
+
+// ## Accounts
+
+// These are the accounts that `members.as_staff` lets them disable.
+pub fn may_change(staff: Staff, member: Member) -> Bool {
+  member.role < staff.role
+    or (member.role == staff.role and staff.role >= Role.admin.rank() and member.id != staff.id)
+}
+
+pub fn name_to_change(db: State, staff: Staff, accounts: Members, id: Str) -> UserName {
+  member = accounts.get(id) else fail calls.not_found("There's no such account.")
+  if not may_change(staff, member) { fail calls.forbidden("You can't rename that person.") }
+  db.names.get(id) else panic("every account has a name")
+}
 
 // ## Challenges
 

@@ -273,7 +273,9 @@ fn pry(outsiders: [TestClient], challenge_id: Text) {
     _ = outsider.post_call(Server.manage.open(challenge_id, look_or_guess(outsider, challenge_id)))
 
     if outsider.post_call(Server.people.invite("Di", "di@example.com", :member)).status() == 200 {
-      outsider.send(Server.people.withdraw(id_of(outsider, "di")))
+      di = id_of(outsider, "di")
+      _ = outsider.send(Server.people.rename(di, Edit.of("Di", "Diana")))
+      outsider.send(Server.people.withdraw(di))
     }
 
     // They try a wrong code, and then one for a second account of their own.
@@ -301,7 +303,7 @@ fn look_or_guess(outsider: TestClient, challenge_id: Text) -> Seen<Managed> {
 // List what a lower role may use after `except`, so that a route that's added later is refused too.
 const only_for_admins = """
   /_calls/people/* except /_calls/people/list /_calls/people/invite /_calls/people/withdraw
-  /_calls/people/set_disabled /_calls/people/set_confirmed
+  /_calls/people/set_disabled /_calls/people/set_confirmed /_calls/people/rename
   """
 
 // This is called for each of two users, on one server. If the test can't make an export work, it

@@ -17,6 +17,9 @@ fn own_name(db: State, user: User) -> UserName {
 export query my_name(user: User, db: State) -> UserName { own_name(db, user) }
 
 export mutation rename(user: User, edit db: State, change: Edit<UserName>) -> UserName {
+  claim identical(db, State { ..old db, names: db.names })
+  claim db.names.differs_only_at((old db).names, user.id)
+
   name = change.over(own_name(db, user))
   db.names.put(user.id, name)
   name

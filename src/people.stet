@@ -4,12 +4,13 @@
 //
 // Nothing here sets a password or an address, since whoever can do that can sign in as anyone, and
 // read what's private to them. People choose their own passwords, by a link that's mailed to them.
-import calls
+import calls { Edit }
 import fields
 import server/backend { After, Staff, Tx }
 import server/members
 import server/password_reset
 import server/rules
+import ./access
 import ./account
 import ./account { UserName }
 import ./account_mail
@@ -58,8 +59,7 @@ export query list(staff: Staff) -> List<Person> {
     is_invited: member.invited,
     is_disabled: member.disabled,
     is_confirmed: database.state().confirmed.has(member.id),
-    may_change: member.role < staff.role
-      or (member.role == staff.role and staff.role >= Role.admin.rank() and member.id != staff.id),
+    may_change: access.may_change(staff, member),
   })
 }
 
@@ -116,6 +116,28 @@ export mutation set_confirmed(_: Staff, edit db: State, edit tx: Tx, id: Text, i
 
   if tx.members.get(id) is none { fail calls.not_found("There's no such account.") }
   if is_confirmed { db.confirmed.put(id, ()) } else { db.confirmed.remove(id) }
+}
+
+// This is the name that others see, and not the address that they sign in with.
+export mutation rename(
+  staff: Staff,
+  edit db: State,
+  edit tx: Tx,
+  id: Text,
+  change: Edit<UserName>,
+) -> UserName {
+  claim identical(db, State { ..old db, names: db.names })
+  claim db.names.differs_only_at((old db).names, id)
+  claim if succeeds { db.names.row(id) == result }
+
+  // Only an admin renames a librarian or an admin.
+  claim if succeeds and staff.role < Role.admin.rank() {
+    tx.members.get(id) is some(member) and member.role < staff.role
+  }
+
+  name = change.over(access.name_to_change(db, staff, tx.members, id))
+  db.names.put(id, name)
+  name
 }
 
 export mutation set_role(staff: Staff, edit db: State, edit tx: Tx, id: Text, role: Role) {

@@ -1,7 +1,7 @@
 // A librarian or an admin mends someone else's name.
 import calls { Edit }
 import test_tabs { BrowserTab, css }
-import server/scenarios { becomes_true, kill, start }
+import server/scenarios { anonymous, becomes_true, kill, start }
 import ./books { Progress }
 import ./fixtures { classic, entry, fresh_look, log_approved, opened, own_book, sea }
 import ./main { play }
@@ -72,5 +72,37 @@ test "whoever may disable someone can rename them, whatever state their account 
     rename_by_form(office, "cy", "Cyrus")
     expect admin.send(Server.people.list())
       == before.map(it => if it.id == cy_id { Person { ..it, name: "Cyrus" } } else { it })
+  })
+}
+
+test "the server refuses anyone who doesn't outrank them, and a name that isn't valid" {
+  play(() => {
+    (admin, (_, dee), (lee, lee_id), (_, liz)) = (
+      signed_in("admin"),
+      invited("dee", :admin),
+      invited("lee", :librarian),
+      invited("liz", :librarian),
+    )
+    (ann, (cy, cy_id)) = (confirmed("ann"), invited("cy"))
+    to_cyrus = Server.people.rename(cy_id, Edit.of("cy", "Cyrus"))
+    expect ann.send(to_cyrus) fails e and e.kind is :forbidden
+    expect anonymous().send(to_cyrus) fails e and e.kind is :signed_out
+    for (id, was) in [(dee, "dee"), (liz, "liz"), (lee_id, "lee")] {
+      expect lee.send(Server.people.rename(id, Edit.of(was, "X"))) fails e and e.kind is :forbidden
+    }
+
+    expect lee.send(Server.people.rename("nobody", Edit.of("cy", "X"))) fails e
+      and e.kind is :not_found
+    for name in ["", " ", "x".repeat(101)] {
+      body = "\{\"id\":\"{cy_id}\",\"change\":\{\"was\":\"cy\",\"now\":\"{name}\"}}"
+      expect lee.post("/_calls/people/rename", body).contains("up to 100 characters")
+    }
+
+    _ = admin.send(Server.people.rename(dee, Edit.of("dee", "Ann")))
+    _ = admin.send(Server.people.rename(lee_id, Edit.of("lee", "Ann")))
+    _ = lee.send(to_cyrus)
+    expect admin.send(Server.people.list()).map(it => it.name)
+      == ["Admin", "Ann", "Ann", "liz", "ann", "Cyrus"]
+    expect cy.send(Server.account.rename(Edit.of("Cyrus", "Cy"))) == "Cy"
   })
 }

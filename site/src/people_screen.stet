@@ -1,7 +1,9 @@
 // The librarians' list of accounts. For anyone else the query is refused, and they get the error
 // page.
+import editing { Draft }
+import widgets/dialog
 import extra/data_table
-import ../../src/account
+import ../../src/account { UserName }
 import ../../src/people { Person }
 import ../../src/roles { Role }
 import ./layout { Field, Shell }
@@ -16,6 +18,7 @@ view PeopleScreen() at "/people" in Shell {
     data_table.column("changes", "Change", has_data: false),
   ]
   live table = data_table.table(@everyone, person => person.id, @columns, default_sort: "name")
+  var renaming_id: Text? = none
 
   <title>"People"</title>
   <hgroup>
@@ -29,13 +32,39 @@ view PeopleScreen() at "/people" in Shell {
       <data_table.Search table={@table}/>
       <data_table.Table table={@table} label="Accounts">
         view cell(person, field) {
-          <PersonCell person={person} field={field} is_admin={@is_admin}/>
+          <PersonCell person={person} field={field} is_admin={@is_admin} on.rename={@renaming_id = person.id}/>
         }
       </data_table.Table>
       <data_table.Footer table={@table}/>
     </div>
     <InviteForm is_admin={@is_admin}/>
   </div>
+  if @everyone.first_where(it => it.id == @renaming_id) is some(person) {
+    <Rename person={person} on.close={@renaming_id = none}/>
+  }
+}
+
+view Rename(person: Person, on.close) {
+  var draft = Draft<UserName>.of(person.name)
+
+  <dialog.Dialog aria-label="Rename someone" on.close={on.close()}>
+    <form
+      edits={edit @draft}
+      key={person.id}
+      on.submit={
+        await Server.people.rename(person.id, form)
+        on.close()
+      }
+    >
+      <h2>"Rename {person.email}"</h2>
+      <p class="muted">"Everyone will see the new name, in closed challenges too."</p>
+      <Field label="New name" value={edit @draft} required autocomplete="off"/>
+      <footer>
+        <button type="button" on.click={on.close()}>"Cancel"</button>
+        <button class="primary">"Save name"</button>
+      </footer>
+    </form>
+  </dialog.Dialog>
 }
 
 view InviteForm(is_admin: Bool) {
@@ -64,16 +93,18 @@ view InviteForm(is_admin: Bool) {
   </form>
 }
 
-view PersonCell(person: Person, field: Str, is_admin: Bool) {
+view PersonCell(person: Person, field: Str, is_admin: Bool, on.rename) {
   match field {
-    "name" => <div>{person.name}<br/><small class="muted">{person.email}</small></div>
+    "name" => <div style.min-width="11rem">
+      {person.name}<br/><small class="muted">{person.email}</small>
+    </div>
     "role" => {
       {person.role.name}
       if person.is_invited { ", invited" }
       if person.is_disabled { ", disabled" }
     }
     "is_confirmed" => <Confirmation person={person}/>
-    else => if person.may_change { <Changes person={person} is_admin={is_admin}/> }
+    else => if person.may_change { <Changes person={person} is_admin={is_admin} on.rename={on.rename()}/> }
   }
 }
 
@@ -93,8 +124,9 @@ view Confirmation(person: Person) {
   </div>
 }
 
-view Changes(person: Person, is_admin: Bool) {
+view Changes(person: Person, is_admin: Bool, on.rename) {
   <div class="row">
+    <button class="small" aria-label="Rename {person.email}" on.click={on.rename()}>"Rename"</button>
     for role in Role.all.filter(it => is_admin and it != person.role) key role {
       <button
         class="small"
