@@ -9,8 +9,9 @@ import ./prompts { Wording }
 import ./saved/book { Reading }
 import ./saved/challenge { Prompt }
 
-// They're in the order of their names. The first is the admin, and the others begin as members.
-pub table Person | shown_as: Str {
+// They're in the order of their names, which a season only adds to. The first is the admin, and the
+// others begin as members.
+pub table Person | starts_as: Str {
   librarian      | "Admin"
   ann            | "ann"
   bo             | "bo"
@@ -34,9 +35,10 @@ pub type Action =
   | set_bo_disabled(Bool)
   | set_confirmed(Person, Bool)
   | set_librarian(Person, Bool)
+  | rename(Person, seen: Text, typed: Text)
 
 pub fn Action.is_about_accounts(self) -> Bool {
-  self is :set_bo_disabled(_) | :set_confirmed(_, _) | :set_librarian(_, _)
+  self is :set_bo_disabled(_) | :set_confirmed(_, _) | :set_librarian(_, _) | :rename(_, _, _)
 }
 
 pub data Step { who: Person, action: Action }
@@ -48,7 +50,7 @@ pub data Logged { reader: Person, book: OwnBook, approval_number: Int = 0 }
 // Someone who has been enabled again is signed out until they next sign in.
 pub type Presence = signed_in | signed_out | disabled
 
-pub data Account { is_confirmed: Bool, is_librarian: Bool, presence: Presence = :signed_in }
+pub data Account { name: Text, is_confirmed: Bool, is_librarian: Bool, presence: Presence = :signed_in }
 
 pub data Contest {
   prompts: List<Prompt>,
@@ -117,13 +119,13 @@ pub fn Contest.after(self, step: Step, new_id: Str) -> Contest? {
       next.logged[at].book.entry.ticks = kept
       if not struck.is_empty() {
         prompts = seen.prompts.filter(it => not kept.has(it.id)).map(it => it.text)
-        next.logged[at].book.struck = Struck { member: who.shown_as, prompts, reason }
+        next.logged[at].book.struck = Struck { member: @name_of(who), prompts, reason }
       }
 
       next.approvals_given += 1
       if seen.replaces is none { next.logged[at].approval_number = next.approvals_given }
       next.logged[at].book.replaces = none
-      next.logged[at].book.progress = :approved(who.shown_as)
+      next.logged[at].book.progress = :approved(@name_of(who))
     }
     :send_back(seen) if seen.is_approved => {
       at = try @logged.find_where(
@@ -135,12 +137,12 @@ pub fn Contest.after(self, step: Step, new_id: Str) -> Contest? {
       }
 
       next.logged[at].book.replaces = none
-      next.logged[at].book.progress = :sent_back(who.shown_as, reason)
+      next.logged[at].book.progress = :sent_back(@name_of(who), reason)
     }
     :send_back(seen) => {
       at = try @logged.find_where(it => it.reader != who and @review(it.book) == seen)
       try only_if(@logged[at].book.progress is :waiting)
-      next.logged[at].book.progress = :sent_back(who.shown_as, reason)
+      next.logged[at].book.progress = :sent_back(@name_of(who), reason)
     }
     :add_prompt(wording) => {
       next.prompts_added += 1
@@ -188,9 +190,37 @@ pub fn Contest.after(self, step: Step, new_id: Str) -> Contest? {
     }
     :set_confirmed(whom, to) => next.accounts[Int(whom)].is_confirmed = to
     :set_librarian(whom, to) => next.accounts[Int(whom)].is_librarian = to
+    :rename(whom, seen, typed) => {
+      try only_if(seen == @name_of(whom))
+      var accounts = copy @accounts
+      accounts[Int(whom)].name = typed
+      next = @with_accounts(accounts)
+    }
   }
 
   try only_if(Set.of(next.prompts.map(it => it.text)).size == next.prompts.size)
+  next
+}
+
+pub fn Contest.name_of(self, who: Person) -> Text { @accounts[Int(who)].name }
+
+// Each new name takes the old one's place wherever a book shows that.
+pub fn Contest.with_accounts(self, accounts: List<Account>) -> Contest {
+  names = Map.of(Person.all, who => (@name_of(who), accounts[Int(who)].name))
+  var next = Contest { ..self, accounts }
+  for edit logged in next.logged {
+    edit book = logged.book
+    book.progress = match book.progress {
+      :waiting => :waiting
+      :approved(approver) => :approved(names[approver])
+      :sent_back(member, why) => :sent_back(names[member], why)
+    }
+
+    if edit book.replaces is some(approved) { approved.approver = names[approved.approver] }
+    if edit book.struck is some(struck) { struck.member = names[struck.member] }
+    if edit book.change_remark is some(remark) { remark.member = names[remark.member] }
+  }
+
   next
 }
 
@@ -204,6 +234,8 @@ fn Contest.may_try(self, who: Person, action: Action) -> Bool {
     :log(_) | :update(_, _) | :withdraw(_) | :remove(_) => true
     :approve(_, _) | :send_back(_) => account.is_librarian or account.is_confirmed
     :set_librarian(whom, _) => who is :librarian and whom != who
+    :rename(whom, _, _) if whom == who => true
+    :rename(whom, _, _) if @accounts[Int(whom)].is_librarian => who is :librarian
     :set_bo_disabled(_) if @accounts[Int(Person.bo)].is_librarian => who is :librarian
     else => account.is_librarian
   }
@@ -288,7 +320,7 @@ pub data OwnScreens {
   spares: List<Size>,
 }
 
-pub data Marks { is_confirmed: Bool, is_librarian: Bool, is_disabled: Bool }
+pub data Marks { name: Text, is_confirmed: Bool, is_librarian: Bool, is_disabled: Bool }
 
 pub data Screens {
   is_open: Bool,
@@ -312,7 +344,7 @@ pub fn Contest.screens(self) -> Screens {
         if screens.score != score or accounts[i].is_librarian != is_librarian { continue }
         standings.push(Row {
           place,
-          name: Person.all[i].shown_as,
+          name: @accounts[i].name,
           score,
           spares: screens.spares.size,
         })
@@ -321,6 +353,7 @@ pub fn Contest.screens(self) -> Screens {
   }
 
   people = @accounts.map(it => Marks {
+    name: it.name,
     is_confirmed: it.is_confirmed,
     is_librarian: it.is_librarian,
     is_disabled: it.presence is :disabled,
@@ -342,7 +375,7 @@ fn Contest.holders(self, prompt_id: Int) -> (Count, Holders) {
 
     lines.push(Line {
       book_id: version.id,
-      reader: logged.reader.shown_as,
+      reader: @name_of(logged.reader),
       title: version.entry.title,
       author: version.entry.author,
       position: position_of(version.progress, version.replaces is not none),
@@ -406,7 +439,7 @@ fn Contest.request(self, waiting: Logged) -> Request {
     }
   }
 
-  Request { reader: waiting.reader.shown_as, review: @review(waiting.book), others }
+  Request { reader: @name_of(waiting.reader), review: @review(waiting.book), others }
 }
 
 // Tries every book on each prompt in turn.

@@ -128,6 +128,21 @@ test "so do clearing junk and closing, as a reader's account changes" (seed: u32
   })
 }
 
+test "so do new names for one person, as roles change" (seed: u32) {
+  set_time_limit(5m)
+  play(() => {
+    var season = with_two_books()
+    season.send(Step { who: :librarian, action: :set_librarian(:ann, true) })
+    steps: List<Step> = [
+      Step { who: :bo, action: :rename(:bo, "bo", "bo 1") },
+      Step { who: :ann, action: :rename(:bo, "bo", "bo 2") },
+      Step { who: :librarian, action: :set_librarian(:ann, false) },
+      Step { who: :bo, action: :approve(season.model.review(season.model.logged[0].book), []) },
+    ]
+    send_together(edit season, steps, seed)
+  })
+}
+
 test "so do the ways that a change can end" (seed: u32) {
   set_time_limit(5m)
   play(() => {

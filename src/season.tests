@@ -33,6 +33,7 @@ pub fn Season.new(clients: List<TestClient>) -> Season {
   prompts = clients[0].send(Server.manage.get(id)).prompts
   user_ids = clients[0].send(Server.people.list()).map(person => person.id)
   accounts = Person.all.map(who => Account {
+    name: who.starts_as,
     is_confirmed: who != :librarian,
     is_librarian: who is :librarian,
   })
@@ -75,6 +76,10 @@ pub fn Season.call_for(self, step: Step) -> Call {
     :set_librarian(whom, to) => client.new_call(
       Server.people.set_role(@user_ids[Int(whom)], if to { :librarian } else { :member })
     )
+    :rename(whom, seen, typed) if whom == step.who =>
+      client.new_call(Server.account.rename(Edit.of(seen, typed)))
+    :rename(whom, seen, typed) =>
+      client.new_call(Server.people.rename(@user_ids[Int(whom)], Edit.of(seen, typed)))
   }
 }
 
@@ -120,7 +125,7 @@ pub fn Season.screens(self) -> Screens {
 
     // The first screen and the standings each draw the card again.
     filled: List<Bool> = card.squares.map(square => square.book is not none)
-    if rows.first_where(it => it.name == who.shown_as) is some(row) {
+    if rows.first_where(it => it.name.starts_with(who.starts_as)) is some(row) {
       expect row.squares == filled and row.is_me == (who is :ann)
       expect row.reader_id == @user_ids[Int(who)]
     }
@@ -159,6 +164,7 @@ pub fn Season.screens(self) -> Screens {
     }),
     own,
     people: admin.send(Server.people.list()).map(it => Marks {
+      name: it.name,
       is_confirmed: it.is_confirmed,
       is_librarian: it.role != :member,
       is_disabled: it.is_disabled,
@@ -223,7 +229,7 @@ pub fn any_step(edit dice: Rng, model: Contest) -> Step {
   } else if dice.below(5) == 0 {
     Step { who: any_manager(edit dice), action: any_managing(edit dice, model) }
   } else if dice.below(6) == 0 {
-    Step { who: any_manager(edit dice), action: any_account_change(edit dice) }
+    Step { who: any_manager(edit dice), action: any_account_change(edit dice, model) }
   } else {
     any_step_with_books(edit dice, model)
   }
@@ -249,11 +255,12 @@ fn any_managing(edit dice: Rng, model: Contest) -> Action {
   }
 }
 
-fn any_account_change(edit dice: Rng) -> Action {
+fn any_account_change(edit dice: Rng, model: Contest) -> Action {
   whom = pick(edit dice, Person.all)
-  match dice.below(3) {
+  match dice.below(4) {
     0 => :set_confirmed(whom, dice.below(3) > 0)
     1 => :set_bo_disabled(dice.below(2) == 0)
+    2 => :rename(whom, model.name_of(whom), "{whom.starts_as} {dice.below(99)}")
     else => :set_librarian(whom, dice.below(3) == 0)
   }
 }
@@ -388,7 +395,11 @@ fn play_seasons(seed: Int, step_count: Int) -> ignorable Set<Text> {
     outcome = if season.send(step) { "accepted" } else { "refused" }
     screens = season.screens()
     expect screens == season.model.screens()
-    earlier = history[0].screens()
+
+    // These checks look past a new name.
+    var renamed = copy history[0].accounts
+    for who in Person.all { renamed[Int(who)].name = season.model.name_of(who) }
+    earlier = history[0].with_accounts(renamed).screens()
     check_no_reason_is_lost(earlier, screens, step)
     check_changes_are_safe(earlier, screens, step.action)
     if step.action is :clear_junk or step.action.is_about_accounts() {
@@ -410,7 +421,7 @@ fn play_seasons(seed: Int, step_count: Int) -> ignorable Set<Text> {
     }
 
     (accounts, sessions) = (copy season.model.accounts, copy season.clients)
-    seasons[1 - which].model.accounts = accounts
+    seasons[1 - which].model = seasons[1 - which].model.with_accounts(accounts)
     seasons[1 - which].clients = sessions
   }
 
@@ -438,6 +449,7 @@ table kind_of(action: Action) -> Str {
   :set_confirmed(_, _) => "confirm"
   :set_librarian(_, _) => "role"
   :set_bo_disabled(_)  => "disable"
+  :rename(_, _, _)     => "rename"
   :clear_junk          => "clear"
   else                 => "prompts"
 }
@@ -464,7 +476,7 @@ test "so does a long one, in which each kind of step comes up" with scenarios {
     for kind in [
       "log", "update", "remove", "approve", "send back", "close", "prompts", "confirm", "role",
       "disable", "clear", "strike", "withdraw", "approve change", "strike change",
-      "send back change",
+      "send back change", "rename",
     ] {
       expect came_up.has("{kind} accepted") and came_up.has("{kind} refused")
     }
