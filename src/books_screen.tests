@@ -6,7 +6,8 @@ import ./approvals
 import ./books
 import ./cards
 import ./fixtures {
-  classic, edit_book, entry, fresh_look, log_approved, next_review, opened, sea, short,
+  classic, edit_book, entry, fresh_look, log_approved, next_review, opened, removes_prompt, sea,
+  short,
 }
 import ./main { play }
 import ./manage
@@ -91,6 +92,24 @@ test "a prompt that's removed while it's ticked in a form doesn't block the form
     expect becomes_true(15s, () => not tab.is_visible("Set at sea"))
     tab.click("Ask for approval")
     expect tab.texts(css(".ticks li")) == ["A classic"]
+  })
+}
+
+test "nor does one that was removed before its square's form opened" with test_tabs {
+  play(() => {
+    (librarian, id) = opened()
+    expect removes_prompt(librarian, id, sea)
+    tab = joined("ann").open_tab("/challenges/{id}/log?tick={sea}")
+    tab.type("Title", "Jaws")
+    tab.type("Author", "Peter Benchley")
+    tab.click("Ask for approval")
+    expect tab.has_text(css("form"), "Tick at least one prompt.")
+
+    tab.click("Short")
+    tab.click("Ask for approval")
+    expect tab.texts(css(".ticks li")) == ["Short"] and tab.is_visible("Waiting for approval")
+    tab.visit("/challenges/{id}/log?tick={classic}")
+    expect tab.is_checked("A classic") and not tab.is_checked("Short")
   })
 }
 
