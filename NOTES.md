@@ -53,6 +53,7 @@ The challenge:
 - Two books are the same if their titles and authors are, ignoring case, spaces, invisible characters, punctuation and symbols. So "C++ How to Program" repeats the same author's "C How to Program". Prompts are compared in the same way, except that punctuation and symbols count.
 - If an earlier release let in two books that now count as the same, both stay as they are. Their notes can change, but neither can ask for other ticks or another day, or ask again once it's sent back, until one is removed or retitled.
 - With each waiting book, the queue gives the title and author of its reader's other approved or waiting books in that challenge. It gives the approved version, and a waiting change too, marked as one, if its title or author differs by so much as a letter's case. Those by the same author, compared as above, show without a click. A change to this list doesn't make a decision out of date.
+- A book's form asks for just the ticks that it shows. So a removed prompt's tick is dropped without a word, even if the form's address names it.
 - A tick in a form that hasn't been sent follows its prompt if that's reworded. The approver sees the new wording.
 - A book can't be finished in the future. A day counts as begun once it has begun anywhere on Earth.
 - Books go on a card in the order that they were approved, and each moves as few earlier ones as it can. One that can't add a point is a spare. Approving a change keeps the book's place in that order, so it can make a later book a spare.

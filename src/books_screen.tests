@@ -113,6 +113,21 @@ test "nor does one that was removed before its square's form opened" with test_t
   })
 }
 
+test "nor one that's removed just before the press on its square" with test_tabs {
+  play(() => {
+    (librarian, id) = opened()
+    tab = joined("ann").open_tab("/challenges/{id}")
+    tab.click(css(".squares button", showing: "Set at sea"))
+    expect removes_prompt(librarian, id, sea)
+    tab.click("Log a book for this")
+    tab.type("Title", "Jaws")
+    tab.type("Author", "Peter Benchley")
+    tab.click("Short")
+    tab.click("Ask for approval")
+    expect tab.texts(css(".ticks li")) == ["Short"]
+  })
+}
+
 test "a reader sees both versions, asks again for a change and withdraws it" with test_tabs {
   play(() => {
     ((bo, id), ann) = (opened(), joined("ann"))

@@ -12,14 +12,17 @@ import ./dates { today }
 import ./layout { Empty, Field }
 import ./moves { Forecast }
 
-// `tick` is a prompt to begin with, for a reader who has come from its square.
+// `tick` is a prompt to begin with, for a reader who has come from its square. It may have
+// been removed since, and then nothing is ticked.
 view LogScreen(id: Text, tick: Int? = none) at "/challenges/{id}/log" in ChallengeLayout {
   live overview = await Server.challenges.overview(id)
   live card = await Server.cards.get(id)
   var likely_day = min(today(), @overview.details.last_day)
   var draft = Draft<Entry>.blank().preset((edit new) => {
     new.finished_on.set(@likely_day)
-    if tick is some(prompt_id) { new.ticks.add().set(prompt_id) }
+    for square in @card.squares {
+      if square.prompt.id == tick { new.ticks.add().set(square.prompt.id) }
+    }
   })
 
   <form
