@@ -1,8 +1,8 @@
 // How far along a challenge is, in a tab that nobody touches.
-import test_tabs { BrowserTab, css }
+import test_tabs { BrowserTab, css, open_blank_tab }
 import time
 import server/scenarios { checkpoint, TestClient, wait }
-import ./account { joined }
+import ./account { joined, sign_in_by_form }
 import ./fixtures { day, fresh_look, opened }
 import ./main { play }
 import ./manage
@@ -48,5 +48,28 @@ test "the days count down on a card and in the list of challenges" with test_tab
     expect progress(card) == "57 days left"
     card.click("Standings")
     expect progress(card) == "57 days left"
+  })
+}
+
+test "every screen turns over at the reader's own midnight, even in a hidden tab" with test_tabs {
+  set_time_limit(5m)
+  (zone, midnight, days_left) = each(
+    ("Pacific/Kiritimati", "2027-03-01T10:00:00Z", 60),
+    ("Asia/Kathmandu", "2027-03-01T18:15:00Z", 60),
+    ("America/Los_Angeles", "2027-03-02T08:00:00Z", 60),
+    ("Pacific/Honolulu", "2027-03-01T10:00:00Z", 61),
+  )
+  screen = each("list", "", "/books", "/log", "/approve", "/standings", "/manage")
+  play(() => {
+    (_, id) = opened()
+    tab = open_blank_tab()
+    tab.set_time_zone(zone)
+    tab.visit(if screen == "list" { "/" } else { "/challenges/{id}{screen}" })
+    sign_in_by_form(tab, "admin", "a-password")
+    if screen == "/books" { tab.hide() }
+    wait_until(midnight, later: -1s)
+    expect progress(tab) == "{days_left} days left"
+    wait_until(midnight, later: 1m)
+    expect progress(tab) == "{days_left - 1} days left"
   })
 }
