@@ -46,6 +46,7 @@ The challenge:
 - On the Manage screen of an open or closed challenge, each prompt says how many books hold it in place, or "Not ticked yet". That counts every book that has the tick in either version, once, even if it's a spare, was sent back or is a disabled reader's. A different count doesn't make closing or reopening out of date.
 - Pressing the count lists those books in the order that they were logged, 20 to a page, with the reader, the title, the author and where each stands. A line gives the approved version if that has the tick, and otherwise the change, as "Change waiting".
 - If only a version that was sent back has the tick, the book gets no line, and the list says how many it leaves out. A librarian does see their own, as "Sent back" or "Change sent back".
+- How far along a challenge is, as in "57 days left", goes by the date on the reader's own device, and follows that within a minute.
 - A challenge doesn't close by itself. After its last day, readers can still log what they finished in time, and approve each other's books, until a librarian closes it.
 - Opening, closing, reopening or deleting a challenge is refused if it has changed since the librarian saw it, or if a different number of books now wait. They can look, and press again.
 - A challenge can be deleted only while it has no books and isn't closed.

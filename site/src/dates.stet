@@ -8,6 +8,15 @@ pub fn today() -> time.Date { locale.local_date(Clock.now()) else time.date(Cloc
 pub view Dates(details: Details, stage: Stage) {
   var day = today()
 
+  // This looks on each whole minute. One long sleep until midnight would be late if the device
+  // slept meanwhile, or changed its time zone.
+  task follow_the_date {
+    loop {
+      await sleep(1m - Duration.from_ms(Clock.now().ms() % 1m.ms()))
+      @day = today()
+    }
+  }
+
   <p class="row dates muted">
     <span>"{locale.date(details.first_day)} to {locale.date(details.last_day)}"</span>
     <span class="badge" class.success={stage is :open}>{progress(details, stage, @day)}</span>
