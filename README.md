@@ -93,6 +93,10 @@ Of the counts and lists of the books that hold a prompt (src/holders.stet):
 Of confirming a member, undoing that and changing a role (src/people.stet):
 - They change no book and no challenge, so no score changes, and nor do a closed challenge's places.
 
+Of renaming oneself or someone else (src/account.stet, src/people.stet):
+- It changes that person's name, at most, and nothing else in the app's own tables. So no score or place changes. That it leaves their address, role and disabled mark alone is only tested.
+- A librarian who isn't an admin can rename someone else only if their role is lower. That a member can't use that request rests on Stet's own check of their role.
+
 Of secrets (src/privacy.stet, src/access.stet), leaving out what the time of a reply may give away:
 - A member who asks for a draft's overview, card, standings or queue gets the same answer as if it didn't exist. The challenges that the server finds for their first screen include no draft.
 - A strike, or why a book or a change was sent back, can be read only for the reader whom it was saved for. What it says makes no difference to anyone else's list of books.
@@ -101,7 +105,7 @@ Of secrets (src/privacy.stet, src/access.stet), leaving out what the time of a r
 A book's note is no secret. Any member can get it while the book waits or is approved, even if it was written with a change that was then sent back.
 
 ## What's checked on every save
-- Nobody logs a book that they already have in a challenge, or edits one to match another, in either version. Which titles count as the same is only tested. A repeat that an earlier release let in stays, until it's removed or sent back.
+- Nobody logs a book that they already have in a challenge, or edits one to match another, in either version. Which titles count as the same is only tested, with every letter that has another case. A repeat that an earlier release let in stays, until it's removed or sent back.
 - A book has a reason while it's sent back, and at no other time. The reason is saved for its reader, and only they can erase it while the book stays.
 - A change that's sent back has a reason too. Only the reader can erase that or a strike, apart from junk, and both go with the book.
 - Only a librarian sets someone else's name.
@@ -120,7 +124,7 @@ A book's note is no secret. Any member can get it while the book waits or is app
 - That the matching moves as few books as it can, and reports its moves truly.
 - What happens in a race, after a lost reply and after a restart. `--thorough` runs each race about 200 times, with varied timing and order.
 - The rest of who may see what. Each route is tried for leaks of an email address, a draft, its prompts, a book or a change that was sent back, and the reason for that or for a strike. NOTES.md says what others can still work out.
-- Accounts, and everything on the page, including that it sends the review that it showed, and says "Not ticked yet" only for a count of 0.
+- Accounts, and everything on the page, including that it sends the review and the ticks that it showed, counts down the days, and says "Not ticked yet" only for a count of 0.
 
 ## The code
 - share/ has the matching, which the server and the page both run.

@@ -78,3 +78,19 @@ await withServer(async () => {
   const cleared = await librarian("cards/get", { challenge_id: id, reader_id: standing.reader_id });
   assert.deepEqual(layout(cleared), layout(card));
 });
+
+// A librarian sends 1,000 invitations, and is then given the longest name and disabled.
+await withServer(async () => {
+  const [admin, lee] = [await signedIn("admin"), await joined("lee")];
+  const { id } = (await admin("people/list", {})).find(person => person.name === "lee");
+  await admin("people/set_role", { id, role: "librarian" });
+  for (let n = 1; n <= 1000; n++) {
+    await lee("people/invite", { name: long(n, 100), email: `guest-${n}@example.com`, role: "member" });
+  }
+  await admin("people/rename", { id, change: { was: "lee", now: long("Lee", 100) } });
+
+  const started = performance.now();
+  await admin("people/set_disabled", { id, is_disabled: true });
+  console.log(`Withdrawing the invitations took ${Math.round(performance.now() - started)} ms.`);
+  assert.deepEqual((await admin("people/list", {})).map(person => person.name), ["Admin", long("Lee", 100)]);
+});
