@@ -1,7 +1,7 @@
 # Notes
 
 ## Open questions
-- May a librarian be told whose sent-back book holds a prompt? The ticket asks for each book's reader, title and author, but only its reader may see a book or a change that was sent back. That rule is kept: such a book is counted, and the list says only how many it leaves out. So the librarian can't tell whom to ask about those. Naming just the reader would mend that, but would show whose book was sent back and what they had ticked.
+- May a reader change the ticks of a book that an earlier release let in twice, such as "Işık" and "IŞIK"? The ticket says only that both stay, with their scores. For now that's refused, as it was for older repeats, since a new tick could make a spare repeat score. She can remove one and then edit the other, but may lose a point by that.
 
 ## Rules that always hold
 Who may see and do what:
@@ -45,7 +45,7 @@ The challenge:
 - A challenge has up to 50 prompts, which all differ, and needs at least one while it's open. Prompts can be added and reordered, and their hints edited, until it closes.
 - On the Manage screen of an open or closed challenge, each prompt says how many books hold it in place, or "Not ticked yet". That counts every book that has the tick in either version, once, even if it's a spare, was sent back or is a disabled reader's. A different count doesn't make closing or reopening out of date.
 - Pressing the count lists those books in the order that they were logged, 20 to a page, with the reader, the title, the author and where each stands. A line gives the approved version if that has the tick, and otherwise the change, as "Change waiting".
-- If only a version that was sent back has the tick, the book gets no line, and the list says how many it leaves out. A librarian does see their own, as "Sent back" or "Change sent back".
+- If only a version that was sent back has the tick, the book gets no line, its reader isn't named, and the list says how many it leaves out. A librarian does see their own, as "Sent back" or "Change sent back".
 - How far along a challenge is, as in "57 days left", goes by the date on the reader's own device, and follows that within a minute.
 - A challenge doesn't close by itself. After its last day, readers can still log what they finished in time, and approve each other's books, until a librarian closes it.
 - Opening, closing, reopening or deleting a challenge is refused if it has changed since the librarian saw it, or if a different number of books now wait. They can look, and press again.
