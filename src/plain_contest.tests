@@ -50,7 +50,12 @@ pub data Logged { reader: Person, book: OwnBook, approval_number: Int = 0 }
 // Someone who has been enabled again is signed out until they next sign in.
 pub type Presence = signed_in | signed_out | disabled
 
-pub data Account { name: Text, is_confirmed: Bool, is_librarian: Bool, presence: Presence = :signed_in }
+pub data Account {
+  name: Text,
+  is_confirmed: Bool,
+  is_librarian: Bool,
+  presence: Presence = :signed_in,
+}
 
 pub data Contest {
   prompts: List<Prompt>,
@@ -342,12 +347,7 @@ pub fn Contest.screens(self) -> Screens {
       place: Int? = if is_librarian { none } else { standings.size + 1 }
       for i, screens in own {
         if screens.score != score or accounts[i].is_librarian != is_librarian { continue }
-        standings.push(Row {
-          place,
-          name: @accounts[i].name,
-          score,
-          spares: screens.spares.size,
-        })
+        standings.push(Row { place, name: @accounts[i].name, score, spares: screens.spares.size })
       }
     }
   }

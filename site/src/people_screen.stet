@@ -1,8 +1,8 @@
 // The librarians' list of accounts. For anyone else the query is refused, and they get the error
 // page.
 import editing { Draft }
-import widgets/dialog
 import extra/data_table
+import widgets/dialog
 import ../../src/account { UserName }
 import ../../src/people { Person }
 import ../../src/roles { Role }
@@ -32,7 +32,12 @@ view PeopleScreen() at "/people" in Shell {
       <data_table.Search table={@table}/>
       <data_table.Table table={@table} label="Accounts">
         view cell(person, field) {
-          <PersonCell person={person} field={field} is_admin={@is_admin} on.rename={@renaming_id = person.id}/>
+          <PersonCell
+            person={person}
+            field={field}
+            is_admin={@is_admin}
+            on.rename={@renaming_id = person.id}
+          />
         }
       </data_table.Table>
       <data_table.Footer table={@table}/>
@@ -104,7 +109,9 @@ view PersonCell(person: Person, field: Str, is_admin: Bool, on.rename) {
       if person.is_disabled { ", disabled" }
     }
     "is_confirmed" => <Confirmation person={person}/>
-    else => if person.may_change { <Changes person={person} is_admin={is_admin} on.rename={on.rename()}/> }
+    else => if person.may_change {
+      <Changes person={person} is_admin={is_admin} on.rename={on.rename()}/>
+    }
   }
 }
 
@@ -126,7 +133,9 @@ view Confirmation(person: Person) {
 
 view Changes(person: Person, is_admin: Bool, on.rename) {
   <div class="row">
-    <button class="small" aria-label="Rename {person.email}" on.click={on.rename()}>"Rename"</button>
+    <button class="small" aria-label="Rename {person.email}" on.click={on.rename()}>
+      "Rename"
+    </button>
     for role in Role.all.filter(it => is_admin and it != person.role) key role {
       <button
         class="small"
