@@ -31,6 +31,16 @@ Books and prompts that were saved before they counted as repeats stay, with thei
 - Only the roles at closing count. So a librarian could send back a rival's books and then be made a member, and an admin could take a rival's place away by promoting them. That rests on the library's staff too.
 - A repeat under another title, such as "Moby-Dick; or, The Whale" after "Moby-Dick", is left to the approver. The queue shows them the reader's other books.
 
+## Known limits
+- The standings stay filtered if they shrink to ten readers during a search, though the search box goes.
+- Closing is refused once if the challenge has just gained its first book or lost its last, and works on the next press.
+- A sent-back book holds its prompts and dates in place, and the librarian can't tell whom to ask about it.
+- A rival can send a book back just before closing, and the warning about waiting books then doesn't count it.
+- The queue folds away a repeat whose author is spelled differently, among the books by other authors.
+- A member can take a librarian's name, since two people may have the same one.
+- Inviting someone again sets their role anew, to the one in the form.
+- "Latest on the card" goes by each book's first approval, so approving a change doesn't bring a book to the top.
+
 ## What's proved
 Of the matching (share/matching.stet), for any books and ticks:
 - It always ends, and never panics.

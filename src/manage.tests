@@ -3,7 +3,7 @@ import server/scenarios { wait }
 import ./account { joined, signed_in }
 import ./books
 import ./challenges
-import ./fixtures { day, drafted, entry, fresh_look, log_approved, opened, sea, spring }
+import ./fixtures { day, drafted, entry, fresh_look, log_approved, opened, own_book, sea, spring }
 import ./main { play }
 import ./people { invited }
 
@@ -136,6 +136,23 @@ test "closing warns of the books that still wait" with scenarios, test_tabs {
     tab = librarian.open_tab("/challenges/{id}/manage")
     tab.click("Close challenge")
     expect tab.is_visible("2 books or changes still wait for approval, and won't count.")
+  })
+}
+
+test "closing is refused once after a challenge gains its first book or loses its last"
+    with scenarios {
+  is_removed = each(false, true)
+  play(() => {
+    ((librarian, id), ann) = (opened(), joined("ann"))
+    var seen = fresh_look(librarian, id)
+    log_approved(ann, librarian, id, entry("Jaws", [sea]))
+    if is_removed {
+      seen = fresh_look(librarian, id)
+      ann.send(Server.books.remove(Seen.of(own_book(ann, id, "Jaws"))))
+    }
+
+    expect librarian.send(Server.manage.close(id, seen)) fails e and e.code == "changed_elsewhere"
+    librarian.send(Server.manage.close(id, fresh_look(librarian, id)))
   })
 }
 
