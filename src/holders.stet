@@ -12,8 +12,8 @@ import ./state { State }
 
 pub data Count { prompt_id: Int, books: Int }
 
-// These are kept out of `manage.Managed`, so that a new count alone doesn't make closing out of date.
-// A challenge's first book still does, as does losing its last, since `may_delete` changes then.
+// These are kept out of `manage.Managed`, so that a new count alone doesn't make closing out of
+// date. Gaining a first book or losing the last still does, since that changes `may_delete`.
 export query counts(librarian: Staff, db: State, id: Text) -> List<Count> {
   claim if db.challenges.row(id) is some(saved) {
     succeeds and result.map(count => count.prompt_id) == saved.prompts.map(prompt => prompt.id)
