@@ -6,7 +6,7 @@ import ./approvals
 import ./books
 import ./fixtures {
   classic, day, edit_book, entry, log_approved, next_review, opened, own_book, sea, seen_as, short,
-  translation,
+  three_prompts, translation,
 }
 import ./main { play }
 import ./people { confirmed }
@@ -232,5 +232,31 @@ test "a reader's other books include a waiting change of title, but no other cha
     tab.type("Reason", "Not on my copy.")
     tab.click("Send it back")
     expect tab.texts(beside_omoo) == ["Moby-Dik by Melville", "Typee by Melville"]
+  })
+}
+
+test "a book by the same author shows at once, even if the name is in Turkish capitals"
+    with test_tabs {
+  play(() => {
+    ((lee, id), ann, bo) = (three_prompts(), confirmed("Ann"), confirmed("Bo"))
+    log_approved(ann, lee, id, written_by("Elif Şafak", "Aşk"))
+    _ = ann.send(Server.books.log(id, written_by("ELİF ŞAFAK", "İskender")))
+    tab = bo.open_tab("/challenges/{id}/approve")
+    expect tab.is_visible("Ann also has, by this author:") and tab.is_visible("Aşk by Elif Şafak")
+  })
+}
+
+test "the queue shows 20 books at a time, with links to the later and the earliest" with test_tabs {
+  play(() => {
+    ((_, id), ann, bo) = (three_prompts(), confirmed("ann"), confirmed("bo"))
+    all: List<Text> = List.filled_by(21, n => "Book {n + 1}")
+    for title in all { _ = ann.send(Server.books.log(id, entry(title, [sea]))) }
+    (tab, shown) = (bo.open_tab("/challenges/{id}/approve"), css(".requests .book-name cite"))
+    expect tab.texts(css(".sections .badge")) == ["21"]
+    expect tab.texts(shown) == all[..20] and not tab.is_visible("Earliest books")
+    tab.click("Later books")
+    expect tab.texts(shown) == ["Book 21"] and not tab.is_visible("Later books")
+    tab.click("Earliest books")
+    expect tab.texts(shown) == all[..20]
   })
 }

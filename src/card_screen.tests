@@ -6,7 +6,7 @@ import ./approvals
 import ./books
 import ./fixtures {
   approve_all, classic, entry, fresh_look, log_approved, next_review, opened, sea, short,
-  translation,
+  three_prompts, translation,
 }
 import ./main { play }
 import ./manage
@@ -124,6 +124,20 @@ test "a square suggests other people's approved books, the most read first" with
     tab = ann.open_tab("/challenges/{id}")
     open_square(tab, 1)
     expect tab.texts(css(".ideas cite")) == ["Jaws", "Omoo"]
+  })
+}
+
+test "a square suggests five books at most, and counts Işık and IŞIK as one" with test_tabs {
+  play(() => {
+    ((lee, id), ann, bo, cy) = (three_prompts(), confirmed("ann"), confirmed("bo"), confirmed("cy"))
+    for title in ["Jaws", "Omoo", "Typee", "Mardi", "Kon-Tiki", "Işık"] {
+      log_approved(bo, lee, id, entry(title, [sea]))
+    }
+
+    log_approved(cy, lee, id, entry("IŞIK", [sea]))
+    tab = ann.open_tab("/challenges/{id}")
+    open_square(tab, 1)
+    expect tab.texts(css(".ideas cite")) == ["Işık", "Jaws", "Omoo", "Typee", "Mardi"]
   })
 }
 

@@ -9,6 +9,7 @@ import ./account { signed_in }
 import ./approvals { Review }
 import ./books { Entry, OwnBook, Progress, Verdicts }
 import ./manage { Managed }
+import ./people { invited }
 import ./prompts { Wording }
 import ./saved/challenge { Details }
 
@@ -44,6 +45,14 @@ pub fn opened() -> (TestClient, Text) {
   id = drafted(librarian)
   librarian.send(Server.manage.open(id, fresh_look(librarian, id)))
   (librarian, id)
+}
+
+// Returns Lee, a librarian, and the id of an open challenge whose prompts are sea, classic and
+// short.
+pub fn three_prompts() -> (TestClient, Text) {
+  ((_, id), (lee, _)) = (opened(), invited("lee", :librarian))
+  expect removes_prompt(lee, id, translation)
+  (lee, id)
 }
 
 pub fn entry(title: Str, ticks: List<Int>) -> Entry {

@@ -6,20 +6,13 @@ import ./approvals
 import ./books { Entry }
 import ./fixtures {
   approve_all, classic, drafted, edit_book, entry, fresh_look, log_approved, next_review, opened,
-  own_book, removes_prompt, sea, short, translation,
+  own_book, removes_prompt, sea, short, three_prompts,
 }
 import ./main { play }
 import ./manage
-import ./people { confirmed, id_of, invited }
+import ./people { confirmed, id_of }
 
 with scenarios, test_tabs
-
-// Returns a librarian, and the id of an open challenge whose prompts are sea, classic and short.
-fn three_prompts() -> (TestClient, Text) {
-  ((_, id), (lee, _)) = (opened(), invited("lee", :librarian))
-  expect removes_prompt(lee, id, translation)
-  (lee, id)
-}
 
 const free = "Not ticked yet"
 

@@ -1,7 +1,9 @@
 // What becomes of an invitation when its sender is disabled or demoted.
+import calls { Edit }
 import random { Rng }
+import test_tabs { css }
 import server/scenarios { anonymous, checkpoint, kill, start, TestClient }
-import ./account { mailed_code, signed_in }
+import ./account { joined, mailed_code, signed_in }
 import ./fixtures { race }
 import ./main { play }
 import ./people { id_of, invited }
@@ -61,6 +63,23 @@ test "lowering a role withdraws the invitations that they sent last, and raising
     expect is_accepted(sam)
     admin.send(Server.people.set_role(lee_id, :member))
     expect not is_accepted(tam)
+  })
+}
+
+test "a renamed or disabled invitee is withdrawn too, and a freed address keeps no role or mark"
+    with test_tabs {
+  play(() => {
+    (admin, (dee, dee_id)) = (signed_in("admin"), invited("dee", :admin))
+    _ = (invite(dee, "sam", :admin), invite(dee, "uma", :admin), invite(dee, "tam"))
+    _ = admin.send(Server.people.rename(id_of(admin, "sam"), Edit.of("sam", "Samuel")))
+    admin.send(Server.people.set_disabled(id_of(admin, "tam"), true))
+    admin.send(Server.people.set_role(dee_id, :librarian))
+    expect admin.open_tab("/people").texts(css("tbody small"))
+      == ["admin@example.com", "dee@example.com"]
+
+    _ = joined("uma")
+    uma = admin.send(Server.people.list()).first_where(it => it.name == "uma")
+    expect uma?.role == :member and uma?.is_confirmed == false
   })
 }
 

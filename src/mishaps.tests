@@ -1,7 +1,7 @@
 // Lost replies, restarts, two devices, and screens that have been left open.
 import calls { Seen }
 import test_tabs { BrowserTab, css }
-import server/scenarios { anonymous, kill, start, wait }
+import server/scenarios { anonymous, becomes_true, kill, start, wait }
 import ./account { joined, signed_in }
 import ./approvals
 import ./books
@@ -9,11 +9,11 @@ import ./cards
 import ./challenges
 import ./fixtures {
   classic, day, drafted, entry, fresh_look, log_approved, next_review, opened, own_book, sea,
-  spring,
+  spring, three_prompts,
 }
 import ./main { play }
 import ./manage
-import ./people { invited }
+import ./people { confirmed, invited }
 import ./prompts { Wording }
 import ./saved/challenge { Details }
 import ./standings
@@ -66,6 +66,30 @@ test "an edit doesn't overwrite one from another device" with test_tabs {
     for tab in [laptop, phone] { tab.click("Save") }
     expect phone.has_text(css("body"), "This changed to “Typee” while you were editing")
     expect reader.send(Server.books.mine(id)).map(book => book.entry.title) == ["Typee"]
+  })
+}
+
+test "a form to edit a book gives way when the book is removed on another device" with test_tabs {
+  play(() => {
+    ((_, id), ann) = (three_prompts(), confirmed("ann"))
+    book_id = ann.send(Server.books.log(id, entry("Jaws", [sea])))
+    tab = ann.open_tab("/challenges/{id}/books/{book_id}")
+    expect tab.value("Title") == "Jaws"
+    ann.send(Server.books.remove(Seen.of(own_book(ann, id, "Jaws"))))
+    expect becomes_true(15s, () => tab.is_visible("That isn't one of your books"))
+    expect not tab.is_visible("Save")
+  })
+}
+
+test "the Approve screen gives way when the challenge closes" with test_tabs {
+  play(() => {
+    ((lee, id), ann, bo) = (three_prompts(), confirmed("ann"), confirmed("bo"))
+    _ = ann.send(Server.books.log(id, entry("Jaws", [sea])))
+    tab = bo.open_tab("/challenges/{id}/approve")
+    expect tab.is_visible("Approve ann's Jaws")
+    lee.send(Server.manage.close(id, fresh_look(lee, id)))
+    expect becomes_true(15s, () => tab.is_visible("This challenge isn't open"))
+    expect not tab.is_visible("Approve ann's Jaws")
   })
 }
 

@@ -52,6 +52,24 @@ test "a librarian mends a disabled winner's name, and nothing else changes" with
   })
 }
 
+test "a librarian is asked before their rename overwrites one that was made meanwhile"
+    with test_tabs {
+  play(() => {
+    ((lee, _), cy) = (invited("lee", :librarian), confirmed("cy"))
+    office = lee.open_tab("/people")
+    office.click("Rename cy@example.com")
+    office.type("New name", "Cyrus")
+    _ = cy.send(Server.account.rename(Edit.of("cy", "Cyril")))
+    office.click("Save name")
+    expect office.has_text(css("dialog"), "This changed to “Cyril” while you were editing.")
+    expect cy.send(Server.account.my_name()) == "Cyril"
+
+    office.click("Keep mine")
+    office.click("Save name")
+    expect cy.send(Server.account.my_name()) == "Cyrus"
+  })
+}
+
 test "whoever may disable someone can rename them, whatever state their account is in"
     with test_tabs {
   set_time_limit(2m)

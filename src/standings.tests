@@ -6,7 +6,7 @@ import ./approvals
 import ./books
 import ./card_screen { squares }
 import ./cards
-import ./fixtures { classic, entry, fresh_look, log_approved, opened, sea, short }
+import ./fixtures { classic, entry, fresh_look, log_approved, opened, sea, short, three_prompts }
 import ./main { play }
 import ./manage
 import ./people { confirmed, id_of, invited }
@@ -148,5 +148,32 @@ test "the standings begin with the first approved book" with test_tabs {
     expect tab.is_visible("Nobody has scored yet")
     log_approved(ann, librarian, id, entry("Jaws", [sea, short]))
     expect becomes_true(15s, () => tab.is_visible("ann leads with 1 of 4"))
+  })
+}
+
+test "over three leaders are counted and not named, and over ten readers can be searched"
+    with test_tabs {
+  set_time_limit(2m)
+  play(() => {
+    (lee, id) = three_prompts()
+    for name in ["Ann", "Bo", "Cy"] { log_approved(joined(name), lee, id, entry("Jaws", [sea])) }
+    tab = lee.open_tab("/challenges/{id}/standings")
+    expect tab.is_visible("Ann, Bo, and Cy share the lead with 1 of 3")
+    for count in 4..=11 {
+      log_approved(joined("reader-{count}"), lee, id, entry("Jaws", [sea]))
+      expect becomes_true(15s, () => tab.is_visible("{count} readers share the lead with 1 of 3"))
+      expect tab.is_visible("Find a reader") == (count == 11)
+    }
+
+    tab.type("Find a reader", "Cy")
+    expect becomes_true(1s, () => table_text(tab) == "1 Cy 1")
+    expect tab.is_visible("11 readers share the lead with 1 of 3")
+  })
+}
+
+test "the card of an id that's nobody's says that there's no such reader" with test_tabs {
+  play(() => {
+    ((_, id), ann) = (three_prompts(), confirmed("ann"))
+    expect ann.open_tab("/challenges/{id}/standings/nobody").is_visible("There's no such reader")
   })
 }

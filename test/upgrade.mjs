@@ -81,3 +81,28 @@ await withServer(async () => {
   await admin("people/set_disabled", { id: (await person("Dee")).id, is_disabled: true });
   assert.equal((await person("Pat")).is_invited, true);
 }, `${import.meta.dirname}/data-before-inviters`);
+
+// In the same data, Ann's Işık can ask for another tick only once she has removed IŞIK.
+await withServer(async () => {
+  const ann = await signedIn("ann");
+  const [{ id: challenge_id }] = await ann("challenges/list", {});
+  const score = async () => (await ann("cards/get", { challenge_id })).score;
+  const mine = () => ann("books/mine", { challenge_id });
+  const [sea, classic, short] = [1, 2, 3];
+  const [repeat, { id, entry, progress }] = await mine();
+  assert.deepEqual([entry.title, entry.ticks], ["Işık", [sea]]);
+  assert.deepEqual([repeat.entry.title, repeat.entry.ticks], ["IŞIK", [classic]]);
+
+  const change = { was: entry, now: { ...entry, ticks: [sea, short] } };
+  const addShort = () => ann("books/update", { id, seen: { progress }, change });
+  await assert.rejects(addShort(), /already logged/);
+  assert.equal(await score(), 2);
+  await ann("books/remove", { seen: repeat });
+  assert.equal(await score(), 1);
+
+  await addShort();
+  assert.deepEqual((await mine()).map(it => [it.progress, it.entry.ticks, it.replaces.reading.ticks]), [
+    ["waiting", [sea, short], [sea]],
+  ]);
+  assert.equal(await score(), 1);
+}, `${import.meta.dirname}/data-before-inviters`);
