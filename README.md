@@ -68,9 +68,9 @@ Of what can happen to a card (src/no_harm.stet):
 - Approving a change that drops no tick never lowers its score, whatever is struck.
 - Editing a book, withdrawing a change, sending back a waiting book or change, and clearing junk never alter its squares, which books are spares, or its score.
 
-Of every save that the server can make (src/state.stet):
+Of every save that the server can make (src/rules.stet, src/state.stet):
 - Only a librarian or a confirmed member approves a book or a change, or sends one back, and never that account's own. Nobody approves in another's name.
-- Only a librarian confirms a member, or undoes that.
+- Only a librarian confirms a member, undoes that, or sets someone else's name.
 - A book isn't approved when it's logged. It comes to count with a title, author, day and ticks only when someone else approves those, as its reader asked for them.
 - An approver may leave out ticks, but not all of them, and of a change only the added ones. An approved change keeps the book's place in the order of approval.
 - Apart from that, only its reader logs, edits or removes a book, or asks for or withdraws a change. Only they or a librarian can undo its approval. If a librarian sends back a book that has a change, the reader gets back the changed version.
@@ -118,7 +118,6 @@ A book's note is no secret. Any member can get it while the book waits or is app
 - Nobody logs a book that they already have in a challenge, or edits one to match another, in either version. Which titles count as the same is only tested, with every letter that has another case. A repeat that an earlier release let in stays, until it's removed or sent back.
 - A book has a reason while it's sent back, and at no other time. The reason is saved for its reader, and only they can erase it while the book stays.
 - A change that's sent back has a reason too. Only the reader can erase that or a strike, apart from junk, and both go with the book.
-- Only a librarian sets someone else's name.
 - An invitation's recorded sender is the librarian who sent it.
 - Someone joins or leaves the list of librarians only if their account's role agrees.
 

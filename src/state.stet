@@ -63,164 +63,27 @@ pub State is saved_state.Stored {
   // This runs after every change, whichever mutation, job or sign-up made it. If a rule is broken,
   // nothing is saved.
   fn rules(before: State, after: State, edit tx: saved_state.Tx) {
+    // A new table won't compile until it's listed here. Give it its rules in rules.stet.
     State {
-      names,
-      challenges,
-      books,
-      objections,
-      change_objections,
-      strikes,
-      confirmed,
-      librarians,
-      inviters,
+      names: _,
+      challenges: _,
+      books: _,
+      objections: _,
+      change_objections: _,
+      strikes: _,
+      confirmed: _,
+      librarians: _,
+      inviters: _,
     } = after
 
-    user_id = copy tx.user_id
-    is_librarian = tx.role >= Role.librarian.rank()
-
-    only_own_name = names.all_changes(before.names, (member_id, _, _) => member_id == tx.user_id)
-    tx.guard_rule("only a librarian can set someone else's name", only_own_name or is_librarian)
-
-    own_invitations = inviters.all_changes(
-      before.inviters,
-      (_, _, now) => is_librarian and (now is none or now == user_id),
-    )
-    tx.guard_rule("only a librarian sends an invitation, and in their own name", own_invitations)
-
-    only_librarians = challenges.all_changes(before.challenges, (_, _, _) => is_librarian)
-    kept_librarians = tx.keeps_rule("only a librarian can change a challenge", only_librarians)
-    proved require kept_librarians
-
-    in_order =
-      challenges.all_changes(before.challenges, (_, was, now) => rules.stages_in_order(was, now))
-    kept_stages =
-      tx.keeps_rule("a challenge is never a draft again, nor changed while it's closed", in_order)
-    proved require kept_stages
-
-    follows_roles = librarians.all_changes(before.librarians, (id, _, now) => {
-      (now is not none)
-        == (tx.members.get(id) is some(member) and member.role >= Role.librarian.rank())
-    })
-
-    tx.guard_rule("the list of librarians follows their accounts", follows_roles)
-
-    are_recorded = challenges.all_changes(before.challenges, (_, was, now) => {
-      was?.stage == :closed
-        or now?.stage != :closed
-        or now?.librarians_at_close == before.librarians.all().keys()
-    })
-
-    kept_record = tx.keeps_rule("closing a challenge records who the librarians are", are_recorded)
-    proved require kept_record
-
-    while_open = books.all_changes(
-      before.books,
-      (_, was, now) => before.is_open_for(was) and before.is_open_for(now),
-    )
-    kept_open = tx.keeps_rule("books change only while their challenge is open", while_open)
-    proved require kept_open
-
-    own_books = books.all_changes(before.books, (_, was, now) => {
-      rules.only_reader_edits(was, now, user_id)
-        or (is_librarian and rules.clears_junk(was, now, tx.members))
-    })
-
-    kept_own_books =
-      tx.keeps_rule("only its reader can log, edit or remove a book, apart from junk", own_books)
-    proved require kept_own_books
-
-    by_another =
-      books.all_changes(before.books, (_, was, now) => rules.approved_by_another(was, now, user_id))
-    kept_by_another =
-      tx.keeps_rule("nobody approves their own book, or in another's name", by_another)
-    proved require kept_by_another
-
-    may_judge = is_librarian or before.confirmed.has(user_id)
-    by_judge = books.all_changes(
-      before.books,
-      (_, was, now) => not rules.is_verdict(was, now) or (may_judge and now?.reader_id != user_id),
-    )
-    kept_judges = tx.keeps_rule(
-      "only a librarian or a confirmed member decides on a book, and never their own",
-      by_judge,
-    )
-    proved require kept_judges
-
-    by_librarian = confirmed.all_changes(before.confirmed, (_, _, _) => is_librarian)
-    kept_confirmed = tx.keeps_rule("only a librarian confirms a member, or undoes it", by_librarian)
-    proved require kept_confirmed
-
-    is_fresh =
-      books.all_changes(before.books, (_, was, now) => rules.approval_is_fresh(was, now, user_id))
-    kept_fresh = tx.keeps_rule("changing a book's ticks needs fresh approval", is_fresh)
-    proved require kept_fresh
-
-    stands =
-      books.all_changes(before.books, (_, was, now) => rules.approval_stands(was, now, user_id))
-    kept_approvals = tx.keeps_rule(
-      "only its reader or a librarian can undo a book's approval",
-      stands or is_librarian,
-    )
-    proved require kept_approvals
-
-    stays_back = books.all_changes(before.books, (_, was, now) => {
-      rules.objection_stands(was, now, user_id)
-        or (is_librarian and rules.clears_junk(was, now, tx.members))
-    })
-
-    kept_back = tx.keeps_rule(
-      "only its reader can alter a book or a change that was sent back, apart from junk",
-      stays_back,
-    )
-    proved require kept_back
-
-    own_reasons = objections.all_changes(
-      before.objections,
-      (id, was, _) => was is none or was?.owner == user_id or not books.has(id),
-    )
-    tx.guard_rule("while a book stays, only its reader can erase why it was sent back", own_reasons)
-
-    own_change_reasons = change_objections.all_changes(
-      before.change_objections,
-      (id, was, _) => was is none
-        or was?.owner == user_id
-        or (is_librarian and rules.clears_junk(before.books.get(id), books.get(id), tx.members)),
-    )
-    tx.guard_rule(
-      "while a book stays, only its reader can erase why its change was sent back",
-      own_change_reasons,
-    )
-
-    own_strikes = strikes.all_changes(
-      before.strikes,
-      (id, was, _) => was is none or was?.owner == user_id or not books.has(id),
-    )
-    tx.guard_rule("while a book stays, only its reader can erase its strike", own_strikes)
-
-    // A unique index would stop a release from starting if it saw two saved titles as the same,
-    // where an earlier one hadn't.
-    logged_once = books.all_changes(before.books, (_, was, now) => {
-      book = now else return true
-      book.identities().all(
-        identity => books.count_by(it => it.identity, identity) == 1
-          or (was is some(previous) and previous.identities().has(identity))
-      )
-    })
-
-    tx.guard_rule("nobody logs the same book twice in a challenge", logged_once)
-
-    same_wording = challenges.all_changes(before.challenges, (id, was, now) => {
-      previous = was else return true
-      previous.prompts.all(
-        prompt => not after.is_ticked(id, prompt.id) or rules.has_wording(now, prompt)
-      )
-    })
-
-    tx.guard_rule("a prompt that's ticked keeps its wording", same_wording)
+    rules.check_accounts(before, after, edit tx)
+    rules.check_challenges(before, after, edit tx)
+    rules.check_books(before, after, edit tx)
+    rules.check_approvals(before, after, edit tx)
+    rules.check_reasons(before, after, edit tx)
 
     // Only the tests that break a rule on purpose skip the proof.
     if not tx.skips_proof {
-      proved require if before.is_valid() { same_wording }
       proved require if before.is_valid() { after.is_valid() }
     }
   }
@@ -328,11 +191,6 @@ pub spec fn State.only_adds_ticks_to(self, before: State, book_id: Text) -> Bool
 }
 
 pub proof fn new_state_is_valid() { claim State {}.is_valid() }
-
-fn State.is_open_for(self, book: Book?) -> Bool {
-  saved = book else return true
-  @challenges.get(saved.challenge_id)?.stage == :open
-}
 
 fn State.objection_matches(self, book_id: Str) -> Bool {
   if @books.get(book_id) is some(book) and book.status is :sent_back {

@@ -387,3 +387,17 @@ test "a librarian may drop a disabled reader's change, with its reason" {
   )
   expect (tx.broken_rule is none) == (role is :librarian and is_disabled)
 }
+
+test "clearing junk doesn't let a librarian erase the strike on a disabled reader's approved book" {
+  var tx = saved_state.fake_tx("lib", Moment.epoch(), Role.librarian.rank())
+  reader_id = copy members.add_account(edit tx, "cy", members.no_password(), database).id
+  members.disable(edit tx, reader_id, members.allowed_by_app(), database)
+  book = Book { ..moby_dick(approved_by("bo")), reader_id }
+  var before = with_book(book)
+  strike = Strike { member_id: "bo", prompts: ["Short"], reason: "No" }
+  before.strikes.put("moby", Private(reader_id, strike))
+  var after = copy before
+  after.strikes.remove("moby")
+  saved_state.run_rules(before, after, edit tx)
+  expect tx.broken_rule is not none
+}
