@@ -7,8 +7,8 @@ import ./account { joined, mailed_code, signed_in }
 import ./approvals { Review }
 import ./books { ApprovedVersion, Entry, OwnBook, Progress, Struck }
 import ./fixtures {
-  approve_all, classic, drafted, edit_book, entry, fresh_look, log_approved, next_review, opened,
-  own_book, sea, seen_as, short, spring, verdicts_on,
+  approve_all, classic, drafted, edit_book, entry, feedback_on, fresh_look, log_approved,
+  next_review, opened, own_book, sea, seen_as, short, spring,
 }
 import ./holders
 import ./main { play }
@@ -162,7 +162,7 @@ fn retitle_sent_back(
 fn pry_at_book(outsiders: [TestClient], on_card: Review, guess: OwnBook) {
   for outsider in outsiders {
     _ = outsider.post_call(
-      Server.books.update(guess.id, verdicts_on(guess), Edit.of(guess.entry, guess.entry))
+      Server.books.update(guess.id, feedback_on(guess), Edit.of(guess.entry, guess.entry))
     )
     _ = outsider.post_call(Server.books.withdraw_change(Seen.of(guess)))
     _ = outsider.post_call(Server.books.remove(Seen.of(guess)))

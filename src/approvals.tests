@@ -5,8 +5,8 @@ import ./books { Entry, Progress }
 import ./cards
 import ./challenges
 import ./fixtures {
-  approve_all, classic, day, entry, fresh_look, log_approved, next_review, opened, own_book, race,
-  sea, seen_as, verdicts_on,
+  approve_all, classic, day, entry, feedback_on, fresh_look, log_approved, next_review, opened,
+  own_book, race, sea, seen_as,
 }
 import ./main { play }
 import ./manage
@@ -90,7 +90,7 @@ test "a book that's sent back can't be approved until its reader asks again" {
     expect own_book(ann, id, "Emma").progress == :sent_back("bo", "It's all on land.")
     expect bo.send(Server.approvals.approve(seen)) fails e and e.kind is :not_found
 
-    progress = verdicts_on(own_book(ann, id, "Emma"))
+    progress = feedback_on(own_book(ann, id, "Emma"))
     _ = ann.send(Server.books.update(book_id, progress, Edit.of(emma, emma)))
     approve_all(bo, id)
     expect own_book(ann, id, "Emma").progress == :approved("bo")

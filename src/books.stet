@@ -23,29 +23,33 @@ pub data Entry {
   note: Note = "",
 }
 
-pub type Progress = waiting | approved(approver: Text) | sent_back(member: Text, reason: Text)
-
+// Who sent a book or a change back, and why.
 pub data Remark { member: Text, reason: Text }
+
+// `sent_back` holds a Remark's two parts, as a pair, since that's the form that pages are sent.
+pub type Progress = waiting | approved(approver: Text) | sent_back(member: Text, reason: Text)
 
 pub data Struck { member: Text, prompts: List<PromptText>, reason: Text }
 
 pub data ApprovedVersion { reading: Reading, approver: Text }
 
-// If the book has a change, `entry` and `progress` are the change's, and `replaces` is what counts
-// meanwhile.
+// A book as its reader is sent it. `entry` and `progress` are always those of its latest version,
+// which is its change if it has one. A screen gets each version from site/src/own_book.stet.
 pub data OwnBook {
   key id: Text,
   entry: Entry,
   progress: Progress,
-  replaces: ApprovedVersion? = none,
+  replaces: ApprovedVersion? = none,  // what counts meanwhile, if the latest version is a change
   struck: Struck? = none,
 
   // Why its change had been sent back, if a librarian has since sent back the book itself.
   change_remark: Remark? = none,
 }
 
-// All that approvers have told the reader about a book.
-pub data Verdicts { progress: Progress, struck: Struck? = none, change_remark: Remark? = none }
+// All that approvers have told the reader about a book. An edit brings back what its screen showed.
+pub data Feedback { progress: Progress, struck: Struck? = none, change_remark: Remark? = none }
+
+fn Feedback.has_a_reason(self) -> Bool { @progress is :sent_back(_, _) or @struck is not none }
 
 fn Entry.new(book: Book) -> Entry {
   Reading { title, author, finished_on, ticks } = book.latest()
@@ -53,6 +57,17 @@ fn Entry.new(book: Book) -> Entry {
 }
 
 fn shown(db: State, user: User, id: Str, book: Book) -> OwnBook {
+  replaces: ApprovedVersion? = if book.change is not none and book.status is :approved(approval) {
+    ApprovedVersion { reading: book.reading, approver: account.name_of(db, approval.approver_id) }
+  } else {
+    none
+  }
+
+  Feedback { progress, struck, change_remark } = feedback_for(db, user, id, book)
+  OwnBook { id, entry: Entry(book), progress, replaces, struck, change_remark }
+}
+
+fn feedback_for(db: State, user: User, id: Str, book: Book) -> Feedback {
   progress: Progress = match book.status {
     :waiting => :waiting
     :approved(_) if book.has_waiting_change() => :waiting
@@ -61,25 +76,19 @@ fn shown(db: State, user: User, id: Str, book: Book) -> OwnBook {
     :sent_back => sent_back(db, user, db.objections.get(id))
   }
 
-  change_remark = if book.status is :sent_back {
-    remark(db, user, db.change_objections.get(id))
-  } else {
-    none
-  }
-
-  replaces: ApprovedVersion? = if book.change is not none and book.status is :approved(approval) {
-    ApprovedVersion { reading: book.reading, approver: account.name_of(db, approval.approver_id) }
-  } else {
-    none
-  }
-
   struck = access.own(user, db.strikes.get(id)).map(strike => Struck {
     member: account.name_of(db, strike.member_id),
     prompts: strike.prompts,
     reason: strike.reason,
   })
 
-  OwnBook { id, entry: Entry(book), progress, replaces, struck, change_remark }
+  change_remark = if book.status is :sent_back {
+    remark(db, user, db.change_objections.get(id))
+  } else {
+    none
+  }
+
+  Feedback { progress, struck, change_remark }
 }
 
 fn remark(db: State, user: User, stored: Private<Objection>?) -> Remark? {
@@ -123,7 +132,7 @@ export mutation update(
   edit db: State,
   edit tx: Tx,
   id: Text,
-  seen: Seen<Verdicts>,
+  seen: Seen<Feedback>,
   change: Edit<Entry>,
 ) -> Entry {
   claim db.counts_the_books_of(old db) and identical(db.challenges, (old db).challenges)
@@ -132,17 +141,12 @@ export mutation update(
   entry = change.over(Entry(saved))
 
   // Saving erases every reason, so the reader has to have seen them.
-  OwnBook { progress, struck, change_remark, .. } = shown(db, user, id, saved)
-  if progress is :sent_back(_, _) or struck is not none {
-    seen.check_unchanged(Verdicts { progress, struck, change_remark })
-  }
+  feedback = feedback_for(db, user, id, saved)
+  if feedback.has_a_reason() { seen.check_unchanged(feedback) }
 
   reading = checked_reading(entry, access.challenge(db, user, saved.challenge_id), tx.now)
   book = edited(saved, reading, entry.note)
-
-  // A repeat that an earlier release let in can take a new note, but can't ask for anything more.
-  was_asked = saved.is_in_queue() and reading == saved.latest()
-  if book.is_in_queue() and not was_asked { check_is_new(db, id, book) }
+  if asks_anew(saved, book) { check_is_new(db, id, book) }
   db.books.put(id, book)
   db.forget_reasons(id)
   Entry(book)
@@ -151,6 +155,12 @@ export mutation update(
 fn edited(saved: Book, reading: Reading, note: Note) -> Book {
   if saved.status is not :approved(_) { return Book { ..saved, reading, note, status: :waiting } }
   Book { ..saved, note, change: if reading == saved.reading { none } else { Change { reading } } }
+}
+
+// Whether the edit asks for an approval that wasn't already asked for. No other edit can make a
+// repeat, so one that an earlier release let in can still take a new note.
+fn asks_anew(saved: Book, book: Book) -> Bool {
+  book.is_in_queue() and not (saved.is_in_queue() and book.latest() == saved.latest())
 }
 
 export mutation withdraw_change(user: User, edit db: State, seen: Seen<OwnBook>) {

@@ -1,7 +1,7 @@
 import server/scenarios
 import ./account { joined }
 import ./fixtures {
-  classic, day, drafted, entry, fresh_look, opened, own_book, sea, seen_as, spring, verdicts_on,
+  classic, day, drafted, entry, feedback_on, fresh_look, opened, own_book, sea, seen_as, spring,
 }
 import ./main { play }
 import ./manage
@@ -91,7 +91,7 @@ test "not even a librarian can edit or remove someone else's book" {
     _ = ann.send(Server.books.log(id, entry("Emma", [classic])))
     emma = own_book(ann, id, "Emma")
     change = Edit.of(emma.entry, entry("Emma", [sea]))
-    expect librarian.send(Server.books.update(emma.id, verdicts_on(emma), change)) fails e
+    expect librarian.send(Server.books.update(emma.id, feedback_on(emma), change)) fails e
       and e.kind is :forbidden
     expect librarian.send(Server.books.remove(Seen.of(emma))) fails e and e.kind is :forbidden
   })
@@ -108,7 +108,7 @@ test "books can't change in a draft or a closed challenge" {
     librarian.send(Server.manage.close(id, fresh_look(librarian, id)))
     expect librarian.send(Server.books.log(id, other)) fails e and e.message.contains("has closed")
     expect librarian.send(
-      Server.books.update(emma.id, verdicts_on(emma), Edit.of(emma.entry, other))
+      Server.books.update(emma.id, feedback_on(emma), Edit.of(emma.entry, other))
     ) fails e and e.message.contains("has closed")
     expect librarian.send(Server.books.remove(Seen.of(emma))) fails e
       and e.message.contains("has closed")

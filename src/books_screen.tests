@@ -134,6 +134,7 @@ test "a reader sees both versions, asks again for a change and withdraws it" wit
     log_approved(ann, bo, id, entry("Moby-Dik", [sea]))
     tab = ann.open_tab("/challenges/{id}/books")
     tab.click("Edit Moby-Dik")
+    expect tab.count(css(".alert")) == 1 and tab.has_text(css(".alert"), "This book is approved.")
     tab.type("Title", "Moby-Dick")
     tab.type("Finished on", "2027-02-20")
     tab.click("Short")
@@ -158,8 +159,11 @@ test "a reader sees both versions, asks again for a change and withdraws it" wit
     expect tab.texts(shown)
       == both + ["Sent back by Admin", "Finished Feb 20, 2027", "It's 600 pages"]
     tab.click("Edit Moby-Dik")
-    expect tab.is_visible("Admin sent this back: It's 600 pages")
-      and tab.count(css(".forecast")) == 0
+    expect tab.texts(css(".alert")) == [
+      "You're editing your change. “Moby-Dik” counts as it was last approved, until someone approves this.",
+      "Admin sent this back: It's 600 pages",
+    ]
+    expect tab.count(css(".forecast")) == 0
     expect tab.value("Title") == "Moby-Dick" and tab.is_checked("Short")
     tab.click("Ask again")
     expect tab.is_visible("Waiting for approval")

@@ -7,7 +7,7 @@ import time
 import server/scenarios { Call, Reply, TestClient }
 import ./account { signed_in }
 import ./approvals { Review }
-import ./books { Entry, OwnBook, Progress, Verdicts }
+import ./books { Entry, OwnBook, Progress, Feedback }
 import ./manage { Managed }
 import ./people { invited }
 import ./prompts { Wording }
@@ -65,20 +65,20 @@ pub fn own_book(reader: TestClient, challenge_id: Text, title: Str) -> OwnBook {
 }
 
 // What a reader sends with an edit, when their screen shows this book or this progress.
-pub fn verdicts_on(book: OwnBook) -> Seen<Verdicts> {
-  Seen.of(Verdicts {
+pub fn feedback_on(book: OwnBook) -> Seen<Feedback> {
+  Seen.of(Feedback {
     progress: book.progress,
     struck: book.struck,
     change_remark: book.change_remark,
   })
 }
 
-pub fn seen_as(progress: Progress) -> Seen<Verdicts> { Seen.of(Verdicts { progress }) }
+pub fn seen_as(progress: Progress) -> Seen<Feedback> { Seen.of(Feedback { progress }) }
 
 // Saves `edited` over the book that the reader's list now shows under `title`.
 pub fn edit_book(reader: TestClient, challenge_id: Text, title: Str, edited: Entry) {
   book = own_book(reader, challenge_id, title)
-  _ = reader.send(Server.books.update(book.id, verdicts_on(book), Edit.of(book.entry, edited)))
+  _ = reader.send(Server.books.update(book.id, feedback_on(book), Edit.of(book.entry, edited)))
 }
 
 // Returns false if a tick holds the prompt in place.

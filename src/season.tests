@@ -9,7 +9,7 @@ import ./approvals { Review }
 import ./books { Entry, Remark }
 import ./cards { Card }
 import ./challenges
-import ./fixtures { drafted, entry, fresh_look, verdicts_on }
+import ./fixtures { drafted, entry, feedback_on, fresh_look }
 import ./holders { Position }
 import ./main { play }
 import ./manage
@@ -53,7 +53,7 @@ pub fn Season.call_for(self, step: Step) -> Call {
   match step.action {
     :log(typed) => client.new_call(Server.books.log(@id, typed))
     :update(seen, typed) =>
-      client.new_call(Server.books.update(seen.id, verdicts_on(seen), Edit.of(seen.entry, typed)))
+      client.new_call(Server.books.update(seen.id, feedback_on(seen), Edit.of(seen.entry, typed)))
     :withdraw(seen) => client.new_call(Server.books.withdraw_change(Seen.of(seen)))
     :remove(seen) => client.new_call(Server.books.remove(Seen.of(seen)))
     :approve(seen, struck) =>

@@ -4,7 +4,7 @@ import random { Rng }
 import unicode
 import server/scenarios
 import ./books { Entry }
-import ./fixtures { edit_book, entry, opened, sea, short, verdicts_on }
+import ./fixtures { edit_book, entry, feedback_on, opened, sea, short }
 import ./main { play }
 import ./prompts { Wording }
 
@@ -93,7 +93,7 @@ test "no respelling makes a second book, but another word does" (seed: u32) with
     sequel = copy reader.send(Server.books.mine(id))[0]
     expect reader.send(Server.books.log(id, again)) fails e and e.message.contains("already logged")
     expect reader.send(
-      Server.books.update(sequel.id, verdicts_on(sequel), Edit.of(sequel.entry, again))
+      Server.books.update(sequel.id, feedback_on(sequel), Edit.of(sequel.entry, again))
     ) fails e and e.message.contains("already logged")
   })
 }

@@ -3,7 +3,7 @@ import calls
 import editing { Draft }
 import router
 import widgets/toasts
-import ../../src/books { Entry, OwnBook, Verdicts }
+import ../../src/books { Entry, OwnBook }
 import ../../src/cards { Card }
 import ../../src/challenges
 import ./book_parts { Remarks }
@@ -11,6 +11,7 @@ import ./challenge_layout { ChallengeLayout }
 import ./dates { today }
 import ./layout { Empty, Field }
 import ./moves { Forecast }
+import ./own_book
 
 // `tick` is a prompt to begin with, for a reader who has come from its square. It may have
 // been removed since, and then nothing is ticked.
@@ -55,11 +56,8 @@ view EditScreen(id: Text, book_id: Text) at "/challenges/{id}/books/{book_id}" i
 
 view EditForm(id: Text, book: OwnBook, card: Card) {
   var draft = Draft.of(book.entry)
-  live decision = calls.deciding_on(Verdicts {
-    progress: book.progress,
-    struck: book.struck,
-    change_remark: book.change_remark,
-  })
+  live decision = calls.deciding_on(own_book.feedback(book))
+  live sent_back = own_book.why_sent_back(book)
 
   <form
     class="book-form"
@@ -71,26 +69,21 @@ view EditForm(id: Text, book: OwnBook, card: Card) {
     }
   >
     <h2>"Edit a book"</h2>
-    if book.progress is :approved(_) {
+    if own_book.change(book) is not none {
+      <p class="alert">
+        "You're editing your change. “{own_book.current(book).reading.title}” counts as it was last approved, until someone approves this."
+      </p>
+    } else if own_book.counts(book) {
       <p class="alert">
         "This book is approved. A change to anything but the note needs fresh approval, and until then the book counts as it does now."
       </p>
     }
-    if book.replaces is some(approved) {
-      <p class="alert">
-        "You're editing your change. “{approved.reading.title}” counts as it was last approved, until someone approves this."
-      </p>
-    }
-    if book.progress is :sent_back(member, reason) {
-      <p class="alert danger">"{member} sent this back: {reason}"</p>
+    if @sent_back is some(remark) {
+      <p class="alert danger">"{remark.member} sent this back: {remark.reason}"</p>
     }
     <Remarks book={book}/>
-    <EntryFields
-      entry={edit @draft}
-      card={card}
-      is_approved={book.progress is :approved(_) or book.replaces is not none}
-    />
-    <Buttons id={id} label={if book.progress is :sent_back(_, _) { "Ask again" } else { "Save" }}/>
+    <EntryFields entry={edit @draft} card={card} is_approved={own_book.counts(book)}/>
+    <Buttons id={id} label={if @sent_back is none { "Save" } else { "Ask again" }}/>
   </form>
 }
 

@@ -2,15 +2,15 @@
 import calls
 import icons { Icon }
 import locale
-import time
 import widgets/dialog
-import ../../src/books { OwnBook, Progress }
+import ../../src/books { OwnBook }
 import ../../src/cards { Card }
 import ../../src/challenges { Overview }
 import ../../src/saved/challenge { Prompt }
 import ./book_parts { BookLine, Remarks, TickList }
 import ./challenge_layout { ChallengeLayout }
 import ./layout { Empty }
+import ./own_book { Version }
 
 view BooksScreen(id: Text) at "/challenges/{id}/books" in ChallengeLayout {
   live overview = await Server.challenges.overview(id)
@@ -30,8 +30,8 @@ view BooksScreen(id: Text) at "/challenges/{id}/books" in ChallengeLayout {
 }
 
 view BookRow(id: Text, book: OwnBook, card: Card, overview: Overview) {
-  live entry = book.entry
-  live title = book.replaces?.reading.title else @entry.title
+  live current = own_book.current(book)
+  live title = @current.reading.title
   live filling = card.squares.first_where(
     it => it.book is some(n) and card.books[n].review.id == book.id
   )?.prompt
@@ -40,8 +40,7 @@ view BookRow(id: Text, book: OwnBook, card: Card, overview: Overview) {
   action remove() {
     skip if running
 
-    counts = book.progress is :approved(_) or book.replaces is not none
-    detail = if counts { "Your score may go down." } else { "" }
+    detail = if own_book.counts(book) { "Your score may go down." } else { "" }
     if await dialog.confirm(
       "Remove “{@title}”?",
       detail: detail,
@@ -53,22 +52,16 @@ view BookRow(id: Text, book: OwnBook, card: Card, overview: Overview) {
   }
 
   <li>
-    <BookLine title={@title} author={book.replaces?.reading.author else @entry.author}>
-      if book.replaces is some(approved) {
-        <TickList ticks={approved.reading.ticks} prompts={overview.prompts} filling={@filling?.id}/>
-        <Facts
-          progress={:approved(approved.approver)}
-          finished_on={approved.reading.finished_on}
-          filling={@filling}
-        />
+    <BookLine title={@title} author={@current.reading.author}>
+      <Facts version={@current} prompts={overview.prompts} filling={@filling}/>
+      if own_book.change(book) is some(change) {
         <div class="change">
           <p>
             "Your change: "
-            <cite>{@entry.title}</cite>
-            <span class="muted">" by {@entry.author}"</span>
+            <cite>{change.reading.title}</cite>
+            <span class="muted">" by {change.reading.author}"</span>
           </p>
-          <TickList ticks={@entry.ticks} prompts={overview.prompts}/>
-          <Facts progress={book.progress} finished_on={@entry.finished_on}/>
+          <Facts version={change} prompts={overview.prompts}/>
           if overview.stage is :open {
             <button
               class="small"
@@ -79,9 +72,6 @@ view BookRow(id: Text, book: OwnBook, card: Card, overview: Overview) {
             </button>
           }
         </div>
-      } else {
-        <TickList ticks={@entry.ticks} prompts={overview.prompts} filling={@filling?.id}/>
-        <Facts progress={book.progress} finished_on={@entry.finished_on} filling={@filling}/>
       }
       <Remarks book={book}/>
     </BookLine>
@@ -98,10 +88,11 @@ view BookRow(id: Text, book: OwnBook, card: Card, overview: Overview) {
   </li>
 }
 
-// Where one version of a book stands.
-view Facts(progress: Progress, finished_on: time.Date, filling: Prompt? = none) {
+// The ticks of one version of a book, and where it stands.
+view Facts(version: Version, prompts: List<Prompt>, filling: Prompt? = none) {
+  <TickList ticks={version.reading.ticks} prompts={prompts} filling={filling?.id}/>
   <p class="row facts">
-    match progress {
+    match version.progress {
       :waiting => <span class="status warning">"Waiting for approval"</span>
       :approved(approver) => {
         <span class="status success">
@@ -111,7 +102,7 @@ view Facts(progress: Progress, finished_on: time.Date, filling: Prompt? = none) 
       }
       :sent_back(member, _) => <span class="status danger">"Sent back by {member}"</span>
     }
-    <span class="muted">"Finished {locale.date(finished_on)}"</span>
+    <span class="muted">"Finished {locale.date(version.reading.finished_on)}"</span>
   </p>
-  if progress is :sent_back(_, reason) { <blockquote>{reason}</blockquote> }
+  if version.progress is :sent_back(_, reason) { <blockquote>{reason}</blockquote> }
 }

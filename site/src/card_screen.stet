@@ -4,14 +4,15 @@ import ../../src/cards
 import ../../src/challenges
 import ./card { CardView }
 import ./challenge_layout { ChallengeLayout }
+import ./own_book
 
 view MyCard(id: Text) at "/challenges/{id}" in ChallengeLayout {
   live overview = await Server.challenges.overview(id)
   live card = await Server.cards.get(id)
   live mine = await Server.books.mine(id)
   live waiting = @mine.count(book => book.progress is :waiting)
-  live returned = @mine.filter(book => book.progress is :sent_back(_, _))
-  live sent_back = @returned.count(book => book.replaces is none)
+  live returned = @mine.filter(book => own_book.why_sent_back(book) is not none)
+  live sent_back = @returned.count(book => own_book.change(book) is none)
   live changes_back = @returned.size - @sent_back
 
   <CardView id={id} card={@card} may_log={@overview.stage is :open} blurb={@overview.details.blurb}>
