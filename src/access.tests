@@ -3,17 +3,18 @@ import json
 import server/access_test { Customer }
 import server/scenarios { Reply, TestClient, anonymous, checkpoint }
 import server/two_worlds
-import ./account { joined, mailed_code, signed_in }
+import ./account
 import ./approvals { Review }
 import ./books { ApprovedVersion, Entry, OwnBook, Progress, Struck }
 import ./fixtures {
-  approve_all, classic, drafted, edit_book, entry, feedback_on, fresh_look, log_approved,
-  next_review, opened, own_book, sea, seen_as, short, spring,
+  approve_all, classic, confirmed, drafted, edit_book, entry, feedback_on, fresh_look, id_of,
+  invited, joined, log_approved, mailed_code, next_review, opened, own_book, sea, seen_as, short,
+  signed_in, spring,
 }
 import ./holders
 import ./main { play }
 import ./manage { Managed }
-import ./people { confirmed, id_of, invited }
+import ./people
 import ./prompts { Wording }
 import ./reset
 import ./saved/book { Reading }

@@ -1,16 +1,15 @@
 import calls { Edit }
 import server/scenarios
-import ./account { joined }
+import ./account
 import ./books { Entry, Progress }
 import ./cards
 import ./challenges
 import ./fixtures {
-  approve_all, classic, day, entry, feedback_on, fresh_look, log_approved, next_review, opened,
-  own_book, race, sea, seen_as,
+  approve_all, classic, confirmed, day, entry, feedback_on, fresh_look, joined, log_approved,
+  next_review, opened, own_book, race, sea, seen_as,
 }
 import ./main { play }
 import ./manage
-import ./people { confirmed }
 
 with scenarios
 

@@ -1,15 +1,13 @@
 import calls { Edit, Seen }
 import test_tabs { css }
 import server/scenarios { becomes_true, wait }
-import ./account { joined }
 import ./approvals
 import ./books
 import ./fixtures {
-  classic, day, edit_book, entry, log_approved, next_review, opened, own_book, sea, seen_as, short,
-  three_prompts, translation,
+  classic, confirmed, day, edit_book, entry, joined, log_approved, next_review, opened, own_book,
+  sea, seen_as, short, three_prompts, translation,
 }
 import ./main { play }
-import ./people { confirmed }
 
 with scenarios
 

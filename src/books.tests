@@ -1,7 +1,7 @@
 import server/scenarios
-import ./account { joined }
 import ./fixtures {
-  classic, day, drafted, entry, feedback_on, fresh_look, opened, own_book, sea, seen_as, spring,
+  classic, day, drafted, entry, feedback_on, fresh_look, joined, opened, own_book, sea, seen_as,
+  spring,
 }
 import ./main { play }
 import ./manage

@@ -1,13 +1,12 @@
 import calls { Seen }
 import test_tabs { css }
 import server/scenarios { becomes_true }
-import ./account { joined }
 import ./approvals
 import ./books
 import ./cards
 import ./fixtures {
-  classic, edit_book, entry, fresh_look, log_approved, next_review, opened, removes_prompt, sea,
-  short,
+  classic, edit_book, entry, fresh_look, joined, log_approved, next_review, opened, removes_prompt,
+  sea, short,
 }
 import ./main { play }
 import ./manage

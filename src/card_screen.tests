@@ -1,25 +1,18 @@
 import calls { Seen }
 import test_tabs { BrowserTab, css }
 import server/scenarios { becomes_true }
-import ./account { joined }
 import ./approvals
 import ./books
 import ./fixtures {
-  approve_all, classic, entry, fresh_look, log_approved, next_review, opened, sea, short,
-  three_prompts, translation,
+  approve_all, classic, confirmed, entry, fresh_look, joined, log_approved, next_review, opened,
+  sea, short, squares, three_prompts, translation,
 }
 import ./main { play }
 import ./manage
-import ./people { confirmed }
 import ./prompts
 import ./standings
 
 with scenarios
-
-// Each of the four squares, as "prompt: title".
-pub fn squares(tab: BrowserTab) -> List<Text> {
-  [1, 2, 3, 4].map(n => tab.texts(css(".squares li:nth-child({n}) :is(.prompt, cite)")).join(": "))
-}
 
 test "the card rearranges itself as books are approved" with test_tabs {
   play(() => {

@@ -1,23 +1,13 @@
 import calls { Edit, Seen }
-import server/scenarios { TestClient, kill, move_clock, start }
-import ./account { joined }
+import server/scenarios { kill, move_clock, start }
 import ./books
 import ./fixtures {
-  approve_all, classic, entry, log_approved, opened, own_book, sea, seen_as, short, translation,
+  approve_all, classic, confirmed, entry, joined, log_approved, opened, own_book, sea, seen_as,
+  short, titles, translation,
 }
 import ./main { play }
-import ./people { confirmed }
 
 with scenarios
-
-// The title on each square, and then the spares.
-pub fn titles(reader: TestClient, id: Text) -> Text {
-  card = reader.send(Server.cards.get(id))
-  expect card.score == card.squares.count(square => square.book is not none)
-  all = card.books.map(book => book.review.reading.title)
-  placed = card.squares.map(square => square.book.map(number => all[number]) else "-")
-  "{placed.join(" ")} / {card.spares.map(number => all[number]).join(" ")}"
-}
 
 test "earlier books move to make room, and a spare steps in when one leaves" {
   play(() => {

@@ -1,17 +1,15 @@
 // Changing a book that has been approved.
 import calls { Edit, Seen }
 import server/scenarios { kill, start, stored_rows, TestClient }
-import ./account { joined }
 import ./approvals
 import ./books { Entry, Remark }
-import ./cards { titles }
+import ./cards
 import ./fixtures {
-  approve_all, classic, day, edit_book, entry, fresh_look, log_approved, next_review, opened,
-  own_book, removes_prompt, sea, seen_as, short, spring,
+  approve_all, classic, confirmed, day, edit_book, entry, fresh_look, joined, log_approved,
+  next_review, opened, own_book, removes_prompt, sea, seen_as, short, spring, titles,
 }
 import ./main { play }
 import ./manage
-import ./people { confirmed }
 import ./prompts { Wording }
 import ./saved/challenge { Details }
 

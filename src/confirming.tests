@@ -2,13 +2,16 @@
 import calls { Edit, Seen }
 import test_tabs { css }
 import server/scenarios { becomes_true, kill, start, TestClient }
-import ./account { joined, signed_in }
+import ./account
 import ./approvals
 import ./books
 import ./cards
-import ./fixtures { approve_all, classic, entry, next_review, opened, sea }
+import ./fixtures {
+  approve_all, classic, confirmed, entry, id_of, invited, joined, next_review, opened, sea,
+  signed_in,
+}
 import ./main { play }
-import ./people { confirmed, id_of, invited }
+import ./people
 
 with scenarios
 

@@ -2,8 +2,7 @@
 import test_tabs { BrowserTab, css, open_blank_tab }
 import time
 import server/scenarios { checkpoint, TestClient, wait }
-import ./account { joined, sign_in_by_form }
-import ./fixtures { day, fresh_look, opened }
+import ./fixtures { day, fresh_look, joined, opened, sign_in_by_form }
 import ./main { play }
 import ./manage
 import ./prompts { Wording }

@@ -1,17 +1,99 @@
-// What the tests share. A scene starts on 2027-03-01.
+// The helpers that tests share. Only `play`, in main.tests, and the random seasons' model and steps
+// are elsewhere. A scene starts on 2027-03-01.
 import calls { Edit, Seen }
 import random
 import sim
 import tasks
+import test_tabs { BrowserTab, css }
 import time
-import server/scenarios { Call, Reply, TestClient }
-import ./account { signed_in }
+import server/scenarios {
+  Call, Checkpoint, Reply, TestClient, anonymous, as_user, becomes_true, checkpoint, last_as_reply,
+}
+import ../share/joining { anyone_may_join }
+import ./account
 import ./approvals { Review }
-import ./books { Entry, OwnBook, Progress, Feedback }
+import ./books { Entry, Feedback, OwnBook, Progress }
+import ./cards
 import ./manage { Managed }
-import ./people { invited }
+import ./people
 import ./prompts { Wording }
+import ./reset
+import ./roles { Role }
 import ./saved/challenge { Details }
+
+// ## People
+
+// `Server.FILE.NAME(…)` makes the call that the page would. A client's `send` sends it and returns
+// the result, or fails as it would on the page. `post_call` returns the whole reply.
+pub fn joined(name: Str) -> TestClient {
+  if not anyone_may_join { return invited(name).0 }
+  since = checkpoint()
+  _ = post_join(name, none)
+  as_user(name).with_login(post_join(name, mailed_code(name, since)))
+}
+
+pub fn post_join(name: Str, code: Text?) -> Reply {
+  anonymous().post_call(Server.account.join(name, "{name}@example.com", "a-password", code))
+}
+
+// Returns the code in the newest mail to them, which starts with that or with a link that ends in
+// it.
+pub fn mailed_code(name: Str, since: Checkpoint) -> Text {
+  to_them: Text = "MAIL {name.lower_ascii()}@example.com"
+  expect becomes_true(20s, () => not since.outgoing_calls(to_them).is_empty())
+  line = copy last_as_reply(since.outgoing_calls(to_them)).body.lines()[0]
+  Text(line.cut('#').1 else line)
+}
+
+// The settings in `play` add an admin, who is `signed_in("admin")`.
+pub fn signed_in(name: Str) -> TestClient {
+  signing_in = Server.account.sign_in("{name}@example.com", "a-password")
+  as_user(name).with_login(anonymous().post_call(signing_in))
+}
+
+pub fn join_by_form(tab: BrowserTab, name: Str) {
+  if not anyone_may_join {
+    _ = invited(name)
+    return sign_in_by_form(tab, name, "a-password")
+  }
+
+  tab.click("Create an account")
+  tab.type("Email", "{name}@example.com")
+  tab.type("Name", name)
+  tab.type("Password", "a-password")
+  since = checkpoint()
+  tab.click("Join")
+  tab.type("Code", mailed_code(name, since))
+  tab.click("Join")
+}
+
+pub fn sign_in_by_form(tab: BrowserTab, name: Str, password: Str) {
+  tab.type("Email", "{name}@example.com")
+  tab.type("Password", password)
+  tab.click("Sign in")
+}
+
+// Returns someone whom `inviter`, or else the admin, has invited, and their account's id.
+pub fn invited(name: Str, role: Role = :member, inviter: TestClient? = none) -> (TestClient, Text) {
+  (staff, since) = (inviter else signed_in("admin"), checkpoint())
+  staff.send(Server.people.invite(name, "{name}@example.com", role))
+  anonymous().send(Server.reset.set_password(mailed_code(name, since), "a-password"))
+  (signed_in(name), id_of(staff, name))
+}
+
+// Returns someone who has joined by themselves, and whom the admin has then confirmed.
+pub fn confirmed(name: Str) -> TestClient {
+  (member, admin) = (joined(name), signed_in("admin"))
+  admin.send(Server.people.set_confirmed(id_of(admin, name), true))
+  member
+}
+
+pub fn id_of(staff: TestClient, name: Str) -> Text {
+  everyone = staff.send(Server.people.list())
+  copy (everyone.first_where(it => it.email == "{name}@example.com") else panic("not listed")).id
+}
+
+// ## Challenges
 
 pub fn day(text: Str) -> time.Date { time.Date.parse(text) else panic("not a date") }
 
@@ -55,6 +137,17 @@ pub fn three_prompts() -> (TestClient, Text) {
   (lee, id)
 }
 
+// Returns false if a tick holds the prompt in place.
+pub fn removes_prompt(librarian: TestClient, challenge_id: Text, prompt_id: Int) -> Bool {
+  prompts = librarian.send(Server.manage.get(challenge_id)).prompts
+  prompt = prompts.first_where(it => it.id == prompt_id) else panic("not on the card")
+  reply = librarian.post_call(Server.prompts.remove(challenge_id, Seen.of(prompt)))
+  expect reply.status() == 200 or reply.contains("has to stay")
+  reply.status() == 200
+}
+
+// ## Books
+
 pub fn entry(title: Str, ticks: List<Int>) -> Entry {
   Entry { title, author: "A. Writer", finished_on: day("2027-02-10"), ticks }
 }
@@ -81,15 +174,6 @@ pub fn edit_book(reader: TestClient, challenge_id: Text, title: Str, edited: Ent
   _ = reader.send(Server.books.update(book.id, feedback_on(book), Edit.of(book.entry, edited)))
 }
 
-// Returns false if a tick holds the prompt in place.
-pub fn removes_prompt(librarian: TestClient, challenge_id: Text, prompt_id: Int) -> Bool {
-  prompts = librarian.send(Server.manage.get(challenge_id)).prompts
-  prompt = prompts.first_where(it => it.id == prompt_id) else panic("not on the card")
-  reply = librarian.post_call(Server.prompts.remove(challenge_id, Seen.of(prompt)))
-  expect reply.status() == 200 or reply.contains("has to stay")
-  reply.status() == 200
-}
-
 pub fn next_review(member: TestClient, challenge_id: Text) -> Review {
   copy member.send(Server.approvals.queue(challenge_id, none)).requests[0].review
 }
@@ -111,6 +195,24 @@ pub fn log_approved(
   approve_all(approver, challenge_id)
   id
 }
+
+// ## Cards
+
+// The title on each square, and then the spares.
+pub fn titles(reader: TestClient, id: Text) -> Text {
+  card = reader.send(Server.cards.get(id))
+  expect card.score == card.squares.count(square => square.book is not none)
+  all = card.books.map(book => book.review.reading.title)
+  placed = card.squares.map(square => square.book.map(number => all[number]) else "-")
+  "{placed.join(" ")} / {card.spares.map(number => all[number]).join(" ")}"
+}
+
+// Each of the four squares, as "prompt: title".
+pub fn squares(tab: BrowserTab) -> List<Text> {
+  [1, 2, 3, 4].map(n => tab.texts(css(".squares li:nth-child({n}) :is(.prompt, cite)")).join(": "))
+}
+
+// ## Chance
 
 // Sends these calls within a few milliseconds of each other, which is less than one of them takes.
 // Make `seed` a parameter of the test. Starting the server uses up most of what `simulate` may

@@ -1,16 +1,15 @@
 import calls { Seen }
 import test_tabs { BrowserTab, css }
 import server/scenarios { TestClient, anonymous, becomes_true, kill, start, wait }
-import ./account { signed_in }
 import ./approvals
 import ./books { Entry }
 import ./fixtures {
-  approve_all, classic, drafted, edit_book, entry, fresh_look, log_approved, next_review, opened,
-  own_book, removes_prompt, sea, short, three_prompts,
+  approve_all, classic, confirmed, drafted, edit_book, entry, fresh_look, id_of, log_approved,
+  next_review, own_book, removes_prompt, sea, short, signed_in, three_prompts,
 }
 import ./main { play }
 import ./manage
-import ./people { confirmed, id_of }
+import ./people
 
 with scenarios, test_tabs
 

@@ -3,10 +3,10 @@ import calls { Edit }
 import random { Rng }
 import test_tabs { css }
 import server/scenarios { anonymous, checkpoint, kill, start, TestClient }
-import ./account { joined, mailed_code, signed_in }
-import ./fixtures { race }
+import ./account
+import ./fixtures { id_of, invited, joined, mailed_code, race, signed_in }
 import ./main { play }
-import ./people { id_of, invited }
+import ./people
 import ./reset
 import ./roles { Role }
 

@@ -2,17 +2,16 @@
 import calls { Seen }
 import test_tabs
 import server/scenarios { stored_rows, TestClient }
-import ./account { joined }
 import ./approvals
 import ./books { Entry }
 import ./cards
 import ./fixtures {
-  classic, edit_book, entry, fresh_look, log_approved, next_review, opened, own_book,
-  removes_prompt, sea, short,
+  classic, confirmed, edit_book, entry, fresh_look, id_of, invited, joined, log_approved,
+  next_review, opened, own_book, removes_prompt, sea, short,
 }
 import ./main { play }
 import ./manage
-import ./people { confirmed, id_of, invited }
+import ./people
 import ./prompts
 import ./saved/challenge { Prompt }
 

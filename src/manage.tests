@@ -1,11 +1,12 @@
 import test_tabs { BrowserTab, css }
 import server/scenarios { wait }
-import ./account { joined, signed_in }
 import ./books
 import ./challenges
-import ./fixtures { day, drafted, entry, fresh_look, log_approved, opened, own_book, sea, spring }
+import ./fixtures {
+  day, drafted, entry, fresh_look, invited, joined, log_approved, opened, own_book, sea, signed_in,
+  spring,
+}
 import ./main { play }
-import ./people { invited }
 
 test "a librarian drafts a challenge, which members can't see" with scenarios, test_tabs {
   play(() => {

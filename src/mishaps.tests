@@ -2,18 +2,16 @@
 import calls { Seen }
 import test_tabs { BrowserTab, css }
 import server/scenarios { anonymous, becomes_true, kill, start, wait }
-import ./account { joined, signed_in }
 import ./approvals
 import ./books
 import ./cards
 import ./challenges
 import ./fixtures {
-  classic, day, drafted, entry, fresh_look, log_approved, next_review, opened, own_book, sea,
-  spring, three_prompts,
+  classic, confirmed, day, drafted, entry, fresh_look, invited, joined, log_approved, next_review,
+  opened, own_book, sea, signed_in, spring, three_prompts,
 }
 import ./main { play }
 import ./manage
-import ./people { confirmed, invited }
 import ./prompts { Wording }
 import ./saved/challenge { Details }
 import ./standings

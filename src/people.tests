@@ -1,30 +1,8 @@
 import test_tabs { open_tab }
-import server/scenarios { TestClient, anonymous, checkpoint }
-import ./account { joined, mailed_code, signed_in }
+import server/scenarios { anonymous, checkpoint }
+import ./fixtures { id_of, invited, mailed_code, signed_in }
 import ./main { play }
-import ./people
 import ./reset
-import ./roles { Role }
-
-// Returns someone whom `inviter`, or else the admin, has invited, and their account's id.
-pub fn invited(name: Str, role: Role = :member, inviter: TestClient? = none) -> (TestClient, Text) {
-  (staff, since) = (inviter else signed_in("admin"), checkpoint())
-  staff.send(Server.people.invite(name, "{name}@example.com", role))
-  anonymous().send(Server.reset.set_password(mailed_code(name, since), "a-password"))
-  (signed_in(name), id_of(staff, name))
-}
-
-// Returns someone who has joined by themselves, and whom the admin has then confirmed.
-pub fn confirmed(name: Str) -> TestClient {
-  (member, admin) = (joined(name), signed_in("admin"))
-  admin.send(Server.people.set_confirmed(id_of(admin, name), true))
-  member
-}
-
-pub fn id_of(staff: TestClient, name: Str) -> Text {
-  everyone = staff.send(Server.people.list())
-  copy (everyone.first_where(it => it.email == "{name}@example.com") else panic("not listed")).id
-}
 
 test "an admin invites someone as a librarian, demotes them, and disables them"
     with scenarios, test_tabs {

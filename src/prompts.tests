@@ -1,7 +1,6 @@
 import server/scenarios { TestClient }
-import ./account { joined }
 import ./challenges
-import ./fixtures { classic, opened, sea, short, translation }
+import ./fixtures { classic, joined, opened, sea, short, translation }
 import ./main { play }
 
 fn prompts_of(member: TestClient, id: Text) -> List<Prompt> {

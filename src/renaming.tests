@@ -3,13 +3,16 @@ import calls { Edit }
 import test_tabs { BrowserTab, css }
 import server/scenarios { anonymous, becomes_true, kill, start }
 import ./books { Progress }
-import ./fixtures { classic, entry, fresh_look, log_approved, opened, own_book, sea }
+import ./fixtures {
+  classic, confirmed, entry, fresh_look, id_of, invited, log_approved, opened, own_book, sea,
+  signed_in,
+}
 import ./main { play }
 import ./manage
-import ./people { confirmed, id_of, invited, Person }
+import ./people { Person }
 import ./roles { Role }
 import ./standings
-import ./account { signed_in }
+import ./account
 
 with scenarios
 

@@ -4,16 +4,16 @@ import calls { Edit, Seen }
 import json
 import random { Rng }
 import server/scenarios { Call, Reply, TestClient }
-import ./account { signed_in }
+import ./account
 import ./approvals { Review }
 import ./books { Entry, Remark }
 import ./cards { Card }
 import ./challenges
-import ./fixtures { drafted, entry, feedback_on, fresh_look }
+import ./fixtures { confirmed, drafted, entry, feedback_on, fresh_look, signed_in }
 import ./holders { Position }
 import ./main { play }
 import ./manage
-import ./people { confirmed }
+import ./people
 import ./plain_contest {
   Account, Action, Contest, Logged, Marks, OwnScreens, Person, reason, Row, Screens,
   shows_the_reasons, Step, without_change,

@@ -1,15 +1,16 @@
 import calls { Seen }
 import test_tabs { BrowserTab, css }
 import server/scenarios { becomes_true, kill, start, TestClient }
-import ./account { joined }
 import ./approvals
 import ./books
-import ./card_screen { squares }
 import ./cards
-import ./fixtures { classic, entry, fresh_look, log_approved, opened, sea, short, three_prompts }
+import ./fixtures {
+  classic, confirmed, entry, fresh_look, id_of, invited, joined, log_approved, opened, sea, short,
+  squares, three_prompts,
+}
 import ./main { play }
 import ./manage
-import ./people { confirmed, id_of, invited }
+import ./people
 
 with scenarios
 

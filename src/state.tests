@@ -1,6 +1,6 @@
 // These tests break each rule on purpose. The mutations never do, so nothing else would notice if a
 // rule were weakened or removed.
-import ./fixtures { day, spring }
+import ./fixtures { day, edit_book, spring }
 import ./saved/book { Approval, Change, Reading, Status }
 import ./saved/challenge { Prompt, Stage }
 

@@ -1,16 +1,16 @@
 // Striking out some of a book's ticks, and approving the rest.
 import calls { Seen }
 import server/scenarios { kill, start, stored_rows }
-import ./account { joined }
 import ./approvals
 import ./books { Entry, OwnBook, Struck }
 import ./cards
 import ./fixtures {
-  classic, edit_book, entry, next_review, opened, own_book, removes_prompt, sea, short,
+  classic, confirmed, edit_book, entry, id_of, joined, next_review, opened, own_book,
+  removes_prompt, sea, short,
 }
 import ./main { play }
 import ./manage
-import ./people { confirmed, id_of }
+import ./people
 
 with scenarios
 

@@ -3,10 +3,9 @@ import calls { Seen }
 import random { Rng }
 import test_tabs { BrowserTab, css }
 import server/scenarios { TestClient, wait }
-import ./account { joined }
 import ./approvals
 import ./books
-import ./fixtures { entry, next_review, opened, removes_prompt, sea, short, translation }
+import ./fixtures { entry, joined, next_review, opened, removes_prompt, sea, short, translation }
 import ./main { play }
 import ./manage
 import ./saved/challenge { Prompt }
