@@ -8,8 +8,8 @@ import ./approvals { Review }
 import ./books { ApprovedVersion, Entry, OwnBook, Progress, Struck }
 import ./fixtures {
   approve_all, classic, confirmed, drafted, edit_book, entry, feedback_on, fresh_look, id_of,
-  invited, joined, log_approved, mailed_code, next_review, opened, own_book, sea, seen_as, short,
-  signed_in, spring,
+  invited, joined, log_approved, log_sent_back, mailed_code, next_review, opened, own_book, sea,
+  seen_as, send_back_next, short, signed_in, spring,
 }
 import ./holders
 import ./main { play }
@@ -155,8 +155,7 @@ fn retitle_sent_back(
   title: Str,
 ) -> Reply {
   edit_book(reader, challenge_id, "Emma", entry(title, [sea, classic]))
-  seen = Seen.of(next_review(member, challenge_id))
-  member.post_call(Server.approvals.send_back(seen, "It isn't {title}"))
+  send_back_next(member, challenge_id, "It isn't {title}")
 }
 
 // `guess` is what the reader sees of an approved book, in one world only.
@@ -183,8 +182,8 @@ test "only its reader can tell what a book that was sent back is" with scenarios
     logged = worlds.secretly_either(
       owner: ann,
       outsiders: outsiders,
-      () => log_sent_back(ann, bo, id, emma),
-      () => log_sent_back(ann, bo, id, omoo),
+      () => log_sent_back(ann, bo, id, emma, "No sea"),
+      () => log_sent_back(ann, bo, id, omoo, "No sea"),
     )
     pry(outsiders, id)
 
@@ -206,12 +205,6 @@ test "only its reader can tell what a book that was sent back is" with scenarios
       _ = outsider.post_call(Server.books.log(id, emma))
     }
   })
-}
-
-fn log_sent_back(reader: TestClient, member: TestClient, challenge_id: Text, book: Entry) -> Reply {
-  logged = reader.post_call(Server.books.log(challenge_id, book))
-  member.send(Server.approvals.send_back(Seen.of(next_review(member, challenge_id)), "No sea"))
-  logged
 }
 
 test "only librarians can tell what's in a draft" with scenarios {

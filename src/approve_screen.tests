@@ -1,11 +1,11 @@
-import calls { Edit, Seen }
+import calls { Edit }
 import test_tabs { css }
 import server/scenarios { becomes_true, wait }
 import ./approvals
 import ./books
 import ./fixtures {
-  classic, confirmed, day, edit_book, entry, joined, log_approved, next_review, opened, own_book,
-  sea, seen_as, short, three_prompts, translation,
+  classic, confirmed, day, edit_book, entry, joined, log_approved, opened, own_book, sea, seen_as,
+  send_back_next, short, three_prompts, translation,
 }
 import ./main { play }
 
@@ -152,7 +152,7 @@ test "an approver sees the reader's other books, and those by the same author at
     log_approved(ann, bo, other_id, written_by("Herman Melville", "Mardi"))
     log_approved(ann, bo, id, written_by("Herman Melville", "Moby-Dick"))
     _ = ann.send(Server.books.log(id, written_by("Herman Melville", "Typee")))
-    admin.send(Server.approvals.send_back(Seen.of(next_review(admin, id)), "No"))
+    send_back_next(admin, id, "No")
     _ = ann.send(Server.books.log(id, written_by("Jane Austen", "Emma")))
     whale = "Moby-Dick; or, The Whale"
     _ = ann.send(Server.books.log(id, written_by("herman melville", whale)))

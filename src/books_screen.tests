@@ -5,8 +5,8 @@ import ./approvals
 import ./books
 import ./cards
 import ./fixtures {
-  classic, edit_book, entry, fresh_look, joined, log_approved, next_review, opened, removes_prompt,
-  sea, short,
+  classic, edit_book, entry, fresh_look, joined, log_approved, opened, removes_prompt, sea,
+  send_back_next, short,
 }
 import ./main { play }
 import ./manage
@@ -152,7 +152,7 @@ test "a reader sees both versions, asks again for a change and withdraws it" wit
     expect tab.texts(css(".score, .tally .status, .squares cite"))
       == ["1 of 4 prompts filled", "1 book waiting for approval", "Moby-Dik"]
 
-    bo.send(Server.approvals.send_back(Seen.of(next_review(bo, id)), "It's 600 pages"))
+    send_back_next(bo, id, "It's 600 pages")
     expect becomes_true(15s, () => tab.texts(css(".tally .status")) == ["1 change sent back"])
     tab.click("My books")
     expect tab.texts(shown)
@@ -183,7 +183,7 @@ test "a reader sees both reasons if a librarian sends back a book after its chan
     ((lee, id), ann) = (opened(), joined("ann"))
     log_approved(ann, lee, id, entry("Jaws", [sea]))
     edit_book(ann, id, "Jaws", entry("Jaws", [sea, short]))
-    lee.send(Server.approvals.send_back(Seen.of(next_review(lee, id)), "Too long"))
+    send_back_next(lee, id, "Too long")
     lee.send(
       Server.approvals.send_back(Seen.of(ann.send(Server.cards.get(id)).books[0].review), "Unread")
     )

@@ -1,11 +1,9 @@
-import calls { Seen }
 import test_tabs { BrowserTab, css }
 import server/scenarios { becomes_true }
-import ./approvals
 import ./books
 import ./fixtures {
-  approve_all, classic, confirmed, entry, fresh_look, joined, log_approved, next_review, opened,
-  sea, short, squares, three_prompts, translation,
+  approve_all, classic, confirmed, entry, fresh_look, joined, log_approved, opened, sea,
+  send_back_next, short, squares, three_prompts, translation,
 }
 import ./main { play }
 import ./manage
@@ -46,7 +44,7 @@ test "books that don't count yet are mentioned beside the score" with test_tabs 
       _ = ann.send(Server.books.log(id, entry(title, [sea])))
     }
 
-    bo.send(Server.approvals.send_back(Seen.of(next_review(bo, id)), "No"))
+    send_back_next(bo, id, "No")
     tab = ann.open_tab("/challenges/{id}")
     expect tab.texts(css(".score, .tally .status"))
       == ["0 of 4 prompts filled", "2 books waiting for approval", "1 book sent back"]

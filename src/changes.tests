@@ -6,7 +6,8 @@ import ./books { Entry, Remark }
 import ./cards
 import ./fixtures {
   approve_all, classic, confirmed, day, edit_book, entry, fresh_look, joined, log_approved,
-  next_review, opened, own_book, removes_prompt, sea, seen_as, short, spring, titles,
+  next_review, opened, own_book, removes_prompt, sea, seen_as, send_back_next, short, spring,
+  titles,
 }
 import ./main { play }
 import ./manage
@@ -147,7 +148,7 @@ test "a change that's sent back holds its prompts, until it's asked for again or
     expect bo.send(Server.approvals.approve(first)) fails e and e.code == "changed_elsewhere"
 
     unaware = Seen.of(own_book(ann, id, "Moby-Dick"))
-    bo.send(Server.approvals.send_back(Seen.of(next_review(bo, id)), "It's 600 pages"))
+    send_back_next(bo, id, "It's 600 pages")
     expect queued(bo, id).is_empty() and ann.send(Server.cards.get(id)) == card
     expect removes_prompt(lee, id, classic) and not removes_prompt(lee, id, short)
     expect ann.send(Server.books.withdraw_change(unaware)) fails e and e.code == "changed_elsewhere"

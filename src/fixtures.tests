@@ -1,7 +1,7 @@
 // The helpers that tests share. Only `play`, in main.tests, and the random seasons' model and steps
 // are elsewhere. A scene starts on 2027-03-01.
 import calls { Edit, Seen }
-import random
+import random { Rng }
 import sim
 import tasks
 import test_tabs { BrowserTab, css }
@@ -14,12 +14,14 @@ import ./account
 import ./approvals { Review }
 import ./books { Entry, Feedback, OwnBook, Progress }
 import ./cards
+import ./challenges
 import ./manage { Managed }
 import ./people
 import ./prompts { Wording }
 import ./reset
 import ./roles { Role }
-import ./saved/challenge { Details }
+import ./saved/book { Reason }
+import ./saved/challenge { Details, Prompt }
 
 // ## People
 
@@ -73,11 +75,17 @@ pub fn sign_in_by_form(tab: BrowserTab, name: Str, password: Str) {
   tab.click("Sign in")
 }
 
+// Sends an invitation, and returns the code in its link.
+pub fn invite(sender: TestClient, name: Str, role: Role = :member) -> Text {
+  since = checkpoint()
+  sender.send(Server.people.invite(name, "{name}@example.com", role))
+  mailed_code(name, since)
+}
+
 // Returns someone whom `inviter`, or else the admin, has invited, and their account's id.
 pub fn invited(name: Str, role: Role = :member, inviter: TestClient? = none) -> (TestClient, Text) {
-  (staff, since) = (inviter else signed_in("admin"), checkpoint())
-  staff.send(Server.people.invite(name, "{name}@example.com", role))
-  anonymous().send(Server.reset.set_password(mailed_code(name, since), "a-password"))
+  staff = inviter else signed_in("admin")
+  anonymous().send(Server.reset.set_password(invite(staff, name, role), "a-password"))
   (signed_in(name), id_of(staff, name))
 }
 
@@ -137,9 +145,13 @@ pub fn three_prompts() -> (TestClient, Text) {
   (lee, id)
 }
 
+pub fn prompts_of(member: TestClient, challenge_id: Text) -> List<Prompt> {
+  member.send(Server.challenges.overview(challenge_id)).prompts
+}
+
 // Returns false if a tick holds the prompt in place.
 pub fn removes_prompt(librarian: TestClient, challenge_id: Text, prompt_id: Int) -> Bool {
-  prompts = librarian.send(Server.manage.get(challenge_id)).prompts
+  prompts = prompts_of(librarian, challenge_id)
   prompt = prompts.first_where(it => it.id == prompt_id) else panic("not on the card")
   reply = librarian.post_call(Server.prompts.remove(challenge_id, Seen.of(prompt)))
   expect reply.status() == 200 or reply.contains("has to stay")
@@ -178,6 +190,14 @@ pub fn next_review(member: TestClient, challenge_id: Text) -> Review {
   copy member.send(Server.approvals.queue(challenge_id, none)).requests[0].review
 }
 
+// Sends back the first book or change in the member's queue.
+pub fn send_back_next(member: TestClient, challenge_id: Text, reason: Reason) -> ignorable Reply {
+  seen = Seen.of(next_review(member, challenge_id))
+  reply = member.post_call(Server.approvals.send_back(seen, reason))
+  expect reply.status() == 200
+  reply
+}
+
 pub fn approve_all(member: TestClient, challenge_id: Text) {
   for request in member.send(Server.approvals.queue(challenge_id, none)).requests {
     member.send(Server.approvals.approve(Seen.of(request.review)))
@@ -194,6 +214,20 @@ pub fn log_approved(
   id = reader.send(Server.books.log(challenge_id, book))
   approve_all(approver, challenge_id)
   id
+}
+
+// Returns the reply to logging it. Nothing else may be waiting in the member's queue.
+pub fn log_sent_back(
+  reader: TestClient,
+  member: TestClient,
+  challenge_id: Text,
+  book: Entry,
+  reason: Reason,
+) -> ignorable Reply {
+  logged = reader.post_call(Server.books.log(challenge_id, book))
+  expect logged.status() == 200
+  send_back_next(member, challenge_id, reason)
+  logged
 }
 
 // ## Cards
@@ -213,6 +247,8 @@ pub fn squares(tab: BrowserTab) -> List<Text> {
 }
 
 // ## Chance
+
+pub fn pick<T: Copy>(edit dice: Rng, choices: [T]) -> T { choices[dice.below(choices.size)] }
 
 // Sends these calls within a few milliseconds of each other, which is less than one of them takes.
 // Make `seed` a parameter of the test. Starting the server uses up most of what `simulate` may

@@ -5,7 +5,7 @@ import ./approvals
 import ./books { Entry }
 import ./fixtures {
   approve_all, classic, confirmed, drafted, edit_book, entry, fresh_look, id_of, log_approved,
-  next_review, own_book, removes_prompt, sea, short, signed_in, three_prompts,
+  next_review, own_book, removes_prompt, sea, send_back_next, short, signed_in, three_prompts,
 }
 import ./main { play }
 import ./manage
@@ -194,9 +194,7 @@ fn have_both_sent_back(reader: TestClient, approver: TestClient, id: Text) {
   log_approved(reader, approver, id, entry("Moby-Dik", [sea]))
   edit_book(reader, id, "Moby-Dik", entry("Moby-Dick", [sea, classic]))
   _ = reader.send(Server.books.log(id, entry("Emma", [sea, short])))
-  for _ in 0..2 {
-    approver.send(Server.approvals.send_back(Seen.of(next_review(approver, id)), "Unread"))
-  }
+  for _ in 0..2 { send_back_next(approver, id, "Unread") }
 }
 
 const one_left_out =

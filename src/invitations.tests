@@ -4,20 +4,13 @@ import random { Rng }
 import test_tabs { css }
 import server/scenarios { anonymous, checkpoint, kill, start, TestClient }
 import ./account
-import ./fixtures { id_of, invited, joined, mailed_code, race, signed_in }
+import ./fixtures { id_of, invite, invited, joined, pick, race, signed_in }
 import ./main { play }
 import ./people
 import ./reset
 import ./roles { Role }
 
 with scenarios
-
-// Returns the code in the link that's mailed to them.
-fn invite(sender: TestClient, name: Str, role: Role = :member) -> Text {
-  since = checkpoint()
-  sender.send(Server.people.invite(name, "{name}@example.com", role))
-  mailed_code(name, since)
-}
 
 fn is_accepted(link: Text) -> Bool {
   reply = anonymous().post_call(Server.reset.set_password(link, "a-password"))
@@ -97,8 +90,6 @@ data Account {
 
 // The accounts are in the order that they were added. `links` has all that were ever mailed.
 data Library { accounts: List<Account>, links: List<Text> = [], withdrawn: Int = 0 }
-
-fn pick<T: Copy>(edit dice: Rng, choices: [T]) -> T { choices[dice.below(choices.size)] }
 
 fn Account.is_at_work(self) -> Bool { @role != :member and not @is_disabled and @sender is none }
 

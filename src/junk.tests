@@ -7,7 +7,7 @@ import ./books { Entry }
 import ./cards
 import ./fixtures {
   classic, confirmed, edit_book, entry, fresh_look, id_of, invited, joined, log_approved,
-  next_review, opened, own_book, removes_prompt, sea, short,
+  log_sent_back, next_review, opened, own_book, removes_prompt, sea, send_back_next, short,
 }
 import ./main { play }
 import ./manage
@@ -17,18 +17,13 @@ import ./saved/challenge { Prompt }
 
 with scenarios
 
-fn log_sent_back(reader: TestClient, librarian: TestClient, id: Text, book: Entry) {
-  _ = reader.send(Server.books.log(id, book))
-  librarian.send(Server.approvals.send_back(Seen.of(next_review(librarian, id)), "Not read"))
-}
-
 test "a librarian clears a disabled reader's unapproved books, and no others" with test_tabs {
   play(() => {
     ((_, id), (_, other_id), (lee, _)) = (opened(), opened(), invited("lee", :librarian))
     (ann, bo, cy) = (joined("ann"), confirmed("bo"), joined("cy"))
     log_approved(cy, lee, id, entry("Jaws", [sea]))
-    log_sent_back(cy, lee, id, entry("Asdf", [short]))
-    log_sent_back(ann, lee, id, entry("Emma", [sea]))
+    log_sent_back(cy, lee, id, entry("Asdf", [short]), "Not read")
+    log_sent_back(ann, lee, id, entry("Emma", [sea]), "Not read")
     for challenge_id in [copy id, copy other_id] {
       _ = cy.send(Server.books.log(challenge_id, entry("Kim", [classic])))
     }
@@ -64,9 +59,7 @@ test "clearing junk drops a disabled reader's change, and the approved version s
     for reader in [copy cy, copy ann] { log_approved(reader, lee, id, entry("Jaws", [sea])) }
     edit_book(ann, id, "Jaws", entry("Jaws", [sea, classic]))
     edit_book(cy, id, "Jaws", entry("Jaws", [sea, short]))
-    if is_sent_back {
-      lee.send(Server.approvals.send_back(Seen.of(next_review(lee, id)), "Too long"))
-    }
+    if is_sent_back { send_back_next(lee, id, "Too long") }
 
     card = lee.send(Server.cards.get(id, cy_id))
 

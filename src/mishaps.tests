@@ -8,7 +8,7 @@ import ./cards
 import ./challenges
 import ./fixtures {
   classic, confirmed, day, drafted, entry, fresh_look, invited, joined, log_approved, next_review,
-  opened, own_book, sea, signed_in, spring, three_prompts,
+  opened, own_book, sea, send_back_next, signed_in, spring, three_prompts,
 }
 import ./main { play }
 import ./manage
@@ -156,7 +156,7 @@ test "Save stops once if the book was sent back while it was being edited" with 
     tab.type("Note for whoever approves it (optional)", "Lovely")
     tab.set_network(:late_request(2s))
     tab.click("Save")
-    bo.send(Server.approvals.send_back(Seen.of(next_review(bo, id)), "It's all on land."))
+    send_back_next(bo, id, "It's all on land.")
     tab.set_network(:ok)
     wait(5s)
     expect own_book(ann, id, "Emma").progress == :sent_back("Admin", "It's all on land.")

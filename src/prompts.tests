@@ -1,11 +1,6 @@
 import server/scenarios { TestClient }
-import ./challenges
-import ./fixtures { classic, joined, opened, sea, short, translation }
+import ./fixtures { classic, joined, opened, prompts_of, sea, short, translation }
 import ./main { play }
-
-fn prompts_of(member: TestClient, id: Text) -> List<Prompt> {
-  member.send(Server.challenges.overview(id)).prompts
-}
 
 test "prompts keep their ids when they're moved, and an id isn't used twice" with scenarios {
   play(() => {

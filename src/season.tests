@@ -9,7 +9,7 @@ import ./approvals { Review }
 import ./books { Entry, Remark }
 import ./cards { Card }
 import ./challenges
-import ./fixtures { confirmed, drafted, entry, feedback_on, fresh_look, signed_in }
+import ./fixtures { confirmed, drafted, entry, feedback_on, fresh_look, pick, signed_in }
 import ./holders { Position }
 import ./main { play }
 import ./manage
@@ -185,8 +185,6 @@ fn check_squares(card: Card) {
 }
 
 // ## Choosing a step
-
-fn pick<T: Copy>(edit dice: Rng, choices: [T]) -> T { choices[dice.below(choices.size)] }
 
 // There are few titles and wordings, so that some are repeated, and a queue fits on one page.
 fn any_entry(edit dice: Rng, model: Contest) -> Entry {

@@ -1,5 +1,5 @@
 // Texts that differ only in their spacing, or in what can't be seen, are the same to a reader.
-import calls { Edit, Seen }
+import calls { Edit }
 import random { Rng }
 import unicode
 import server/scenarios

@@ -5,20 +5,16 @@ import test_tabs { BrowserTab, css }
 import server/scenarios { TestClient, wait }
 import ./approvals
 import ./books
-import ./fixtures { entry, joined, next_review, opened, removes_prompt, sea, short, translation }
+import ./fixtures {
+  entry, joined, next_review, opened, pick, prompts_of, removes_prompt, sea, short, translation,
+}
 import ./main { play }
-import ./manage
 import ./saved/challenge { Prompt }
 
 with scenarios
 
-fn prompts_of(librarian: TestClient, id: Text) -> List<Prompt> {
-  librarian.send(Server.manage.get(id)).prompts
-}
-
 fn any_prompt(edit dice: Rng, librarian: TestClient, id: Text) -> Prompt {
-  prompts = prompts_of(librarian, id)
-  prompts[dice.below(prompts.size)]
+  pick(edit dice, prompts_of(librarian, id))
 }
 
 fn remove_any(edit dice: Rng, librarian: TestClient, id: Text) {
