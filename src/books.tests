@@ -38,7 +38,7 @@ test "a reader can't have the same book twice, however it's spelled" {
   })
 }
 
-test "nor by a space or a mark that an approver can't see" {
+test "a space or a mark that an approver can't see doesn't make a second book" {
   title = each("Moby\u{a0}Dick", "Mo\u{ad}by Dick", "Moby\u{200b} Dick")
   play(() => {
     (reader, id) = opened()

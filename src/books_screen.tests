@@ -94,7 +94,8 @@ test "a prompt that's removed while it's ticked in a form doesn't block the form
   })
 }
 
-test "nor does one that was removed before its square's form opened" with test_tabs {
+test "a prompt that was removed before its square's form opened doesn't block the form"
+    with test_tabs {
   play(() => {
     (librarian, id) = opened()
     expect removes_prompt(librarian, id, sea)
@@ -112,7 +113,8 @@ test "nor does one that was removed before its square's form opened" with test_t
   })
 }
 
-test "nor one that's removed just before the press on its square" with test_tabs {
+test "a prompt that's removed just before the press on its square doesn't block the form"
+    with test_tabs {
   play(() => {
     (librarian, id) = opened()
     tab = joined("ann").open_tab("/challenges/{id}")

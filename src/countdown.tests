@@ -48,7 +48,7 @@ test "the days count down on a card" with test_tabs {
   })
 }
 
-test "and in the list, through a challenge's start and its end" with test_tabs {
+test "the days count down in the list, through a challenge's start and its end" with test_tabs {
   set_time_limit(10m)
   play(() => {
     ((librarian, _), ann) = (opened(), joined("ann"))

@@ -183,12 +183,12 @@ test "an invitation lasts just while its last sender is neither disabled nor dem
   play(() => { play_invitations(seed, 30) })
 }
 
-test "so it does in a long run, in which several are withdrawn" {
+test "invitations go as the plain model says in a long run, in which several are withdrawn" {
   set_time_limit(2m)
   play(() => { expect play_invitations(1, 150) >= 3 })
 }
 
-test "none outlasts its sender in a race, unless it was accepted first" (seed: u32) {
+test "no invitation outlasts its sender in a race, unless it was accepted first" (seed: u32) {
   set_time_limit(5m)
   is_disabling = each(false, true)
   play(() => {

@@ -168,7 +168,7 @@ test "Save stops once if the book was sent back while it was being edited" with 
   })
 }
 
-test "so it does if it was approved, and the reader may have missed the warning" with test_tabs {
+test "Save stops once if the book was approved while it was being edited" with test_tabs {
   play(() => {
     ((bo, id), ann) = (opened(), joined("ann"))
     book_id = ann.send(Server.books.log(id, entry("Emma", [sea])))

@@ -108,7 +108,7 @@ test "steps that clash take effect one at a time" (seed: u32) {
   })
 }
 
-test "so do clearing junk and closing, as a reader's account changes" (seed: u32) {
+test "clearing junk, closing and changes to accounts take effect one at a time" (seed: u32) {
   set_time_limit(5m)
   play(() => {
     var season = with_two_books()
@@ -128,7 +128,7 @@ test "so do clearing junk and closing, as a reader's account changes" (seed: u32
   })
 }
 
-test "so do new names for one person, as roles change" (seed: u32) {
+test "new names for one person take effect one at a time, as roles change" (seed: u32) {
   set_time_limit(5m)
   play(() => {
     var season = with_two_books()
@@ -143,7 +143,7 @@ test "so do new names for one person, as roles change" (seed: u32) {
   })
 }
 
-test "so do the ways that a change can end" (seed: u32) {
+test "the ways that a change can end take effect one at a time" (seed: u32) {
   set_time_limit(5m)
   play(() => {
     var season = with_two_books()
@@ -170,7 +170,7 @@ test "so do the ways that a change can end" (seed: u32) {
   })
 }
 
-test "so do steps that are chosen at random" (seed: u32) {
+test "random steps that are sent together take effect one at a time" (seed: u32) {
   set_time_limit(5m)
   play(() => {
     var season = with_two_books(), dice = random.new(seed)

@@ -457,7 +457,7 @@ test "a season goes just as the plain model says" (seed: u32) with scenarios {
   play(() => { play_seasons(seed, 60) })
 }
 
-test "so does a long one, in which each kind of step comes up" with scenarios {
+test "a long season goes as the plain model says, and each kind of step comes up" with scenarios {
   set_time_limit(5m)
   seed = each(0..4)
   play(() => {

@@ -98,7 +98,7 @@ test "no respelling makes a second book, but another word does" (seed: u32) with
   })
 }
 
-test "nor does one make a second prompt" (seed: u32) with scenarios {
+test "no respelling makes a second prompt, but a question mark does" (seed: u32) with scenarios {
   set_time_limit(2m)
   play(() => {
     (librarian, id) = opened()

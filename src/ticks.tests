@@ -65,8 +65,9 @@ test "a new book is logged for the ticks that show, whichever prompt its address
   })
 }
 
-test "so is an edit saved, even if a tick is struck and its prompt removed" (seed: u32)
-    with test_tabs {
+test "an edit is saved with the ticks that show, even if one is struck and its prompt removed" (
+  seed: u32,
+) with test_tabs {
   set_time_limit(5m)
   play(() => {
     ((librarian, id), ann) = (opened(), joined("ann"))
