@@ -9,10 +9,9 @@ import ./prompts { Wording }
 import ./saved/book { Reading }
 import ./saved/challenge { Prompt }
 
-// They're in the order of their names, which a season only adds to. The first is the admin, and the
-// others begin as members.
+// They're in the order of their names, which a season only adds to. Ann and Bo begin as members.
 pub table Person | starts_as: Str {
-  librarian      | "Admin"
+  admin          | "Admin"
   ann            | "ann"
   bo             | "bo"
 }
@@ -238,10 +237,10 @@ fn Contest.may_try(self, who: Person, action: Action) -> Bool {
   match action {
     :log(_) | :update(_, _) | :withdraw(_) | :remove(_) => true
     :approve(_, _) | :send_back(_) => account.is_librarian or account.is_confirmed
-    :set_librarian(whom, _) => who is :librarian and whom != who
+    :set_librarian(whom, _) => who is :admin and whom != who
     :rename(whom, _, _) if whom == who => true
-    :rename(whom, _, _) if @accounts[Int(whom)].is_librarian => who is :librarian
-    :set_bo_disabled(_) if @accounts[Int(Person.bo)].is_librarian => who is :librarian
+    :rename(whom, _, _) if @accounts[Int(whom)].is_librarian => who is :admin
+    :set_bo_disabled(_) if @accounts[Int(Person.bo)].is_librarian => who is :admin
     else => account.is_librarian
   }
 }
@@ -368,7 +367,7 @@ fn Contest.holders(self, prompt_id: Int) -> (Count, Holders) {
   for logged in @logged {
     both: List<OwnBook> = [without_change(logged.book), logged.book]
     version = both.first_where(it => it.entry.ticks.has(prompt_id)) else continue
-    if version.progress is :sent_back(_, _) and logged.reader != :librarian {
+    if version.progress is :sent_back(_, _) and logged.reader != :admin {
       left_out += 1
       continue
     }

@@ -72,19 +72,19 @@ fn Clash.steps(self, model: Contest) -> List<Step> {
     :two_edits => [new_ticks, Step { who: :ann, action: :update(emma, entry("Emma", [short])) }]
     :two_approvals_for_one_prompt => [
       approval,
-      Step { who: :librarian, action: :approve(model.review(kim), []) },
+      Step { who: :admin, action: :approve(model.review(kim), []) },
     ]
     :one_book_logged_twice => [
       logging,
       logging,
       Step { who: :ann, action: :update(kim, entry("Silk", [sea])) },
     ]
-    :closing => [Step { who: :librarian, action: :close(model.managed()) }, approval, logging]
-    :unconfirming => [Step { who: :librarian, action: :set_confirmed(:bo, false) }, approval]
+    :closing => [Step { who: :admin, action: :close(model.managed()) }, approval, logging]
+    :unconfirming => [Step { who: :admin, action: :set_confirmed(:bo, false) }, approval]
     :tick_and_its_prompt => [
       logging,
-      Step { who: :librarian, action: :remove_prompt(last_prompt) },
-      Step { who: :librarian, action: :update_prompt(last_prompt, Wording { text: "Long" }) },
+      Step { who: :admin, action: :remove_prompt(last_prompt) },
+      Step { who: :admin, action: :update_prompt(last_prompt, Wording { text: "Long" }) },
     ]
   }
 }
@@ -118,12 +118,12 @@ test "clearing junk, closing and changes to accounts take effect one at a time" 
     })
 
     season.send(Step { who: :bo, action: :log(entry("Junk", [short])) })
-    season.send(Step { who: :librarian, action: :set_bo_disabled(true) })
+    season.send(Step { who: :admin, action: :set_bo_disabled(true) })
     actions: List<Action> = [
       :clear_junk, :set_bo_disabled(false), :close(season.model.managed()),
       :set_librarian(:ann, true),
     ]
-    send_together(edit season, actions.map(action => Step { who: :librarian, action }), seed)
+    send_together(edit season, actions.map(action => Step { who: :admin, action }), seed)
     expect season.screens() == season.model.screens()
   })
 }
@@ -132,11 +132,11 @@ test "new names for one person take effect one at a time, as roles change" (seed
   set_time_limit(5m)
   play(() => {
     var season = with_two_books()
-    season.send(Step { who: :librarian, action: :set_librarian(:ann, true) })
+    season.send(Step { who: :admin, action: :set_librarian(:ann, true) })
     steps: List<Step> = [
       Step { who: :bo, action: :rename(:bo, "bo", "bo 1") },
       Step { who: :ann, action: :rename(:bo, "bo", "bo 2") },
-      Step { who: :librarian, action: :set_librarian(:ann, false) },
+      Step { who: :admin, action: :set_librarian(:ann, false) },
       Step { who: :bo, action: :approve(season.model.review(season.model.logged[0].book), []) },
     ]
     send_together(edit season, steps, seed)
@@ -162,7 +162,7 @@ test "the ways that a change can end take effect one at a time" (seed: u32) {
     steps: List<Step> = [
       Step { who: :bo, action: :approve(change, [sea]) },
       Step { who: :bo, action: :send_back(change) },
-      Step { who: :librarian, action: :send_back(approved) },
+      Step { who: :admin, action: :send_back(approved) },
       Step { who: :ann, action: :withdraw(emma) },
       Step { who: :ann, action: :update(emma, entry("Emma", [short])) },
     ]

@@ -34,8 +34,8 @@ pub fn Season.new(clients: List<TestClient>) -> Season {
   user_ids = clients[0].send(Server.people.list()).map(person => person.id)
   accounts = Person.all.map(who => Account {
     name: who.starts_as,
-    is_confirmed: who != :librarian,
-    is_librarian: who is :librarian,
+    is_confirmed: who != :admin,
+    is_librarian: who is :admin,
   })
 
   Season {
@@ -151,7 +151,7 @@ pub fn Season.screens(self) -> Screens {
   })
 
   expect overview.to_approve == own[Int(Person.ann)].to_approve.size
-  admin = @clients[Int(Person.librarian)]
+  admin = @clients[Int(Person.admin)]
   counts = admin.send(Server.holders.counts(@id))
   Screens {
     is_open: overview.stage is :open,
@@ -216,14 +216,14 @@ fn anyone_but(edit dice: Rng, reader: Person) -> Person {
 }
 
 // Bo is sometimes a librarian, and is otherwise refused.
-fn any_manager(edit dice: Rng) -> Person { pick(edit dice, [Person.librarian, :librarian, :bo]) }
+fn any_manager(edit dice: Rng) -> Person { pick(edit dice, [Person.admin, :admin, :bo]) }
 
 // Usually this is by the right person, and now and then by anyone.
 pub fn any_step(edit dice: Rng, model: Contest) -> Step {
   step = if not model.is_open and dice.below(3) == 0 {
-    Step { who: :librarian, action: :reopen(model.managed()) }
+    Step { who: :admin, action: :reopen(model.managed()) }
   } else if has_junk(model) and dice.below(3) == 0 {
-    Step { who: :librarian, action: :clear_junk }
+    Step { who: :admin, action: :clear_junk }
   } else if dice.below(5) == 0 {
     Step { who: any_manager(edit dice), action: any_managing(edit dice, model) }
   } else if dice.below(6) == 0 {
@@ -280,7 +280,7 @@ fn any_step_with_books(edit dice: Rng, model: Contest) -> Step {
   if roll >= 16 or books.is_empty() {
     // Ann reads the most, so that her books get in each other's way.
     return Step {
-      who: pick(edit dice, [Person.librarian, :ann, :ann, :bo]),
+      who: pick(edit dice, [Person.admin, :ann, :ann, :bo]),
       action: :log(any_entry(edit dice, model)),
     }
   }
