@@ -4,18 +4,19 @@ import random
 import server/scenarios { Reply }
 import ./fixtures { classic, entry, race, sea, short }
 import ./main { play }
-import ./plain_contest { Action, Contest, Screens, Step, without_change }
+import ./plain_contest { Action, Contest, Library, People, Screens, Step }
 import ./prompts { Wording }
-import ./season { any_step, everyone, is_right_reply, new_id, Season }
+import ./season { any_step, is_right_reply, new_id, Season }
 
 with scenarios
 
 // Returns the model after these steps, taken in an order that gives these replies and screens.
-fn explained(model: Contest, sent: List<(Step, Reply)>, screens: Screens) -> Contest? {
+fn explained(model: Library, sent: List<(Step, Reply)>, screens: Screens) -> Library? {
   if sent.is_empty() {
     // No screen may show yet which of two books was logged first, but their ids do.
-    ids: List<Text> = model.logged.map(it => it.book.id)
-    return if model.screens() == screens and ids == ids.sorted() { model } else { none }
+    ids: List<Text> = model.contests[0].logged.map(it => it.id)
+    is_right = model.contests[0].screens(model.people) == screens and ids == ids.sorted()
+    return if is_right { model } else { none }
   }
 
   for first in 0..sent.size {
@@ -43,7 +44,7 @@ fn send_together(edit season: Season, steps: [Step], seed: Int) {
   model = explained(
     season.model,
     sent.filter(((step, reply)) => not is_cut_off(step, reply, sent)),
-    season.screens(),
+    season.screens(0),
   )
   expect model is not none
   season.model = model else return
@@ -60,10 +61,17 @@ type Clash =
   | tick_and_its_prompt
   | unconfirming
 
+// A race has just one challenge.
+fn contest_of(season: Season) -> read Contest { season.model.contests[0] }
+
+fn bo_approves_emma(model: Contest) -> Step {
+  Step { who: :bo, action: :approve(model.review(model.logged[0]), []) }
+}
+
 // Ann's two books wait for approval, and both are ticked as classics.
-fn Clash.steps(self, model: Contest) -> List<Step> {
-  (emma, kim) = (model.logged[0].book, model.logged[1].book)
-  approval = Step { who: :bo, action: :approve(model.review(emma), []) }
+fn Clash.steps(self, model: Contest, people: People) -> List<Step> {
+  (emma, kim) = (model.logged[0].shown(people), model.logged[1].shown(people))
+  approval = bo_approves_emma(model)
   new_ticks = Step { who: :ann, action: :update(emma, entry("Emma", [sea])) }
   logging = Step { who: :ann, action: :log(entry("Silk", [short])) }
   last_prompt = model.prompts[3]
@@ -72,7 +80,7 @@ fn Clash.steps(self, model: Contest) -> List<Step> {
     :two_edits => [new_ticks, Step { who: :ann, action: :update(emma, entry("Emma", [short])) }]
     :two_approvals_for_one_prompt => [
       approval,
-      Step { who: :admin, action: :approve(model.review(kim), []) },
+      Step { who: :admin, action: :approve(model.review(model.logged[1]), []) },
     ]
     :one_book_logged_twice => [
       logging,
@@ -90,7 +98,7 @@ fn Clash.steps(self, model: Contest) -> List<Step> {
 }
 
 fn with_two_books() -> Season {
-  var season = Season(everyone())
+  var season = Season(1)
   for title in ["Emma", "Kim"] {
     season.send(Step { who: :ann, action: :log(entry(title, [classic])) })
   }
@@ -103,7 +111,7 @@ test "steps that clash take effect one at a time" (seed: u32) {
   clash = each(Clash.all)
   play(() => {
     var season = with_two_books()
-    steps = clash.steps(season.model)
+    steps = clash.steps(contest_of(season), season.model.people)
     send_together(edit season, steps, seed)
   })
 }
@@ -112,19 +120,17 @@ test "clearing junk, closing and changes to accounts take effect one at a time" 
   set_time_limit(5m)
   play(() => {
     var season = with_two_books()
-    season.send(Step {
-      who: :bo,
-      action: :approve(season.model.review(season.model.logged[0].book), []),
-    })
-
+    season.send(bo_approves_emma(contest_of(season)))
     season.send(Step { who: :bo, action: :log(entry("Junk", [short])) })
     season.send(Step { who: :admin, action: :set_bo_disabled(true) })
     actions: List<Action> = [
-      :clear_junk, :set_bo_disabled(false), :close(season.model.managed()),
+      :clear_junk,
+      :set_bo_disabled(false),
+      :close(contest_of(season).managed()),
       :set_librarian(:ann, true),
     ]
     send_together(edit season, actions.map(action => Step { who: :admin, action }), seed)
-    expect season.screens() == season.model.screens()
+    season.checked_screens(0)
   })
 }
 
@@ -137,7 +143,7 @@ test "new names for one person take effect one at a time, as roles change" (seed
       Step { who: :bo, action: :rename(:bo, "bo", "bo 1") },
       Step { who: :ann, action: :rename(:bo, "bo", "bo 2") },
       Step { who: :admin, action: :set_librarian(:ann, false) },
-      Step { who: :bo, action: :approve(season.model.review(season.model.logged[0].book), []) },
+      bo_approves_emma(contest_of(season)),
     ]
     send_together(edit season, steps, seed)
   })
@@ -147,18 +153,16 @@ test "the ways that a change can end take effect one at a time" (seed: u32) {
   set_time_limit(5m)
   play(() => {
     var season = with_two_books()
-    season.send(Step {
-      who: :bo,
-      action: :approve(season.model.review(season.model.logged[0].book), []),
-    })
-
+    season.send(bo_approves_emma(contest_of(season)))
+    unchanged = contest_of(season).logged[0].shown(season.model.people)
     season.send(Step {
       who: :ann,
-      action: :update(season.model.logged[0].book, entry("Emma", [sea, classic, short])),
+      action: :update(unchanged, entry("Emma", [sea, classic, short])),
     })
 
-    emma = copy season.model.logged[0].book
-    (change, approved) = (season.model.review(emma), season.model.review(without_change(emma)))
+    model = copy contest_of(season)
+    (book, emma) = (model.logged[0], model.logged[0].shown(season.model.people))
+    (change, approved) = (model.review(book), model.review(book.without_change()))
     steps: List<Step> = [
       Step { who: :bo, action: :approve(change, [sea]) },
       Step { who: :bo, action: :send_back(change) },
@@ -175,7 +179,7 @@ test "random steps that are sent together take effect one at a time" (seed: u32)
   play(() => {
     var season = with_two_books(), dice = random.new(seed)
     for _ in 0..10 {
-      steps = List.filled_by(4, _ => any_step(edit dice, season.model))
+      steps = List.filled_by(4, _ => any_step(edit dice, contest_of(season), season.model.people))
       send_together(edit season, steps, dice.below(1_000_000))
     }
   })

@@ -9,49 +9,58 @@ import ./approvals { Review }
 import ./books { Entry, Remark }
 import ./cards { Card }
 import ./challenges
-import ./fixtures { confirmed, drafted, entry, feedback_on, fresh_look, pick, signed_in }
+import ./fixtures {
+  confirmed, drafted, entry, feedback_on, fresh_look, pick, prompts_of, signed_in,
+}
 import ./holders { Position }
 import ./main { play }
 import ./manage
 import ./people
 import ./plain_contest {
-  Account, Action, Contest, Logged, Marks, OwnScreens, Person, reason, Row, Screens,
-  shows_the_reasons, Step, without_change,
+  Account, Action, Contest, Library, Logged, Marks, OwnScreens, People, Person, reason, Row,
+  Screens, shows_the_reasons, Step,
 }
 import ./prompts { Wording }
 import ./standings
 
-// An open challenge on the server, and the model of it.
-pub data Season { id: Text, clients: List<TestClient>, user_ids: List<Text>, model: Contest }
+// Some open challenges on the server, and the model of them. There's a client and a user id for
+// each Person.
+pub data Season {
+  challenge_ids: List<Text>,
+  clients: List<TestClient>,
+  user_ids: List<Text>,
+  model: Library,
+}
 
-// A client for each Person.
-pub fn everyone() -> List<TestClient> { [signed_in("admin"), confirmed("ann"), confirmed("bo")] }
+pub fn Season.new(challenge_count: Size) -> Season {
+  clients: List<TestClient> = [signed_in("admin"), confirmed("ann"), confirmed("bo")]
+  admin = clients[Int(Person.admin)]
+  var challenge_ids = List<Text>(), contests = List<Contest>()
+  for _ in 0..challenge_count {
+    id = drafted(admin)
+    admin.send(Server.manage.open(id, fresh_look(admin, id)))
+    prompts = prompts_of(admin, id)
+    challenge_ids.push(id)
+    contests.push(Contest { prompts, prompts_added: prompts.size })
+  }
 
-pub fn Season.new(clients: List<TestClient>) -> Season {
-  id = drafted(clients[0])
-  clients[0].send(Server.manage.open(id, fresh_look(clients[0], id)))
-  prompts = clients[0].send(Server.manage.get(id)).prompts
-  user_ids = clients[0].send(Server.people.list()).map(person => person.id)
   accounts = Person.all.map(who => Account {
     name: who.starts_as,
     is_confirmed: who != :admin,
     is_librarian: who is :admin,
   })
 
-  Season {
-    id,
-    clients,
-    user_ids,
-    model: Contest { prompts, prompts_added: prompts.size, accounts },
-  }
+  user_ids = admin.send(Server.people.list()).map(person => person.id)
+  model = Library { people: People { accounts }, contests }
+  Season { challenge_ids, clients, user_ids, model }
 }
 
 // ## Sending a step
 
 pub fn Season.call_for(self, step: Step) -> Call {
-  client = @clients[Int(step.who)]
+  (client, id) = (@clients[Int(step.who)], @challenge_ids[step.contest])
   match step.action {
-    :log(typed) => client.new_call(Server.books.log(@id, typed))
+    :log(typed) => client.new_call(Server.books.log(id, typed))
     :update(seen, typed) =>
       client.new_call(Server.books.update(seen.id, feedback_on(seen), Edit.of(seen.entry, typed)))
     :withdraw(seen) => client.new_call(Server.books.withdraw_change(Seen.of(seen)))
@@ -59,16 +68,16 @@ pub fn Season.call_for(self, step: Step) -> Call {
     :approve(seen, struck) =>
       client.new_call(Server.approvals.approve(Seen.of(seen), struck, reason))
     :send_back(seen) => client.new_call(Server.approvals.send_back(Seen.of(seen), reason))
-    :add_prompt(typed) => client.new_call(Server.prompts.add(@id, typed))
+    :add_prompt(typed) => client.new_call(Server.prompts.add(id, typed))
     :update_prompt(seen, typed) => {
       change = Edit.of(Wording { text: seen.text, hint: seen.hint }, typed)
-      client.new_call(Server.prompts.update(@id, seen.id, change))
+      client.new_call(Server.prompts.update(id, seen.id, change))
     }
-    :move_prompt(id, before) => client.new_call(Server.prompts.move(@id, id, before))
-    :remove_prompt(seen) => client.new_call(Server.prompts.remove(@id, Seen.of(seen)))
-    :close(seen) => client.new_call(Server.manage.close(@id, Seen.of(seen)))
-    :reopen(seen) => client.new_call(Server.manage.open(@id, Seen.of(seen)))
-    :clear_junk => client.new_call(Server.manage.clear_junk(@id))
+    :move_prompt(moved, before) => client.new_call(Server.prompts.move(id, moved, before))
+    :remove_prompt(seen) => client.new_call(Server.prompts.remove(id, Seen.of(seen)))
+    :close(seen) => client.new_call(Server.manage.close(id, Seen.of(seen)))
+    :reopen(seen) => client.new_call(Server.manage.open(id, Seen.of(seen)))
+    :clear_junk => client.new_call(Server.manage.clear_junk(id))
     :set_bo_disabled(to) =>
       client.new_call(Server.people.set_disabled(@user_ids[Int(Person.bo)], to))
     :set_confirmed(whom, to) =>
@@ -84,9 +93,9 @@ pub fn Season.call_for(self, step: Step) -> Call {
 }
 
 // A refusal has to be the route's own, and not the 500 of a broken rule.
-pub fn is_right_reply(model: Contest, step: Step, reply: Reply) -> Bool {
+pub fn is_right_reply(model: Library, step: Step, reply: Reply) -> Bool {
   if model.after(step, new_id(reply)) is not none { return reply.status() == 200 }
-  if model.is_signed_in(step.who) {
+  if model.people.is_signed_in(step.who) {
     reply.status() is 400 | 403 | 404
   } else {
     reply.status() == 401
@@ -107,19 +116,19 @@ pub fn Season.send(edit self, step: Step) -> ignorable Bool {
 
 pub fn Season.welcome_back(edit self) {
   bo = Int(Person.bo)
-  if @model.accounts[bo].presence != :signed_out { return }
+  if @model.people.accounts[bo].presence != :signed_out { return }
   @clients[bo] = signed_in("bo")
-  @model.accounts[bo].presence = :signed_in
+  @model.people.accounts[bo].presence = :signed_in
 }
 
 // ## Reading the screens
 
-pub fn Season.screens(self) -> Screens {
-  member = @clients[Int(Person.ann)]
-  overview = member.send(Server.challenges.overview(@id))
-  rows = member.send(Server.standings.list(@id))
+pub fn Season.screens(self, contest: Size) -> Screens {
+  (member, id) = (@clients[Int(Person.ann)], @challenge_ids[contest])
+  overview = member.send(Server.challenges.overview(id))
+  rows = member.send(Server.standings.list(id))
   own = Person.all.map(who => {
-    card = member.send(Server.cards.get(@id, @user_ids[Int(who)]))
+    card = member.send(Server.cards.get(id, @user_ids[Int(who)]))
     check_squares(card)
     expect card.squares.map(square => square.prompt) == overview.prompts
 
@@ -141,18 +150,18 @@ pub fn Season.screens(self) -> Screens {
     }
 
     if not public.is_signed_in { return public }
-    expect client.send(Server.cards.get(@id)).squares == card.squares
-    expect client.send(Server.challenges.list()).first_where(it => it.id == @id)?.squares == filled
+    expect client.send(Server.cards.get(id)).squares == card.squares
+    expect client.send(Server.challenges.list()).first_where(it => it.id == id)?.squares == filled
     OwnScreens {
       ..public,
-      books: client.send(Server.books.mine(@id)),
-      to_approve: client.send(Server.approvals.queue(@id, none)).requests,
+      books: client.send(Server.books.mine(id)),
+      to_approve: client.send(Server.approvals.queue(id, none)).requests,
     }
   })
 
   expect overview.to_approve == own[Int(Person.ann)].to_approve.size
   admin = @clients[Int(Person.admin)]
-  counts = admin.send(Server.holders.counts(@id))
+  counts = admin.send(Server.holders.counts(id))
   Screens {
     is_open: overview.stage is :open,
     prompts: overview.prompts,
@@ -169,8 +178,15 @@ pub fn Season.screens(self) -> Screens {
       is_librarian: it.role != :member,
       is_disabled: it.is_disabled,
     }),
-    holders: counts.map(it => (it, admin.send(Server.holders.list(@id, it.prompt_id)))),
+    holders: counts.map(it => (it, admin.send(Server.holders.list(id, it.prompt_id)))),
   }
+}
+
+// Returns what the server shows of a challenge, which has to be what the model does.
+pub fn Season.checked_screens(self, contest: Size) -> ignorable Screens {
+  screens = @screens(contest)
+  expect screens == @model.contests[contest].screens(@model.people)
+  screens
 }
 
 // The model says which books are on the card, but not where, since there may be several ways.
@@ -195,20 +211,20 @@ fn any_entry(edit dice: Rng, model: Contest) -> Entry {
 
 fn any_wording(edit dice: Rng) -> Wording { Wording { text: "Prompt {dice.below(3)}" } }
 
-// `history` has how things stand, and then how they stood before each earlier step. A step is
-// sometimes chosen from one of those, as on a screen that was left open.
-fn any_step_after(edit dice: Rng, history: [Contest]) -> Step {
-  if history.get(1) is some(previous) {
-    for logged in previous.waiting() {
-      seen = previous.review(logged.book)
-      if is_outdated(seen, history[0]) {
-        return Step { who: anyone_but(edit dice, logged.reader), action: :approve(seen, []) }
+// `history` has how things stand, and then how they stood before each of this contest's earlier
+// steps. A step is sometimes chosen from one of those, as on a screen that was left open.
+fn any_step_after(edit dice: Rng, history: [Library], contest: Size) -> Step {
+  if history.get(1)?.contests[contest] is some(previous) {
+    for book in previous.waiting() {
+      seen = previous.review(book)
+      if is_outdated(seen, history[0].contests[contest]) {
+        return Step { who: anyone_but(edit dice, book.reader), action: :approve(seen, []), contest }
       }
     }
   }
 
   age = if dice.below(3) == 0 { dice.below(min(history.size, 12)) } else { 0 }
-  any_step(edit dice, history[age])
+  Step { ..any_step(edit dice, history[age].contests[contest], history[age].people), contest }
 }
 
 fn anyone_but(edit dice: Rng, reader: Person) -> Person {
@@ -219,24 +235,26 @@ fn anyone_but(edit dice: Rng, reader: Person) -> Person {
 fn any_manager(edit dice: Rng) -> Person { pick(edit dice, [Person.admin, :admin, :bo]) }
 
 // Usually this is by the right person, and now and then by anyone.
-pub fn any_step(edit dice: Rng, model: Contest) -> Step {
+pub fn any_step(edit dice: Rng, model: Contest, people: People) -> Step {
   step = if not model.is_open and dice.below(3) == 0 {
     Step { who: :admin, action: :reopen(model.managed()) }
-  } else if has_junk(model) and dice.below(3) == 0 {
+  } else if has_junk(model, people) and dice.below(3) == 0 {
     Step { who: :admin, action: :clear_junk }
   } else if dice.below(5) == 0 {
     Step { who: any_manager(edit dice), action: any_managing(edit dice, model) }
   } else if dice.below(6) == 0 {
-    Step { who: any_manager(edit dice), action: any_account_change(edit dice, model) }
+    Step { who: any_manager(edit dice), action: any_account_change(edit dice, people) }
   } else {
-    any_step_with_books(edit dice, model)
+    any_step_with_books(edit dice, model, people)
   }
 
   if dice.below(8) == 0 { Step { ..step, who: pick(edit dice, Person.all) } } else { step }
 }
 
-fn has_junk(model: Contest) -> Bool {
-  model.logged.any(it => not model.is_signed_in(it.reader) and it.book.progress is not :approved(_))
+fn has_junk(model: Contest, people: People) -> Bool {
+  model.logged.any(
+    it => not people.is_signed_in(it.reader) and it.latest().verdict is not :approved(_)
+  )
 }
 
 fn any_managing(edit dice: Rng, model: Contest) -> Action {
@@ -253,27 +271,27 @@ fn any_managing(edit dice: Rng, model: Contest) -> Action {
   }
 }
 
-fn any_account_change(edit dice: Rng, model: Contest) -> Action {
+fn any_account_change(edit dice: Rng, people: People) -> Action {
   whom = pick(edit dice, Person.all)
   match dice.below(4) {
     0 => :set_confirmed(whom, dice.below(3) > 0)
     1 => :set_bo_disabled(dice.below(2) == 0)
-    2 => :rename(whom, model.name_of(whom), "{whom.starts_as} {dice.below(99)}")
+    2 => :rename(whom, people.name_of(whom), "{whom.starts_as} {dice.below(99)}")
     else => :set_librarian(whom, dice.below(3) == 0)
   }
 }
 
-fn any_step_with_books(edit dice: Rng, model: Contest) -> Step {
-  changed = model.logged.filter(it => it.book.replaces is not none)
+fn any_step_with_books(edit dice: Rng, model: Contest, people: People) -> Step {
+  changed = model.logged.filter(it => it.change is not none)
   if not changed.is_empty() and dice.below(4) == 0 {
-    logged = pick(edit dice, changed)
-    return any_step_with_change(edit dice, model, logged)
+    book = pick(edit dice, changed)
+    return any_step_with_change(edit dice, model, people, book)
   }
 
   roll = dice.below(20)
   books = match roll {
     0..=6 | 11 => model.waiting()
-    12..=15 => model.logged.filter(it => it.book.progress is :approved(_))
+    12..=15 => model.logged.filter(it => it.latest().verdict is :approved(_))
     else => model.logged
   }
 
@@ -285,31 +303,32 @@ fn any_step_with_books(edit dice: Rng, model: Contest) -> Step {
     }
   }
 
-  Logged { reader, book, .. } = pick(edit dice, books)
+  book = pick(edit dice, books)
+  (reader, own) = (book.reader, book.shown(people))
   other = anyone_but(edit dice, reader)
   match roll {
     0..=3 => Step { who: other, action: :approve(model.review(book), []) }
     4 | 5 => {
-      struck = pick(edit dice, book.entry.ticks + [model.prompts[0].id])
+      struck = pick(edit dice, own.entry.ticks + [model.prompts[0].id])
       Step { who: other, action: :approve(model.review(book), [struck]) }
     }
     6 | 7 => Step { who: other, action: :send_back(model.review(book)) }
-    8 => Step { who: reader, action: :remove(book) }
-    else => Step { who: reader, action: :update(book, any_edit(edit dice, model, book.entry)) }
+    8 => Step { who: reader, action: :remove(own) }
+    else => Step { who: reader, action: :update(own, any_edit(edit dice, model, own.entry)) }
   }
 }
 
-fn any_step_with_change(edit dice: Rng, model: Contest, logged: Logged) -> Step {
-  Logged { reader, book, .. } = logged
-  (other, approved) = (anyone_but(edit dice, reader), without_change(book))
-  added = book.entry.ticks.filter(id => not approved.entry.ticks.has(id))
+fn any_step_with_change(edit dice: Rng, model: Contest, people: People, book: Logged) -> Step {
+  (reader, own, approved) = (book.reader, book.shown(people), book.without_change())
+  other = anyone_but(edit dice, reader)
+  added = own.entry.ticks.filter(id => not approved.entry().ticks.has(id))
   match dice.below(10) {
     0 | 1 => Step { who: other, action: :approve(model.review(book), added[..min(added.size, 1)]) }
     2..=4 => Step { who: other, action: :send_back(model.review(book)) }
     5 => Step { who: other, action: :send_back(model.review(approved)) }
-    6 | 7 => Step { who: pick(edit dice, [reader, reader, other]), action: :withdraw(book) }
-    8 => Step { who: pick(edit dice, [reader, other]), action: :remove(book) }
-    else => Step { who: reader, action: :update(book, any_edit(edit dice, model, approved.entry)) }
+    6 | 7 => Step { who: pick(edit dice, [reader, reader, other]), action: :withdraw(own) }
+    8 => Step { who: pick(edit dice, [reader, other]), action: :remove(own) }
+    else => Step { who: reader, action: :update(own, any_edit(edit dice, model, approved.entry())) }
   }
 }
 
@@ -381,33 +400,28 @@ fn check_results_stand(before: Screens, after: Screens) {
 
 // Returns what came up, such as "approve accepted".
 fn play_seasons(seed: Int, step_count: Int) -> ignorable Set<Text> {
-  clients = everyone()
-  var seasons = [Season(clients), Season(clients)], histories: List<List<Contest>> = [[], []]
+  var season = Season(2), histories: List<List<Library>> = [[], []]
   var dice = random.new(seed), came_up = Set<Text>()
   for _ in 0..step_count {
-    which = if dice.below(4) == 0 { 1 } else { 0 }
-    edit season = seasons[which]
-    edit history = histories[which]
-    history.insert(0, season.model)
-    step = any_step_after(edit dice, history)
+    contest = if dice.below(4) == 0 { 1 } else { 0 }
+    before = copy season.model
+    histories[contest].insert(0, before)
+    step = any_step_after(edit dice, histories[contest], contest)
     outcome = if season.send(step) { "accepted" } else { "refused" }
-    screens = season.screens()
-    expect screens == season.model.screens()
+    screens = season.checked_screens(contest)
 
     // These checks look past a new name.
-    var renamed = copy history[0].accounts
-    for who in Person.all { renamed[Int(who)].name = season.model.name_of(who) }
-    earlier = history[0].with_accounts(renamed).screens()
+    earlier = before.contests[contest].screens(before.people.with_names_of(season.model.people))
     check_no_reason_is_lost(earlier, screens, step)
     check_changes_are_safe(earlier, screens, step.action)
     if step.action is :clear_junk or step.action.is_about_accounts() {
       check_results_stand(earlier, screens)
     }
 
-    if step.action is :clear_junk and season.model != history[0] { came_up.add("junk") }
+    if step.action is :clear_junk and season.model != before { came_up.add("junk") }
     if step.action is :approve(seen, _) {
       if seen.replaces is none { check_no_harm(earlier, screens) }
-      if is_outdated(seen, history[0]) { came_up.add("outdated review") }
+      if is_outdated(seen, before.contests[contest]) { came_up.add("outdated review") }
     }
 
     is_of_change = step.action is :approve(seen, _) | :send_back(seen) and seen.replaces is not none
@@ -417,21 +431,16 @@ fn play_seasons(seed: Int, step_count: Int) -> ignorable Set<Text> {
       for line in found.lines { came_up.add("{line.position.name} line") }
       if found.left_out > 0 { came_up.add("left out") }
     }
-
-    (accounts, sessions) = (copy season.model.accounts, copy season.clients)
-    seasons[1 - which].model = seasons[1 - which].model.with_accounts(accounts)
-    seasons[1 - which].clients = sessions
   }
 
-  for season in seasons { expect season.screens() == season.model.screens() }
+  for contest in 0..2 { season.checked_screens(contest) }
   came_up
 }
 
 // The book could be approved, except that it has been edited since this review.
 fn is_outdated(seen: Review, model: Contest) -> Bool {
   model.is_open
-    and model.waiting()
-      .any(it => it.book.id == seen.id and model.review(it.book).reading != seen.reading)
+    and model.waiting().any(it => it.id == seen.id and model.review(it).reading != seen.reading)
 }
 
 table kind_of(action: Action) -> Str {
