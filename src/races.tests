@@ -6,7 +6,8 @@ import ./fixtures { classic, entry, race, sea, short }
 import ./main { play }
 import ./plain_contest { Action, Contest, Library, People, Screens, Step }
 import ./prompts { Wording }
-import ./season { any_step, is_right_reply, new_id, Season }
+import ./random_steps { any_step }
+import ./season { is_right_reply, new_id, Season }
 
 with scenarios
 
