@@ -1,5 +1,5 @@
 // Who may see and do what. Queries and mutations get their rows from these functions, and don't
-// test the user themselves.
+// test the user themselves. Only the claims and rules.stet repeat these tests, so as to check them.
 import calls
 import time
 import server/backend { Staff, User }
@@ -13,6 +13,7 @@ import ./scoring { Approved }
 import ./state { State, UserName }
 
 pub fn is_librarian(user: User) -> Bool { user.role >= Role.librarian.rank() }
+pub fn is_admin(user: User) -> Bool { user.role >= Role.admin.rank() }
 
 // This doesn't call `is_librarian`, or a slip there would change the claims along with the code.
 pub spec fn is_plain_member(user: User) -> Bool { user.role == Role.member.rank() }
@@ -23,6 +24,14 @@ pub spec fn is_plain_member(user: User) -> Bool { user.role == Role.member.rank(
 pub fn may_change(staff: Staff, member: Member) -> Bool {
   member.role < staff.role
     or (member.role == staff.role and staff.role >= Role.admin.rank() and member.id != staff.id)
+}
+
+pub fn check_may_give_roles(staff: Staff) {
+  if not is_admin(User.of_staff(staff)) { fail calls.forbidden("You aren't allowed to do that.") }
+}
+
+pub fn check_may_invite(staff: Staff, role: Role) {
+  if role is not :member { check_may_give_roles(staff) }
 }
 
 pub fn name_to_change(db: State, staff: Staff, accounts: Members, id: Str) -> UserName {

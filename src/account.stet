@@ -2,12 +2,14 @@
 import calls { Edit }
 import server/backend { Password, Session, User }
 import ../share/joining { anyone_may_join }
+import ./access
 import ./account_mail
-import ./roles { Role }
 import ./state { database, State }
 
 pub type UserName = state.UserName
 
+// Gives "" for an id that's nobody's. No name is blank, so that's how a card says that there's no
+// such reader.
 pub fn name_of(db: State, user_id: Str) -> Text { db.names.get(user_id) else "" }
 
 fn own_name(db: State, user: User) -> UserName {
@@ -25,8 +27,8 @@ export mutation rename(user: User, edit db: State, change: Edit<UserName>) -> Us
   name
 }
 
-export query is_librarian(user: User) -> Bool { user.role >= Role.librarian.rank() }
-export query is_admin(user: User) -> Bool { user.role >= Role.admin.rank() }
+export query is_librarian(user: User) -> Bool { access.is_librarian(user) }
+export query is_admin(user: User) -> Bool { access.is_admin(user) }
 
 // The page calls this twice: the first call mails a code, and the second brings it. Without that, a
 // stranger could take someone's address, and be given their records by staff who go by it. The

@@ -16,7 +16,7 @@ pub data Square { prompt: Prompt, book: Size? }
 
 // The squares and the spares refer to `books` by position. Those are in the order of approval.
 pub data Card {
-  reader: Text,
+  reader: Text,  // "" if the id that was asked for is nobody's
   score: Int,
   books: List<CardBook>,
   squares: List<Square>,

@@ -75,7 +75,7 @@ data Invitation { name: UserName, email: Text, role: Role }
 
 Invitation is backend.Change {
   fn save(self, staff: Staff, edit db: State, edit tx: Tx) {
-    if @role is not :member { roles.check_at_least(staff.role, :admin) }
+    access.check_may_invite(staff, @role)
     member = password_reset.invite(edit tx, @email, members.as_staff(staff), database)
     members.set_role(edit tx, member.id, @role.rank(), members.as_staff(staff), database)
 
@@ -143,7 +143,7 @@ export mutation rename(
 export mutation set_role(staff: Staff, edit db: State, edit tx: Tx, id: Text, role: Role) {
   claim db.has_the_contests_of(old db)
 
-  roles.check_at_least(staff.role, :admin)
+  access.check_may_give_roles(staff)
   is_demotion = tx.members.get(id) is some(member) and role.rank() < member.role
   members.set_role(edit tx, id, role.rank(), members.as_staff(staff), database)
   if is_demotion { withdraw_all_from(staff, edit db, edit tx, id) }

@@ -86,6 +86,7 @@ view ReaderCard(
 ) at "/challenges/{id}/standings/{reader_id}" in ChallengeLayout {
   live card = await Server.cards.get(id, reader_id)
 
+  // The server doesn't refuse an id that's nobody's, but sends an empty card with no name.
   if @card.reader.is_empty() {
     <Empty title="There's no such reader">"Choose someone from the standings."</Empty>
   } else {
