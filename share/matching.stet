@@ -150,13 +150,6 @@ proof fn has_the_best_score(matching: Matching) {
   }
 }
 
-pub proof fn more_books_never_lower_the_score(earlier: Matching, later: Matching) {
-  require earlier.ticks.is_prefix_of(later.ticks)
-  claim earlier.filled.size <= later.filled.size
-
-  nothing_fills_more(later, earlier.filled)
-}
-
 // The server arranges a reader's books afresh on every request, so this compares two whole runs.
 pub proof fn more_books_push_none_off(earlier: List<List<Int>>, later: List<List<Int>>) {
   require earlier.is_prefix_of(later)
@@ -167,6 +160,7 @@ pub proof fn more_books_push_none_off(earlier: List<List<Int>>, later: List<List
   later_books_change_no_point(earlier, later)
 }
 
+// More books never lower the score, since every Matching has the best one.
 pub proof fn best_score_never_falls(earlier: [List<Int>], later: [List<Int>], was: Int, now: Int) {
   require earlier.is_prefix_of(later) and is_best_score(earlier, was) and is_best_score(later, now)
   claim was <= now

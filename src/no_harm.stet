@@ -179,12 +179,10 @@ spec fn is_no_worse(was: Card, now: Card) -> Bool {
 spec fn adds_an_approval(before: State, after: State, book_id: Text) -> Bool {
   after.books.differs_only_at(before.books, book_id)
     and approval_id(before, book_id) is none
+    and approval_ids_differ(before)
     and approval_id(after, book_id) is some(newest)
     and every id: Text {
-      if approval_id(before, id) is some(earlier) {
-        earlier < newest
-          and every other_id: Text { other_id == id or approval_id(before, other_id) != earlier }
-      }
+      if approval_id(before, id) is some(earlier) { earlier < newest }
     }
 }
 

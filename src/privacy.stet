@@ -2,6 +2,7 @@
 // route. Nothing calls this code.
 import server/backend { User }
 import server/private_rows { Private }
+import server/store
 import ./approvals
 import ./books
 import ./cards
@@ -47,45 +48,38 @@ pub fn a_draft_looks_like_nothing(
   proof_only(identical(before, after))
 }
 
-// `books.mine` is the one query that reads why books were sent back. Changing the reason for
-// someone else's makes no difference to it.
+// Why a book or a change was sent back, or what was struck from a book and why.
+pub type Secret = objection(Objection) | change_objection(Objection) | strike(Strike)
+
+// `books.mine` is the one query that reads these. Changing someone else's makes no difference to
+// it.
 pub fn a_reason_changes_no_other_list(
   edit db: State,
   user: User,
   challenge_id: Text,
   book_id: Text,
-  other: Objection,
+  other: Secret,
 ) -> ProofOnly<Bool> fails nothing {
   claim result
 
-  owner = db.objections.get(book_id)?.owner else return proof_only(true)
-  if owner == user.id { return proof_only(true) }
   before = outcome(() => books.mine(user, db, challenge_id))
-  db.objections.put(book_id, Private(owner, other))
+  match other {
+    :objection(said) => replace_if_anothers(edit db.objections, user, book_id, said)
+    :change_objection(said) => replace_if_anothers(edit db.change_objections, user, book_id, said)
+    :strike(said) => replace_if_anothers(edit db.strikes, user, book_id, said)
+  }
+
   after = outcome(() => books.mine(user, db, challenge_id))
   proof_only(identical(before, after))
 }
 
-// Nor does changing why someone else's change was sent back, or what was struck from their book.
-pub fn nor_does_a_strike_or_a_reason_for_a_change(
-  edit db: State,
+fn replace_if_anothers<T: Copy + Owned>(
+  edit reasons: store.Table<Text, Private<T>>,
   user: User,
-  challenge_id: Text,
   book_id: Text,
-  objection: Objection,
-  strike: Strike,
-) -> ProofOnly<Bool> fails nothing {
-  claim result
-
-  before = outcome(() => books.mine(user, db, challenge_id))
-  if db.change_objections.get(book_id) is some(stored) and stored.owner != user.id {
-    db.change_objections.put(book_id, Private(stored.owner, objection))
+  said: T,
+) {
+  if reasons.get(book_id) is some(stored) and stored.owner != user.id {
+    reasons.put(book_id, Private(stored.owner, said))
   }
-
-  if db.strikes.get(book_id) is some(stored) and stored.owner != user.id {
-    db.strikes.put(book_id, Private(stored.owner, strike))
-  }
-
-  after = outcome(() => books.mine(user, db, challenge_id))
-  proof_only(identical(before, after))
 }
