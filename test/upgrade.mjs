@@ -1,5 +1,5 @@
-// Commit fda67a1 saved old-data/, before members were confirmed and while librarians took places. It
-// has one closed challenge and one open one. In each, Lee, a librarian, came first with 2 and Ann
+// Commit fda67a1 saved data-before-confirming/, when nobody was confirmed and librarians took places.
+// It has one closed challenge and one open one. In each, Lee, a librarian, came first with 2 and Ann
 // second with 1, and Bo approved every book.
 import assert from "node:assert/strict";
 import { signedIn, withServer } from "./server.mjs";
@@ -23,7 +23,7 @@ await withServer(async () => {
   await decide("open", closed);
   await decide("close", closed);
   assert.deepEqual(await standings(closed), byRole);
-}, `${import.meta.dirname}/old-data`);
+}, `${import.meta.dirname}/data-before-confirming`);
 
 // Commit c572478 saved data-before-changes/. Ann's Moby-Dick is approved, her Jaws was sent back, and
 // her Emma waits because she edited it after its approval.
